@@ -1,0 +1,27 @@
+// Who is calling, and what they may do.
+import keys { Key, Keys }
+import settings
+import server/auth
+import server/http
+import ./state { operator_role }
+
+// The only staff is whoever runs the service.
+pub type Operator = http.Staff<Text>
+
+pub fn operator_key() -> Key {
+  key = Keys.get("OPERATOR_TOKEN") else fail settings.invalid("OPERATOR_TOKEN", "is required")
+  if not keys.has_min_size(key, 16) {
+    fail settings.invalid("OPERATOR_TOKEN", "must be at least 16 bytes long")
+  }
+
+  key
+}
+
+// The operator's id is the setting's name. That has capitals, so it can't be a member's.
+pub fn sign_in(request: http.SignInRequest, operator: Key) -> auth.SignIn<Text> {
+  proof = auth.verify_key("OPERATOR_TOKEN", request.bearer(), operator) catch e {
+    return auth.key_unavailable(e)
+  }
+
+  auth.by_proof(proof, operator_role)
+}
