@@ -1,9 +1,10 @@
 // Who is calling, and what they may do.
+import codec
 import keys { Key, Keys }
 import settings
 import server/auth
 import server/http
-import ./state { operator_role }
+import ./state { database, operator_role }
 
 // The only staff is whoever runs the service.
 pub type Operator = http.Staff<Text>
@@ -17,11 +18,19 @@ pub fn operator_key() -> Key {
   key
 }
 
-// The operator's id is the setting's name. That has capitals, so it can't be a member's.
+// A key signs in as its member. The operator's id is the setting's name, which has capitals, so it
+// can't be a member's.
 pub fn sign_in(request: http.SignInRequest, operator: Key) -> auth.SignIn<Text> {
   proof = auth.verify_key("OPERATOR_TOKEN", request.bearer(), operator) catch e {
     return auth.key_unavailable(e)
   }
 
-  auth.by_proof(proof, operator_role)
+  if proof is not none { return auth.by_proof(proof, operator_role) }
+
+  auth.by_hash(request.bearer(), hash => {
+    state = database.state()
+    ((id, _), _) = state.keys.find(it => it.hash, codec.hex(hash)) else return :unknown
+    member = state.members.get(id) else panic("a member is never removed")
+    :found(id, member.kind.role)
+  })
 }

@@ -1,0 +1,38 @@
+import server/scenarios { anonymous, kill, start }
+import ./scenes { admit, holder_of, issue_key, new_library, operator, with_server }
+
+with scenarios
+
+test "only the operator admits a member, and each id is used once" {
+  with_server(() => {
+    new = `{"id":"york","name":"York Library","kind":"library"}`
+    expect anonymous().post("/members", new).status() == 401
+    expect new_library("hull").post("/members", new).status() == 403
+    expect admit("york", "library").status() == 201
+    expect admit("York", "library").status() == 400
+
+    kill()
+    start([])
+    expect admit("york", "supplier").status() == 409
+    expect operator().get("/members").text_at("items.1.kind") == "library"
+  })
+}
+
+test "a key works until it's revoked, and the member's other keys go on working" {
+  with_server(() => {
+    york = new_library("york")
+    issued = issue_key("york")
+    spare = holder_of(issued, "spare")
+    expect spare.get("/members").status() == 200
+    expect operator().get("/members/york/keys").int_at("items.size") == 2
+    expect not operator().get("/members/york/keys").contains(issued.text_at("key"))
+
+    path = "/members/york/keys/{issued.text_at("id")}"
+    expect york.delete(path).status() == 403
+    expect operator().delete(path).status() == 204
+    expect operator().delete(path).status() == 404
+    expect spare.get("/members").status() == 401
+    expect york.get("/members").status() == 200
+    expect issue_key("nobody").status() == 404
+  })
+}
