@@ -4,10 +4,14 @@ import keys { Key, Keys }
 import settings
 import server/auth
 import server/http
-import ./state { database, operator_role }
+import server/verbs
+import ./state { database, librarian_role, operator_role }
 
 // The only staff is whoever runs the service.
 pub type Operator = http.Staff<Text>
+
+// A librarian or the operator, who may add records to the catalog.
+pub type Cataloger = verbs.HasRole<Text, librarian_role>
 
 pub fn operator_key() -> Key {
   key = Keys.get("OPERATOR_TOKEN") else fail settings.invalid("OPERATOR_TOKEN", "is required")

@@ -8,11 +8,13 @@ import server/config
 import server/http
 import server/saved_state
 import ./access
+import ./catalog
 import ./membership
 import ./state { database, operator_role }
 
 fn add_routes(edit router: http.Router<Text>) {
   membership.add_routes(edit router)
+  catalog.add_routes(edit router)
   router.health("/healthz", () => true)
 }
 

@@ -33,3 +33,29 @@ fn new_member(id: Str, kind: Str) -> TestClient {
 
 pub fn new_library(id: Str) -> TestClient { new_member(id, "library") }
 pub fn new_supplier(id: Str) -> TestClient { new_member(id, "supplier") }
+
+pub fn new_series(id: Str) {
+  expect operator().post("/series", json.object().put("id", id).put("title", id).finish()).status()
+    == 201
+}
+
+pub fn new_work(id: Str, series: Text? = none) {
+  work = json.object().put("id", id).put("title", id).put("series", series)
+  expect operator().post("/works", work.finish()).status() == 201
+}
+
+pub fn new_edition(
+  id: Str,
+  work: Str,
+  language: Str = "eng",
+  format: Str = "print",
+  version: Text? = none,
+) {
+  edition = json.object()
+    .put("id", id)
+    .put("work", work)
+    .put("language", language)
+    .put("format", format)
+    .put("version", version)
+  expect operator().post("/editions", edition.finish()).status() == 201
+}

@@ -4,6 +4,10 @@ import json { Json }
 import server/saved_state { Tx }
 import server/store
 import ./names { Title }
+import ./records { Edition, Series, Work }
+
+const max_records_per_member = 2_000_000
+const max_editions_per_work = 5_000
 
 pub const supplier_role = 0
 pub const librarian_role = 1
@@ -27,10 +31,21 @@ pub ApiKeyIndexes is store.Indexes<(Text, Text), ApiKey> {
   fn add_keys(edit self, _id: (Text, Text), key: ApiKey) { @hash.add_unique(key.hash) }
 }
 
+pub data EditionIndexes { work: store.Index<Text> }
+
+pub EditionIndexes is store.Indexes<Text, Edition> {
+  fn add_keys(edit self, _id: Text, edition: Edition) { @work.add(edition.work) }
+}
+
 pub type State {
   pub members: store.Table<Text, Member> = store.Table(),
   // by member and id
   pub keys: store.Table<(Text, Text), ApiKey, store.InMemory, ApiKeyIndexes> = store.Table(),
+
+  pub series: store.Table<Text, Series> = store.Table(),
+  pub works: store.Table<Text, Work> = store.Table(),
+  pub editions: store.Table<Text, Edition, store.InMemory, EditionIndexes> = store.Table(),
+  pub records_added: store.Table<Text, Size> = store.Table(),  // by member
 }
 
 pub State is store.Tables
@@ -46,11 +61,37 @@ pub State is saved_state.Stored {
 
   fn rules(before: State, after: State, edit tx: Tx) {
     // A new table won't compile until it's listed here.
-    State { members, keys } = after
+    State { members, keys, series, works, editions, records_added } = after
     is_operator = tx.role == operator_role
 
     same_members = members.all_changes(before.members, (_, _, _) => false)
       and keys.all_changes(before.keys, (_, _, _) => false)
     tx.guard_rule("only the operator admits members and issues keys", is_operator or same_members)
+
+    same_records = series.all_old_rows(before.series, _ => false)
+      and works.all_old_rows(before.works, _ => false)
+      and editions.all_old_rows(before.editions, _ => false)
+    tx.guard_rule("only the operator corrects a record", is_operator or same_records)
+
+    // A request may break the rules below. They have messages, so it then gets 409.
+    tx.guard_rule(
+      "a member's records are within the quota",
+      records_added.all_new_values(
+        before.records_added,
+        count => count,
+        count => count <= max_records_per_member,
+      ),
+      message: "You have added too many records.",
+    )
+
+    tx.guard_rule(
+      "a work's editions are within the limit",
+      editions.all_new_values(
+        before.editions,
+        edition => edition.work,
+        work => editions.count_by(it => it.work, work) <= max_editions_per_work,
+      ),
+      message: "That work has too many editions.",
+    )
   }
 }

@@ -1,0 +1,151 @@
+// The routes for the shared catalog. Libraries add records. Only the operator corrects one, since
+// that changes every library's results.
+import error
+import format { Flat }
+import json { Json }
+import server/http { Created, Patch, Reply, Request, Response, SignedIn }
+import server/saved_state { Tx }
+import server/verbs { Verbs }
+import ./access { Cataloger, Operator }
+import ./names { Id }
+import ./paging { Page, Paging }
+import ./records { Edition, Series, Work }
+import ./state { database, State }
+
+pub fn add_routes(edit router: http.Router<Text>) {
+  router.read("GET /series/:id", show_series)
+  router.read("GET /works/:id", show_work)
+  router.read("GET /works/:id/editions", list_editions)
+  router.read("GET /editions/:id", show_edition)
+  add_writes(edit router)
+}
+
+// allow(mass-assignment): a record has only the fields that its cataloger gives it.
+fn add_writes(edit router: http.Router<Text>) {
+  router.write("POST /series", add_series)
+  router.write("PATCH /series/:id", correct_series)
+  router.write("POST /works", add_work)
+  router.write("PATCH /works/:id", correct_work)
+  router.write("POST /editions", add_edition)
+  router.write("PATCH /editions/:id", correct_edition)
+}
+
+// A record as it's sent, with its id among its fields.
+data WithId<Record> { id: Id, record: Flat<Record> }
+WithId<Record: Json> is Json
+
+fn with_id<Record>(id: Id, take record: Record) -> WithId<Record> {
+  WithId { id, record: Flat(record) }
+}
+
+fn id_taken() -> error.Error { error.conflict("that id is in use", code: "taken") }
+
+fn count_new_record(edit state: State, tx: Tx) {
+  state.records_added.put(tx.user_id, (state.records_added.get(tx.user_id) else 0) + 1)
+}
+
+// ## Series
+
+fn add_series(by: Cataloger, request: Request, new: WithId<Series>) -> Response {
+  database.write(request, by.caller, (state, tx) => {
+    if state.series.has(new.id) { fail id_taken() }
+    state.series.insert(new.id, new.record.value)
+    count_new_record(edit state, tx)
+    Created(new).respond()
+  })
+}
+
+fn show_series(_: SignedIn<Text>, id: Id) -> WithId<Series> {
+  with_id(id, error.found(database.state().series.get(id)))
+}
+
+// allow(mass-assignment): the operator may set every field.
+fn correct_series(operator: Operator, request: Request, id: Id, patch: Patch<Series>) -> Response {
+  database.write(request, operator, (state, _) => {
+    series = patch.applied_to(error.found(state.series.get(id)))
+    state.series.put(id, series)
+    http.json_of(200, with_id(id, series))
+  })
+}
+
+// ## Works
+
+fn put_work(edit state: State, id: Id, work: Work) {
+  if work.series is some(series) and not state.series.has(series) {
+    fail error.with_field(error.bad_request("isn't in the catalog", code: "unknown"), "series")
+  }
+
+  state.works.put(id, work)
+}
+
+fn add_work(by: Cataloger, request: Request, new: WithId<Work>) -> Response {
+  database.write(request, by.caller, (state, tx) => {
+    if state.works.has(new.id) { fail id_taken() }
+    put_work(edit state, new.id, new.record.value)
+    count_new_record(edit state, tx)
+    Created(new).respond()
+  })
+}
+
+fn show_work(_: SignedIn<Text>, id: Id) -> WithId<Work> {
+  with_id(id, error.found(database.state().works.get(id)))
+}
+
+// allow(mass-assignment): the operator may set every field.
+fn correct_work(operator: Operator, request: Request, id: Id, patch: Patch<Work>) -> Response {
+  database.write(request, operator, (state, _) => {
+    work = patch.applied_to(error.found(state.works.get(id)))
+    put_work(edit state, id, work)
+    http.json_of(200, with_id(id, work))
+  })
+}
+
+// ## Editions
+
+fn put_edition(edit state: State, id: Id, edition: Edition) {
+  if not state.works.has(edition.work) {
+    fail error.with_field(error.bad_request("isn't in the catalog", code: "unknown"), "work")
+  }
+
+  state.editions.put(id, edition)
+}
+
+fn add_edition(by: Cataloger, request: Request, new: WithId<Edition>) -> Response {
+  database.write(request, by.caller, (state, tx) => {
+    if state.editions.has(new.id) { fail id_taken() }
+    put_edition(edit state, new.id, new.record.value)
+    count_new_record(edit state, tx)
+    Created(new).respond()
+  })
+}
+
+fn show_edition(_: SignedIn<Text>, id: Id) -> WithId<Edition> {
+  with_id(id, error.found(database.state().editions.get(id)))
+}
+
+fn list_editions(
+  _: SignedIn<Text>,
+  request: Request,
+  id: Id,
+  paging: Paging,
+) -> Page<WithId<Edition>> {
+  database.read(request, state => {
+    if not state.works.has(id) { fail error.not_found() }
+    editions = state.editions.all_with_key(it => it.work, id)
+    Page.of(editions.page(paging.from, paging.limit, (key, edition) => with_id(key, edition)))
+  })
+}
+
+// allow(mass-assignment): the operator may set every field.
+fn correct_edition(
+  operator: Operator,
+  request: Request,
+  id: Id,
+  patch: Patch<Edition>,
+) -> Response {
+  database.write(request, operator, (state, _) => {
+    edition = patch.applied_to(error.found(state.editions.get(id)))
+    put_edition(edit state, id, edition)
+    http.json_of(200, with_id(id, edition))
+  })
+}

@@ -1,0 +1,20 @@
+// The catalog's records. Editions are grouped into works, and works into series.
+import json { Json }
+import ./names { Id, Title }
+
+pub data Series { title: Title }
+pub Series is Json
+
+pub data Work { title: Title, series: Id? = none }
+pub Work is Json { writes_null = true }
+
+// A code from ISO 639-2, as in a MARC record. "und" is a language that isn't known.
+pub type Language = Text
+  where it.size == 3 and it.bytes.all(byte => byte is 'a'..='z'),
+    "must be a code of three lower-case letters, such as eng"
+
+pub type Format = print | ebook | audio
+
+// `version` sets apart an edition whose contents differ, such as "abridged" or "3rd edition".
+pub data Edition { work: Id, language: Language, format: Format, version: Title? = none }
+pub Edition is Json { writes_null = true }
