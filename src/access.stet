@@ -1,9 +1,11 @@
 // Who is calling, and what they may do.
 import codec
+import error
 import keys { Key, Keys }
 import settings
 import server/auth
-import server/http
+import server/http { SignedIn }
+import server/saved_state { Tx }
 import server/verbs
 import ./state { database, librarian_role, operator_role }
 
@@ -12,6 +14,23 @@ pub type Operator = http.Staff<Text>
 
 // A librarian or the operator, who may add records to the catalog.
 pub type Cataloger = verbs.HasRole<Text, librarian_role>
+
+// A library or a supplier. The operator isn't a source of covers.
+pub check Uploader { pub by: SignedIn<Text> }
+
+pub Uploader is verbs.Caller<Text> {
+  checks = ["member"]
+  fn admit(take by: SignedIn<Text>, _given: (), edit _tx: verbs.NoDatabase) -> Uploader {
+    if by.role == operator_role { fail error.forbidden("only a member can upload a cover") }
+    Uploader { by }
+  }
+}
+
+pub fn permit_withdrawal(tx: Tx, source: Str) {
+  if tx.user_id != source and tx.role != operator_role {
+    fail error.forbidden("only its uploader or the operator can withdraw a cover")
+  }
+}
 
 pub fn operator_key() -> Key {
   key = Keys.get("OPERATOR_TOKEN") else fail settings.invalid("OPERATOR_TOKEN", "is required")

@@ -4,6 +4,7 @@
 import cores
 import settings
 import system
+import server/attachments
 import server/config
 import server/http
 import server/saved_state
@@ -11,10 +12,18 @@ import ./access
 import ./catalog
 import ./membership
 import ./state { database, operator_role }
+import ./uploads
+
+// Each member's share of the disk. A supplier may have a cover for every book in print.
+const file_quota = attachments.Options {
+  max_bytes_per_owner: 200 << 30,
+  max_files_per_owner: 2_000_000,
+}
 
 fn add_routes(edit router: http.Router<Text>) {
   membership.add_routes(edit router)
   catalog.add_routes(edit router)
+  uploads.add_routes(edit router)
   router.health("/healthz", () => true)
 }
 
@@ -27,7 +36,7 @@ pub fn main() {
 
   // Check the settings first, since opening the data may upgrade it, and that can't be undone.
   http_config.validate(host)
-  with saved_state.Store = database.open() {
+  with saved_state.Store = database.open(saved_state.Options { files: file_quota }) {
     cores.each(config.core_count(port), _ => {
       http.serve(
         host,

@@ -10,3 +10,6 @@ pub type Id = Text
 
 pub type Title = Text
   where not it.is_blank() and it.char_count() <= 500, "must be 1 to 500 characters"
+
+// A file is known by the SHA-256 of its bytes, in lower-case hex.
+pub type FileHash = Text where it.size == 64 and it.bytes.all(byte => byte is '0'..='9' | 'a'..='f')

@@ -1,5 +1,7 @@
 // Steps that the scenes share. A scene runs the real server on a simulated network, disk and clock.
+import codec
 import json
+import sha256
 import server/scenarios { Reply, TestClient, as_user }
 import ./main
 
@@ -58,4 +60,31 @@ pub fn new_edition(
     .put("format", format)
     .put("version", version)
   expect operator().post("/editions", edition.finish()).status() == 201
+}
+
+// Returns a small GIF of this size. Those with different names are different files.
+pub fn art(name: Str, width: u16 = 400, height: u16 = 600) -> List<u8> {
+  size = concat([width.le_bytes(), height.le_bytes()])
+  comment = concat(["!", [0xfe, u8(name.size)], name, [0]])
+  concat(["GIF89a", size, [0, 0, 0], comment, ",", [0, 0, 0, 0], size, [0, 2, 1, 0x2c, 0], ";"])
+}
+
+pub fn hash_of(file: [u8]) -> Text { codec.hex(sha256.sha256(file)) }
+
+pub fn send_cover(source: TestClient, edition: Str, file: [u8]) -> Reply {
+  source.call_with_bytes("POST", "/editions/{edition}/covers", file)
+}
+
+pub fn new_cover(source: TestClient, edition: Str, file: [u8]) {
+  expect send_cover(source, edition, file).status() == 201
+}
+
+pub fn remove_cover(source: TestClient, edition: Str, file: [u8]) {
+  expect source.delete("/editions/{edition}/covers/{source.name}/{hash_of(file)}").status() == 204
+}
+
+// Adds a work with one edition, which has the same id.
+pub fn new_book(id: Str, series: Text? = none) {
+  new_work(id, series)
+  new_edition(id, id)
 }

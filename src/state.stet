@@ -1,13 +1,17 @@
 // The stored data, and the rules that every change to it has to follow.
 import error
 import json { Json }
+import server/attachments { File }
 import server/saved_state { Tx }
 import server/store
 import ./names { Title }
+import ./pictures { Picture }
 import ./records { Edition, Series, Work }
 
 const max_records_per_member = 2_000_000
 const max_editions_per_work = 5_000
+const max_covers_per_work = 20_000  // One request may have to weigh them all.
+const max_covers_per_edition_and_source = 10
 
 pub const supplier_role = 0
 pub const librarian_role = 1
@@ -37,6 +41,17 @@ pub EditionIndexes is store.Indexes<Text, Edition> {
   fn add_keys(edit self, _id: Text, edition: Edition) { @work.add(edition.work) }
 }
 
+// A cover's edition, the member that uploaded it, and its file's hash.
+pub type CoverKey = (Text, Text, Text)
+
+pub data Cover { file: File, picture: Picture, uploaded_at: Moment }
+
+pub data CoverIndexes { file: store.Index<Text> }
+
+pub CoverIndexes is store.Indexes<CoverKey, Cover> {
+  fn add_keys(edit self, _key: CoverKey, cover: Cover) { @file.add(cover.file.sha256) }
+}
+
 pub type State {
   pub members: store.Table<Text, Member> = store.Table(),
   // by member and id
@@ -46,6 +61,8 @@ pub type State {
   pub works: store.Table<Text, Work> = store.Table(),
   pub editions: store.Table<Text, Edition, store.InMemory, EditionIndexes> = store.Table(),
   pub records_added: store.Table<Text, Size> = store.Table(),  // by member
+
+  pub covers: store.Table<CoverKey, Cover, store.InMemory, CoverIndexes> = store.Table(),
 }
 
 pub State is store.Tables
@@ -53,6 +70,8 @@ pub State is store.Tables
 pub const database = saved_state.Database<State>.new()
 
 pub State is saved_state.Stored {
+  keeps_files = true
+
   // A key may be revoked while a request that used it is still arriving.
   fn check_caller(self, user: saved_state.AppUser, _now: Moment) {
     hash = user.key_hash else return
@@ -61,7 +80,7 @@ pub State is saved_state.Stored {
 
   fn rules(before: State, after: State, edit tx: Tx) {
     // A new table won't compile until it's listed here.
-    State { members, keys, series, works, editions, records_added } = after
+    State { members, keys, series, works, editions, records_added, covers } = after
     is_operator = tx.role == operator_role
 
     same_members = members.all_changes(before.members, (_, _, _) => false)
@@ -72,6 +91,12 @@ pub State is saved_state.Stored {
       and works.all_old_rows(before.works, _ => false)
       and editions.all_old_rows(before.editions, _ => false)
     tx.guard_rule("only the operator corrects a record", is_operator or same_records)
+
+    only_own_covers = covers.all_changes(before.covers, ((_, source, _), _, cover) => {
+      source == tx.user_id or (is_operator and cover is none)
+    })
+
+    tx.guard_rule("a cover is its uploader's, though the operator may remove it", only_own_covers)
 
     // A request may break the rules below. They have messages, so it then gets 409.
     tx.guard_rule(
@@ -93,5 +118,27 @@ pub State is saved_state.Stored {
       ),
       message: "That work has too many editions.",
     )
+
+    tx.guard_rule(
+      "a source's covers for an edition are within the limit",
+      covers.all_changes(before.covers, ((edition, source, _), _, _) => {
+        covers.count_under((edition, source)) <= max_covers_per_edition_and_source
+      }),
+      message: "You have too many covers for that edition.",
+    )
+
+    // A work gains covers by an upload, or when an edition is moved to it.
+    tx.guard_rule(
+      "a work's covers are within the limit",
+      covers.all_changes(before.covers, ((edition, _, _), _, _) => after.fits_its_work(edition))
+        and editions.all_changes(before.editions, (edition, _, _) => after.fits_its_work(edition)),
+      message: "That work has too many covers.",
+    )
   }
+}
+
+fn State.fits_its_work(self, edition: Str) -> Bool {
+  work = @editions.get(edition)?.work else return true
+  editions = @editions.all_with_key(it => it.work, work).keys()
+  editions.sum(id => @covers.count_under(id)) <= max_covers_per_work
 }

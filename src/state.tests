@@ -4,18 +4,31 @@
 const emma = Work { title: "Emma" }
 const printing = Edition { work: "emma", language: "eng", format: :print }
 
+fn cover(number: Int) -> Cover {
+  picture = Picture { kind: :png, width: 1, height: 1 }
+  Cover { file: attachments.fake_file("{number}"), picture, uploaded_at: Moment.epoch() }
+}
+
+fn key_of(edition: Str, source: Str, number: Int) -> CoverKey {
+  (edition, source, cover(number).file.sha256)
+}
+
 fn sample() -> State {
   var state = State {}
   state.members.put("york", Member { name: "York", kind: :library })
   state.series.put("austen", Series { title: "Austen" })
   state.works.put("emma", emma)
   state.editions.put("emma-1", printing)
+  state.covers.put(key_of("emma-1", "york", 0), cover(0))
   state
 }
 
 // Returns whether the rules let the member `user_id` make this edit to the sample.
 fn is_allowed(user_id: Str, make_edit: fn(edit State)) -> Bool {
-  before = sample()
+  is_allowed_after(sample(), user_id, make_edit)
+}
+
+fn is_allowed_after(before: State, user_id: Str, make_edit: fn(edit State)) -> Bool {
   var after = copy before, tx = saved_state.fake_tx(user_id, Moment.epoch())
   make_edit(edit after)
   saved_state.run_rules(before, after, edit tx)
@@ -40,4 +53,28 @@ test "a member adds at most 2,000,000 records, and a work has at most 5,000 edit
   expect not is_allowed("york", state => state.records_added.put("york", 2_000_001))
   expect is_allowed("york", state => for i in 1..5_000 { state.editions.put("{i}", printing) })
   expect not is_allowed("york", state => for i in 1..5_001 { state.editions.put("{i}", printing) })
+}
+
+test "a member can't add or remove another's cover" {
+  expect is_allowed("york", state => state.covers.remove(key_of("emma-1", "york", 0)))
+  expect not is_allowed("hull", state => state.covers.remove(key_of("emma-1", "york", 0)))
+  expect not is_allowed("hull", state => state.covers.put(key_of("emma-1", "york", 1), cover(1)))
+}
+
+test "a work has at most 20,000 covers, however it gains them" {
+  var full = sample()
+  shared = cover(0)
+  for i in 1..20_000 {
+    full.covers.put(("emma-1", "source {i}", shared.file.sha256), shared)
+  }
+
+  expect is_allowed_after(full, "york", state => state.editions.put("emma-2", printing))
+  expect not is_allowed_after(
+    full,
+    "york",
+    state => state.covers.put(key_of("emma-1", "york", 1), cover(1)),
+  )
+
+  full.covers.put(key_of("emma-2", "york", 1), cover(1))
+  expect not is_allowed_after(full, "york", state => state.editions.put("emma-2", printing))
 }

@@ -1,0 +1,100 @@
+// The routes by which members upload, list and withdraw covers.
+import error
+import json { Json }
+import streams
+import server/attachments
+import server/http { Request, Response, SignedIn }
+import server/verbs { Verbs }
+import ./access { Uploader }
+import ./covers
+import ./names { FileHash, Id }
+import ./paging { Page, Paging }
+import ./pictures
+import ./state { Cover, CoverKey, database }
+
+const max_cover_bytes = 10 << 20
+
+pub fn add_routes(edit router: http.Router<Text>) {
+  router.with(http.Options { max_body: max_cover_bytes }, group => {
+    group.write("POST /editions/:edition/covers", upload)
+  })
+
+  router.read("GET /editions/:edition/covers", list_for_edition)
+  router.write("DELETE /editions/:edition/covers/:source/:file", withdraw)
+}
+
+data CoverView is Json {
+  edition: Text,
+  source: Text,
+  file: Text,
+  media_type: Text,
+  width: Int,
+  height: Int,
+  uploaded_at: Moment,
+}
+
+fn view_of(key: CoverKey, cover: Cover) -> CoverView {
+  (edition, source, file) = key
+  CoverView {
+    edition,
+    source,
+    file,
+    media_type: cover.picture.kind.media_type,
+    width: cover.picture.width,
+    height: cover.picture.height,
+    uploaded_at: cover.uploaded_at,
+  }
+}
+
+// The file's hash is part of a cover's key, so it's safe to send an upload again.
+fn upload(uploader: Uploader, request: Request, edition: Id, body: http.Body) -> Response {
+  // Editions are never removed, so this still holds when the change is made.
+  if not database.state().editions.has(edition) { fail error.not_found() }
+  picture = request.compute(() => pictures.inspect(body.bytes)) else fail error.new(
+    415,
+    "that isn't a whole PNG, JPEG, GIF or WebP file",
+    code: "not_a_picture",
+  )
+
+  var sent: Size = 0
+  attachments.create(
+    uploader.by,
+    uploader.by.id,
+    database.upload_folder(),
+    max_cover_bytes,
+    () => streams.next_from(body.bytes, edit sent),
+    database,
+    (state, tx, file) => {
+      is_new = covers.add(edit state, edition, tx.user_id, file, picture, tx.now)
+      key: CoverKey = (edition, tx.user_id, file.sha256)
+      cover = state.covers.get(key) else panic("it was just added, or was there already")
+      http.json_of(if is_new { 201 } else { 200 }, view_of(key, cover))
+    },
+  )
+}
+
+fn list_for_edition(
+  _: SignedIn<Text>,
+  request: Request,
+  edition: Id,
+  paging: Paging,
+) -> Page<CoverView> {
+  database.read(request, state => {
+    if not state.editions.has(edition) { fail error.not_found() }
+    Page.of(state.covers.all().under(edition).page(paging.from, paging.limit, view_of))
+  })
+}
+
+fn withdraw(
+  caller: SignedIn<Text>,
+  request: Request,
+  edition: Id,
+  source: Id,
+  file: FileHash,
+) -> Response {
+  database.write(request, caller, (state, tx) => {
+    access.permit_withdrawal(tx, source)
+    if not covers.withdraw(edit state, (edition, source, file)) { fail error.not_found() }
+    http.empty(204)
+  })
+}
