@@ -9,6 +9,7 @@ import server/verbs { Verbs }
 import ./access { Cataloger, Operator }
 import ./names { Id }
 import ./paging { Page, Paging }
+import ./placeholders
 import ./records { Edition, Series, Work }
 import ./state { database, State }
 
@@ -93,9 +94,10 @@ fn show_work(_: SignedIn<Text>, id: Id) -> WithId<Work> {
 
 // allow(mass-assignment): the operator may set every field.
 fn correct_work(operator: Operator, request: Request, id: Id, patch: Patch<Work>) -> Response {
-  database.write(request, operator, (state, _) => {
+  database.write(request, operator, (state, tx) => {
     work = patch.applied_to(error.found(state.works.get(id)))
     put_work(edit state, id, work)
+    placeholders.review_work(edit state, id, tx.now)
     http.json_of(200, with_id(id, work))
   })
 }
@@ -143,9 +145,10 @@ fn correct_edition(
   id: Id,
   patch: Patch<Edition>,
 ) -> Response {
-  database.write(request, operator, (state, _) => {
+  database.write(request, operator, (state, tx) => {
     edition = patch.applied_to(error.found(state.editions.get(id)))
     put_edition(edit state, id, edition)
+    placeholders.review_work(edit state, edition.work, tx.now)
     http.json_of(200, with_id(id, edition))
   })
 }

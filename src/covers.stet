@@ -1,6 +1,7 @@
 // The stored covers: how one is added and taken away.
 import server/attachments { File }
 import ./pictures { Picture }
+import ./placeholders
 import ./state { Cover, CoverKey, State }
 
 // Returns false, and changes nothing, if this source has already given the edition this file.
@@ -23,6 +24,9 @@ pub fn add(
     uploaded_at: now,
   })
 
+  was_placeholder = state.placeholders.has(file.sha256)
+  state.adjust_track_record(source, covers: 1, placeholders: if was_placeholder { 1 } else { 0 })
+  placeholders.review_file(edit state, file.sha256, edition, now)
   true
 }
 
@@ -30,5 +34,9 @@ pub fn add(
 pub fn withdraw(edit state: State, key: CoverKey) -> Bool {
   if not state.covers.has(key) { return false }
   state.covers.remove(key)
+
+  (_, source, file) = key
+  was_placeholder = state.placeholders.has(file)
+  state.adjust_track_record(source, covers: -1, placeholders: if was_placeholder { -1 } else { 0 })
   true
 }

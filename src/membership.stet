@@ -8,7 +8,7 @@ import server/verbs { Verbs }
 import ./access { Operator }
 import ./names { Id, Title }
 import ./paging { Page, Paging }
-import ./state { ApiKey, database, Member, MemberKind }
+import ./state { ApiKey, database, Member, MemberKind, TrackRecord }
 
 pub fn add_routes(edit router: http.Router<Text>) {
   router.write("POST /members", add_member)
@@ -28,12 +28,13 @@ fn add_member(operator: Operator, request: Request, new: NewMember) -> Response 
   })
 }
 
-data MemberView is Json { id: Text, name: Text, kind: MemberKind }
+data MemberView is Json { id: Text, name: Text, kind: MemberKind, covers: Int, placeholders: Int }
 
 fn list_members(_: SignedIn<Text>, request: Request, paging: Paging) -> Page<MemberView> {
   database.read(request, state => {
     Page.of(state.members.all().page(paging.from, paging.limit, (id, member) => {
-      MemberView { id, name: member.name, kind: member.kind }
+      TrackRecord { covers, placeholders } = state.track_record(id)
+      MemberView { id, name: member.name, kind: member.kind, covers, placeholders }
     }))
   })
 }

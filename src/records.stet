@@ -8,6 +8,11 @@ pub Series is Json
 pub data Work { title: Title, series: Id? = none }
 pub Work is Json { writes_null = true }
 
+// Related works may share artwork. Two works that are in no series have nothing in common.
+pub fn are_related(id: Str, work: Work, other_id: Str, other: Work) -> Bool {
+  id == other_id or (work.series is not none and work.series == other.series)
+}
+
 // A code from ISO 639-2, as in a MARC record. "und" is a language that isn't known.
 pub type Language = Text
   where it.size == 3 and it.bytes.all(byte => byte is 'a'..='z'),

@@ -52,6 +52,12 @@ pub CoverIndexes is store.Indexes<CoverKey, Cover> {
   fn add_keys(edit self, _key: CoverKey, cover: Cover) { @file.add(cover.file.sha256) }
 }
 
+// Why a file is a placeholder: the two unrelated editions on which it was first seen.
+pub data Judgment { judged_at: Moment, editions: (Text, Text) }
+
+// How many covers a source has now, and how many of those are placeholders.
+pub data TrackRecord { covers: Int = 0, placeholders: Int = 0 } where 0 <= placeholders <= covers
+
 pub type State {
   pub members: store.Table<Text, Member> = store.Table(),
   // by member and id
@@ -63,11 +69,36 @@ pub type State {
   pub records_added: store.Table<Text, Size> = store.Table(),  // by member
 
   pub covers: store.Table<CoverKey, Cover, store.InMemory, CoverIndexes> = store.Table(),
+  pub placeholders: store.Table<Text, Judgment> = store.Table(),      // by file
+  pub track_records: store.Table<Text, TrackRecord> = store.Table(),  // by source
 }
 
 pub State is store.Tables
 
 pub const database = saved_state.Database<State>.new()
+
+// These two are for an id that another row holds.
+pub fn State.edition(self, id: Str) -> Edition {
+  @editions.get(id) else panic("an edition is never removed")
+}
+
+pub fn State.work(self, id: Str) -> Work { @works.get(id) else panic("a work is never removed") }
+
+pub fn State.editions_of(self, work: Str) -> List<Text> {
+  @editions.all_with_key(it => it.work, work).keys()
+}
+
+pub fn State.track_record(self, source: Str) -> TrackRecord {
+  @track_records.get(source) else TrackRecord {}
+}
+
+pub fn State.adjust_track_record(edit self, source: Str, covers: Int = 0, placeholders: Int = 0) {
+  so_far = @track_record(source)
+  @track_records.put(source, TrackRecord {
+    covers: so_far.covers + covers,
+    placeholders: so_far.placeholders + placeholders,
+  })
+}
 
 pub State is saved_state.Stored {
   keeps_files = true
@@ -80,7 +111,18 @@ pub State is saved_state.Stored {
 
   fn rules(before: State, after: State, edit tx: Tx) {
     // A new table won't compile until it's listed here.
-    State { members, keys, series, works, editions, records_added, covers } = after
+    State {
+      members,
+      keys,
+      series,
+      works,
+      editions,
+      records_added,
+      covers,
+      placeholders,
+      track_records: _,
+    } = after
+
     is_operator = tx.role == operator_role
 
     same_members = members.all_changes(before.members, (_, _, _) => false)
@@ -97,6 +139,11 @@ pub State is saved_state.Stored {
     })
 
     tx.guard_rule("a cover is its uploader's, though the operator may remove it", only_own_covers)
+
+    tx.guard_rule(
+      "a placeholder's judgment is never changed or removed",
+      placeholders.all_old_rows(before.placeholders, _ => false),
+    )
 
     // A request may break the rules below. They have messages, so it then gets 409.
     tx.guard_rule(
@@ -139,6 +186,5 @@ pub State is saved_state.Stored {
 
 fn State.fits_its_work(self, edition: Str) -> Bool {
   work = @editions.get(edition)?.work else return true
-  editions = @editions.all_with_key(it => it.work, work).keys()
-  editions.sum(id => @covers.count_under(id)) <= max_covers_per_work
+  @editions_of(work).sum(id => @covers.count_under(id)) <= max_covers_per_work
 }

@@ -20,6 +20,7 @@ fn sample() -> State {
   state.works.put("emma", emma)
   state.editions.put("emma-1", printing)
   state.covers.put(key_of("emma-1", "york", 0), cover(0))
+  state.placeholders.put("blank", Judgment { judged_at: Moment.epoch(), editions: ("a", "b") })
   state
 }
 
@@ -51,8 +52,12 @@ test "a member can add a record, but can't change one" {
 test "a member adds at most 2,000,000 records, and a work has at most 5,000 editions" {
   expect is_allowed("york", state => state.records_added.put("york", 2_000_000))
   expect not is_allowed("york", state => state.records_added.put("york", 2_000_001))
-  expect is_allowed("york", state => for i in 1..5_000 { state.editions.put("{i}", printing) })
-  expect not is_allowed("york", state => for i in 1..5_001 { state.editions.put("{i}", printing) })
+
+  var full = sample()
+  for i in 2..5_000 { full.editions.put("{i}", printing) }
+  expect is_allowed_after(full, "york", state => state.editions.put("5000", printing))
+  full.editions.put("5000", printing)
+  expect not is_allowed_after(full, "york", state => state.editions.put("5001", printing))
 }
 
 test "a member can't add or remove another's cover" {
@@ -77,4 +82,8 @@ test "a work has at most 20,000 covers, however it gains them" {
 
   full.covers.put(key_of("emma-2", "york", 1), cover(1))
   expect not is_allowed_after(full, "york", state => state.editions.put("emma-2", printing))
+}
+
+test "a judgment can't be removed" {
+  expect not is_allowed("york", state => state.placeholders.remove("blank"))
 }

@@ -1,4 +1,4 @@
-// The routes by which members upload, list and withdraw covers.
+// The routes by which members upload, list and withdraw covers, and see which are placeholders.
 import error
 import json { Json }
 import streams
@@ -10,7 +10,7 @@ import ./covers
 import ./names { FileHash, Id }
 import ./paging { Page, Paging }
 import ./pictures
-import ./state { Cover, CoverKey, database }
+import ./state { Cover, CoverKey, database, State }
 
 const max_cover_bytes = 10 << 20
 
@@ -21,6 +21,8 @@ pub fn add_routes(edit router: http.Router<Text>) {
 
   router.read("GET /editions/:edition/covers", list_for_edition)
   router.write("DELETE /editions/:edition/covers/:source/:file", withdraw)
+  router.read("GET /files/:file/covers", list_for_file)
+  router.read("GET /placeholders", list_placeholders)
 }
 
 data CoverView is Json {
@@ -31,9 +33,10 @@ data CoverView is Json {
   width: Int,
   height: Int,
   uploaded_at: Moment,
+  is_placeholder: Bool,
 }
 
-fn view_of(key: CoverKey, cover: Cover) -> CoverView {
+fn view_of(state: State, key: CoverKey, cover: Cover) -> CoverView {
   (edition, source, file) = key
   CoverView {
     edition,
@@ -43,6 +46,7 @@ fn view_of(key: CoverKey, cover: Cover) -> CoverView {
     width: cover.picture.width,
     height: cover.picture.height,
     uploaded_at: cover.uploaded_at,
+    is_placeholder: state.placeholders.has(file),
   }
 }
 
@@ -68,7 +72,7 @@ fn upload(uploader: Uploader, request: Request, edition: Id, body: http.Body) ->
       is_new = covers.add(edit state, edition, tx.user_id, file, picture, tx.now)
       key: CoverKey = (edition, tx.user_id, file.sha256)
       cover = state.covers.get(key) else panic("it was just added, or was there already")
-      http.json_of(if is_new { 201 } else { 200 }, view_of(key, cover))
+      http.json_of(if is_new { 201 } else { 200 }, view_of(state, key, cover))
     },
   )
 }
@@ -81,7 +85,40 @@ fn list_for_edition(
 ) -> Page<CoverView> {
   database.read(request, state => {
     if not state.editions.has(edition) { fail error.not_found() }
-    Page.of(state.covers.all().under(edition).page(paging.from, paging.limit, view_of))
+    found = state.covers.all().under(edition)
+    Page.of(found.page(paging.from, paging.limit, (key, cover) => view_of(state, key, cover)))
+  })
+}
+
+fn list_for_file(
+  _: SignedIn<Text>,
+  request: Request,
+  file: FileHash,
+  paging: Paging,
+) -> Page<CoverView> {
+  database.read(request, state => {
+    found = state.covers.all_with_key(it => it.file, file)
+    Page.of(found.page(paging.from, paging.limit, (key, cover) => view_of(state, key, cover)))
+  })
+}
+
+data PlaceholderView is Json {
+  file: Text,
+  judged_at: Moment,
+  first_seen_on: List<Text>,
+  covers: Int,
+}
+
+fn list_placeholders(_: SignedIn<Text>, request: Request, paging: Paging) -> Page<PlaceholderView> {
+  database.read(request, state => {
+    Page.of(state.placeholders.all().page(paging.from, paging.limit, (file, judgment) => {
+      PlaceholderView {
+        file,
+        judged_at: judgment.judged_at,
+        first_seen_on: [judgment.editions.0, judgment.editions.1],
+        covers: state.covers.count_by(it => it.file, file),
+      }
+    }))
   })
 }
 
