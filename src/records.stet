@@ -23,3 +23,9 @@ pub type Format = print | ebook | audio
 // `version` sets apart an edition whose contents differ, such as "abridged" or "3rd edition".
 pub data Edition { work: Id, language: Language, format: Format, version: Title? = none }
 pub Edition is Json { writes_null = true }
+
+// The codes for an undetermined, a mixed and an uncoded language don't say which one a book is in,
+// so two editions that share one of those may still differ.
+pub fn same_language(a: Edition, b: Edition) -> Bool {
+  a.language == b.language and a.language is not "und" | "mul" | "mis"
+}
