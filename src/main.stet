@@ -11,6 +11,7 @@ import server/saved_state
 import ./access
 import ./catalog
 import ./membership
+import ./serving
 import ./state { database, operator_role }
 import ./uploads
 
@@ -24,6 +25,7 @@ fn add_routes(edit router: http.Router<Text>) {
   membership.add_routes(edit router)
   catalog.add_routes(edit router)
   uploads.add_routes(edit router)
+  serving.add_routes(edit router)
   router.health("/healthz", () => true)
 }
 

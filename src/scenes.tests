@@ -2,7 +2,7 @@
 import codec
 import json
 import sha256
-import server/scenarios { Reply, TestClient, as_user }
+import server/scenarios { Reply, TestClient, anonymous, as_user }
 import ./main
 
 const operator_token = "the-operator's-long-token"
@@ -87,4 +87,16 @@ pub fn remove_cover(source: TestClient, edition: Str, file: [u8]) {
 pub fn new_book(id: Str, series: Text? = none) {
   new_work(id, series)
   new_edition(id, id)
+}
+
+pub fn get_cover(library: Str, edition: Str) -> Reply {
+  anonymous().get("/libraries/{library}/editions/{edition}/cover")
+}
+
+// Returns the file that a library's readers are sent for an edition, or none if it has no cover.
+pub fn shown(library: Str, edition: Str) -> List<u8>? {
+  reply = get_cover(library, edition)
+  if reply.status() == 200 { return reply.bytes() }
+  expect reply.status() == 404 and reply.text_at("error") == "no_cover"
+  none
 }

@@ -1,0 +1,85 @@
+// The public routes, which a library's catalog pages use to show covers.
+import error
+import format { Flat }
+import json { Json }
+import streams
+import server/attachments { File }
+import server/blobs
+import server/http { Anyone, Request, Response }
+import server/verbs { Verbs }
+import ./choice
+import ./labels { Label, label_for }
+import ./names { FileHash, Id }
+import ./state { database, State }
+
+pub fn add_routes(edit router: http.Router<Text>) {
+  // Each library's catalog is on a site of its own, and these show nothing that's private.
+  router.any_origin(group => {
+    group.stream("GET /libraries/:library/editions/:edition/cover", send_cover)
+    group.read("GET /libraries/:library/editions/:edition/label", show_label)
+  })
+}
+
+data Served { file: File, label: Label }
+
+fn served_for(state: State, library: Str, edition: Str) -> Served {
+  wanted = error.found(choice.wanted_by(state, library, edition))
+  chosen =
+    choice.choose(state, wanted) else fail error.new(404, "no cover is eligible", code: "no_cover")
+  Served { file: chosen.cover.file, label: label_for(wanted, chosen) }
+}
+
+// A page that has a label names its cover by these, so that it never shows another under that
+// label.
+data Expected is http.Query { from: Id? = none, file: FileHash? = none }
+
+fn Expected.allows(self, label: Label) -> Bool {
+  (@from is none or @from == label.edition) and (@file is none or @file == label.file)
+}
+
+fn send_cover(
+  _: Anyone,
+  edit out: http.Stream,
+  request: Request,
+  library: Id,
+  edition: Id,
+  expected: Expected,
+) {
+  Served { file, label } = database.read(request, state => served_for(state, library, edition))
+  if not expected.allows(label) {
+    fail error.new(404, "another cover is chosen now", code: "changed")
+  }
+
+  // The library's own senders tag a file by its bytes alone. A cache would then keep an old label
+  // when the same file went from exact to borrowed.
+  version = http.Version { tag: "{label.edition}.{label.source}.{label.file}" }
+  condition = request.check_preconditions(version)
+  if condition is not :full {
+    return out.send(condition.empty_response(version).header("cache-control", "no-cache"))
+  }
+
+  head = headers_for(label).header("etag", version.etag())
+  if not out.start_response(head, file.blob.size) { return }
+  blobs.read(database.upload_folder(), file.blob, 0, file.blob.size, chunk => {
+    if not out.write(chunk) { fail streams.StopEarly.stop_early }
+  })
+}
+
+// A cache has to ask before each use, or it would go on showing a file that has since been judged a
+// placeholder.
+fn headers_for(label: Label) -> Response {
+  http.user_file(label.media_type, [])
+    .header("cache-control", "no-cache")
+    .header("cover-match", label.match.name)
+    .header("cover-edition", label.edition)
+    .header("cover-source", label.source)
+    .header("access-control-expose-headers", "cover-match, cover-edition, cover-source")
+}
+
+data LabelView is Json { label: Flat<Label>, image: Text }
+
+fn show_label(_: Anyone, request: Request, library: Id, edition: Id) -> Response {
+  label = database.read(request, state => served_for(state, library, edition).label)
+  image = "/libraries/{library}/editions/{edition}/cover?from={label.edition}&file={label.file}"
+  http.json_of(200, LabelView { label: Flat(label), image }).header("cache-control", "no-cache")
+}

@@ -1,0 +1,112 @@
+import server/scenarios { Reply, anonymous }
+import ./scenes {
+  art, get_cover, hash_of, new_book, new_cover, new_edition, new_library, new_series, new_supplier,
+  remove_cover, shown, with_server,
+}
+
+with scenarios
+
+fn get_label(edition: Str) -> Reply { anonymous().get("/libraries/york/editions/{edition}/label") }
+
+test "a borrowed cover is labeled, and gives way to the edition's own, however small" {
+  with_server(() => {
+    york = new_library("york")
+    new_book("emma")
+    new_edition("emma-2", "emma")
+    expect shown("york", "emma") is none and get_label("emma").text_at("error") == "no_cover"
+
+    new_cover(york, "emma-2", art("large", 2000, 3000))
+    borrowed = get_cover("york", "emma")
+    expect borrowed.bytes() == art("large", 2000, 3000)
+    expect borrowed.header("content-type") == "image/gif"
+    expect borrowed.header("cover-match") == "borrowed"
+      and borrowed.header("cover-edition") == "emma-2"
+    expect get_label("emma").text_at("match") == "borrowed"
+    expect get_label("emma").text_at("caption") == "Cover from another edition"
+
+    new_cover(york, "emma", art("small", 50, 75))
+    expect shown("york", "emma") == art("small", 50, 75)
+    expect get_cover("york", "emma").header("cover-match") == "exact"
+    expect get_label("emma").text_at("match") == "exact"
+      and get_label("emma").json_at("caption") == "null"
+  })
+}
+
+test "a series shares artwork, but its works don't borrow each other's covers" {
+  with_server(() => {
+    york = new_library("york")
+    new_series("discworld")
+    for id in ["mort", "eric", "jingo"] { new_book(id, series: "discworld") }
+    for id in ["mort", "eric"] { new_cover(york, id, art("turtle")) }
+    expect shown("york", "mort") == art("turtle") and shown("york", "eric") == art("turtle")
+    expect shown("york", "jingo") is none
+  })
+}
+
+test "a file stops being served once it's judged a placeholder, even to a client that has its link" {
+  with_server(() => {
+    (_, acme) = (new_library("york"), new_supplier("acme"))
+    for id in ["emma", "mort"] { new_book(id) }
+    new_edition("emma-2", "emma")
+    new_cover(acme, "emma", art("blank"))
+    new_cover(acme, "emma-2", art("real"))
+    (first, link) = (get_cover("york", "emma"), get_label("emma").text_at("image"))
+    expect first.header("cache-control") == "no-cache"
+      and anonymous().get(link).bytes() == art("blank")
+    cache = anonymous().with_header("if-none-match", first.header("etag"))
+    expect cache.get(link).status() == 304
+
+    new_cover(acme, "mort", art("blank"))
+    expect shown("york", "mort") is none
+    expect cache.get(link).text_at("error") == "changed"
+    expect cache.get("/libraries/york/editions/emma/cover").bytes() == art("real")
+
+    remove_cover(acme, "mort", art("blank"))
+    expect shown("york", "emma") == art("real")
+  })
+}
+
+test "an exact cover's link and tag don't outlast it, even if the same file is then borrowed" {
+  with_server(() => {
+    york = new_library("york")
+    new_book("emma")
+    new_edition("emma-2", "emma")
+    for id in ["emma", "emma-2"] { new_cover(york, id, art("bonnet")) }
+    (tag, link) = (get_cover("york", "emma").header("etag"), get_label("emma").text_at("image"))
+
+    remove_cover(york, "emma", art("bonnet"))
+    expect anonymous().get(link).status() == 404
+    again = anonymous().with_header("if-none-match", tag).get("/libraries/york/editions/emma/cover")
+    expect again.bytes() == art("bonnet") and again.header("cover-match") == "borrowed"
+  })
+}
+
+test "between covers of one size, the source with fewer placeholders wins" {
+  with_server(() => {
+    (york, acme) = (new_library("york"), new_supplier("acme"))
+    for id in ["emma", "mort", "dune"] { new_book(id) }
+    new_cover(acme, "emma", art("acme's"))
+    new_cover(york, "emma", art("york's"))
+    expect shown("york", "emma") == art("acme's")
+
+    for id in ["mort", "dune"] { new_cover(acme, id, art("blank")) }
+    expect get_label("emma").text_at("file") == hash_of(art("york's"))
+  })
+}
+
+test "only a library has covers served, and any site's page may fetch them" {
+  with_server(() => {
+    (_, acme) = (new_library("york"), new_supplier("acme"))
+    new_book("emma")
+    new_cover(acme, "emma", art("emma"))
+    for (library, edition) in [("acme", "emma"), ("hull", "emma"), ("york", "mort")] {
+      expect get_cover(library, edition).text_at("error") == "not_found"
+    }
+
+    page = anonymous().with_header("origin", "https://catalog.example")
+    for part in ["cover", "label"] {
+      reply = page.get("/libraries/york/editions/emma/{part}")
+      expect reply.status() == 200 and reply.header("access-control-allow-origin") == "*"
+    }
+  })
+}
