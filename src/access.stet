@@ -26,6 +26,17 @@ pub Uploader is verbs.Caller<Text> {
   }
 }
 
+// Someone with a library's key. Their id is the library's.
+pub check Librarian { pub by: SignedIn<Text> }
+
+pub Librarian is verbs.Caller<Text> {
+  checks = ["librarian"]
+  fn admit(take by: SignedIn<Text>, _given: (), edit _tx: verbs.NoDatabase) -> Librarian {
+    if by.role != librarian_role { fail error.forbidden("only a library can do that") }
+    Librarian { by }
+  }
+}
+
 pub fn permit_withdrawal(tx: Tx, source: Str) {
   if tx.user_id != source and tx.role != operator_role {
     fail error.forbidden("only its uploader or the operator can withdraw a cover")

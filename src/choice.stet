@@ -1,13 +1,12 @@
 // Chooses a library's cover for an edition. Nothing is cached, so a new judgment, policy or
 // override applies to the very next request.
-import ./policies { Policy }
 import ./ranking { Candidate, Wanted }
 import ./state { State }
 
 // Returns none unless both the library and the edition exist.
 pub fn wanted_by(state: State, library: Str, edition_id: Str) -> Wanted? {
   if state.members.get(library)?.kind != :library { return none }
-  Wanted { edition_id, edition: try state.editions.get(edition_id), policy: Policy {} }
+  Wanted { edition_id, edition: try state.editions.get(edition_id), policy: state.policy(library) }
 }
 
 // Returns the covers of every edition of the wanted work.

@@ -11,6 +11,7 @@ import server/saved_state
 import ./access
 import ./catalog
 import ./membership
+import ./overrides
 import ./serving
 import ./state { database, operator_role }
 import ./uploads
@@ -26,6 +27,7 @@ fn add_routes(edit router: http.Router<Text>) {
   catalog.add_routes(edit router)
   uploads.add_routes(edit router)
   serving.add_routes(edit router)
+  overrides.add_routes(edit router)
   router.health("/healthz", () => true)
 }
 

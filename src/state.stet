@@ -6,6 +6,7 @@ import server/saved_state { Tx }
 import server/store
 import ./names { Title }
 import ./pictures { Picture }
+import ./policies { Policy }
 import ./records { Edition, Series, Work }
 
 const max_records_per_member = 2_000_000
@@ -71,6 +72,9 @@ pub type State {
   pub covers: store.Table<CoverKey, Cover, store.InMemory, CoverIndexes> = store.Table(),
   pub placeholders: store.Table<Text, Judgment> = store.Table(),      // by file
   pub track_records: store.Table<Text, TrackRecord> = store.Table(),  // by source
+
+  // Each of these rows belongs to the library that its key begins with.
+  pub policies: store.Table<Text, Policy> = store.Table(),
 }
 
 pub State is store.Tables
@@ -87,6 +91,8 @@ pub fn State.work(self, id: Str) -> Work { @works.get(id) else panic("a work is 
 pub fn State.editions_of(self, work: Str) -> List<Text> {
   @editions.all_with_key(it => it.work, work).keys()
 }
+
+pub fn State.policy(self, library: Str) -> Policy { @policies.get(library) else Policy {} }
 
 pub fn State.track_record(self, source: Str) -> TrackRecord {
   @track_records.get(source) else TrackRecord {}
@@ -121,6 +127,7 @@ pub State is saved_state.Stored {
       covers,
       placeholders,
       track_records: _,
+      policies,
     } = after
 
     is_operator = tx.role == operator_role
@@ -144,6 +151,10 @@ pub State is saved_state.Stored {
       "a placeholder's judgment is never changed or removed",
       placeholders.all_old_rows(before.placeholders, _ => false),
     )
+
+    only_own_overrides =
+      policies.all_changes(before.policies, (library, _, _) => library == tx.user_id)
+    tx.guard_rule("only a library changes its policy and overrides", only_own_overrides)
 
     // A request may break the rules below. They have messages, so it then gets 409.
     tx.guard_rule(

@@ -87,3 +87,8 @@ test "a work has at most 20,000 covers, however it gains them" {
 test "a judgment can't be removed" {
   expect not is_allowed("york", state => state.placeholders.remove("blank"))
 }
+
+test "a library can't change another's policy or overrides" {
+  (user, is_own) = each(("york", true), ("hull", false))
+  expect is_allowed(user, state => state.policies.put("york", Policy {})) == is_own
+}
