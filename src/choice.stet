@@ -6,7 +6,12 @@ import ./state { State }
 // Returns none unless both the library and the edition exist.
 pub fn wanted_by(state: State, library: Str, edition_id: Str) -> Wanted? {
   if state.members.get(library)?.kind != :library { return none }
-  Wanted { edition_id, edition: try state.editions.get(edition_id), policy: state.policy(library) }
+  Wanted {
+    library,
+    edition_id,
+    edition: try state.editions.get(edition_id),
+    policy: state.policy(library),
+  }
 }
 
 // Returns the covers of every edition of the wanted work.
@@ -22,6 +27,8 @@ pub fn candidates(state: State, wanted: Wanted) -> List<Candidate> {
         cover,
         track_record: state.track_record(source),
         is_placeholder: state.placeholders.has(cover.file.sha256),
+        verdict: state.rulings.get((wanted.library, cover.file.sha256))
+          ?.verdict_for(wanted.edition.work),
       })
     }
   }

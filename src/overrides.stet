@@ -1,15 +1,24 @@
 // The routes by which a librarian changes what their own library shows. No path names the library,
 // since it's always the caller's.
 import error
+import format { Flat }
+import json { Json }
 import server/http { Patch, Request, Response }
 import server/verbs { Verbs }
 import ./access { Librarian }
-import ./policies { Policy }
+import ./names { FileHash }
+import ./paging { Page, Paging }
+import ./policies { Policy, Ruling }
 import ./state { database, State }
 
 pub fn add_routes(edit router: http.Router<Text>) {
   router.read("GET /library/policy", show_policy)
   router.write("PATCH /library/policy", change_policy)
+  router.read("GET /library/rulings", list_rulings)
+
+  // allow(mass-assignment): a librarian may set every field.
+  router.write("PUT /library/rulings/:file", set_ruling)
+  router.write("DELETE /library/rulings/:file", remove_ruling)
 }
 
 // ## The policy
@@ -32,4 +41,42 @@ fn check_sources(state: State, field: Str, sources: [Text]) {
   if not sources.all(source => state.members.has(source)) {
     fail error.with_field(error.bad_request("must list only members", code: "unknown"), field)
   }
+}
+
+// ## Rulings on files
+
+data RulingView is Json { file: Text, ruling: Flat<Ruling> }
+
+fn list_rulings(librarian: Librarian, request: Request, paging: Paging) -> Page<RulingView> {
+  database.read(request, state => {
+    rulings = state.rulings.all().under(librarian.by.id)
+    Page.of(rulings.page(paging.from, paging.limit, ((_, file), ruling) => {
+      RulingView { file, ruling: Flat(ruling) }
+    }))
+  })
+}
+
+// Any file can be blocked, even before it's uploaded. But a file can't be cleared in advance, since
+// the librarian wouldn't know of the books on which it's later seen.
+fn set_ruling(librarian: Librarian, request: Request, file: FileHash, ruling: Ruling) -> Response {
+  database.write(request, librarian.by, (state, tx) => {
+    if ruling.works is some(works) and not works.all(work => state.works.has(work)) {
+      fail error.with_field(error.bad_request("must list only works", code: "unknown"), "works")
+    }
+
+    if ruling.verdict is :cleared and not state.placeholders.has(file) {
+      fail error.conflict("that file hasn't been judged a placeholder", code: "not_a_placeholder")
+    }
+
+    state.rulings.put((tx.user_id, file), ruling)
+    http.json_of(200, RulingView { file, ruling: Flat(ruling) })
+  })
+}
+
+fn remove_ruling(librarian: Librarian, request: Request, file: FileHash) -> Response {
+  database.write(request, librarian.by, (state, tx) => {
+    if not state.rulings.has((tx.user_id, file)) { fail error.not_found() }
+    state.rulings.remove((tx.user_id, file))
+    http.empty(204)
+  })
 }

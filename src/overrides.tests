@@ -1,6 +1,7 @@
 import server/scenarios
 import ./scenes {
-  art, new_book, new_cover, new_edition, new_library, new_supplier, operator, shown, with_server,
+  art, hash_of, rule_on, new_book, new_cover, new_edition, new_library, new_supplier, operator,
+  shown, with_server,
 }
 
 with scenarios
@@ -39,5 +40,62 @@ test "a policy prefers and blocks sources, which have to be members" {
 
     expect york.patch("/library/policy", `{"min_width":0}`).status() == 400
     for other in [acme, operator()] { expect other.patch("/library/policy", `{}`).status() == 403 }
+  })
+}
+
+test "a cleared placeholder is served for that library alone, until the ruling is removed" {
+  with_server(() => {
+    (york, hull, acme) = (new_library("york"), new_library("hull"), new_supplier("acme"))
+    for id in ["emma", "mort"] { new_book(id) }
+    new_cover(acme, "emma", art("blank"))
+    expect rule_on(york, art("blank"), `{"verdict":"cleared"}`).text_at("error")
+      == "not_a_placeholder"
+
+    new_cover(acme, "mort", art("blank"))
+    for other in [acme, operator()] {
+      expect rule_on(other, art("blank"), `{"verdict":"cleared"}`).status() == 403
+    }
+
+    expect rule_on(york, art("blank"), `{"verdict":"cleared","note":"A house style"}`).status()
+      == 200
+    expect shown("york", "emma") == art("blank") and shown("hull", "emma") is none
+    expect york.get("/library/rulings").text_at("items.0.note") == "A house style"
+    expect hull.get("/library/rulings").int_at("items.size") == 0
+
+    path = "/library/rulings/{hash_of(art("blank"))}"
+    expect hull.delete(path).status() == 404 and shown("york", "emma") == art("blank")
+    expect york.delete(path).status() == 204 and shown("york", "emma") is none
+  })
+}
+
+test "a real cover that was also sent for the wrong book can be cleared for the right one" {
+  with_server(() => {
+    york = new_library("york")
+    for id in ["emma", "mort"] { new_book(id) }
+    for id in ["emma", "mort"] { new_cover(york, id, art("emma")) }
+    for works in ["[]", `["ema"]`] {
+      expect rule_on(york, art("emma"), "\{\"verdict\":\"cleared\",\"works\":{works}}")
+          .text_at("field")
+        == "works"
+    }
+
+    expect rule_on(york, art("emma"), `{"verdict":"cleared","works":["emma"]}`).status() == 200
+    expect shown("york", "emma") == art("emma") and shown("york", "mort") is none
+
+    // Blocking it for one work doesn't clear it for the rest.
+    expect rule_on(york, art("emma"), `{"verdict":"blocked","works":["mort"]}`).status() == 200
+    expect shown("york", "emma") is none
+  })
+}
+
+test "a blocked file gives way to the next cover, for that library alone" {
+  with_server(() => {
+    (york, hull) = (new_library("york"), new_library("hull"))
+    new_book("emma")
+    new_edition("emma-2", "emma")
+    expect rule_on(york, art("blurred"), `{"verdict":"blocked"}`).status() == 200
+    new_cover(hull, "emma", art("blurred"))
+    new_cover(hull, "emma-2", art("sharp"))
+    expect shown("york", "emma") == art("sharp") and shown("hull", "emma") == art("blurred")
   })
 }

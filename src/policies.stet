@@ -1,6 +1,6 @@
-// A library's policy: which covers it accepts, and whose it prefers.
+// A library's policy, which says which covers it accepts, and its rulings on single files.
 import json { Json }
-import ./names { Id }
+import ./names { Id, Title }
 import ./pictures { Side }
 
 pub type Sources = List<Id> where it.size <= 200, "must have at most 200 members"
@@ -18,3 +18,18 @@ pub data Policy {
 }
 
 pub Policy is Json
+
+// A librarian clears a file that was wrongly judged a placeholder, and blocks one that's unwanted,
+// such as a placeholder that's on only one book so far.
+pub type Verdict = cleared | blocked
+
+pub type Works = List<Id> where 1 <= it.size <= 200, "must have 1 to 200 works"
+
+// With `works`, the ruling is only for those works' editions. That suits a real cover which was
+// also uploaded for the wrong book.
+pub data Ruling { verdict: Verdict, works: Works? = none, note: Title? = none }
+pub Ruling is Json { writes_null = true }
+
+pub fn Ruling.verdict_for(self, work: Str) -> Verdict? {
+  if @works is some(works) and not works.has(work) { none } else { @verdict }
+}

@@ -1,11 +1,11 @@
 // Decides which covers a library may show for an edition, and which of those is best.
 import json { Json }
-import ./policies { Policy }
+import ./policies { Policy, Verdict }
 import ./records { Edition, same_language }
 import ./state { Cover, TrackRecord }
 
-// The edition that needs a cover, and the policy of the library that will show it.
-pub data Wanted { edition_id: Text, edition: Edition, policy: Policy }
+// The edition that needs a cover, and the library that will show it.
+pub data Wanted { library: Text, edition_id: Text, edition: Edition, policy: Policy }
 
 // A cover, with all that's needed to judge it. The edition is the one that it was uploaded for.
 pub data Candidate {
@@ -15,6 +15,7 @@ pub data Candidate {
   cover: Cover,
   track_record: TrackRecord = TrackRecord {},
   is_placeholder: Bool = false,
+  verdict: Verdict? = none,  // the library's ruling on this file, if it has one for this work
 }
 
 pub fn Candidate.is_borrowed(self, wanted: Wanted) -> Bool { @edition_id != wanted.edition_id }
@@ -22,7 +23,8 @@ pub fn Candidate.is_borrowed(self, wanted: Wanted) -> Bool { @edition_id != want
 // ## Which covers are eligible
 
 pub table Refusal | sentence: Str {
-  placeholder     | "The same file has been seen on unrelated books."
+  placeholder     | "The same file has been seen on unrelated books, and the library hasn't cleared it."
+  blocked_file    | "The library has blocked this file."
   blocked_source  | "The library's policy blocks its source."
   too_small       | "It's smaller than the library's policy allows."
   no_borrowing    | "The library's policy doesn't allow borrowed covers."
@@ -37,7 +39,8 @@ pub Refusal is Json
 // Returns none if the cover is eligible.
 pub fn refusal(wanted: Wanted, candidate: Candidate) -> Refusal? {
   (policy, picture) = (wanted.policy, candidate.cover.picture)
-  if candidate.is_placeholder { return :placeholder }
+  if candidate.is_placeholder and candidate.verdict != :cleared { return :placeholder }
+  if candidate.verdict == :blocked { return :blocked_file }
   if policy.blocked_sources.has(candidate.source) { return :blocked_source }
   if picture.width < policy.min_width or picture.height < policy.min_height { return :too_small }
   if not candidate.is_borrowed(wanted) { return none }

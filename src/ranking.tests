@@ -6,7 +6,7 @@ const french = Edition { ..english, language: "fre" }
 const lenient = Policy { borrows_other_languages: true, borrows_other_formats: true }
 
 fn wanting(policy: Policy = Policy {}, edition: Edition = english) -> Wanted {
-  Wanted { edition_id: "own", edition, policy }
+  Wanted { library: "york", edition_id: "own", edition, policy }
 }
 
 fn offer(

@@ -100,3 +100,7 @@ pub fn shown(library: Str, edition: Str) -> List<u8>? {
   expect reply.status() == 404 and reply.text_at("error") == "no_cover"
   none
 }
+
+pub fn rule_on(librarian: TestClient, file: [u8], ruling: Str) -> Reply {
+  librarian.put("/library/rulings/{hash_of(file)}", ruling)
+}

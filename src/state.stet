@@ -6,10 +6,11 @@ import server/saved_state { Tx }
 import server/store
 import ./names { Title }
 import ./pictures { Picture }
-import ./policies { Policy }
+import ./policies { Policy, Ruling }
 import ./records { Edition, Series, Work }
 
 const max_records_per_member = 2_000_000
+const max_rulings_per_library = 100_000
 const max_editions_per_work = 5_000
 const max_covers_per_work = 20_000  // One request may have to weigh them all.
 const max_covers_per_edition_and_source = 10
@@ -75,6 +76,7 @@ pub type State {
 
   // Each of these rows belongs to the library that its key begins with.
   pub policies: store.Table<Text, Policy> = store.Table(),
+  pub rulings: store.Table<(Text, Text), Ruling> = store.Table(),  // by library and file
 }
 
 pub State is store.Tables
@@ -128,6 +130,7 @@ pub State is saved_state.Stored {
       placeholders,
       track_records: _,
       policies,
+      rulings,
     } = after
 
     is_operator = tx.role == operator_role
@@ -152,8 +155,10 @@ pub State is saved_state.Stored {
       placeholders.all_old_rows(before.placeholders, _ => false),
     )
 
-    only_own_overrides =
-      policies.all_changes(before.policies, (library, _, _) => library == tx.user_id)
+    only_own_overrides = policies.all_changes(
+      before.policies,
+      (library, _, _) => library == tx.user_id,
+    ) and rulings.all_changes(before.rulings, ((library, _), _, _) => library == tx.user_id)
     tx.guard_rule("only a library changes its policy and overrides", only_own_overrides)
 
     // A request may break the rules below. They have messages, so it then gets 409.
@@ -165,6 +170,12 @@ pub State is saved_state.Stored {
         count => count <= max_records_per_member,
       ),
       message: "You have added too many records.",
+    )
+
+    tx.guard_rule(
+      "a library's rulings are within the quota",
+      rulings.count_under(tx.user_id) <= max_rulings_per_library,
+      message: "You have too many rulings.",
     )
 
     tx.guard_rule(

@@ -2,6 +2,7 @@
 // would notice if a rule were weakened or removed.
 
 const emma = Work { title: "Emma" }
+const cleared = Ruling { verdict: :cleared }
 const printing = Edition { work: "emma", language: "eng", format: :print }
 
 fn cover(number: Int) -> Cover {
@@ -91,4 +92,13 @@ test "a judgment can't be removed" {
 test "a library can't change another's policy or overrides" {
   (user, is_own) = each(("york", true), ("hull", false))
   expect is_allowed(user, state => state.policies.put("york", Policy {})) == is_own
+  expect is_allowed(user, state => state.rulings.put(("york", "blank"), cleared)) == is_own
+}
+
+test "a library has at most 100,000 rulings" {
+  var full = sample()
+  for i in 1..100_000 { full.rulings.put(("york", "{i}"), cleared) }
+  expect is_allowed_after(full, "york", state => state.rulings.put(("york", "a"), cleared))
+  full.rulings.put(("york", "a"), cleared)
+  expect not is_allowed_after(full, "york", state => state.rulings.put(("york", "b"), cleared))
 }
