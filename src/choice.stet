@@ -11,6 +11,7 @@ pub fn wanted_by(state: State, library: Str, edition_id: Str) -> Wanted? {
     edition_id,
     edition: try state.editions.get(edition_id),
     policy: state.policy(library),
+    pinned_file: state.pins.get((library, edition_id)),
   }
 }
 

@@ -6,7 +6,8 @@ import json { Json }
 import server/http { Patch, Request, Response }
 import server/verbs { Verbs }
 import ./access { Librarian }
-import ./names { FileHash }
+import ./choice
+import ./names { FileHash, Id }
 import ./paging { Page, Paging }
 import ./policies { Policy, Ruling }
 import ./state { database, State }
@@ -19,6 +20,9 @@ pub fn add_routes(edit router: http.Router<Text>) {
   // allow(mass-assignment): a librarian may set every field.
   router.write("PUT /library/rulings/:file", set_ruling)
   router.write("DELETE /library/rulings/:file", remove_ruling)
+  router.read("GET /library/pins", list_pins)
+  router.write("PUT /library/pins/:edition", set_pin)
+  router.write("DELETE /library/pins/:edition", remove_pin)
 }
 
 // ## The policy
@@ -77,6 +81,43 @@ fn remove_ruling(librarian: Librarian, request: Request, file: FileHash) -> Resp
   database.write(request, librarian.by, (state, tx) => {
     if not state.rulings.has((tx.user_id, file)) { fail error.not_found() }
     state.rulings.remove((tx.user_id, file))
+    http.empty(204)
+  })
+}
+
+// ## Pins
+
+data NewPin is Json { file: FileHash }
+data PinView is Json { edition: Text, file: Text }
+
+fn list_pins(librarian: Librarian, request: Request, paging: Paging) -> Page<PinView> {
+  database.read(request, state => {
+    pins = state.pins.all().under(librarian.by.id)
+    Page.of(pins.page(paging.from, paging.limit, ((_, edition), file) => PinView { edition, file }))
+  })
+}
+
+// A pin only chooses among eligible covers. One that would have no effect is refused, which undoes
+// it.
+fn set_pin(librarian: Librarian, request: Request, edition: Id, pin: NewPin) -> Response {
+  database.write(request, librarian.by, (state, tx) => {
+    state.pins.put((tx.user_id, edition), pin.file)
+    wanted = error.found(choice.wanted_by(state, tx.user_id, edition))
+    if choice.choose(state, wanted)?.cover.file.sha256 != pin.file {
+      fail error.conflict(
+        "that file isn't an eligible cover, or is borrowed while the edition has its own",
+        code: "cannot_pin",
+      )
+    }
+
+    http.json_of(200, PinView { edition, file: pin.file })
+  })
+}
+
+fn remove_pin(librarian: Librarian, request: Request, edition: Id) -> Response {
+  database.write(request, librarian.by, (state, tx) => {
+    if not state.pins.has((tx.user_id, edition)) { fail error.not_found() }
+    state.pins.remove((tx.user_id, edition))
     http.empty(204)
   })
 }

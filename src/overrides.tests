@@ -1,6 +1,6 @@
 import server/scenarios
 import ./scenes {
-  art, hash_of, rule_on, new_book, new_cover, new_edition, new_library, new_supplier, operator,
+  art, pin, hash_of, rule_on, new_book, new_cover, new_edition, new_library, new_supplier, operator,
   shown, with_server,
 }
 
@@ -97,5 +97,45 @@ test "a blocked file gives way to the next cover, for that library alone" {
     new_cover(hull, "emma", art("blurred"))
     new_cover(hull, "emma-2", art("sharp"))
     expect shown("york", "emma") == art("sharp") and shown("hull", "emma") == art("blurred")
+  })
+}
+
+test "a pin puts a cover first for that library alone, until it's removed" {
+  with_server(() => {
+    (york, hull) = (new_library("york"), new_library("hull"))
+    new_book("emma")
+    new_cover(hull, "emma", art("large", 800, 1200))
+    new_cover(hull, "emma", art("small"))
+    expect pin(york, "emma", art("small")).status() == 200
+    expect shown("york", "emma") == art("small")
+      and shown("hull", "emma") == art("large", 800, 1200)
+
+    // A pin that's refused leaves the one before it.
+    expect pin(york, "emma", art("unknown")).text_at("error") == "cannot_pin"
+    expect pin(york, "mort", art("small")).status() == 404
+    expect york.get("/library/pins").int_at("items.size") == 1
+    expect york.get("/library/pins").text_at("items.0.file") == hash_of(art("small"))
+
+    expect hull.delete("/library/pins/emma").status() == 404
+    expect york.delete("/library/pins/emma").status() == 204
+    expect shown("york", "emma") == art("large", 800, 1200)
+  })
+}
+
+test "a pin neither keeps a borrowed cover ahead of an exact one, nor clears a placeholder" {
+  with_server(() => {
+    york = new_library("york")
+    for id in ["emma", "mort"] { new_book(id) }
+    new_edition("emma-2", "emma")
+    new_cover(york, "emma-2", art("borrowed"))
+    expect pin(york, "emma", art("borrowed")).status() == 200
+    new_cover(york, "emma", art("own"))
+    expect shown("york", "emma") == art("own")
+    expect pin(york, "emma", art("borrowed")).status() == 409
+
+    expect pin(york, "emma", art("own")).status() == 200
+    new_cover(york, "mort", art("own"))
+    expect shown("york", "emma") == art("borrowed")
+    expect pin(york, "emma", art("own")).status() == 409
   })
 }

@@ -5,7 +5,13 @@ import ./records { Edition, same_language }
 import ./state { Cover, TrackRecord }
 
 // The edition that needs a cover, and the library that will show it.
-pub data Wanted { library: Text, edition_id: Text, edition: Edition, policy: Policy }
+pub data Wanted {
+  library: Text,
+  edition_id: Text,
+  edition: Edition,
+  policy: Policy,
+  pinned_file: Text? = none,
+}
 
 // A cover, with all that's needed to judge it. The edition is the one that it was uploaded for.
 pub data Candidate {
@@ -65,6 +71,7 @@ fn refusal_to_borrow(policy: Policy, borrower: Edition, lender: Edition) -> Refu
 // Ranks are compared field by field, and the lower one is better.
 pub data Rank {
   is_borrowed: Bool,
+  is_unpinned: Bool,  // This comes second, so that not even a pin puts a borrowed cover first.
   is_other_language: Bool,
   negated_pixels: Int,
   source_preference: Int,
@@ -79,6 +86,7 @@ pub fn rank(wanted: Wanted, candidate: Candidate) -> Rank {
   (cover, preferred) = (candidate.cover, wanted.policy.preferred_sources)
   Rank {
     is_borrowed: candidate.is_borrowed(wanted),
+    is_unpinned: wanted.pinned_file != cover.file.sha256,
     is_other_language: not same_language(candidate.edition, wanted.edition),
     negated_pixels: -cover.picture.width * cover.picture.height,
     source_preference: preferred.find(candidate.source) else preferred.size,

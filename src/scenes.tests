@@ -104,3 +104,7 @@ pub fn shown(library: Str, edition: Str) -> List<u8>? {
 pub fn rule_on(librarian: TestClient, file: [u8], ruling: Str) -> Reply {
   librarian.put("/library/rulings/{hash_of(file)}", ruling)
 }
+
+pub fn pin(librarian: TestClient, edition: Str, file: [u8]) -> Reply {
+  librarian.put("/library/pins/{edition}", json.object().put("file", hash_of(file)).finish())
+}

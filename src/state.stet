@@ -4,7 +4,7 @@ import json { Json }
 import server/attachments { File }
 import server/saved_state { Tx }
 import server/store
-import ./names { Title }
+import ./names { FileHash, Title }
 import ./pictures { Picture }
 import ./policies { Policy, Ruling }
 import ./records { Edition, Series, Work }
@@ -77,6 +77,7 @@ pub type State {
   // Each of these rows belongs to the library that its key begins with.
   pub policies: store.Table<Text, Policy> = store.Table(),
   pub rulings: store.Table<(Text, Text), Ruling> = store.Table(),  // by library and file
+  pub pins: store.Table<(Text, Text), FileHash> = store.Table(),   // by library and edition
 }
 
 pub State is store.Tables
@@ -131,6 +132,7 @@ pub State is saved_state.Stored {
       track_records: _,
       policies,
       rulings,
+      pins,
     } = after
 
     is_operator = tx.role == operator_role
@@ -158,7 +160,9 @@ pub State is saved_state.Stored {
     only_own_overrides = policies.all_changes(
       before.policies,
       (library, _, _) => library == tx.user_id,
-    ) and rulings.all_changes(before.rulings, ((library, _), _, _) => library == tx.user_id)
+    )
+      and rulings.all_changes(before.rulings, ((library, _), _, _) => library == tx.user_id)
+      and pins.all_changes(before.pins, ((library, _), _, _) => library == tx.user_id)
     tx.guard_rule("only a library changes its policy and overrides", only_own_overrides)
 
     // A request may break the rules below. They have messages, so it then gets 409.

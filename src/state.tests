@@ -93,6 +93,7 @@ test "a library can't change another's policy or overrides" {
   (user, is_own) = each(("york", true), ("hull", false))
   expect is_allowed(user, state => state.policies.put("york", Policy {})) == is_own
   expect is_allowed(user, state => state.rulings.put(("york", "blank"), cleared)) == is_own
+  expect is_allowed(user, state => state.pins.put(("york", "emma-1"), "0".repeat(64))) == is_own
 }
 
 test "a library has at most 100,000 rulings" {
