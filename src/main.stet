@@ -10,6 +10,7 @@ import server/http
 import server/saved_state
 import ./access
 import ./catalog
+import ./explanations
 import ./membership
 import ./overrides
 import ./serving
@@ -28,6 +29,7 @@ fn add_routes(edit router: http.Router<Text>) {
   uploads.add_routes(edit router)
   serving.add_routes(edit router)
   overrides.add_routes(edit router)
+  explanations.add_routes(edit router)
   router.health("/healthz", () => true)
 }
 
