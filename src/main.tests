@@ -1,0 +1,146 @@
+// Tests of the whole server: what survives a failure, and who may use each route.
+import tasks
+import server/access_test { Customer }
+import server/request_search
+import server/scenarios { Reply, TestClient, power_loss, start, wait }
+import ./scenes {
+  art, hash_of, holder_of, issue_key, new_book, new_cover, new_edition, new_library, new_series,
+  new_supplier, operator, pin, remove_cover, rule_on, send_cover, shown, with_server,
+}
+
+with scenarios
+
+test "covers, judgments and overrides outlast a power failure" {
+  with_server(() => {
+    (york, hull) = (new_library("york"), new_library("hull"))
+    for id in ["emma", "mort"] { new_book(id) }
+    new_cover(york, "emma", art("blank"))
+    new_cover(hull, "mort", art("blank"))
+    expect rule_on(york, art("blank"), `{"verdict":"cleared"}`).status() == 200
+
+    // The copy on disk was York's, and Hull's cover still needs it.
+    remove_cover(york, "emma", art("blank"))
+    power_loss()
+    start([])
+    expect shown("york", "mort") == art("blank") and shown("hull", "mort") is none
+  })
+}
+
+// This runs many times, with a crash, a power loss, a full disk or a failed sync at each write and
+// sync in turn.
+test "whatever fails, an acknowledged upload is kept, and a placeholder is saved with its judgment" {
+  set_time_limit(120s)
+  with_server(() => {
+    (york, acme) = (new_library("york"), new_supplier("acme"))
+    for id in ["emma", "mort", "dune"] { new_book(id) }
+    new_cover(acme, "dune", art("blank"))
+    uploads = [("emma", art("emma")), ("mort", art("blank"))]
+    replies = simulate(() => tasks.map_index(2, i => send_cover(acme, uploads[i].0, uploads[i].1)))
+
+    if replies[0].end is :status(201) { expect shown("york", "emma") == art("emma") }
+    is_saved = york.get("/editions/mort/covers").int_at("items.size") == 1
+    if replies[1].end is :status(201) { expect is_saved }
+    expect shown("york", "mort") is none and (shown("york", "dune") is none) == is_saved
+
+    // A client that got no reply can't tell if its cover was saved, so it sends it again.
+    for (edition, file) in uploads { expect send_cover(acme, edition, file).status() is 200 | 201 }
+    expect shown("york", "emma") == art("emma")
+    expect york.get("/members").json_at("items.0").ends_with(`"covers":3,"placeholders":2}`)
+  })
+}
+
+test "an upload keeps its file when the only other cover with it is withdrawn at the same time" {
+  with_server(() => {
+    (york, acme) = (new_library("york"), new_supplier("acme"))
+    new_book("emma")
+    new_cover(acme, "emma", art("emma"))
+    simulate(only: [], () => {
+      _ = tasks.map_index(2, i => {
+        if i == 0 {
+          remove_cover(acme, "emma", art("emma"))
+        } else {
+          new_cover(york, "emma", art("emma"))
+        }
+      })
+    })
+
+    expect shown("york", "emma") == art("emma")
+  })
+}
+
+test "a key that's revoked while its upload is arriving saves nothing" {
+  with_server(() => {
+    york = new_library("york")
+    new_book("emma")
+    issued = issue_key("york")
+    statuses = tasks.map_index(2, i => {
+      if i == 0 {
+        return send_cover(holder_of(issued, "spare").with_slow_body(4s), "emma", art("a")).status()
+      }
+
+      wait(1s)
+      operator().delete("/members/york/keys/{issued.text_at("id")}").status()
+    })
+
+    expect statuses == [401, 204] and york.get("/editions/emma/covers").int_at("items.size") == 0
+  })
+}
+
+// A customer is a library, with some of everything that a library can have.
+fn set_up_customer(name: Str) -> Customer {
+  librarian = new_library(name)
+  (book, other, blank) = ("{name}-book", "{name}-other", art("{name}'s blank"))
+  new_series("{name}-series")
+  new_book(book, series: "{name}-series")
+  new_book(other)
+  new_cover(librarian, book, art(name))
+  for id in [book, other] { new_cover(librarian, id, blank) }
+  expect rule_on(librarian, blank, "\{\"verdict\":\"cleared\",\"note\":\"{name}'s note\"}").status()
+    == 200
+  expect pin(librarian, book, art(name)).status() == 200
+  expect librarian.patch("/library/policy", "\{\"preferred_sources\":[\"{name}\"]}").status() == 200
+
+  issued = issue_key(name)
+  revoke = operator().new_request("DELETE", "/members/{name}/keys/{issued.text_at("id")}", "")
+  Customer {
+    people: [librarian],
+    staff: [operator()],
+    staff_only: [
+      "POST /members",
+      "/members/:member/*",
+      "PATCH /series/:id",
+      "PATCH /works/:id",
+      "PATCH /editions/:id",
+    ],
+    leavers: [(holder_of(issued, "{name}'s spare"), revoke)],
+  }
+}
+
+// The catalog and its covers are shared, so any member can read them and add to them. What's kept
+// apart is each library's policy and overrides, and the right to withdraw a cover.
+test "each route keeps libraries apart" {
+  set_time_limit(5m)
+  access_test.run(with_server, set_up_customer, [
+    :shared("GET /members"),
+    :shared("GET /series/:id"),
+    :shared("GET /works/*"),
+    :shared("GET /editions/*"),
+    :shared("GET /files/:file/covers"),
+    :shared("GET /placeholders"),
+    :shared("GET /libraries/*"),
+    :shared("GET /library/explanations/:edition"),
+    :shared_input("POST /works", "series"),
+    :shared_input("POST /editions", "work"),
+    :shared_input("POST /editions/:edition/covers", "edition"),
+    :shared_input("PUT /library/pins/:edition", "edition"),
+    :shared_input("PUT /library/pins/:edition", "file"),
+    :shared("PUT /library/rulings/:file"),  // It names a shared file and works.
+    :shared("PATCH /library/policy"),       // It names other members as sources.
+  ])
+}
+
+// This sends thousands of generated requests, and fails if one breaks a rule in state.stet, causes
+// a panic or gets a 500.
+test "no sequence of requests breaks a rule" (seed: request_search.Seed) {
+  request_search.run(with_server, seed, set_up_customer)
+}
