@@ -109,6 +109,13 @@ fn put_edition(edit state: State, id: Id, edition: Edition) {
     fail error.with_field(error.bad_request("isn't in the catalog", code: "unknown"), "work")
   }
 
+  // An edition takes its covers with it to another work.
+  if state.editions.get(id) is some(previous) {
+    cover_count = state.covers.count_under(id)
+    state.adjust_cover_count(previous.work, -cover_count)
+    state.adjust_cover_count(edition.work, cover_count)
+  }
+
   state.editions.put(id, edition)
 }
 

@@ -17,16 +17,14 @@ pub fn add(
   if state.covers.has(key) { return false }
 
   // Identical uploads share the first one's copy on disk.
-  earlier = state.covers.all_with_key(it => it.file, file.sha256).limit(1).values()
-  state.covers.insert(key, Cover {
-    file: earlier.first()?.file else file,
-    picture,
-    uploaded_at: now,
-  })
+  earlier = state.covers.all_with_key(it => it.file, file.sha256).limit(1).to_list()
+  stored = earlier.first()?.1.file else file
+  state.covers.insert(key, Cover { file: stored, picture, uploaded_at: now })
+  adjust_counts(edit state, key, 1)
+  if earlier.first() is some(((other, _, _), _)) {
+    placeholders.review_pair(edit state, file.sha256, other, edition, now)
+  }
 
-  was_placeholder = state.placeholders.has(file.sha256)
-  state.adjust_track_record(source, covers: 1, placeholders: if was_placeholder { 1 } else { 0 })
-  placeholders.review_file(edit state, file.sha256, edition, now)
   true
 }
 
@@ -34,9 +32,16 @@ pub fn add(
 pub fn withdraw(edit state: State, key: CoverKey) -> Bool {
   if not state.covers.has(key) { return false }
   state.covers.remove(key)
-
-  (_, source, file) = key
-  was_placeholder = state.placeholders.has(file)
-  state.adjust_track_record(source, covers: -1, placeholders: if was_placeholder { -1 } else { 0 })
+  adjust_counts(edit state, key, -1)
   true
+}
+
+fn adjust_counts(edit state: State, key: CoverKey, by: Int) {
+  (edition, source, file) = key
+  state.adjust_cover_count(state.edition(edition).work, by)
+  state.adjust_track_record(
+    source,
+    covers: by,
+    placeholders: if state.placeholders.has(file) { by } else { 0 },
+  )
 }

@@ -4,18 +4,15 @@
 import ./records { are_related }
 import ./state { Judgment, State }
 
-// Judges a file that's on `edition`, which has just been given it or been regrouped.
-pub fn review_file(edit state: State, file: Str, edition: Str, now: Moment) {
+// Judges a file by two of the editions that have it. Until a file is judged, all of its editions
+// are related to each other, so `established` stands for all but the one that's new or was
+// regrouped.
+pub fn review_pair(edit state: State, file: Str, established: Str, changed: Str, now: Moment) {
   if state.placeholders.has(file) { return }
+  (one, other) = (state.edition(established).work, state.edition(changed).work)
+  if are_related(one, state.work(one), other, state.work(other)) { return }
 
-  // The file's covers on other works are all related to each other, or it would have been judged
-  // already. So any one of them stands for the rest.
-  work = state.edition(edition).work
-  other = edition_outside(state, file, work) else return
-  other_work = state.edition(other).work
-  if are_related(work, state.work(work), other_work, state.work(other_work)) { return }
-
-  state.placeholders.insert(file, Judgment { judged_at: now, editions: (other, edition) })
+  state.placeholders.insert(file, Judgment { judged_at: now, editions: (established, changed) })
   for (_, source, _) in state.covers.all_with_key(it => it.file, file).keys() {
     state.adjust_track_record(source, placeholders: 1)
   }
@@ -27,8 +24,9 @@ pub fn review_work(edit state: State, work: Str, now: Moment) {
   for edition in state.editions_of(work) {
     for (_, _, file) in state.covers.all().under(edition).keys() {
       if reviewed.has(file) { continue }
-      review_file(edit state, file, edition, now)
       reviewed.add(file)
+      established = edition_outside(state, file, work) else continue
+      review_pair(edit state, file, established, edition, now)
     }
   }
 }

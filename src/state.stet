@@ -71,6 +71,7 @@ pub type State {
   pub records_added: store.Table<Text, Size> = store.Table(),  // by member
 
   pub covers: store.Table<CoverKey, Cover, store.InMemory, CoverIndexes> = store.Table(),
+  pub cover_counts: store.Table<Text, Size> = store.Table(),          // by work
   pub placeholders: store.Table<Text, Judgment> = store.Table(),      // by file
   pub track_records: store.Table<Text, TrackRecord> = store.Table(),  // by source
 
@@ -93,6 +94,10 @@ pub fn State.work(self, id: Str) -> Work { @works.get(id) else panic("a work is 
 
 pub fn State.editions_of(self, work: Str) -> List<Text> {
   @editions.all_with_key(it => it.work, work).keys()
+}
+
+pub fn State.adjust_cover_count(edit self, work: Str, by: Int) {
+  @cover_counts.put(work, (@cover_counts.get(work) else 0) + by)
 }
 
 pub fn State.policy(self, library: Str) -> Policy { @policies.get(library) else Policy {} }
@@ -128,6 +133,7 @@ pub State is saved_state.Stored {
       editions,
       records_added,
       covers,
+      cover_counts,
       placeholders,
       track_records: _,
       policies,
@@ -200,17 +206,14 @@ pub State is saved_state.Stored {
       message: "You have too many covers for that edition.",
     )
 
-    // A work gains covers by an upload, or when an edition is moved to it.
     tx.guard_rule(
       "a work's covers are within the limit",
-      covers.all_changes(before.covers, ((edition, _, _), _, _) => after.fits_its_work(edition))
-        and editions.all_changes(before.editions, (edition, _, _) => after.fits_its_work(edition)),
+      cover_counts.all_new_values(
+        before.cover_counts,
+        count => count,
+        count => count <= max_covers_per_work,
+      ),
       message: "That work has too many covers.",
     )
   }
-}
-
-fn State.fits_its_work(self, edition: Str) -> Bool {
-  work = @editions.get(edition)?.work else return true
-  @editions_of(work).sum(id => @covers.count_under(id)) <= max_covers_per_work
 }

@@ -67,22 +67,9 @@ test "a member can't add or remove another's cover" {
   expect not is_allowed("hull", state => state.covers.put(key_of("emma-1", "york", 1), cover(1)))
 }
 
-test "a work has at most 20,000 covers, however it gains them" {
-  var full = sample()
-  shared = cover(0)
-  for i in 1..20_000 {
-    full.covers.put(("emma-1", "source {i}", shared.file.sha256), shared)
-  }
-
-  expect is_allowed_after(full, "york", state => state.editions.put("emma-2", printing))
-  expect not is_allowed_after(
-    full,
-    "york",
-    state => state.covers.put(key_of("emma-1", "york", 1), cover(1)),
-  )
-
-  full.covers.put(key_of("emma-2", "york", 1), cover(1))
-  expect not is_allowed_after(full, "york", state => state.editions.put("emma-2", printing))
+test "a work has at most 20,000 covers" {
+  expect is_allowed("york", state => state.adjust_cover_count("emma", 20_000))
+  expect not is_allowed("york", state => state.adjust_cover_count("emma", 20_001))
 }
 
 test "a judgment can't be removed" {

@@ -1,0 +1,155 @@
+#!/usr/bin/env python3
+"""Runs the built server at its limits: the largest picture, and a work with the most covers."""
+import hashlib
+import http.client
+import json
+import os
+import struct
+import subprocess
+import threading
+import time
+import zlib
+from concurrent.futures import ThreadPoolExecutor
+
+OPERATOR = "the-operator's-long-token"
+MAX_COVER_BYTES = 10 << 20
+MAX_EDITIONS = 5_000
+MAX_COVERS = 20_000
+
+local = threading.local()
+
+
+def start():
+    environment = dict(os.environ, OPERATOR_TOKEN=OPERATOR)
+    with open("server.log", "ab") as log:
+        server = subprocess.Popen(
+            [os.environ["PROGRAM"]], env=environment, stdout=subprocess.PIPE, stderr=log
+        )
+    assert server.stdout.readline(), "the server didn't start"
+    return server
+
+
+def call(status, method, path, key=None, body=None):
+    """Sends a request on this thread's connection, checks its status, and returns its body."""
+    if not hasattr(local, "connection"):
+        local.connection = http.client.HTTPConnection("127.0.0.1", int(os.environ["PORT"]))
+    headers = {"authorization": f"Bearer {key}"} if key else {}
+    if isinstance(body, dict):
+        headers["content-type"], body = "application/json", json.dumps(body)
+    local.connection.request(method, path, body, headers)
+    reply = local.connection.getresponse()
+    data = reply.read()
+    assert reply.status == status, (method, path, reply.status, data[:200])
+    return json.loads(data) if reply.getheader("content-type") == "application/json" else data
+
+
+def timed(what, step):
+    began = time.monotonic()
+    result = step()
+    print(f"{what}: {time.monotonic() - began:.3f} s")
+    return result
+
+
+def in_parallel(count, step):
+    with ThreadPoolExecutor(32) as pool:
+        list(pool.map(step, range(count)))
+
+
+def png(note, width=60, height=90):
+    def chunk(name, data):
+        return struct.pack(">I", len(data)) + name + data + struct.pack(">I", zlib.crc32(name + data))
+
+    header = struct.pack(">IIBBBBB", width, height, 8, 0, 0, 0, 0)
+    pixels = zlib.compress(bytes((width + 1) * height))
+    chunks = [(b"IHDR", header), (b"noTe", note), (b"IDAT", pixels), (b"IEND", b"")]
+    return b"\x89PNG\r\n\x1a\n" + b"".join(chunk(*each) for each in chunks)
+
+
+def new_member(id, kind):
+    call(201, "POST", "/members", OPERATOR, {"id": id, "name": id, "kind": kind})
+    return call(201, "POST", f"/members/{id}/keys", OPERATOR, {"holder": "a test"})["key"]
+
+
+def add_edition(status, id, work):
+    edition = {"id": id, "work": work, "language": "eng", "format": "print"}
+    call(status, "POST", "/editions", OPERATOR, edition)
+
+
+def check_largest_picture(acme):
+    add_edition(201, "atlas", "atlas")
+    largest = png(os.urandom(MAX_COVER_BYTES - len(png(b""))))
+    timed("largest upload", lambda: call(201, "POST", "/editions/atlas/covers", acme, largest))
+    path = "/libraries/york/editions/atlas/cover"
+    assert timed("largest download", lambda: call(200, "GET", path)) == largest
+    assert call(200, "HEAD", path) == b""
+
+    # These keep the readers of each format busy for the whole file.
+    padding = MAX_COVER_BYTES - 40
+    empty_chunk = struct.pack(">I4sI", 0, b"noTe", zlib.crc32(b"noTe"))
+    for slow in [
+        b"\xff\xd8" + b"\xff" * padding,
+        b"GIF89a\1\0\1\0\0\0\0" + b"!\0\0" * (padding // 3),
+        png(b"")[:33] + empty_chunk * (padding // 12),
+    ]:
+        timed("damaged upload", lambda: call(415, "POST", "/editions/atlas/covers", acme, slow))
+    return largest
+
+
+def check_largest_work(york, acme):
+    timed("editions", lambda: in_parallel(MAX_EDITIONS, lambda i: add_edition(201, f"e{i}", "emma")))
+    add_edition(409, "one-more", "emma")
+
+    # One edition is left to borrow. Half of the covers are one file, and the rest all differ.
+    def upload(i):
+        file = png(b"shared") if i < MAX_COVERS // 2 else png(str(i).encode())
+        source = york if i < MAX_EDITIONS else acme
+        edition = 1 + i % (MAX_EDITIONS - 1)
+        if i in (MAX_EDITIONS - 1, MAX_COVERS // 2 - 1):
+            file = png(str(i).encode(), 120, 180 + i % 7)
+        call(201, "POST", f"/editions/e{edition}/covers", source, file)
+
+    timed("covers", lambda: in_parallel(MAX_COVERS, upload))
+    call(409, "POST", "/editions/e0/covers", acme, png(b"one more"))
+
+    label = timed("label", lambda: call(200, "GET", "/libraries/york/editions/e0/label"))
+    assert (label["match"], label["width"]) == ("borrowed", 120)
+    timed("64 readers", lambda: in_parallel(64, lambda _: call(200, "GET", label["image"])))
+    path = "/library/explanations/e0?limit=500"
+    assert timed("explanation", lambda: call(200, "GET", path, york))["total"] == MAX_COVERS
+    shared = hashlib.sha256(png(b"shared")).hexdigest()
+    timed("pin", lambda: call(200, "PUT", "/library/pins/e0", york, {"file": shared}))
+    timed("correction", lambda: call(200, "PATCH", "/works/emma", OPERATOR, {"title": "Emma"}))
+
+    path = "/editions/atlas/covers"
+    assert timed("judgment", lambda: call(201, "POST", path, acme, png(b"shared")))["is_placeholder"]
+    assert call(200, "GET", "/libraries/york/editions/e0/label") == label
+
+    # Moving an edition away makes room for a cover, and it can't come back until that's withdrawn.
+    call(200, "PATCH", "/editions/e9", OPERATOR, {"work": "atlas"})
+    added = call(201, "POST", "/editions/e0/covers", acme, png(b"one more"))
+    call(409, "PATCH", "/editions/e9", OPERATOR, {"work": "emma"})
+    call(204, "DELETE", f"/editions/e0/covers/acme/{added['file']}", acme)
+    call(200, "PATCH", "/editions/e9", OPERATOR, {"work": "emma"})
+
+
+def main():
+    server = start()
+    try:
+        york, acme = new_member("york", "library"), new_member("acme", "supplier")
+        for work in ["atlas", "emma"]:
+            call(201, "POST", "/works", york, {"id": work, "title": work})
+        largest = check_largest_picture(acme)
+        check_largest_work(york, acme)
+
+        server.kill()
+        server.wait()
+        del local.connection
+        server = timed("restart", start)
+        assert call(200, "GET", "/libraries/york/editions/atlas/cover") == largest
+        server.terminate()
+        assert server.wait(60) == 0, "the server didn't stop cleanly"
+    finally:
+        server.kill()
+
+
+main()
