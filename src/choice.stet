@@ -1,7 +1,9 @@
 // Chooses a library's cover for an edition. Nothing is cached, so a new judgment, policy or
 // override applies to the very next request.
+import server/attachments { File }
+import ./labels { Label, label_for }
 import ./ranking { Candidate, Wanted }
-import ./state { State }
+import ./state { CoverKey, State }
 
 // Returns none unless both the library and the edition exist.
 pub fn wanted_by(state: State, library: Str, edition_id: Str) -> Wanted? {
@@ -15,28 +17,77 @@ pub fn wanted_by(state: State, library: Str, edition_id: Str) -> Wanted? {
   }
 }
 
-// Returns the covers of every edition of the wanted work.
+// Returns the covers of every edition of the wanted work, with the library's rulings on them.
 pub fn candidates(state: State, wanted: Wanted) -> List<Candidate> {
-  var found = List<Candidate>()
-  for edition_id in state.editions_of(wanted.edition.work) {
-    edition = state.edition(edition_id)
-    for ((_, source, _), cover) in state.covers.all().under(edition_id).to_list() {
-      found.push(Candidate {
-        edition_id,
-        edition,
-        source,
-        cover,
-        track_record: state.track_record(source),
-        is_placeholder: state.placeholders.has(cover.file.sha256),
-        verdict: state.rulings.get((wanted.library, cover.file.sha256))
-          ?.verdict_for(wanted.edition.work),
-      })
+  claim every it in result {
+    is_as_stored(state, it) and has_own_verdict(state, wanted, it)
+  }
+
+  claim every key: CoverKey {
+    if state.covers.has(key) and state.editions.row(key.0)?.work == wanted.edition.work {
+      any it in result { it.key == key }
     }
   }
 
-  found
+  covers_of_work(state, wanted.edition.work).map(it => {
+    ruling = state.rulings.get((wanted.library, it.cover.file.sha256))
+    Candidate { ..it, verdict: ruling?.verdict_for(wanted.edition.work) }
+  })
 }
 
-pub fn choose(state: State, wanted: Wanted) -> Candidate? {
-  ranking.best(wanted, candidates(state, wanted))
+// This part is the same for every library.
+pub fn covers_of_work(state: State, work: Str) -> List<Candidate> {
+  claim every it in result { is_as_stored(state, it) }
+  claim every key: CoverKey {
+    if state.covers.has(key) and state.editions.row(key.0)?.work == work {
+      any it in result { it.key == key }
+    }
+  }
+
+  state.editions_of(work).flat_map(id => covers_of_edition(state, id))
+}
+
+fn covers_of_edition(state: State, id: Str) -> List<Candidate> {
+  claim every it in result { is_as_stored(state, it) }
+  claim every key: CoverKey {
+    if state.covers.has(key) and key.0 == id {
+      any it in result { it.key == key }
+    }
+  }
+
+  edition = state.edition(id)
+  state.covers.all().under(id).to_list().map(((key, cover)) => {
+    Candidate {
+      key,
+      edition,
+      cover,
+      track_record: state.track_record(key.1),
+      is_placeholder: state.placeholders.has(cover.file.sha256),
+    }
+  })
+}
+
+pub spec fn is_as_stored(state: State, it: Candidate) -> Bool {
+  identical(state.covers.row(it.key), some(it.cover))
+    and state.editions.row(it.key.0) == it.edition
+    and it.is_placeholder == (state.placeholders.row(it.cover.file.sha256) is not none)
+}
+
+pub spec fn has_own_verdict(state: State, wanted: Wanted, it: Candidate) -> Bool {
+  it.verdict == match state.rulings.row((wanted.library, it.cover.file.sha256)) {
+    some(ruling)
+      if (if ruling.works is some(works) {
+        any id in works { id == wanted.edition.work }
+      }) => some(ruling.verdict)
+    else => none
+  }
+}
+
+pub data Served { file: File, label: Label }
+
+// Returns the cover that a library shows for an edition. guarantees.stet has what's proved of it.
+pub fn serve(state: State, library: Str, edition_id: Str) -> Served? {
+  wanted = try wanted_by(state, library, edition_id)
+  chosen = try ranking.best(wanted, candidates(state, wanted))
+  Served { file: chosen.cover.file, label: label_for(wanted, chosen) }
 }

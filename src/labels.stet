@@ -26,9 +26,9 @@ pub fn label_for(wanted: Wanted, candidate: Candidate) -> Label {
   Label {
     match: if is_borrowed { :borrowed } else { :exact },
     caption: if is_borrowed { "Cover from another edition" } else { none },
-    edition: candidate.edition_id,
+    edition: candidate.edition_id(),
     language: candidate.edition.language,
-    source: candidate.source,
+    source: candidate.source(),
     file: candidate.cover.file.sha256,
     media_type: picture.kind.media_type,
     width: picture.width,

@@ -101,9 +101,9 @@ fn list_pins(librarian: Librarian, request: Request, paging: Paging) -> Page<Pin
 // it.
 fn set_pin(librarian: Librarian, request: Request, edition: Id, pin: NewPin) -> Response {
   database.write(request, librarian.by, (state, tx) => {
+    if not state.editions.has(edition) { fail error.not_found() }
     state.pins.put((tx.user_id, edition), pin.file)
-    wanted = error.found(choice.wanted_by(state, tx.user_id, edition))
-    if choice.choose(state, wanted)?.cover.file.sha256 != pin.file {
+    if choice.serve(state, tx.user_id, edition)?.file.sha256 != pin.file {
       fail error.conflict(
         "that file isn't an eligible cover, or is borrowed while the edition has its own",
         code: "cannot_pin",

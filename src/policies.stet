@@ -31,5 +31,5 @@ pub data Ruling { verdict: Verdict, works: Works? = none, note: Title? = none }
 pub Ruling is Json { writes_null = true }
 
 pub fn Ruling.verdict_for(self, work: Str) -> Verdict? {
-  if @works is some(works) and not works.has(work) { none } else { @verdict }
+  if @works is some(works) and works.all(id => id != work) { none } else { @verdict }
 }

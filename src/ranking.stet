@@ -2,7 +2,7 @@
 import json { Json }
 import ./policies { Policy, Verdict }
 import ./records { Edition, same_language }
-import ./state { Cover, TrackRecord }
+import ./state { Cover, CoverKey, TrackRecord }
 
 // The edition that needs a cover, and the library that will show it.
 pub data Wanted {
@@ -15,16 +15,17 @@ pub data Wanted {
 
 // A cover, with all that's needed to judge it. The edition is the one that it was uploaded for.
 pub data Candidate {
-  edition_id: Text,
+  key: CoverKey,
   edition: Edition,
-  source: Text,
   cover: Cover,
   track_record: TrackRecord = TrackRecord {},
   is_placeholder: Bool = false,
   verdict: Verdict? = none,  // the library's ruling on this file, if it has one for this work
 }
 
-pub fn Candidate.is_borrowed(self, wanted: Wanted) -> Bool { @edition_id != wanted.edition_id }
+pub fn Candidate.edition_id(self) -> Str { @key.0 }
+pub fn Candidate.source(self) -> Str { @key.1 }
+pub fn Candidate.is_borrowed(self, wanted: Wanted) -> Bool { @edition_id() != wanted.edition_id }
 
 // ## Which covers are eligible
 
@@ -47,7 +48,7 @@ pub fn refusal(wanted: Wanted, candidate: Candidate) -> Refusal? {
   (policy, picture) = (wanted.policy, candidate.cover.picture)
   if candidate.is_placeholder and candidate.verdict != :cleared { return :placeholder }
   if candidate.verdict == :blocked { return :blocked_file }
-  if policy.blocked_sources.has(candidate.source) { return :blocked_source }
+  if policy.blocked_sources.any(id => id == candidate.source()) { return :blocked_source }
   if picture.width < policy.min_width or picture.height < policy.min_height { return :too_small }
   if not candidate.is_borrowed(wanted) { return none }
   refusal_to_borrow(policy, wanted.edition, candidate.edition)
@@ -77,7 +78,7 @@ pub data Rank {
   source_preference: Int,
   placeholders_per_million: Int,
   uploaded_at: Moment,
-  edition_and_source_and_file: (Text, Text, Text),  // so that no two covers tie
+  key: CoverKey,  // so that no two covers tie
 }
 
 pub Rank is Ordered
@@ -89,10 +90,10 @@ pub fn rank(wanted: Wanted, candidate: Candidate) -> Rank {
     is_unpinned: wanted.pinned_file != cover.file.sha256,
     is_other_language: not same_language(candidate.edition, wanted.edition),
     negated_pixels: -cover.picture.width * cover.picture.height,
-    source_preference: preferred.find(candidate.source) else preferred.size,
+    source_preference: preferred.find_where(id => id == candidate.source()) else preferred.size,
     placeholders_per_million: placeholders_per_million(candidate.track_record),
     uploaded_at: cover.uploaded_at,
-    edition_and_source_and_file: (candidate.edition_id, candidate.source, cover.file.sha256),
+    key: candidate.key,
   }
 }
 
@@ -106,6 +107,23 @@ fn placeholders_per_million(record: TrackRecord) -> Int {
 }
 
 pub fn best(wanted: Wanted, candidates: [Candidate]) -> Candidate? {
+  claim (result is none) == every it in candidates { refusal(wanted, it) is not none }
+  claim if result is some(chosen) {
+    refusal(wanted, chosen) is none and any it in candidates { identical(it, chosen) }
+  }
+
+  claim if result is some(chosen) {
+    every it in candidates {
+      if refusal(wanted, it) is none { rank(wanted, chosen) <= rank(wanted, it) }
+    }
+  }
+
+  claim if result is some(chosen) and chosen.edition_id() != wanted.edition_id {
+    every it in candidates {
+      if it.edition_id() == wanted.edition_id { refusal(wanted, it) is not none }
+    }
+  }
+
   eligible = candidates.filter(candidate => refusal(wanted, candidate) is none)
   eligible.min_by(candidate => rank(wanted, candidate))
 }

@@ -18,7 +18,7 @@ fn offer(
 ) -> Candidate {
   picture = Picture { kind: :png, width, height }
   cover = Cover { file: attachments.fake_file(), picture, uploaded_at: Moment.epoch() }
-  Candidate { edition_id, edition, source, cover }
+  Candidate { key: (edition_id, source, cover.file.sha256), edition, cover }
 }
 
 test "a placeholder, a blocked source and a small picture are refused, even for the exact edition" {
@@ -73,13 +73,13 @@ test "covers rank by edition, language, size, preferred source, track record and
   ]
 
   for first in 0..in_order.size {
-    expect best(wanted, in_order[first..])?.edition_id == in_order[first].edition_id
-    expect best(wanted, in_order[first..].reversed())?.edition_id == in_order[first].edition_id
+    expect best(wanted, in_order[first..])?.edition_id() == in_order[first].edition_id()
+    expect best(wanted, in_order[first..].reversed())?.edition_id() == in_order[first].edition_id()
   }
 }
 
 test "a cover is borrowed when the edition's own isn't eligible" {
   blank = Candidate { ..offer("own"), is_placeholder: true }
-  expect best(wanting(), [blank, offer("other")])?.edition_id == "other"
+  expect best(wanting(), [blank, offer("other")])?.edition_id() == "other"
   expect best(wanting(), [blank]) is none and best(wanting(), []) is none
 }

@@ -3,12 +3,11 @@ import error
 import format { Flat }
 import json { Json }
 import streams
-import server/attachments { File }
 import server/blobs
 import server/http { Anyone, Request, Response }
 import server/verbs { Verbs }
-import ./choice
-import ./labels { Label, label_for }
+import ./choice { Served }
+import ./labels { Label }
 import ./names { FileHash, Id }
 import ./state { database, State }
 
@@ -20,13 +19,10 @@ pub fn add_routes(edit router: http.Router<Text>) {
   })
 }
 
-data Served { file: File, label: Label }
-
 fn served_for(state: State, library: Str, edition: Str) -> Served {
-  wanted = error.found(choice.wanted_by(state, library, edition))
-  chosen =
-    choice.choose(state, wanted) else fail error.new(404, "no cover is eligible", code: "no_cover")
-  Served { file: chosen.cover.file, label: label_for(wanted, chosen) }
+  if choice.serve(state, library, edition) is some(served) { return served }
+  if choice.wanted_by(state, library, edition) is none { fail error.not_found() }
+  fail error.new(404, "no cover is eligible", code: "no_cover")
 }
 
 // A page that has a label names its cover by these, so that it never shows another under that
