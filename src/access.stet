@@ -37,6 +37,11 @@ pub Librarian is verbs.Caller<Text> {
   }
 }
 
+// The route has already checked this, but a proof of `State.rules` sees only the change.
+pub fn permit_operator(tx: Tx) {
+  if tx.role != operator_role { fail error.forbidden("only the operator can do that") }
+}
+
 pub fn permit_withdrawal(tx: Tx, source: Str) {
   if tx.user_id != source and tx.role != operator_role {
     fail error.forbidden("only its uploader or the operator can withdraw a cover")

@@ -62,7 +62,8 @@ fn show_series(_: SignedIn<Text>, id: Id) -> WithId<Series> {
 
 // allow(mass-assignment): the operator may set every field.
 fn correct_series(operator: Operator, request: Request, id: Id, patch: Patch<Series>) -> Response {
-  database.write(request, operator, (state, _) => {
+  database.write(request, operator, (state, tx) => {
+    access.permit_operator(tx)
     series = patch.applied_to(error.found(state.series.get(id)))
     state.series.put(id, series)
     http.json_of(200, with_id(id, series))
@@ -95,6 +96,7 @@ fn show_work(_: SignedIn<Text>, id: Id) -> WithId<Work> {
 // allow(mass-assignment): the operator may set every field.
 fn correct_work(operator: Operator, request: Request, id: Id, patch: Patch<Work>) -> Response {
   database.write(request, operator, (state, tx) => {
+    access.permit_operator(tx)
     work = patch.applied_to(error.found(state.works.get(id)))
     put_work(edit state, id, work)
     placeholders.review_work(edit state, id, tx.now)
@@ -153,6 +155,7 @@ fn correct_edition(
   patch: Patch<Edition>,
 ) -> Response {
   database.write(request, operator, (state, tx) => {
+    access.permit_operator(tx)
     edition = patch.applied_to(error.found(state.editions.get(id)))
     put_edition(edit state, id, edition)
     placeholders.review_work(edit state, edition.work, tx.now)

@@ -21,7 +21,8 @@ pub fn add_routes(edit router: http.Router<Text>) {
 data NewMember is Json { id: Id, name: Title, kind: MemberKind }
 
 fn add_member(operator: Operator, request: Request, new: NewMember) -> Response {
-  database.write(request, operator, (state, _) => {
+  database.write(request, operator, (state, tx) => {
+    access.permit_operator(tx)
     if state.members.has(new.id) { fail error.conflict("that id is in use", code: "taken") }
     state.members.insert(new.id, Member { name: new.name, kind: new.kind })
     Created(new).respond()
@@ -45,6 +46,7 @@ data KeyView is Json { id: Text, holder: Text }
 // Only the key's hash is saved, so this reply is the one place where it's shown.
 fn add_key(operator: Operator, request: Request, member: Id, new: NewKey) -> Response {
   database.write(request, operator, (state, tx) => {
+    access.permit_operator(tx)
     if not state.members.has(member) { fail error.not_found() }
     (id, token) = (tx.new_id(), auth.new_token())
     state.keys.insert((member, id), ApiKey { holder: new.holder, hash: codec.hex(token.hash) })
@@ -62,7 +64,8 @@ fn list_keys(_: Operator, request: Request, member: Id, paging: Paging) -> Page<
 }
 
 fn revoke_key(operator: Operator, request: Request, member: Id, id: Str) -> Response {
-  database.write(request, operator, (state, _) => {
+  database.write(request, operator, (state, tx) => {
+    access.permit_operator(tx)
     if not state.keys.has((member, id)) { fail error.not_found() }
     state.keys.remove((member, id))
     http.empty(204)

@@ -123,6 +123,8 @@ pub State is saved_state.Stored {
     if @keys.find(it => it.hash, hash) is none { fail error.new(401, code: "key_revoked") }
   }
 
+  // Each rule with a `proved require` is proved for every route, as well as checked at every
+  // change.
   fn rules(before: State, after: State, edit tx: Tx) {
     // A new table won't compile until it's listed here.
     State {
@@ -135,7 +137,7 @@ pub State is saved_state.Stored {
       covers,
       cover_counts,
       placeholders,
-      track_records: _,
+      track_records,
       policies,
       rulings,
       pins,
@@ -143,33 +145,49 @@ pub State is saved_state.Stored {
 
     is_operator = tx.role == operator_role
 
-    same_members = members.all_changes(before.members, (_, _, _) => false)
-      and keys.all_changes(before.keys, (_, _, _) => false)
-    tx.guard_rule("only the operator admits members and issues keys", is_operator or same_members)
+    same_members = is_unchanged(members, before.members) and is_unchanged(keys, before.keys)
+    kept_members =
+      tx.keeps_rule("only the operator admits members and issues keys", is_operator or same_members)
+    proved require kept_members
 
-    same_records = series.all_old_rows(before.series, _ => false)
+    only_new_records = series.all_old_rows(before.series, _ => false)
       and works.all_old_rows(before.works, _ => false)
       and editions.all_old_rows(before.editions, _ => false)
-    tx.guard_rule("only the operator corrects a record", is_operator or same_records)
+    kept_records =
+      tx.keeps_rule("only the operator corrects a record", is_operator or only_new_records)
+    proved require kept_records
 
     only_own_covers = covers.all_changes(before.covers, ((_, source, _), _, cover) => {
       source == tx.user_id or (is_operator and cover is none)
     })
 
-    tx.guard_rule("a cover is its uploader's, though the operator may remove it", only_own_covers)
+    kept_covers =
+      tx.keeps_rule("a cover is its uploader's, though the operator may remove it", only_own_covers)
+    proved require kept_covers
 
-    tx.guard_rule(
-      "a placeholder's judgment is never changed or removed",
-      placeholders.all_old_rows(before.placeholders, _ => false),
-    )
+    only_new_judgments = placeholders.all_old_rows(before.placeholders, _ => false)
+    kept_judgments = tx.keeps_rule("a judgment is never changed or removed", only_new_judgments)
+    proved require kept_judgments
 
-    only_own_overrides = policies.all_changes(
-      before.policies,
-      (library, _, _) => library == tx.user_id,
-    )
-      and rulings.all_changes(before.rulings, ((library, _), _, _) => library == tx.user_id)
-      and pins.all_changes(before.pins, ((library, _), _, _) => library == tx.user_id)
-    tx.guard_rule("only a library changes its policy and overrides", only_own_overrides)
+    only_own_overrides = policies.all_changes(before.policies, (id, _, _) => id == tx.user_id)
+      and rulings.all_changes(before.rulings, ((id, _), _, _) => id == tx.user_id)
+      and pins.all_changes(before.pins, ((id, _), _, _) => id == tx.user_id)
+    kept_overrides =
+      tx.keeps_rule("only a library changes its policy and overrides", only_own_overrides)
+    proved require kept_overrides
+
+    // These are all the shared tables that a library's choice of cover depends on.
+    same_shared = same_members
+      and is_unchanged(editions, before.editions)
+      and is_unchanged(covers, before.covers)
+      and is_unchanged(placeholders, before.placeholders)
+      and is_unchanged(track_records, before.track_records)
+    same_overrides = is_unchanged(policies, before.policies)
+      and is_unchanged(rulings, before.rulings)
+      and is_unchanged(pins, before.pins)
+    kept_shared =
+      tx.keeps_rule("an override changes nothing that's shared", same_overrides or same_shared)
+    proved require kept_shared
 
     // A request may break the rules below. They have messages, so it then gets 409.
     tx.guard_rule(
@@ -216,4 +234,11 @@ pub State is saved_state.Stored {
       message: "That work has too many covers.",
     )
   }
+}
+
+fn is_unchanged<K: store.SavedKey, V: Copy + Owned + Equal, By: store.Indexes<K, V>>(
+  after: store.Table<K, V, store.InMemory, By>,
+  before: store.Table<K, V, store.InMemory, By>,
+) -> Bool {
+  after.all_changes(before, (_, _, _) => false)
 }

@@ -90,3 +90,11 @@ test "a library has at most 100,000 rulings" {
   full.rulings.put(("york", "a"), cleared)
   expect not is_allowed_after(full, "york", state => state.rulings.put(("york", "b"), cleared))
 }
+
+test "an override can't change what other libraries see" {
+  expect is_allowed("york", state => state.adjust_track_record("hull", covers: 1))
+  expect not is_allowed("york", state => {
+    state.rulings.put(("york", "blank"), cleared)
+    state.adjust_track_record("hull", covers: 1)
+  })
+}
