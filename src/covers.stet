@@ -1,7 +1,7 @@
 // The stored covers: how one is added and taken away.
 import server/attachments { File }
 import ./pictures { Picture }
-import ./placeholders
+import ./placeholders { is_kept_to_relatives, is_unmixed }
 import ./state { Cover, CoverKey, State }
 
 // Returns false, and changes nothing, if this source has already given the edition this file.
@@ -13,6 +13,16 @@ pub fn add(
   picture: Picture,
   now: Moment,
 ) -> Bool {
+  // If a file's covers were all related, an upload makes it a placeholder exactly when one of them
+  // isn't related to this edition.
+  claim if result
+      and not (old state).placeholders.has(file.sha256)
+      and is_unmixed(old state, file.sha256) {
+    state.placeholders.has(file.sha256) == not is_kept_to_relatives(old state, file.sha256, edition)
+  }
+
+  claim state.placeholders.differs_only_at(old state.placeholders, file.sha256)
+
   key: CoverKey = (edition, source, file.sha256)
   if state.covers.has(key) { return false }
 

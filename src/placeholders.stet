@@ -2,12 +2,21 @@
 // every library, and is kept for good. Otherwise a supplier that replaced all but one of its
 // "no cover" pictures would have the last one served.
 import ./records { are_related }
-import ./state { Judgment, State }
+import ./state { CoverKey, Judgment, State }
 
 // Judges a file by two of the editions that have it. Until a file is judged, all of its editions
 // are related to each other, so `established` stands for all but the one that's new or was
 // regrouped.
 pub fn review_pair(edit state: State, file: Str, established: Str, changed: Str, now: Moment) {
+  claim state.placeholders.has(file)
+    == ((old state).placeholders.has(file) or not may_share(state, established, changed))
+  claim state.placeholders.differs_only_at(old state.placeholders, file)
+  claim identical(state, State {
+    ..old state,
+    placeholders: state.placeholders,
+    track_records: state.track_records,
+  })
+
   if state.placeholders.has(file) { return }
   (one, other) = (state.edition(established).work, state.edition(changed).work)
   if are_related(one, state.work(one), other, state.work(other)) { return }
@@ -39,4 +48,32 @@ fn edition_outside(state: State, file: Str, work: Str) -> Text? {
   }
 
   none
+}
+
+// ## Terms for the claims
+
+// Whether two editions are of one work, or of two works in one series.
+pub spec fn may_share(state: State, a: Str, b: Str) -> Bool {
+  one = state.editions.row(a)?.work else return false
+  other = state.editions.row(b)?.work else return false
+  one == other
+    or (state.works.row(one)?.series is some(series) and state.works.row(other)?.series == series)
+}
+
+pub spec fn has_file(state: State, key: CoverKey, file: Str) -> Bool {
+  state.covers.row(key) is some(cover) and cover.file.sha256 == file
+}
+
+// Whether every edition that has this file may share it with `edition`.
+pub spec fn is_kept_to_relatives(state: State, file: Str, edition: Str) -> Bool {
+  every key: CoverKey {
+    if has_file(state, key, file) { may_share(state, key.0, edition) }
+  }
+}
+
+// Whether the editions that have this file may all share it with each other.
+pub spec fn is_unmixed(state: State, file: Str) -> Bool {
+  every key: CoverKey {
+    if has_file(state, key, file) { is_kept_to_relatives(state, file, key.0) }
+  }
 }

@@ -41,6 +41,13 @@ fn send_cover(
   edition: Id,
   expected: Expected,
 ) {
+  // No bytes are sent but those of the cover that was just chosen for this library and edition.
+  claim before blobs.read(_, blob, _, _, _) {
+    any choice.serve(_, for_library, for_edition) returned some(served) {
+      for_library == library and for_edition == edition and identical(served.file.blob, blob)
+    }
+  }
+
   Served { file, label } = database.read(request, state => served_for(state, library, edition))
   if not expected.allows(label) {
     fail error.new(404, "another cover is chosen now", code: "changed")
