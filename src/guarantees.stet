@@ -98,8 +98,6 @@ pub proof fn other_libraries_make_no_difference(a: State, b: State, library: Str
   require a.pins.row((library, edition_id)) == b.pins.row((library, edition_id))
   claim identical(serve(a, library, edition_id), serve(b, library, edition_id))
 
-  prove identical(wanted_by(a, library, edition_id), wanted_by(b, library, edition_id))
-
   wanted = wanted_by(a, library, edition_id) else return
   prove identical(candidates(a, wanted), candidates(b, wanted))
 }

@@ -176,10 +176,13 @@ pub State is saved_state.Stored {
       tx.keeps_rule("only a library changes its policy and overrides", only_own_overrides)
     proved require kept_overrides
 
-    // These are all the shared tables that a library's choice of cover depends on.
     same_shared = same_members
+      and is_unchanged(series, before.series)
+      and is_unchanged(works, before.works)
       and is_unchanged(editions, before.editions)
+      and is_unchanged(records_added, before.records_added)
       and is_unchanged(covers, before.covers)
+      and is_unchanged(cover_counts, before.cover_counts)
       and is_unchanged(placeholders, before.placeholders)
       and is_unchanged(track_records, before.track_records)
     same_overrides = is_unchanged(policies, before.policies)
