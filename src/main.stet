@@ -38,7 +38,11 @@ pub fn main() {
   host = settings.host("HOST") else "127.0.0.1"
   port = settings.port("PORT") else 8080
   operator_key = access.operator_key()
-  http_config = http.Config { max_body: 65_536, staff_role: operator_role }
+  http_config = http.Config {
+    max_body: 65_536,
+    staff_role: operator_role,
+    logged_params: ["id", "member", "edition", "source", "file"],  // None of these is a secret.
+  }
 
   // Check the settings first, since opening the data may upgrade it, and that can't be undone.
   http_config.validate(host)
