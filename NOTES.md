@@ -15,3 +15,21 @@
 4. A cover is borrowed only from a safe match, and is always labeled as borrowed.
 5. One library's policy and overrides never change another library's results.
 6. Nobody but its uploader or the operator takes a cover away, and an upload that was acknowledged survives a crash.
+
+## Other rules that a user would notice
+- An id has 1 to 64 lower-case letters, digits, hyphens or underscores. A title, a name, a version or a note has at most 500 characters.
+- Members and records are never deleted. To shut a member out, the operator revokes its keys. Its covers stay, and a library's are still served.
+- Everyone with a library's key is one of its librarians.
+- A work is in at most one series.
+- A language is three lower-case letters. "und", "mul" and "mis" match no language, not even themselves. Languages and versions match only if they're spelled alike.
+- Files are identical only if every byte is, so a placeholder that's re-encoded for each book isn't spotted. A librarian can block it, or its source.
+- Only covers that exist at the same time count toward a judgment. A file that's withdrawn from the wrong book and then sent for the right one isn't a placeholder.
+- An upload that's cut short, or whose structure is damaged, gets 415. Its pixels aren't decoded, and it's served as it was sent, with any metadata.
+- A library has one ruling on a file, so a new one replaces the last. A ruling without `works` also covers books on which the file turns up later.
+- Only a file that has been judged can be cleared. Any file can be blocked, even before it's uploaded. Neither affects a source's track record.
+- A pin is refused with 409 unless it takes effect at once. If it's later beaten or its cover becomes ineligible, it's kept, and applies again when it can.
+- Covers that tie in every way go by their edition's id, their source's and then their hash.
+- A cache may keep a cover, but has to ask before each use.
+- A picture has at most 10 MiB, and 65,535 pixels along a side. A member stores at most 200 GiB, in 2,000,000 files. A file that several send counts against the first.
+- A source has at most 10 covers for an edition, and a work at most 5,000 editions and 20,000 covers. A member adds at most 2,000,000 records, and a library has at most 100,000 rulings. Past these, a write gets 409.
+- A policy lists at most 200 preferred and 200 blocked sources, and a ruling at most 200 works.
