@@ -74,7 +74,7 @@ These hold for any stored data, and take the store's own code on trust. src/guar
 - The chosen cover is eligible, so a borrowed one is a safe match. Its label names its edition, and says "borrowed", with a caption, exactly when that's another one.
 - If any cover is eligible, one is chosen. If one for the exact edition is eligible, the choice isn't borrowed.
 - A library's choice doesn't depend on any other library's policy, rulings or pins. No route lets a member change another's, or changes anything shared along with one.
-- The route for a cover reads no file but the one that it has just chosen. The build refuses any other module that reads stored pictures through the server library.
+- The route for a cover sends no file but the one that it has just chosen. package.stet keeps other modules from the server library's calls for sending an upload.
 - If a file has so far been only on related books, an upload makes it a placeholder exactly when the new book is unrelated to those. No route removes a judgment.
 - No route lets anyone but the operator change members, keys or an existing record, or lets anyone but its uploader or the operator remove a cover. These rules are also checked at every change.
 

@@ -6,6 +6,6 @@ limits src/main.stet
   may read $BACKUP_SENT
   // `including` lets an operator link a subfolder to another disk, which they name in MORE_DATA.
   may edit ($DATA or data) including $MORE_DATA
-  // Only the route that serves a library's chosen cover can read a stored picture.
-  only src/serving may use server/blobs
-  nobody may use attachments.send, attachments.show, saved_state.Tx.skip_proof
+  // Only the route that serves a library's chosen cover can send a stored picture.
+  only src/serving may use attachments.show
+  nobody may use attachments.send, saved_state.Tx.skip_proof

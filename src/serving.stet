@@ -2,8 +2,7 @@
 import error
 import format { Flat }
 import json { Json }
-import streams
-import server/blobs
+import server/attachments
 import server/http { Anyone, Request, Response }
 import server/verbs { Verbs }
 import ./choice { Served }
@@ -42,9 +41,9 @@ fn send_cover(
   expected: Expected,
 ) {
   // No bytes are sent but those of the cover that was just chosen for this library and edition.
-  claim before blobs.read(_, blob, _, _, _) {
+  claim before attachments.show(_, _, sent, _, _) {
     any choice.serve(_, for_library, for_edition) returned some(served) {
-      for_library == library and for_edition == edition and identical(served.file.blob, blob)
+      for_library == library and for_edition == edition and identical(served.file, sent)
     }
   }
 
@@ -53,30 +52,16 @@ fn send_cover(
     fail error.new(404, "another cover is chosen now", code: "changed")
   }
 
-  // The library's own senders tag a file by its bytes alone. A cache would then keep an old label
-  // when the same file went from exact to borrowed.
-  version = http.Version { tag: "{label.edition}.{label.source}.{label.file}" }
-  condition = request.check_preconditions(version)
-  if condition is not :full {
-    return out.send(condition.empty_response(version).header("cache-control", "no-cache"))
-  }
-
-  head = headers_for(label).header("etag", version.etag())
-  if not out.start_response(head, file.blob.size) { return }
-  blobs.read(database.upload_folder(), file.blob, 0, file.blob.size, chunk => {
-    if not out.write(chunk) { fail streams.StopEarly.stop_early }
-  })
-}
-
-// A cache has to ask before each use, or it would go on showing a file that has since been judged a
-// placeholder.
-fn headers_for(label: Label) -> Response {
-  http.user_file(label.media_type, [])
-    .header("cache-control", "no-cache")
-    .header("cover-match", label.match.name)
-    .header("cover-edition", label.edition)
-    .header("cover-source", label.source)
-    .header("access-control-expose-headers", "cover-match, cover-edition, cover-source")
+  // `show` has a cache ask before each use, so a file that has since been judged a placeholder
+  // isn't shown again. These go on its 304 too, which renews the label of a cache's copy.
+  http.add_response_header("cover-match", label.match.name)
+  http.add_response_header("cover-edition", label.edition)
+  http.add_response_header("cover-source", label.source)
+  http.add_response_header(
+    "access-control-expose-headers",
+    "cover-match, cover-edition, cover-source",
+  )
+  attachments.show(request, database.upload_folder(), file, label.media_type, edit out)
 }
 
 data LabelView is Json { label: Flat<Label>, image: Text }

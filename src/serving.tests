@@ -66,7 +66,7 @@ test "a file stops being served once it's judged a placeholder, even to a client
   })
 }
 
-test "an exact cover's link and tag don't outlast it, even if the same file is then borrowed" {
+test "an exact cover's link and label don't outlast it, even if the same file is then borrowed" {
   with_server(() => {
     york = new_library("york")
     new_book("emma")
@@ -77,7 +77,8 @@ test "an exact cover's link and tag don't outlast it, even if the same file is t
     remove_cover(york, "emma", art("bonnet"))
     expect anonymous().get(link).status() == 404
     again = anonymous().with_header("if-none-match", tag).get("/libraries/york/editions/emma/cover")
-    expect again.bytes() == art("bonnet") and again.header("cover-match") == "borrowed"
+    expect again.status() == 304 and again.header("cover-match") == "borrowed"
+    expect again.header("cover-edition") == "emma-2"
   })
 }
 
