@@ -10,25 +10,29 @@ import ./scenes {
 
 // Members, works, editions and files are numbers. The first two members are libraries.
 const library_count = 2
-const member_count = 3
+const member_count = 4
 const work_count = 3
 const edition_count = 7
 const file_count = 12
 
-fn height_of(file: Int) -> Int { [600, 600, 300, 900][file % 4] }
-fn bytes_of(file: Int) -> List<u8> { art("{file}", height: u16(height_of(file))) }
+// The first two shapes have as many pixels as each other, and the tallest has the fewest.
+fn width_of(file: Int) -> Int { [400, 600, 200, 600][file % 4] }
+fn height_of(file: Int) -> Int { [600, 400, 700, 500][file % 4] }
+fn pixels_of(file: Int) -> Int { width_of(file) * height_of(file) }
+fn bytes_of(file: Int) -> List<u8> { art("{file}", u16(width_of(file)), u16(height_of(file))) }
 
 data Book { work: Int, language: Text = "eng", format: Text = "print", version: Text? = none }
 data Upload { edition: Int, source: Int, file: Int }
-data Decision { is_cleared: Bool, work: Int? }
+data Decision { is_cleared: Bool, works: List<Int>? }
 
 data Library {
   borrows: Bool = true,
   any_language: Bool = false,
   any_format: Bool = false,
+  min_width: Int = 50,
   min_height: Int = 50,
-  favorite: Int? = none,
-  banned: Int? = none,
+  favorites: List<Int> = [],
+  banned: List<Int> = [],
   decisions: Map<Int, Decision> = Map(),  // by file
   pins: Map<Int, Int> = Map(),            // by edition
 }
@@ -55,8 +59,7 @@ fn Model.judge(edit self) {
 fn Model.is_eligible(self, library: Library, edition: Int, upload: Upload) -> Bool {
   (own, its) = (@editions[edition], @editions[upload.edition])
   is_cleared = match library.decisions.get(upload.file) {
-    some(decision) if decision.work is none or decision.work == own.work =>
-      some(decision.is_cleared)
+    some(decision) if (decision.works?.has(own.work) else true) => some(decision.is_cleared)
     else => none
   }
 
@@ -66,7 +69,8 @@ fn Model.is_eligible(self, library: Library, edition: Int, upload: Upload) -> Bo
     and (library.any_language or (own.language == its.language and own.language != "und"))
     and (library.any_format or own.format == its.format)
   (is_cleared else (not @judged.has(upload.file)))
-    and library.banned != upload.source
+    and not library.banned.has(upload.source)
+    and width_of(upload.file) >= library.min_width
     and height_of(upload.file) >= library.min_height
     and (upload.edition == edition or is_safe)
 }
@@ -86,9 +90,9 @@ fn Model.best(self, library_number: Int, edition: Int) -> Upload? {
   prefer(edit left, it => it.edition == edition)
   prefer(edit left, it => library.pins.get(edition) == it.file)
   prefer(edit left, it => language != "und" and @editions[it.edition].language == language)
-  tallest = try left.map(it => height_of(it.file)).max()
-  prefer(edit left, it => height_of(it.file) == tallest)
-  prefer(edit left, it => library.favorite == it.source)
+  most_pixels = try left.map(it => pixels_of(it.file)).max()
+  prefer(edit left, it => pixels_of(it.file) == most_pixels)
+  for favorite in library.favorites { prefer(edit left, it => it.source == favorite) }
   left.min_by(it => @placeholder_share(it.source))
 }
 
@@ -100,9 +104,15 @@ fn maybe(edit rng: Rng, count: Int) -> Int? {
   if rng.below(3) == 0 { rng.below(count) } else { none }
 }
 
-fn listed(prefix: Str, number: Int?) -> List<Text> {
-  if number is some(n) { ["{prefix}{n}"] } else { [] }
+// Returns `size` different numbers below `count`, in any order.
+fn some_of(edit rng: Rng, count: Int, size: Int) -> List<Int> {
+  var numbers = List.filled_by(count, number => number)
+  rng.shuffle(edit numbers)
+  numbers.truncate(size)
+  numbers
 }
+
+fn listed(prefix: Str, numbers: [Int]) -> List<Text> { numbers.map(number => "{prefix}{number}") }
 
 fn Model.upload(edit self, edit rng: Rng, members: [TestClient]) {
   // Most files go to their usual work, or they would all soon be placeholders.
@@ -151,26 +161,29 @@ fn Library.change_policy(edit self, edit rng: Rng, librarian: TestClient) {
   @borrows = rng.below(5) > 0
   @any_language = rng.below(2) == 0
   @any_format = rng.below(2) == 0
-  @min_height = pick(edit rng, [50, 50, 600])
-  @favorite = maybe(edit rng, member_count)
-  @banned = maybe(edit rng, member_count)
+  @min_width = pick(edit rng, [50, 50, 400, 401])
+  @min_height = pick(edit rng, [50, 50, 500, 501])
+  (favorite_count, banned_count) = (rng.below(member_count + 1), pick(edit rng, [0, 0, 1, 2]))
+  @favorites = some_of(edit rng, member_count, favorite_count)
+  @banned = some_of(edit rng, member_count, banned_count)
   policy = json.object()
     .put("borrows", @borrows)
     .put("borrows_other_languages", @any_language)
     .put("borrows_other_formats", @any_format)
+    .put("min_width", @min_width)
     .put("min_height", @min_height)
-    .put("preferred_sources", listed("m", @favorite))
+    .put("preferred_sources", listed("m", @favorites))
     .put("blocked_sources", listed("m", @banned))
   expect librarian.patch("/library/policy", policy.finish()).status() == 200
 }
 
 fn Model.decide(edit self, edit rng: Rng, library: Int, librarian: TestClient) {
   file = rng.below(file_count)
-  decision = Decision { is_cleared: rng.below(4) > 0, work: maybe(edit rng, work_count) }
-  works = decision.work.map(work => listed("w", work))
+  works = maybe(edit rng, 2).map(extra => some_of(edit rng, work_count, 1 + extra))
+  decision = Decision { is_cleared: rng.below(4) > 0, works }
   ruling = json.object()
     .put("verdict", if decision.is_cleared { "cleared" } else { "blocked" })
-    .put("works", works)
+    .put("works", works.map(it => listed("w", it)))
   is_allowed = @judged.has(file) or not decision.is_cleared
   expect rule_on(librarian, bytes_of(file), ruling.finish()).status()
     == if is_allowed { 200 } else { 409 }
@@ -185,6 +198,20 @@ fn Model.try_pin(edit self, edit rng: Rng, library: Int, librarian: TestClient) 
   has_effect = pinned.best(library, edition)?.file == file
   expect pin(librarian, "e{edition}", bytes_of(file)).status() == if has_effect { 200 } else { 409 }
   if has_effect { self = pinned }
+}
+
+// Either library may try to remove a ruling or a pin that only the other has.
+fn Model.remove_ruling(edit self, edit rng: Rng, library: Int, librarian: TestClient) {
+  file = rng.choice(@libraries.flat_map(it => it.decisions.keys())) else return
+  had_one = @libraries[library].decisions.swap_remove(file) is not none
+  expect librarian.delete("/library/rulings/{hash_of(bytes_of(file))}").status()
+    == if had_one { 204 } else { 404 }
+}
+
+fn Model.remove_pin(edit self, edit rng: Rng, library: Int, librarian: TestClient) {
+  edition = rng.choice(@libraries.flat_map(it => it.pins.keys())) else return
+  had_one = @libraries[library].pins.swap_remove(edition) is not none
+  expect librarian.delete("/library/pins/e{edition}").status() == if had_one { 204 } else { 404 }
 }
 
 fn Model.expect_same_covers(self) {
@@ -209,22 +236,24 @@ test "every library is served what the model says, after every step" with scenar
   set_time_limit(120s)
   var rng = random.new(u64(each(0..8))), model = Model {}
   with_server(() => {
-    members = [new_library("m0"), new_library("m1"), new_supplier("m2")]
+    members = [new_library("m0"), new_library("m1"), new_supplier("m2"), new_supplier("m3")]
     for series in ["a", "b"] { new_series(series) }
     for work, series in model.series { new_work("w{work}", series) }
     for edition, book in model.editions { new_edition("e{edition}", "w{book.work}") }
 
-    for _ in 0..120 {
+    for _ in 0..150 {
       wait(10ms)  // so that no two uploads have the same time
       library = rng.below(library_count)
-      match rng.below(20) {
-        0..=7 => model.upload(edit rng, members)
-        8 | 9 => model.withdraw(edit rng, members)
-        10 => model.correct_work(edit rng)
-        11 | 12 => model.correct_edition(edit rng)
-        13 | 14 => model.libraries[library].change_policy(edit rng, members[library])
-        15..=17 => model.decide(edit rng, library, members[library])
-        else => model.try_pin(edit rng, library, members[library])
+      match rng.below(26) {
+        0..=9 => model.upload(edit rng, members)
+        10 | 11 => model.withdraw(edit rng, members)
+        12 => model.correct_work(edit rng)
+        13 | 14 => model.correct_edition(edit rng)
+        15 | 16 => model.libraries[library].change_policy(edit rng, members[library])
+        17..=19 => model.decide(edit rng, library, members[library])
+        20 => model.remove_ruling(edit rng, library, members[library])
+        21..=24 => model.try_pin(edit rng, library, members[library])
+        else => model.remove_pin(edit rng, library, members[library])
       }
 
       model.judge()
