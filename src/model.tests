@@ -2,7 +2,7 @@
 // steps. The model shares no code with the server.
 import json
 import random { Rng }
-import server/scenarios { TestClient, wait }
+import server/scenarios { TestClient, anonymous, wait }
 import ./scenes {
   art, get_cover, hash_of, new_edition, new_library, new_series, new_supplier, new_work, operator,
   pin, rule_on, send_cover, with_server,
@@ -20,6 +20,8 @@ fn width_of(file: Int) -> Int { [400, 600, 200, 600][file % 4] }
 fn height_of(file: Int) -> Int { [600, 400, 700, 500][file % 4] }
 fn pixels_of(file: Int) -> Int { width_of(file) * height_of(file) }
 fn bytes_of(file: Int) -> List<u8> { art("{file}", u16(width_of(file)), u16(height_of(file))) }
+
+const hashes: List<Text> = List.filled_by(file_count, file => hash_of(bytes_of(file)))
 
 data Book { work: Int, language: Text = "eng", format: Text = "print", version: Text? = none }
 data Upload { edition: Int, source: Int, file: Int }
@@ -56,23 +58,34 @@ fn Model.judge(edit self) {
   }
 }
 
-fn Model.is_eligible(self, library: Library, edition: Int, upload: Upload) -> Bool {
-  (own, its) = (@editions[edition], @editions[upload.edition])
+// Returns every reason for which the library may not show this upload for this edition.
+fn Model.objections(self, library_number: Int, edition: Int, upload: Upload) -> List<Text> {
+  (library, own, its) = (@libraries[library_number], @editions[edition], @editions[upload.edition])
   is_cleared = match library.decisions.get(upload.file) {
     some(decision) if (decision.works?.has(own.work) else true) => some(decision.is_cleared)
     else => none
   }
 
-  is_safe = library.borrows
-    and own.work == its.work
-    and own.version == its.version
-    and (library.any_language or (own.language == its.language and own.language != "und"))
-    and (library.any_format or own.format == its.format)
-  (is_cleared else (not @judged.has(upload.file)))
-    and not library.banned.has(upload.source)
-    and width_of(upload.file) >= library.min_width
-    and height_of(upload.file) >= library.min_height
-    and (upload.edition == edition or is_safe)
+  var found = List<Text>()
+  if @judged.has(upload.file) and is_cleared != true { found.push("placeholder") }
+  if is_cleared == false { found.push("blocked_file") }
+  if library.banned.has(upload.source) { found.push("blocked_source") }
+  if width_of(upload.file) < library.min_width or height_of(upload.file) < library.min_height {
+    found.push("too_small")
+  }
+
+  if upload.edition == edition { return found }
+  same_language = own.language == its.language and own.language != "und"
+  if not library.borrows { found.push("no_borrowing") }
+  if own.work != its.work { found.push("other_work") }
+  if own.version != its.version { found.push("other_version") }
+  if not (library.any_language or same_language) { found.push("other_language") }
+  if not (library.any_format or own.format == its.format) { found.push("other_format") }
+  found
+}
+
+fn Model.eligible(self, library: Int, edition: Int) -> List<Upload> {
+  @uploads.filter(upload => @objections(library, edition, upload).is_empty())
 }
 
 fn Model.placeholder_share(self, source: Int) -> F64 {
@@ -80,20 +93,37 @@ fn Model.placeholder_share(self, source: Int) -> F64 {
   F64(sent.count(upload => @judged.has(upload.file))) / F64(sent.size)
 }
 
-fn prefer(edit uploads: List<Upload>, is_better: fn(Upload) -> Bool) {
-  if uploads.any(is_better) { uploads.retain(is_better) }
+// The uploads that are still in the running, and the round in which each of the others went out.
+data Contest { left: List<Upload>, lost_on: Map<Upload, Text> = Map() }
+
+fn Contest.prefer(edit self, round: Str, is_better: fn(Upload) -> Bool) {
+  if not @left.any(is_better) { return }
+  for loser in @left.filter(it => not is_better(it)) { @lost_on[loser] = round }
+  @left.retain(is_better)
 }
 
-fn Model.best(self, library_number: Int, edition: Int) -> Upload? {
+// Leaves only the best of `uploads`, which are oldest first.
+fn Model.contest(self, library_number: Int, edition: Int, uploads: [Upload]) -> Contest {
   (library, language) = (@libraries[library_number], @editions[edition].language)
-  var left = @uploads.filter(upload => @is_eligible(library, edition, upload))
-  prefer(edit left, it => it.edition == edition)
-  prefer(edit left, it => library.pins.get(edition) == it.file)
-  prefer(edit left, it => language != "und" and @editions[it.edition].language == language)
-  most_pixels = try left.map(it => pixels_of(it.file)).max()
-  prefer(edit left, it => pixels_of(it.file) == most_pixels)
-  for favorite in library.favorites { prefer(edit left, it => it.source == favorite) }
-  left.min_by(it => @placeholder_share(it.source))
+  var contest = Contest { left: copy uploads }
+  contest.prefer("edition", it => it.edition == edition)
+  contest.prefer("pin", it => library.pins.get(edition) == it.file)
+  contest.prefer("language", it => language != "und" and @editions[it.edition].language == language)
+  most_pixels = contest.left.map(it => pixels_of(it.file)).max()
+  contest.prefer("size", it => most_pixels == pixels_of(it.file))
+  for source in library.favorites {
+    contest.prefer("preferred_source", it => it.source == source)
+  }
+
+  least_share = contest.left.map(it => @placeholder_share(it.source)).min_by(share => share)
+  contest.prefer("source_record", it => least_share == @placeholder_share(it.source))
+  oldest = contest.left.first()
+  contest.prefer("age", it => oldest == it)
+  contest
+}
+
+fn Model.best(self, library: Int, edition: Int) -> Upload? {
+  @contest(library, edition, @eligible(library, edition)).left.first()
 }
 
 // ## Steps, each of which is taken by both the model and the server
@@ -128,7 +158,7 @@ fn Model.upload(edit self, edit rng: Rng, members: [TestClient]) {
 fn Model.withdraw(edit self, edit rng: Rng, members: [TestClient]) {
   if @uploads.is_empty() { return }
   Upload { edition, source, file } = @uploads.remove(rng.below(@uploads.size))
-  path = "/editions/e{edition}/covers/m{source}/{hash_of(bytes_of(file))}"
+  path = "/editions/e{edition}/covers/m{source}/{hashes[file]}"
   expect members[source].delete(path).status() == 204
 }
 
@@ -204,7 +234,7 @@ fn Model.try_pin(edit self, edit rng: Rng, library: Int, librarian: TestClient) 
 fn Model.remove_ruling(edit self, edit rng: Rng, library: Int, librarian: TestClient) {
   file = rng.choice(@libraries.flat_map(it => it.decisions.keys())) else return
   had_one = @libraries[library].decisions.swap_remove(file) is not none
-  expect librarian.delete("/library/rulings/{hash_of(bytes_of(file))}").status()
+  expect librarian.delete("/library/rulings/{hashes[file]}").status()
     == if had_one { 204 } else { 404 }
 }
 
@@ -214,25 +244,88 @@ fn Model.remove_pin(edit self, edit rng: Rng, library: Int, librarian: TestClien
   expect librarian.delete("/library/pins/e{edition}").status() == if had_one { 204 } else { 404 }
 }
 
-fn Model.expect_same_covers(self) {
-  for library in 0..library_count {
-    for edition in 0..edition_count {
-      reply = get_cover("m{library}", "e{edition}")
-      best = @best(library, edition) else {
-        expect reply.text_at("error") == "no_cover"
-        continue
-      }
+// ## Comparing the two
 
-      expect reply.bytes() == bytes_of(best.file)
-      expect reply.header("cover-source") == "m{best.source}"
-      expect reply.header("cover-edition") == "e{best.edition}"
-      expect reply.header("cover-match")
-        == if best.edition == edition { "exact" } else { "borrowed" }
+fn Model.expect_label(self, label: json.Node, edition: Int, upload: Upload) {
+  is_exact = upload.edition == edition
+  expect label.at("match").text() == if is_exact { "exact" } else { "borrowed" }
+  expect (label.at("caption").opt_text() is none) == is_exact
+  expect label.at("edition").text() == "e{upload.edition}"
+  expect label.at("language").text() == @editions[upload.edition].language
+  expect label.at("source").text() == "m{upload.source}"
+  expect label.at("file").text() == hashes[upload.file]
+  expect label.at("width").int() == width_of(upload.file)
+  expect label.at("height").int() == height_of(upload.file)
+}
+
+fn Model.expect_same_cover(self, library: Int, edition: Int) {
+  reply = get_cover("m{library}", "e{edition}")
+  label = anonymous().get("/libraries/m{library}/editions/e{edition}/label")
+  best = @best(library, edition) else {
+    expect reply.text_at("error") == "no_cover" and label.text_at("error") == "no_cover"
+    return
+  }
+
+  expect reply.bytes() == bytes_of(best.file)
+  expect reply.header("cover-source") == "m{best.source}"
+  expect reply.header("cover-edition") == "e{best.edition}"
+  expect reply.header("cover-match") == if best.edition == edition { "exact" } else { "borrowed" }
+  @expect_label(json.parse(label.body).root(), edition, best)
+  expect anonymous().get(label.text_at("image")).bytes() == bytes_of(best.file)
+}
+
+fn Model.expect_same_explanation(self, library: Int, edition: Int, librarian: TestClient) {
+  reply = json.parse(librarian.get("/library/explanations/e{edition}").body)
+  var unlisted = @uploads.filter(it => @editions[it.edition].work == @editions[edition].work)
+  expect reply.at("total").int() == unlisted.size
+  match @best(library, edition) {
+    some(best) => @expect_label(reply.at("chosen"), edition, best)
+    none => expect reply.at("chosen").json() == "null"
+  }
+
+  var eligible = @eligible(library, edition)
+  lost_on = @contest(library, edition, eligible).lost_on
+  for entry in reply.at("covers").items() {
+    upload = unlisted.remove(unlisted.find_where(it => is_about(entry, it)) else panic("unknown"))
+    @expect_label(entry, edition, upload)
+    (outcome, reason) = (entry.at("outcome").text(), entry.at("reason").text())
+    if eligible.is_empty() {
+      expect outcome == "refused" and @objections(library, edition, upload).has(reason)
+      continue
     }
+
+    // The eligible covers come first, and each is the best of those that are left.
+    expect @contest(library, edition, eligible).left == [upload]
+    eligible.retain(it => it != upload)
+    expect (outcome, reason) == match lost_on.get(upload) {
+      some(round) => ("outranked", round)
+      none => ("chosen", if upload.edition == edition { "best_exact" } else { "best_borrowed" })
+    }
+  }
+
+  expect unlisted.is_empty()
+}
+
+fn is_about(entry: json.Node, upload: Upload) -> Bool {
+  entry.at("edition").text() == "e{upload.edition}"
+    and entry.at("source").text() == "m{upload.source}"
+    and entry.at("file").text() == hashes[upload.file]
+}
+
+fn Model.expect_same_judgments(self) {
+  judged = json.parse(operator().get("/placeholders").body)
+  expect judged.at("items").items().map(it => it.at("file").text())
+    == @judged.map(file => hashes[file]).sorted()
+
+  members = operator().get("/members")
+  for source in 0..member_count {
+    sent = @uploads.filter(upload => upload.source == source)
+    expect members.int_at("items.{source}.covers") == sent.size
+    expect members.int_at("items.{source}.placeholders") == sent.count(it => @judged.has(it.file))
   }
 }
 
-test "every library is served what the model says, after every step" with scenarios {
+test "every library is served and told what the model says, after every step" with scenarios {
   set_time_limit(120s)
   var rng = random.new(u64(each(0..8))), model = Model {}
   with_server(() => {
@@ -257,7 +350,13 @@ test "every library is served what the model says, after every step" with scenar
       }
 
       model.judge()
-      model.expect_same_covers()
+      model.expect_same_judgments()
+      for asker in 0..library_count {
+        for edition in 0..edition_count {
+          model.expect_same_cover(asker, edition)
+          model.expect_same_explanation(asker, edition, members[asker])
+        }
+      }
     }
   })
 }
