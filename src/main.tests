@@ -128,14 +128,17 @@ test "each route keeps libraries apart" {
     :shared("GET /files/:file/covers"),
     :shared("GET /placeholders"),
     :shared("GET /libraries/*"),
-    :shared("GET /library/explanations/:edition"),
+    :shared_input("GET /library/explanations/:edition", "edition"),
     :shared_input("POST /works", "series"),
     :shared_input("POST /editions", "work"),
     :shared_input("POST /editions/:edition/covers", "edition"),
     :shared_input("PUT /library/pins/:edition", "edition"),
     :shared_input("PUT /library/pins/:edition", "file"),
-    :shared("PUT /library/rulings/:file"),  // It names a shared file and works.
-    :shared("PATCH /library/policy"),       // It names other members as sources.
+    :shared_input("PUT /library/rulings/:file", "file"),
+
+    // An item of a list has no name. These lists hold works and sources, which are shared.
+    :shared_input("PUT /library/rulings/:file", ""),
+    :shared_input("PATCH /library/policy", ""),
   ])
 }
 
