@@ -1,0 +1,59 @@
+// Nobody else can tell what a library has set, except by the covers that it shows. Each test plays
+// a scene with York's override and without it. The others then call every route, and have to get
+// the same replies either way.
+import server/scenarios { Reply, TestClient, anonymous }
+import server/two_worlds
+import ./scenes {
+  art, new_book, new_cover, new_library, new_supplier, operator, pin, remove_cover, rule_on,
+  with_server,
+}
+
+with scenarios
+
+// Trying every mix of this route's three inputs is more than a test can hold, so the scene
+// withdraws covers itself.
+const withdrawal = "DELETE /editions/:edition/covers/:source/:file"
+
+fn expect_hidden(make_override: concurrent fn(TestClient) -> Reply) {
+  two_worlds.run(with_server, except: [withdrawal], worlds => {
+    (york, hull, acme) = (new_library("york"), new_library("hull"), new_supplier("acme"))
+    for id in ["emma", "mort"] { new_book(id) }
+    for id in ["emma", "mort"] { new_cover(acme, id, art("blank")) }
+    new_cover(acme, "emma", art("large"))
+    new_cover(hull, "emma", art("small", 200, 300))
+    made = worlds.secretly(york, [hull, acme, operator(), anonymous()], () => make_override(york))
+    expect made.status() == 200
+
+    for (source, file) in [(acme, art("blank")), (hull, art("small", 200, 300))] {
+      remove_cover(source, "emma", file)
+      new_cover(source, "emma", file)
+    }
+
+    // A patch that names nothing shows which policy it started from.
+    expect hull.patch("/library/policy", `{}`).status() == 200
+
+    // York's own covers are public, so it ends by showing none in either world.
+    expect york.patch("/library/policy", `{"min_width":65535}`).status() == 200
+    for edition in ["emma", "mort"] {
+      worlds.also_get(["/libraries/hull/editions/{edition}/cover"])
+      worlds.also_get(["/libraries/hull/editions/{edition}/label"])
+      worlds.also_get(["/library/explanations/{edition}"])
+    }
+  })
+}
+
+// Each of these overrides would change what Hull shows, if it were applied to Hull.
+test "a library's policy is hidden from everyone else" {
+  set_time_limit(5m)
+  expect_hidden(york => york.patch("/library/policy", `{"blocked_sources":["acme"]}`))
+}
+
+test "a library's ruling and its note are hidden from everyone else" {
+  set_time_limit(5m)
+  expect_hidden(york => rule_on(york, art("blank"), `{"verdict":"cleared","note":"Ask Ann"}`))
+}
+
+test "a library's pin is hidden from everyone else" {
+  set_time_limit(5m)
+  expect_hidden(york => pin(york, "emma", art("small", 200, 300)))
+}
