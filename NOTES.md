@@ -30,6 +30,6 @@
 - A pin is refused with 409 unless it takes effect at once. If it's later beaten or its cover becomes ineligible, it's kept, and applies again when it can.
 - Covers that tie in every way go by their edition's id, their source's and then their hash.
 - A cache may keep a cover, but has to ask before each use.
-- A picture has at most 10 MiB, and 65,535 pixels along a side. A member stores at most 200 GiB, in 2,000,000 files. A file that several send counts against the first.
+- A picture has at most 10 MiB, and 65,535 pixels along a side. A member stores at most 200 GiB, in 2,000,000 files. Past those, an upload gets 403 `over_quota` or 507 `too_many_files`. A file that several send counts against the first, for as long as any cover has it.
 - A source has at most 10 covers for an edition, and a work at most 5,000 editions and 20,000 covers. A member adds at most 2,000,000 records, and a library has at most 100,000 rulings. Past these, a write gets 409.
 - A policy lists at most 200 preferred and 200 blocked sources, and a ruling at most 200 works.

@@ -33,7 +33,10 @@ fn add_routes(edit router: http.Router<Text>) {
   router.health("/healthz", () => true)
 }
 
-pub fn main() {
+pub fn main() { run(file_quota) }
+
+// The quota is a parameter so that a test can reach it.
+fn run(quota: attachments.Options) {
   system.private_file_modes()  // so that this machine's other users can't read what it saves
   host = settings.host("HOST") else "127.0.0.1"
   port = settings.port("PORT") else 8080
@@ -46,7 +49,7 @@ pub fn main() {
 
   // Check the settings first, since opening the data may upgrade it, and that can't be undone.
   http_config.validate(host)
-  with saved_state.Store = database.open(saved_state.Options { files: file_quota }) {
+  with saved_state.Store = database.open(saved_state.Options { files: quota }) {
     cores.each(config.core_count(port), _ => {
       http.serve(
         host,

@@ -5,7 +5,8 @@ import server/request_search
 import server/scenarios { Reply, TestClient, power_loss, start, wait }
 import ./scenes {
   art, hash_of, holder_of, issue_key, new_book, new_cover, new_edition, new_library, new_series,
-  new_supplier, operator, pin, remove_cover, rule_on, send_cover, shown, with_server,
+  new_supplier, operator, operator_token, pin, remove_cover, rule_on, send_cover, shown,
+  with_server,
 }
 
 with scenarios
@@ -85,6 +86,76 @@ test "a key that's revoked while its upload is arriving saves nothing" {
     expect statuses == [401, 204] and york.get("/editions/emma/covers").int_at("items.size") == 0
   })
 }
+
+// ## Each member's share of the disk
+
+expect file_quota.max_bytes_per_owner == 200 * 1024 * 1024 * 1024
+expect file_quota.max_files_per_owner == 2_000_000
+
+// Runs `scene` on a server where a member has room for two files, by their size or their number.
+// The scene is given the status and the code with which a third is refused.
+fn with_room_for_two(scene: fn((Int, Text))) {
+  (quota, refusal) = each(
+    (attachments.Options { max_bytes_per_owner: 2 * art("a").size }, (403, "over_quota")),
+    (attachments.Options { max_files_per_owner: 2 }, (507, "too_many_files")),
+  )
+
+  settings = ["OPERATOR_TOKEN={operator_token}"]
+  scenarios.run(() => main_with(quota), settings: settings, () => scene(refusal))
+}
+
+fn main_with(quota: attachments.Options) -> u8 {
+  run(quota)
+  0
+}
+
+fn failure_of(reply: Reply) -> (Int, Text) { (reply.status(), reply.text_at("error")) }
+
+test "a member's files are limited, even across a restart, until it withdraws one" {
+  with_room_for_two(refusal => {
+    (york, acme) = (new_library("york"), new_supplier("acme"))
+    new_book("emma")
+    for name in ["a", "b"] { new_cover(acme, "emma", art(name)) }
+    expect failure_of(send_cover(acme, "emma", art("c"))) == refusal
+    expect send_cover(acme, "emma", art("a")).status() == 200
+    expect acme.get("/editions/emma/covers").int_at("items.size") == 2
+    new_cover(york, "emma", art("d"))
+
+    power_loss()
+    start([])
+    expect failure_of(send_cover(acme, "emma", art("c"))) == refusal
+    remove_cover(acme, "emma", art("a"))
+    new_cover(acme, "emma", art("c"))
+  })
+}
+
+test "a file that several send counts against the first, for as long as any cover has it" {
+  with_room_for_two(refusal => {
+    (york, acme) = (new_library("york"), new_supplier("acme"))
+    new_book("emma")
+    for name in ["a", "b"] { new_cover(acme, "emma", art(name)) }
+    for name in ["a", "c", "d", "b"] { new_cover(york, "emma", art(name)) }
+
+    remove_cover(acme, "emma", art("a"))
+    expect failure_of(send_cover(acme, "emma", art("e"))) == refusal
+    remove_cover(york, "emma", art("a"))
+    new_cover(acme, "emma", art("e"))
+  })
+}
+
+test "uploads that arrive at once don't get a member past its quota" {
+  with_room_for_two(refusal => {
+    acme = new_supplier("acme")
+    new_book("emma")
+    new_cover(acme, "emma", art("a"))
+    replies =
+      simulate(only: [], () => tasks.map_index(2, i => send_cover(acme, "emma", art("{i}"))))
+    expect replies.filter(it => it.status() != 201).map(it => failure_of(it)) == [refusal]
+    expect acme.get("/editions/emma/covers").int_at("items.size") == 2
+  })
+}
+
+// ## Who may use each route
 
 // A customer is a library, with some of everything that a library can have.
 fn set_up_customer(name: Str) -> Customer {

@@ -5,7 +5,7 @@ import sha256
 import server/scenarios { Reply, TestClient, anonymous, as_user }
 import ./main
 
-const operator_token = "the-operator's-long-token"
+pub const operator_token = "the-operator's-long-token"
 
 pub fn with_server(scene: fn()) {
   scenarios.run(main.main, settings: ["OPERATOR_TOKEN={operator_token}"], scene)
