@@ -1,6 +1,7 @@
 // What's proved of the cover that a library shows, for any stored rows at all. The terms here are
 // written from the spec and read the tables directly, so they share no helper with the code.
 import ./choice { candidates, has_own_verdict, is_as_stored, serve, wanted_by }
+import ./labels { Label }
 import ./policies { Policy, Verdict }
 import ./ranking { best, Candidate, refusal, Wanted }
 import ./records { Edition }
@@ -42,6 +43,17 @@ spec fn is_eligible(state: State, library: Str, edition_id: Str, key: CoverKey) 
     and (key.0 == edition_id or is_safe_match(policy, edition, lender))
 }
 
+// Whether the label's facts are those of the cover that has this key.
+spec fn describes(state: State, label: Label, key: CoverKey) -> Bool {
+  cover = state.covers.row(key) else return false
+  label.edition == key.0
+    and state.editions.row(key.0)?.language == label.language
+    and label.source == key.1
+    and label.file == cover.file.sha256
+    and label.media_type == cover.picture.kind.media_type
+    and (label.width, label.height) == (cover.picture.width, cover.picture.height)
+}
+
 pub proof fn no_placeholder_is_served_unless_cleared(state: State, library: Str, edition_id: Str) {
   claim if serve(state, library, edition_id) is some(served)
       and state.placeholders.has(served.file.sha256) {
@@ -56,13 +68,13 @@ pub proof fn what_is_served_is_eligible_and_labeled(state: State, library: Str, 
       is_eligible(state, library, edition_id, key)
         and state.covers.row(key) is some(cover)
         and identical(cover.file, served.file)
-        and served.label.edition == key.0
+        and describes(state, served.label, key)
     }
   }
 
   claim if serve(state, library, edition_id) is some(served) {
     if served.label.edition == edition_id {
-      served.label.match is :exact
+      served.label.match is :exact and served.label.caption is none
     } else {
       served.label.match is :borrowed and served.label.caption is not none
     }

@@ -32,6 +32,14 @@ fn Expected.allows(self, label: Label) -> Bool {
   (@from is none or @from == label.edition) and (@file is none or @file == label.file)
 }
 
+// Whether the response has been given this header, and never with another value.
+spec fn has_header(name: Str, value: Str) -> Bool {
+  (any http.add_response_header(added, _) returned _ { added == name })
+    and every http.add_response_header(added, text) returned _ {
+      if added == name { text == value }
+    }
+}
+
 fn send_cover(
   _: Anyone,
   edit out: http.Stream,
@@ -40,10 +48,19 @@ fn send_cover(
   edition: Id,
   expected: Expected,
 ) {
-  // No bytes are sent but those of the cover that was just chosen for this library and edition.
-  claim before attachments.show(_, _, sent, _, _) {
+  // No bytes are sent but those of the cover that was just chosen for this library and edition, and
+  // only if it's the one that the link names, and the headers have its label.
+  claim before attachments.show(_, _, sent, media_type, _) {
     any choice.serve(_, for_library, for_edition) returned some(served) {
-      for_library == library and for_edition == edition and identical(served.file, sent)
+      for_library == library
+        and for_edition == edition
+        and identical(served.file, sent)
+        and (expected.from is none or expected.from == served.label.edition)
+        and (expected.file is none or expected.file == served.label.file)
+        and media_type == served.label.media_type
+        and has_header("cover-match", served.label.match.name)
+        and has_header("cover-edition", served.label.edition)
+        and has_header("cover-source", served.label.source)
     }
   }
 
@@ -67,6 +84,17 @@ fn send_cover(
 data LabelView is Json { label: Flat<Label>, image: Text }
 
 fn show_label(_: Anyone, request: Request, library: Id, edition: Id) -> Response {
+  // The reply is the JSON of the label that was just chosen for this library and edition.
+  claim before http.json_of<LabelView>(_, view) {
+    any choice.serve(_, for_library, for_edition) returned some(served) {
+      for_library == library and for_edition == edition and view.label.value == served.label
+    }
+  }
+
+  claim if succeeds {
+    any http.json_of<LabelView>(_, _) returned reply { result.bytes() == reply.bytes() }
+  }
+
   label = database.read(request, state => served_for(state, library, edition).label)
   image = "/libraries/{library}/editions/{edition}/cover?from={label.edition}&file={label.file}"
   http.json_of(200, LabelView { label: Flat(label), image }).header("cache-control", "no-cache")
