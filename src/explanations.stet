@@ -10,7 +10,7 @@ import ./labels { Label, label_for }
 import ./names { Id }
 import ./paging { PageSize }
 import ./ranking { Candidate, Rank, rank, refusal, Wanted }
-import ./state { database }
+import ./state { database, State }
 
 pub fn add_routes(edit router: http.Router<Text>) {
   router.read("GET /library/explanations/:edition", show_explanation)
@@ -39,13 +39,13 @@ fn deciding_criterion(chosen: Rank, other: Rank) -> Criterion {
   :tie
 }
 
-type Outcome = chosen | outranked | refused
+pub type Outcome = chosen | outranked | refused
 
 // `reason` is a code for programs, and `because` is the same for people.
-data Entry { label: Flat<Label>, outcome: Outcome, reason: Text, because: Text }
+pub data Entry { label: Flat<Label>, outcome: Outcome, reason: Text, because: Text }
 
 // `covers` has the eligible covers from best to worst, and then the refused ones.
-data Explanation { chosen: Label?, total: Int, covers: List<Entry> }
+pub data Explanation { chosen: Label?, total: Int, covers: List<Entry> }
 Explanation is Json { writes_null = true }
 
 fn entry_for(wanted: Wanted, candidate: Candidate, chosen: Candidate?) -> Entry {
@@ -79,7 +79,23 @@ fn entry_for(wanted: Wanted, candidate: Candidate, chosen: Candidate?) -> Entry 
   Entry { label, outcome: :chosen, reason, because: because + cleared }
 }
 
-data Part is http.Query { skip: Size = 0, limit: PageSize = 100 }
+pub data Part { skip: Size = 0, limit: PageSize = 100 }
+pub Part is http.Query
+
+// Returns none unless both the library and the edition exist. guarantees.stet proves that this
+// agrees with what's served.
+pub fn explain(state: State, library: Str, edition_id: Str, part: Part) -> Explanation? {
+  wanted = try choice.wanted_by(state, library, edition_id)
+  var candidates = choice.candidates(state, wanted)
+  chosen = ranking.best(wanted, candidates)
+  candidates.sort_by(it => (refusal(wanted, it) is not none, rank(wanted, it)))
+  listed = candidates[min(part.skip, candidates.size)..].first_items(part.limit)
+  Explanation {
+    chosen: chosen.map(it => label_for(wanted, it)),
+    total: candidates.size,
+    covers: listed.map(it => entry_for(wanted, it, chosen)),
+  }
+}
 
 fn show_explanation(
   librarian: Librarian,
@@ -87,16 +103,12 @@ fn show_explanation(
   edition: Id,
   part: Part,
 ) -> Explanation {
-  database.read(request, state => {
-    wanted = error.found(choice.wanted_by(state, librarian.by.id, edition))
-    var candidates = choice.candidates(state, wanted)
-    chosen = ranking.best(wanted, candidates)
-    candidates.sort_by(it => (refusal(wanted, it) is not none, rank(wanted, it)))
-    listed = candidates[min(part.skip, candidates.size)..].first_items(part.limit)
-    Explanation {
-      chosen: chosen.map(it => label_for(wanted, it)),
-      total: candidates.size,
-      covers: listed.map(it => entry_for(wanted, it, chosen)),
+  // A librarian is sent the explanation for their own library.
+  claim if succeeds {
+    any explain(_, library, edition_id, _) returned some(explanation) {
+      library == librarian.by.id and edition_id == edition and identical(explanation, result)
     }
-  })
+  }
+
+  database.read(request, state => error.found(explain(state, librarian.by.id, edition, part)))
 }

@@ -1,6 +1,7 @@
 // What's proved of the cover that a library shows, for any stored rows at all. The terms here are
 // written from the spec and read the tables directly, so they share no helper with the code.
 import ./choice { candidates, has_own_verdict, is_as_stored, serve, wanted_by }
+import ./explanations { explain, Part }
 import ./labels { Label }
 import ./policies { Policy, Verdict }
 import ./ranking { best, Candidate, refusal, Wanted }
@@ -112,6 +113,39 @@ pub proof fn other_libraries_make_no_difference(a: State, b: State, library: Str
 
   wanted = wanted_by(a, library, edition_id) else return
   prove identical(candidates(a, wanted), candidates(b, wanted))
+}
+
+pub proof fn an_explanation_agrees_with_what_is_served(
+  state: State,
+  library: Str,
+  edition_id: Str,
+  part: Part,
+) {
+  claim explain(state, library, edition_id, part)?.chosen
+    == serve(state, library, edition_id)?.label
+
+  claim if explain(state, library, edition_id, part) is some(explanation) {
+    every entry in explanation.covers {
+      if entry.outcome is :chosen { explanation.chosen == entry.label.value }
+    }
+  }
+
+  // Each entry is about a stored cover, and says "refused" exactly if that isn't eligible.
+  claim if explain(state, library, edition_id, part) is some(explanation) {
+    every entry in explanation.covers {
+      any key: CoverKey {
+        describes(state, entry.label.value, key)
+          and (entry.outcome is :refused) == not is_eligible(state, library, edition_id, key)
+      }
+    }
+  }
+
+  wanted = wanted_by(state, library, edition_id) else return
+  prove every it in candidates(state, wanted) {
+    (refusal(wanted, it) is none) == is_eligible(state, library, edition_id, it.key)
+  } by {
+    refusal_follows_the_spec(state, library, edition_id, wanted, it)
+  }
 }
 
 // The code refuses a cover exactly when the spec does.
