@@ -1,7 +1,8 @@
 // The stored covers: how one is added and taken away.
 import server/attachments { File }
+import ./integrity { is_kept_to_relatives, is_sound, is_unmixed, judges_fairly }
 import ./pictures { Picture }
-import ./placeholders { is_kept_to_relatives, is_unmixed }
+import ./placeholders
 import ./state { Cover, CoverKey, State }
 
 // Returns false, and changes nothing, if this source has already given the edition this file.
@@ -21,6 +22,7 @@ pub fn add(
     state.placeholders.has(file.sha256) == not is_kept_to_relatives(old state, file.sha256, edition)
   }
 
+  claim if is_sound(old state) { is_sound(state) and judges_fairly(old state, state) }
   claim state.placeholders.differs_only_at(old state.placeholders, file.sha256)
 
   key: CoverKey = (edition, source, file.sha256)

@@ -1,6 +1,9 @@
 // Spots placeholders, which are identical files on unrelated books. A judgment is the same for
 // every library, and is kept for good. Otherwise a supplier that replaced all but one of its
 // "no cover" pictures would have the last one served.
+import ./integrity {
+  has_file, has_sound_keys, is_fully_judged, has_judgment, is_unmixed, judges_fairly, may_share,
+}
 import ./records { are_related }
 import ./state { CoverKey, Judgment, State }
 
@@ -11,11 +14,7 @@ pub fn review_pair(edit state: State, file: Str, established: Str, changed: Str,
   claim state.placeholders.has(file)
     == ((old state).placeholders.has(file) or not may_share(state, established, changed))
   claim state.placeholders.differs_only_at(old state.placeholders, file)
-  claim identical(state, State {
-    ..old state,
-    placeholders: state.placeholders,
-    track_records: state.track_records,
-  })
+  claim only_judges(old state, state)
 
   if state.placeholders.has(file) { return }
   (one, other) = (state.edition(established).work, state.edition(changed).work)
@@ -29,19 +28,68 @@ pub fn review_pair(edit state: State, file: Str, established: Str, changed: Str,
 
 // Judges all of a work's files, after it has changed series or been given an edition.
 pub fn review_work(edit state: State, work: Str, now: Moment) {
+  claim only_judges(old state, state)
+  claim if is_ready_for_review(old state, work) {
+    is_fully_judged(state) and judges_fairly(old state, state)
+  }
+
+  spec start = state
   var reviewed = Set<Text>()
-  for edition in state.editions_of(work) {
-    for (_, _, file) in state.covers.all().under(edition).keys() {
+  editions = state.editions_of(work)
+  for done, edition in editions {
+    invariant only_judges(start, state)
+    invariant if is_ready_for_review(start, work) { has_reviewed(start, state, reviewed) }
+    invariant every key: CoverKey {
+      if start.covers.has(key) and editions[..done].has(key.0) { reviewed.has(key.2) }
+    }
+
+    keys = state.covers.all().under(edition).keys()
+    for at, (_, _, file) in keys {
+      invariant only_judges(start, state)
+      invariant if is_ready_for_review(start, work) { has_reviewed(start, state, reviewed) }
+      invariant every key: CoverKey {
+        if start.covers.has(key) and editions[..done].has(key.0) { reviewed.has(key.2) }
+      }
+
+      invariant every key in keys[..at] { reviewed.has(key.2) }
+
       if reviewed.has(file) { continue }
       reviewed.add(file)
-      established = edition_outside(state, file, work) else continue
-      review_pair(edit state, file, established, edition, now)
+      review_cover(edit state, keys[at], work, now)
     }
   }
 }
 
+// Judges the file of one of a regrouped work's covers.
+fn review_cover(edit state: State, key: CoverKey, work: Str, now: Moment) {
+  claim only_judges(old state, state)
+  claim every file: Text {
+    file == key.2 or has_judgment(state, file) == has_judgment(old state, file)
+  }
+
+  claim if is_ready_for_review(old state, work)
+      and (old state).covers.has(key)
+      and work_of(old state, key) == work {
+    has_judgment(state, key.2)
+      == (has_judgment(old state, key.2) or not is_unmixed(old state, key.2))
+  }
+
+  (edition, _, file) = key
+  established = edition_outside(state, file, work) else return
+  review_pair(edit state, file, established, edition, now)
+}
+
 // Returns an edition of another work that has this file.
 fn edition_outside(state: State, file: Str, work: Str) -> Text? {
+  claim match result {
+    some(edition) => any key: CoverKey {
+      has_file(state, key, file) and key.0 == edition and work_of(state, key) != work
+    }
+    none => every key: CoverKey {
+      if has_file(state, key, file) { work_of(state, key) == work }
+    }
+  }
+
   for row in state.covers.all_with_key(it => it.file, file) {
     (edition, _, _) = row.key()
     if state.edition(edition).work != work { return edition }
@@ -52,28 +100,41 @@ fn edition_outside(state: State, file: Str, work: Str) -> Text? {
 
 // ## Terms for the claims
 
-// Whether two editions are of one work, or of two works in one series.
-pub spec fn may_share(state: State, a: Str, b: Str) -> Bool {
-  one = state.editions.row(a)?.work else return false
-  other = state.editions.row(b)?.work else return false
-  one == other
-    or (state.works.row(one)?.series is some(series) and state.works.row(other)?.series == series)
-}
+spec fn work_of(state: State, key: CoverKey) -> Text? { state.editions.row(key.0)?.work }
 
-pub spec fn has_file(state: State, key: CoverKey, file: Str) -> Bool {
-  state.covers.row(key) is some(cover) and cover.file.sha256 == file
-}
-
-// Whether every edition that has this file may share it with `edition`.
-pub spec fn is_kept_to_relatives(state: State, file: Str, edition: Str) -> Bool {
-  every key: CoverKey {
-    if has_file(state, key, file) { may_share(state, key.0, edition) }
+// Whether every file would be rightly judged, if this work's covers were left out.
+spec fn is_ready_for_review(state: State, work: Str) -> Bool {
+  has_sound_keys(state) and every a: CoverKey {
+    every b: CoverKey {
+      if state.covers.has(a)
+          and state.covers.has(b)
+          and a.2 == b.2
+          and not has_judgment(state, a.2)
+          and work_of(state, a) != work
+          and work_of(state, b) != work {
+        may_share(state, a.0, b.0)
+      }
+    }
   }
 }
 
-// Whether the editions that have this file may all share it with each other.
-pub spec fn is_unmixed(state: State, file: Str) -> Bool {
-  every key: CoverKey {
-    if has_file(state, key, file) { is_kept_to_relatives(state, file, key.0) }
+spec fn has_reviewed(before: State, after: State, reviewed: Set<Text>) -> Bool {
+  every file: Text {
+    has_judgment(after, file)
+      == (has_judgment(before, file) or (reviewed.has(file) and not is_unmixed(before, file)))
   }
+}
+
+spec fn only_judges(before: State, after: State) -> Bool {
+  identical(after, State {
+    ..before,
+    placeholders: after.placeholders,
+    track_records: after.track_records,
+  })
+    and after.placeholders.has_same_origin(before.placeholders)
+    and every file: Text {
+      if has_judgment(before, file) {
+        after.placeholders.row(file) == before.placeholders.row(file)
+      }
+    }
 }

@@ -4,6 +4,7 @@ import json { Json }
 import server/attachments { File }
 import server/saved_state { Tx }
 import server/store
+import ./integrity { is_sound, judges_fairly }
 import ./names { FileHash, Title }
 import ./pictures { Picture }
 import ./policies { Policy, Ruling }
@@ -191,6 +192,13 @@ pub State is saved_state.Stored {
     kept_shared =
       tx.keeps_rule("an override changes nothing that's shared", same_overrides or same_shared)
     proved require kept_shared
+
+    // These are about rows that a change doesn't read, so they're only proved. The `if` leaves out
+    // the tests that break a rule on purpose, since package.stet lets no route skip a proof.
+    if not tx.skips_proof {
+      proved require if is_sound(before) { is_sound(after) }
+      proved require if is_sound(before) { judges_fairly(before, after) }
+    }
 
     // A request may break the rules below. They have messages, so it then gets 409.
     tx.guard_rule(

@@ -1,0 +1,61 @@
+// What's true of the stored rows after every change. `State.rules` has each route prove that it
+// keeps these, and none of them runs. They read the tables directly, and share no helper with the
+// code.
+import ./state { CoverKey, State }
+
+pub spec fn is_sound(state: State) -> Bool { has_sound_keys(state) and is_fully_judged(state) }
+
+pub proof fn a_new_store_is_sound() { claim is_sound(State {}) }
+
+// A cover's key names an edition in the catalog, and the cover's own file.
+pub spec fn has_sound_keys(state: State) -> Bool {
+  every key: CoverKey {
+    if state.covers.row(key) is some(cover) {
+      state.editions.row(key.0) is not none and key.2 == cover.file.sha256
+    }
+  }
+}
+
+// ## Placeholders
+
+// Every file that's on two unrelated books has been judged.
+pub spec fn is_fully_judged(state: State) -> Bool {
+  every file: Text { has_judgment(state, file) or is_unmixed(state, file) }
+}
+
+// A change judges a file only if it leaves that file on two unrelated books.
+pub spec fn judges_fairly(before: State, after: State) -> Bool {
+  every file: Text {
+    if has_judgment(after, file) and not has_judgment(before, file) { not is_unmixed(after, file) }
+  }
+}
+
+pub spec fn has_judgment(state: State, file: Str) -> Bool {
+  state.placeholders.row(file) is not none
+}
+
+// Whether two editions are of one work, or of two works in one series.
+pub spec fn may_share(state: State, a: Str, b: Str) -> Bool {
+  one = state.editions.row(a)?.work else return false
+  other = state.editions.row(b)?.work else return false
+  one == other
+    or (state.works.row(one)?.series is some(series) and state.works.row(other)?.series == series)
+}
+
+pub spec fn has_file(state: State, key: CoverKey, file: Str) -> Bool {
+  state.covers.row(key) is some(cover) and cover.file.sha256 == file
+}
+
+// Whether every edition that has this file may share it with `edition`.
+pub spec fn is_kept_to_relatives(state: State, file: Str, edition: Str) -> Bool {
+  every key: CoverKey {
+    if has_file(state, key, file) { may_share(state, key.0, edition) }
+  }
+}
+
+// Whether the editions that have this file may all share it with each other.
+pub spec fn is_unmixed(state: State, file: Str) -> Bool {
+  every key: CoverKey {
+    if has_file(state, key, file) { is_kept_to_relatives(state, file, key.0) }
+  }
+}
