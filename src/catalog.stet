@@ -7,6 +7,8 @@ import server/http { Created, Patch, Reply, Request, Response, SignedIn }
 import server/saved_state { Tx }
 import server/verbs { Verbs }
 import ./access { Cataloger, Operator }
+import ./covers
+import ./integrity { has_sound_keys, has_true_cover_counts }
 import ./names { Id }
 import ./paging { Page, Paging }
 import ./placeholders
@@ -107,13 +109,26 @@ fn correct_work(operator: Operator, request: Request, id: Id, patch: Patch<Work>
 // ## Editions
 
 fn put_edition(edit state: State, id: Id, edition: Edition) {
+  claim if has_sound_keys(old state) and has_true_cover_counts(old state) {
+    has_true_cover_counts(state)
+  }
+
+  claim identical(state, State {
+    ..old state,
+    editions: state.editions,
+    cover_counts: state.cover_counts,
+  })
+
+  claim state.editions.differs_only_at(old state.editions, id)
+  claim if succeeds { state.editions.row(id) == edition }
+
   if not state.works.has(edition.work) {
     fail error.with_field(error.bad_request("isn't in the catalog", code: "unknown"), "work")
   }
 
   // An edition takes its covers with it to another work.
   if state.editions.get(id) is some(previous) {
-    cover_count = state.covers.count_under(id)
+    cover_count = covers.count_for_edition(state, id)
     state.adjust_cover_count(previous.work, -cover_count)
     state.adjust_cover_count(edition.work, cover_count)
   }

@@ -1,6 +1,6 @@
 // The stored covers: how one is added and taken away.
 import server/attachments { File }
-import ./integrity { is_kept_to_relatives, is_sound, is_unmixed, judges_fairly }
+import ./integrity { count_listed, is_kept_to_relatives, is_sound, is_unmixed, judges_fairly }
 import ./pictures { Picture }
 import ./placeholders
 import ./state { Cover, CoverKey, State }
@@ -46,6 +46,20 @@ pub fn withdraw(edit state: State, key: CoverKey) -> Bool {
   state.covers.remove(key)
   adjust_counts(edit state, key, -1)
   true
+}
+
+// This lists the keys, since a proof can't relate `count_under` to the rows.
+pub fn count_for_edition(state: State, edition: Str) -> Int {
+  claim result == state.covers.entries().count(row => row.0.0 == edition)
+
+  keys = state.covers.keys_in(:under(edition))
+  proof count_listed(state, keys, _ => true)
+  proof count_same(
+    state.covers.entries(),
+    row => keys.has(row.0) and true,
+    row => row.0.0 == edition,
+  )
+  keys.size
 }
 
 fn adjust_counts(edit state: State, key: CoverKey, by: Int) {

@@ -3,7 +3,9 @@
 // code.
 import ./state { CoverKey, State }
 
-pub spec fn is_sound(state: State) -> Bool { has_sound_keys(state) and is_fully_judged(state) }
+pub spec fn is_sound(state: State) -> Bool {
+  has_sound_keys(state) and is_fully_judged(state) and has_true_cover_counts(state)
+}
 
 pub proof fn a_new_store_is_sound() { claim is_sound(State {}) }
 
@@ -58,4 +60,35 @@ pub spec fn is_unmixed(state: State, file: Str) -> Bool {
   every key: CoverKey {
     if has_file(state, key, file) { is_kept_to_relatives(state, file, key.0) }
   }
+}
+
+// ## Counts
+
+// Each work's count is the number of covers that its editions have.
+pub spec fn has_true_cover_counts(state: State) -> Bool {
+  every work: Text {
+    (state.cover_counts.row(work) else 0) == covers_in_work(state, work)
+  }
+}
+
+pub spec fn covers_in_work(state: State, work: Str) -> Int {
+  state.covers.entries().count(row => state.editions.row(row.0.0)?.work == work)
+}
+
+// Counting a list of some covers' keys is the same as counting those covers in the table.
+pub proof fn count_listed(state: State, keys: [CoverKey], is_counted: fn(CoverKey) -> Bool) {
+  require keys.all_distinct(key => key), every key in keys { state.covers.has(key) }
+  claim keys.count(is_counted)
+    == state.covers.entries().count(row => keys.has(row.0) and is_counted(row.0))
+
+  last = keys.last() else return
+  (rows, rest) = (state.covers.entries(), keys[..keys.size - 1])
+  count_listed(state, rest, is_counted)
+  at = rows.find_where(row => row.0 == last) else return
+  count_differs_at(
+    rows,
+    at,
+    row => keys.has(row.0) and is_counted(row.0),
+    row => rest.has(row.0) and is_counted(row.0),
+  )
 }
