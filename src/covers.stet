@@ -1,6 +1,9 @@
 // The stored covers: how one is added and taken away.
 import server/attachments { File }
-import ./integrity { count_listed, is_kept_to_relatives, is_sound, is_unmixed, judges_fairly }
+import ./integrity {
+  count_listed, has_sound_keys, has_true_cover_counts, has_true_track_records, is_kept_to_relatives,
+  is_sound, is_unmixed, judges_fairly,
+}
 import ./pictures { Picture }
 import ./placeholders
 import ./state { Cover, CoverKey, State }
@@ -22,7 +25,8 @@ pub fn add(
     state.placeholders.has(file.sha256) == not is_kept_to_relatives(old state, file.sha256, edition)
   }
 
-  claim if is_sound(old state) { is_sound(state) and judges_fairly(old state, state) }
+  claim if is_sound(old state) { is_sound(state) }
+  claim if is_sound(old state) { judges_fairly(old state, state) }
   claim state.placeholders.differs_only_at(old state.placeholders, file.sha256)
 
   key: CoverKey = (edition, source, file.sha256)
@@ -33,6 +37,9 @@ pub fn add(
   stored = earlier.first()?.1.file else file
   state.covers.insert(key, Cover { file: stored, picture, uploaded_at: now })
   adjust_counts(edit state, key, 1)
+  prove if has_sound_keys(old state) { has_sound_keys(state) }
+  prove if has_true_cover_counts(old state) { has_true_cover_counts(state) }
+  prove if has_true_track_records(old state) { has_true_track_records(state) }
   if earlier.first() is some(((other, _, _), _)) {
     placeholders.review_pair(edit state, file.sha256, other, edition, now)
   }
@@ -52,7 +59,7 @@ pub fn withdraw(edit state: State, key: CoverKey) -> Bool {
 pub fn count_for_edition(state: State, edition: Str) -> Int {
   claim result == state.covers.entries().count(row => row.0.0 == edition)
 
-  keys = state.covers.keys_in(:under(edition))
+  keys = state.covers_of(edition)
   proof count_listed(state, keys, _ => true)
   proof count_same(
     state.covers.entries(),

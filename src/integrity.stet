@@ -4,7 +4,10 @@
 import ./state { CoverKey, State }
 
 pub spec fn is_sound(state: State) -> Bool {
-  has_sound_keys(state) and is_fully_judged(state) and has_true_cover_counts(state)
+  has_sound_keys(state)
+    and is_fully_judged(state)
+    and has_true_cover_counts(state)
+    and has_true_track_records(state)
 }
 
 pub proof fn a_new_store_is_sound() { claim is_sound(State {}) }
@@ -73,6 +76,22 @@ pub spec fn has_true_cover_counts(state: State) -> Bool {
 
 pub spec fn covers_in_work(state: State, work: Str) -> Int {
   state.covers.entries().count(row => state.editions.row(row.0.0)?.work == work)
+}
+
+// Each source's record is the number of its covers, and of those whose file has been judged.
+pub spec fn has_true_track_records(state: State) -> Bool {
+  every source: Text {
+    (state.track_records.row(source)?.covers else 0) == covers_from(state, source)
+      and (state.track_records.row(source)?.placeholders else 0) == placeholders_from(state, source)
+  }
+}
+
+pub spec fn covers_from(state: State, source: Str) -> Int {
+  state.covers.entries().count(row => row.0.1 == source)
+}
+
+pub spec fn placeholders_from(state: State, source: Str) -> Int {
+  state.covers.entries().count(row => row.0.1 == source and has_judgment(state, row.1.file.sha256))
 }
 
 // Counting a list of some covers' keys is the same as counting those covers in the table.

@@ -2,7 +2,8 @@
 // every library, and is kept for good. Otherwise a supplier that replaced all but one of its
 // "no cover" pictures would have the last one served.
 import ./integrity {
-  has_file, has_sound_keys, is_fully_judged, has_judgment, is_unmixed, judges_fairly, may_share,
+  count_listed, has_true_track_records, placeholders_from, has_file, has_sound_keys,
+  is_fully_judged, has_judgment, is_unmixed, judges_fairly, may_share,
 }
 import ./records { are_related }
 import ./state { CoverKey, Judgment, State }
@@ -15,13 +16,34 @@ pub fn review_pair(edit state: State, file: Str, established: Str, changed: Str,
     == ((old state).placeholders.has(file) or not may_share(state, established, changed))
   claim state.placeholders.differs_only_at(old state.placeholders, file)
   claim only_judges(old state, state)
+  claim if has_true_track_records(old state) { has_true_track_records(state) }
 
+  spec start = state
   if state.placeholders.has(file) { return }
   (one, other) = (state.edition(established).work, state.edition(changed).work)
   if are_related(one, state.work(one), other, state.work(other)) { return }
 
   state.placeholders.insert(file, Judgment { judged_at: now, editions: (established, changed) })
-  for (_, source, _) in state.covers.all_with_key(it => it.file, file).keys() {
+  keys = state.covers.all_with_key(it => it.file, file).keys()
+  count_against_sources(edit state, keys)
+  prove every source: Text {
+    placeholders_from(state, source)
+      == placeholders_from(start, source) + keys.count(key => key.1 == source)
+  } by {
+    count_listed(state, keys, key => key.1 == source)
+  }
+}
+
+// Counts each of these covers as a placeholder in its source's record.
+fn count_against_sources(edit state: State, keys: [CoverKey]) {
+  claim identical(state, State { ..old state, track_records: state.track_records })
+  claim has_counted(old state, state, keys)
+
+  spec start = state
+  for done, (_, source, _) in keys {
+    invariant identical(state, State { ..start, track_records: state.track_records })
+    invariant has_counted(start, state, keys[..done])
+
     state.adjust_track_record(source, placeholders: 1)
   }
 }
@@ -29,40 +51,41 @@ pub fn review_pair(edit state: State, file: Str, established: Str, changed: Str,
 // Judges all of a work's files, after it has changed series or been given an edition.
 pub fn review_work(edit state: State, work: Str, now: Moment) {
   claim only_judges(old state, state)
+  claim if has_true_track_records(old state) { has_true_track_records(state) }
   claim if is_ready_for_review(old state, work) {
     is_fully_judged(state) and judges_fairly(old state, state)
   }
 
   spec start = state
   var reviewed = Set<Text>()
-  editions = state.editions_of(work)
-  for done, edition in editions {
+  keys = covers_in(state, work)
+  for done, key in keys {
     invariant only_judges(start, state)
+    invariant if has_true_track_records(start) { has_true_track_records(state) }
     invariant if is_ready_for_review(start, work) { has_reviewed(start, state, reviewed) }
-    invariant every key: CoverKey {
-      if start.covers.has(key) and editions[..done].has(key.0) { reviewed.has(key.2) }
-    }
+    invariant every earlier in keys[..done] { reviewed.has(earlier.2) }
 
-    keys = state.covers.all().under(edition).keys()
-    for at, (_, _, file) in keys {
-      invariant only_judges(start, state)
-      invariant if is_ready_for_review(start, work) { has_reviewed(start, state, reviewed) }
-      invariant every key: CoverKey {
-        if start.covers.has(key) and editions[..done].has(key.0) { reviewed.has(key.2) }
-      }
-
-      invariant every key in keys[..at] { reviewed.has(key.2) }
-
-      if reviewed.has(file) { continue }
-      reviewed.add(file)
-      review_cover(edit state, keys[at], work, now)
-    }
+    if reviewed.has(key.2) { continue }
+    reviewed.add(key.2)
+    prove if is_ready_for_review(start, work) { is_ready_for_review(state, work) }
+    prove is_unmixed(state, key.2) == is_unmixed(start, key.2)
+    review_cover(edit state, key, work, now)
   }
+}
+
+fn covers_in(state: State, work: Str) -> List<CoverKey> {
+  claim every key in result { state.covers.has(key) and work_of(state, key) == work }
+  claim every key: CoverKey {
+    if state.covers.has(key) and work_of(state, key) == work { result.has(key) }
+  }
+
+  state.editions_of(work).flat_map(edition => state.covers_of(edition))
 }
 
 // Judges the file of one of a regrouped work's covers.
 fn review_cover(edit state: State, key: CoverKey, work: Str, now: Moment) {
   claim only_judges(old state, state)
+  claim if has_true_track_records(old state) { has_true_track_records(state) }
   claim every file: Text {
     file == key.2 or has_judgment(state, file) == has_judgment(old state, file)
   }
@@ -137,4 +160,14 @@ spec fn only_judges(before: State, after: State) -> Bool {
         after.placeholders.row(file) == before.placeholders.row(file)
       }
     }
+}
+
+spec fn has_counted(before: State, after: State, keys: [CoverKey]) -> Bool {
+  every source: Text {
+    (after.track_records.row(source)?.covers else 0)
+        == (before.track_records.row(source)?.covers else 0)
+      and (after.track_records.row(source)?.placeholders else 0)
+        == (before.track_records.row(source)?.placeholders else 0)
+          + keys.count(key => key.1 == source)
+  }
 }

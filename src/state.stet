@@ -94,7 +94,23 @@ pub fn State.edition(self, id: Str) -> Edition {
 pub fn State.work(self, id: Str) -> Work { @works.get(id) else panic("a work is never removed") }
 
 pub fn State.editions_of(self, work: Str) -> List<Text> {
+  claim every id in result { @editions.row(id)?.work == work }
+  claim every id: Text {
+    if @editions.row(id)?.work == work { result.has(id) }
+  }
+
   @editions.all_with_key(it => it.work, work).keys()
+}
+
+pub fn State.covers_of(self, edition: Str) -> List<CoverKey> {
+  claim every key in result { @covers.has(key) and key.0 == edition }
+  claim every key: CoverKey {
+    if @covers.has(key) and key.0 == edition { result.has(key) }
+  }
+
+  claim result.all_distinct(key => key)
+
+  @covers.all().under(edition).keys()
 }
 
 pub fn State.adjust_cover_count(edit self, work: Str, by: Int) {
