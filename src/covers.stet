@@ -61,11 +61,6 @@ pub fn count_for_edition(state: State, edition: Str) -> Int {
 
   keys = state.covers_of(edition)
   proof count_listed(state, keys, _ => true)
-  proof count_same(
-    state.covers.entries(),
-    row => keys.has(row.0) and true,
-    row => row.0.0 == edition,
-  )
   keys.size
 }
 

@@ -2,8 +2,8 @@
 // every library, and is kept for good. Otherwise a supplier that replaced all but one of its
 // "no cover" pictures would have the last one served.
 import ./integrity {
-  count_listed, has_true_track_records, placeholders_from, has_file, has_sound_keys,
-  is_fully_judged, has_judgment, is_unmixed, judges_fairly, may_share,
+  count_listed, has_file, has_judgment, has_sound_keys, has_true_track_records, is_fully_judged,
+  is_unmixed, judges_fairly, may_share, placeholders_from,
 }
 import ./records { are_related }
 import ./state { CoverKey, Judgment, State }
@@ -39,13 +39,7 @@ fn count_against_sources(edit state: State, keys: [CoverKey]) {
   claim identical(state, State { ..old state, track_records: state.track_records })
   claim has_counted(old state, state, keys)
 
-  spec start = state
-  for done, (_, source, _) in keys {
-    invariant identical(state, State { ..start, track_records: state.track_records })
-    invariant has_counted(start, state, keys[..done])
-
-    state.adjust_track_record(source, placeholders: 1)
-  }
+  for (_, source, _) in keys { state.adjust_track_record(source, placeholders: 1) }
 }
 
 // Judges all of a work's files, after it has changed series or been given an edition.
@@ -125,7 +119,7 @@ fn edition_outside(state: State, file: Str, work: Str) -> Text? {
 
 spec fn work_of(state: State, key: CoverKey) -> Text? { state.editions.row(key.0)?.work }
 
-// Whether every file would be rightly judged, if this work's covers were left out.
+// Whether each unjudged file is kept to related books, apart from its covers in this work.
 spec fn is_ready_for_review(state: State, work: Str) -> Bool {
   has_sound_keys(state) and every a: CoverKey {
     every b: CoverKey {
@@ -141,6 +135,7 @@ spec fn is_ready_for_review(state: State, work: Str) -> Bool {
   }
 }
 
+// Whether the new judgments are of just those reviewed files that are on unrelated books.
 spec fn has_reviewed(before: State, after: State, reviewed: Set<Text>) -> Bool {
   every file: Text {
     has_judgment(after, file)
@@ -148,6 +143,7 @@ spec fn has_reviewed(before: State, after: State, reviewed: Set<Text>) -> Bool {
   }
 }
 
+// Whether nothing has changed but that judgments were added, and track records were edited.
 spec fn only_judges(before: State, after: State) -> Bool {
   identical(after, State {
     ..before,
@@ -162,6 +158,7 @@ spec fn only_judges(before: State, after: State) -> Bool {
     }
 }
 
+// Whether each source's record has gained one placeholder for each of its covers among `keys`.
 spec fn has_counted(before: State, after: State, keys: [CoverKey]) -> Bool {
   every source: Text {
     (after.track_records.row(source)?.covers else 0)
