@@ -1,7 +1,9 @@
-// What's proved of the cover that a library shows, for any stored rows at all. The terms here are
-// written from the spec and read the tables directly, so they share no helper with the code.
+// What's proved of the cover that a library shows, for any stored rows unless a `require` says
+// otherwise. The terms here are written from the spec and read the tables directly, so they share
+// no helper with the code.
 import ./choice { candidates, has_own_verdict, is_as_stored, serve, wanted_by }
 import ./explanations { explain, Part }
+import ./integrity { has_file, is_sound, may_share }
 import ./labels { Label }
 import ./policies { Policy, Verdict }
 import ./ranking { best, Candidate, refusal, Wanted }
@@ -61,6 +63,25 @@ pub proof fn no_placeholder_is_served_unless_cleared(state: State, library: Str,
     state.editions.row(edition_id) is some(edition)
       and has_ruled(state, library, served.file.sha256, edition.work, :cleared)
   }
+}
+
+// This is the harm itself, and doesn't mention judgments. Every change keeps the store sound.
+pub proof fn no_file_on_unrelated_books_is_served_unless_cleared(
+  state: State,
+  library: Str,
+  edition_id: Str,
+  other: CoverKey,
+) {
+  require is_sound(state)
+  claim if serve(state, library, edition_id) is some(served)
+      and has_file(state, other, served.file.sha256)
+      and not may_share(state, edition_id, other.0) {
+    state.editions.row(edition_id) is some(edition)
+      and has_ruled(state, library, served.file.sha256, edition.work, :cleared)
+  }
+
+  no_placeholder_is_served_unless_cleared(state, library, edition_id)
+  what_is_served_is_eligible_and_labeled(state, library, edition_id)
 }
 
 pub proof fn what_is_served_is_eligible_and_labeled(state: State, library: Str, edition_id: Str) {

@@ -23,6 +23,9 @@ const file_quota = attachments.Options {
   max_files_per_owner: 2_000_000,
 }
 
+// A second route that sent pictures wouldn't have `send_cover`'s claim.
+claim never uses attachments.show except [serving.send_cover]
+
 fn add_routes(edit router: http.Router<Text>) {
   membership.add_routes(edit router)
   catalog.add_routes(edit router)
