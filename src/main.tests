@@ -2,7 +2,7 @@
 import tasks
 import server/access_test { Customer }
 import server/request_search
-import server/scenarios { Reply, TestClient, power_loss, start, wait }
+import server/scenarios { Reply, TestClient, power_loss, set_disk_fault, start, wait }
 import ./scenes {
   art, hash_of, holder_of, issue_key, new_book, new_cover, new_edition, new_library, new_series,
   new_supplier, operator, operator_token, pin, remove_cover, rule_on, send_cover, shown,
@@ -84,6 +84,36 @@ test "a key that's revoked while its upload is arriving saves nothing" {
     })
 
     expect statuses == [401, 204] and york.get("/editions/emma/covers").int_at("items.size") == 0
+  })
+}
+
+// This upload has already been let in, so only `check_caller` can stop it.
+test "a key that's revoked while its upload is being written to disk saves nothing" {
+  with_server(() => {
+    york = new_library("york")
+    new_book("emma")
+    issued = issue_key("york")
+    set_disk_fault(:slow(1s))
+    replies = tasks.map_index(2, i => {
+      if i == 0 {
+        return send_cover(holder_of(issued, "spare"), "emma", art("a"))
+      }
+
+      wait(500ms)
+      operator().delete("/members/york/keys/{issued.text_at("id")}")
+    })
+
+    set_disk_fault(:ok)
+    expect failure_of(replies[0]) == (401, "key_revoked") and replies[1].status() == 204
+    expect york.get("/editions/emma/covers").int_at("items.size") == 0
+  })
+}
+
+test "the server won't start without an operator's token of at least 16 bytes" {
+  settings = each<List<Text>>([], ["OPERATOR_TOKEN=only-fifteen-ab"])
+  scenarios.run(main, autostart: false, settings: settings, () => {
+    ended = scenarios.run_command("")
+    expect ended.exit_code == 2 and ended.stderr.contains("OPERATOR_TOKEN")
   })
 }
 
