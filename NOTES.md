@@ -15,6 +15,9 @@
 4. A cover is borrowed only from a safe match, and is always labeled as borrowed.
 5. One library's policy and overrides never change another library's results.
 6. Nobody but its uploader or the operator takes a cover away, and an upload that was acknowledged survives a crash.
+7. An explanation names the cover that's served.
+8. A source's track record, and a work's count of covers, equal the covers that are stored.
+9. Nobody else can tell what a library's policy, overrides or notes are, except by the covers that it shows.
 
 ## Other rules that a user would notice
 - An id has 1 to 64 lower-case letters, digits, hyphens or underscores. A title, a name, a version or a note has at most 500 characters.
@@ -28,6 +31,7 @@
 - A library has one ruling on a file, so a new one replaces the last. A ruling without `works` also covers books on which the file turns up later.
 - Only a file that has been judged can be cleared. Any file can be blocked, even before it's uploaded. Neither affects a source's track record.
 - A pin is refused with 409 unless it takes effect at once. If it's later beaten or its cover becomes ineligible, it's kept, and applies again when it can.
+- A source's share of placeholders is rounded up to a millionth before it's compared.
 - Covers that tie in every way go by their edition's id, their source's and then their hash.
 - A cache may keep a cover, but has to ask before each use.
 - A picture has at most 10 MiB, and 65,535 pixels along a side. A member stores at most 200 GiB, in 2,000,000 files. Past those, an upload gets 403 `over_quota` or 507 `too_many_files`. A file that several send counts against the first, for as long as any cover has it.

@@ -47,7 +47,7 @@ Bodies are JSON, and `?` marks a field that may be left out. A PATCH keeps the f
 | Who | Route | What it does |
 |-|-|-|
 | Anyone | `GET /libraries/:library/editions/:edition/cover` | The picture, with the headers `cover-match` (`exact` or `borrowed`), `cover-edition` and `cover-source`. 404 `no_cover` if none is eligible |
-| | `GET /libraries/:library/editions/:edition/label` | The same facts as JSON, with a `caption` to show beside a borrowed cover. Its `image` link gets 404 once another cover is chosen, so the two always agree |
+| | `GET /libraries/:library/editions/:edition/label` | The same facts as JSON, with a `caption` to show beside a borrowed cover. Its `image` link gets 404 once another file, or another edition's, is chosen, so a page never shows the wrong picture under a label |
 | | `GET /healthz` | Whether the server is up |
 | Any key | `GET /members` | The members, with their counts of covers and placeholders |
 | | `GET /series/:id`, `/works/:id`, `/works/:id/editions`, `/editions/:id` | The catalog |
@@ -69,18 +69,38 @@ Bodies are JSON, and `?` marks a field that may be left out. A PATCH keeps the f
 | | `PATCH /series/:id`, `/works/:id`, `/editions/:id` | Corrects a record |
 
 ## What's proved
-These hold for any stored data, and take the store's own code on trust. src/guarantees.stet has the first four.
-- The chosen cover is never a file that was judged a placeholder, unless that library has cleared it for that work.
-- The chosen cover is eligible, so a borrowed one is a safe match. Its label names its edition, and says "borrowed", with a caption, exactly when that's another one.
-- If any cover is eligible, one is chosen. If one for the exact edition is eligible, the choice isn't borrowed.
-- A library's choice doesn't depend on any other library's policy, rulings or pins. No route lets a member change another's, or changes anything shared along with one.
-- The route for a cover sends no file but the one that it has just chosen. package.stet keeps other modules from the server library's calls for sending an upload.
-- If a file has so far been only on related books, an upload makes it a placeholder exactly when the new book is unrelated to those. No route removes a judgment.
-- No route lets anyone but the operator change members, keys or an existing record, or lets anyone but its uploader or the operator remove a cover. These rules are also checked at every change.
+Every proof takes the store's and the HTTP library's own code on trust, and says nothing of a request that panics. It takes the caller from signing in, and a picture's hash, type and size from its row.
+
+**Of the cover that's chosen,** for any stored data (src/guarantees.stet):
+- It's never a file that was judged a placeholder, unless that library has cleared it for that work.
+- It's eligible, so a borrowed one is a safe match. Its label has its own edition, language, source, file, type and size. The label says "borrowed", and has a caption, exactly when that's another edition.
+- If any cover is eligible, one is chosen. If one for the exact edition is eligible, the choice isn't borrowed. The rest of the ranking is only tested.
+- It doesn't depend on any other library's policy, rulings or pins.
+- An explanation of the same data names it as chosen, and marks no other cover so. A cover that it lists is marked "refused" exactly if it isn't eligible. Its reasons, its order and that it lists every cover are only tested.
+
+**Of what's sent** (src/serving.stet and src/explanations.stet):
+- Only the route for a cover calls the library to send a picture. It sends no file but the one that it has just chosen, and only if that matches the link's `from` and `file`. By then it has set `cover-match`, `cover-edition` and `cover-source` from that cover's label, and to nothing else.
+- The label route's body is the JSON that the library writes for the chosen cover's label. How that's spelled, and its `image` link, are only tested.
+- The route for an explanation returns the one for the caller's own library.
+
+**Of every change,** by any route (`State.rules` in src/state.stet). These are also checked as each change is made:
+- Nobody but the operator changes members, keys or an existing record, and nobody but its uploader or the operator removes a cover.
+- No judgment is changed or removed.
+- No member changes another's policy, rulings or pins, or changes anything shared along with its own.
+
+**Of the stored rows** (src/integrity.stet). These hold of an empty store, and every route is proved to keep them. Nothing checks them as the server runs, so they aren't proved of data that other code wrote, including an earlier version.
+- Every file that's on two unrelated books has been judged, whether an upload or a correction put it there. So no such file is chosen unless the library has cleared it.
+- A change judges a file only if it leaves that file on two unrelated books. Which two editions the judgment names is only tested.
+- A work's count of covers, and a source's counts of covers and placeholders, equal the covers that are stored.
+
+## What's only checked as it runs
+The limits on a member's records, a library's rulings, a work's editions and covers, and a source's covers for an edition are checked at every change. The server library checks each member's disk quota. Each of these has a test.
 
 ## What's only tested
-- Judging files again after the operator regroups a work or an edition, the counts of each source's placeholders, and the ranking after its first step. src/model.tests compares these with a plain model over about a thousand random steps.
-- Signing in, putting the label in headers and JSON, caching, and the explanations.
+- That valid requests are accepted and do what they ask, the ranking after its first step, and the reasons in an explanation. After each of 1,200 random steps, src/model.tests compares every cover, label, explanation, judgment and track record with a plain model.
+- Signing in, revoking a key, who may use each route, and caching.
+- That nobody else can tell what a library's policy, rulings, notes or pins are, except by the covers that it shows. src/privacy.tests compares the others' replies with and without each. It doesn't compare how long they take.
 - Reading a picture's size. The PNG, JPEG and GIF samples are from another program's encoders, and the WebP ones are made by hand.
 - Uploads that race, and surviving crashes, power failures and a full disk.
-- The limits in NOTES.md. Those on counts of records, covers and rulings are checked at every change. test/largest.py runs a 10 MiB picture and a work with 20,000 covers through the built server, where a choice took about 25 ms. Each member's disk quota is left to the server library, and isn't tested here.
+- The disk quota, with room for two files in place of the real limits.
+- The largest inputs. test/largest.py runs a 10 MiB picture and a work with 20,000 covers through the built server, where a choice took about 25 ms.
