@@ -1,3 +1,4 @@
+import tasks
 import server/scenarios { Reply, anonymous }
 import ./scenes {
   art, get_cover, hash_of, new_book, new_cover, new_edition, new_library, new_series, new_supplier,
@@ -108,6 +109,34 @@ test "only a library has covers served, and any site's page may fetch them" {
     for part in ["cover", "label"] {
       reply = page.get("/libraries/york/editions/emma/{part}")
       expect reply.status() == 200 and reply.header("access-control-allow-origin") == "*"
+    }
+  })
+}
+
+// ## Reading during a change
+
+// Makes the change while several readers keep asking for `path`, and returns all that they get.
+fn replies_during(path: Str, change: concurrent fn()) -> List<Reply> {
+  by_task = simulate(only: [], () => {
+    tasks.map_index(9, i => {
+      if i > 0 { return List.filled_by(4, _ => anonymous().get(path)) }
+      change()
+      []
+    })
+  })
+
+  by_task.flat_map(replies => replies)
+}
+
+test "a reader gets the next cover if the best is withdrawn as they ask" {
+  with_server(() => {
+    york = new_library("york")
+    new_book("emma")
+    (large, small) = (art("large", 800, 1200), art("small"))
+    for file in [large, small] { new_cover(york, "emma", file) }
+    path = "/libraries/york/editions/emma/cover"
+    for reply in replies_during(path, () => remove_cover(york, "emma", large)) {
+      expect reply.bytes() == large or reply.bytes() == small
     }
   })
 }
