@@ -2,7 +2,7 @@ import tasks
 import server/scenarios { Reply, anonymous }
 import ./scenes {
   art, get_cover, hash_of, new_book, new_cover, new_edition, new_library, new_series, new_supplier,
-  remove_cover, shown, with_server,
+  remove_cover, rule_on, shown, with_server,
 }
 
 with scenarios
@@ -138,5 +138,43 @@ test "a reader gets the next cover if the best is withdrawn as they ask" {
     for reply in replies_during(path, () => remove_cover(york, "emma", large)) {
       expect reply.bytes() == large or reply.bytes() == small
     }
+  })
+}
+
+// The status, the body, and the label that a picture comes with.
+fn as_seen(reply: Reply) -> (Int, List<u8>, List<Text>) {
+  is_picture = reply.header("content-type").starts_with("image/")
+  names: List<Text> = if is_picture { ["cover-match", "cover-edition", "cover-source"] } else { [] }
+  (reply.status(), reply.bytes(), names.map(name => reply.header(name)))
+}
+
+type Change = withdrawal | judgment | block | better_upload
+
+test "whatever changes the choice, a reader is answered as just before it or just after" {
+  set_time_limit(120s)
+  (change, can_borrow, has_link) = (each(Change.all), each(true, false), each(true, false))
+  with_server(() => {
+    (york, acme) = (new_library("york"), new_supplier("acme"))
+    for id in ["emma", "mort"] { new_book(id) }
+    new_edition("emma-2", "emma")
+    new_cover(york, "emma", art("own"))
+    if can_borrow { new_cover(acme, "emma-2", art("borrowed")) }
+    path = if has_link {
+      get_label("emma").text_at("image")
+    } else {
+      "/libraries/york/editions/emma/cover"
+    }
+
+    before = as_seen(anonymous().get(path))
+    replies = replies_during(path, () => match change {
+      :withdrawal => remove_cover(york, "emma", art("own"))
+      :judgment => new_cover(acme, "mort", art("own"))
+      :block => expect rule_on(york, art("own"), `{"verdict":"blocked"}`).status() == 200
+      :better_upload => new_cover(acme, "emma", art("large", 800, 1200))
+    })
+
+    after = as_seen(anonymous().get(path))
+    expect after != before
+    for reply in replies { expect [before, after].has(as_seen(reply)) }
   })
 }
