@@ -79,7 +79,7 @@ Every proof takes the store's and the HTTP library's own code on trust, and says
 - An explanation of the same data names it as chosen, and marks no other cover so. A cover that it lists is marked "refused" exactly if it isn't eligible. Its reasons, its order and that it lists every cover are only tested.
 
 **Of what's sent** (src/serving.stet and src/explanations.stet):
-- Only the route for a cover calls the library to send a picture. It sends no file but the one that it has just chosen, and only if that matches the link's `from` and `file`. By then it has set `cover-match`, `cover-edition` and `cover-source` from that cover's label, and to nothing else.
+- Only the route for a cover calls the library to send a picture. It sends no file but the one that it has just chosen, and only if that matches the link's `from` and `file`. The last values that it has given `cover-match`, `cover-edition` and `cover-source` are from that cover's label.
 - The label route's body is the JSON that the library writes for the chosen cover's label. How that's spelled, and its `image` link, are only tested.
 - The route for an explanation returns the one for the caller's own library.
 
@@ -101,6 +101,7 @@ The limits on a member's records, a library's rulings, a work's editions and cov
 - Signing in, revoking a key, who may use each route, and caching.
 - That nobody else can tell what a library's policy, rulings, notes or pins are, except by the covers that it shows. src/privacy.tests compares the others' replies with and without each. It doesn't compare how long they take.
 - Reading a picture's size. The PNG, JPEG and GIF samples are from another program's encoders, and the WebP ones are made by hand.
+- That a reader is answered as just before a change or just after it.
 - Uploads that race, and surviving crashes, power failures and a full disk.
 - The disk quota, with room for two files in place of the real limits.
 - The largest inputs. test/largest.py runs a 10 MiB picture and a work with 20,000 covers through the built server, where a choice took about 25 ms.

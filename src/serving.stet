@@ -2,7 +2,7 @@
 import error
 import format { Flat }
 import json { Json }
-import server/attachments
+import server/attachments { File }
 import server/http { Anyone, Request, Response }
 import server/verbs { Verbs }
 import ./choice { Served }
@@ -32,12 +32,9 @@ fn Expected.allows(self, label: Label) -> Bool {
   (@from is none or @from == label.edition) and (@file is none or @file == label.file)
 }
 
-// Whether the response has been given this header, and never with another value.
+// Whether the response now has this header, since a later value takes the place of an earlier one.
 spec fn has_header(name: Str, value: Str) -> Bool {
-  (any http.add_response_header(added, _) returned _ { added == name })
-    and every http.add_response_header(added, text) returned _ {
-      if added == name { text == value }
-    }
+  last http.add_response_header(name, text) returned _ and text == value
 }
 
 fn send_cover(
@@ -64,13 +61,30 @@ fn send_cover(
     }
   }
 
-  Served { file, label } = database.read(request, state => served_for(state, library, edition))
-  if not expected.allows(label) {
-    fail error.new(404, "another cover is chosen now", code: "changed")
-  }
+  // The store deletes a file with its last cover, which can happen between choosing and opening it.
+  // So if the file can't be read, choose again, and give up only if the same one is chosen.
+  var unread: (File, error.Error)? = none
+  loop {
+    Served { file, label } = database.read(request, state => served_for(state, library, edition))
+    if unread is some((tried, failure)) and tried == file { fail failure }
+    if not expected.allows(label) {
+      fail error.new(404, "another cover is chosen now", code: "changed")
+    }
 
-  // `show` has a cache ask before each use, so a file that has since been judged a placeholder
-  // isn't shown again. These go on its 304 too, which renews the label of a cache's copy.
+    add_label_headers(label)
+    attachments.show(request, database.upload_folder(), file, label.media_type, edit out) catch e {
+      if e.status != 503 or out.status() != 0 { fail e }
+      unread = (file, e)
+      continue
+    }
+
+    return
+  }
+}
+
+// `show` has a cache ask before each use, so a file that has since been judged a placeholder isn't
+// shown again. These go on its 304 too, which renews the label of a cache's copy.
+fn add_label_headers(label: Label) {
   http.add_response_header("cover-match", label.match.name)
   http.add_response_header("cover-edition", label.edition)
   http.add_response_header("cover-source", label.source)
@@ -78,7 +92,6 @@ fn send_cover(
     "access-control-expose-headers",
     "cover-match, cover-edition, cover-source",
   )
-  attachments.show(request, database.upload_folder(), file, label.media_type, edit out)
 }
 
 data LabelView is Json { label: Flat<Label>, image: Text }

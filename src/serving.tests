@@ -1,5 +1,5 @@
 import tasks
-import server/scenarios { Reply, anonymous }
+import server/scenarios { Reply, anonymous, main_host }
 import ./scenes {
   art, get_cover, hash_of, new_book, new_cover, new_edition, new_library, new_series, new_supplier,
   remove_cover, rule_on, shown, with_server,
@@ -110,6 +110,16 @@ test "only a library has covers served, and any site's page may fetch them" {
       reply = page.get("/libraries/york/editions/emma/{part}")
       expect reply.status() == 200 and reply.header("access-control-allow-origin") == "*"
     }
+  })
+}
+
+test "a reader gets 503 if the chosen file has been lost from the disk" {
+  with_server(() => {
+    york = new_library("york")
+    new_book("emma")
+    new_cover(york, "emma", art("lost"))
+    main_host().edit_disk(disk => disk.files.retain((_, bytes) => not bytes.contains(art("lost"))))
+    expect get_cover("york", "emma").status() == 503
   })
 }
 
