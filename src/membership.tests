@@ -1,4 +1,4 @@
-import server/scenarios { anonymous, kill, start }
+import server/scenarios { anonymous, checkpoint, kill, start }
 import ./scenes { admit, holder_of, issue_key, new_library, operator, with_server }
 
 with scenarios
@@ -34,5 +34,14 @@ test "a key works until it's revoked, and the member's other keys go on working"
     expect spare.get("/members").status() == 401
     expect york.get("/members").status() == 200
     expect issue_key("nobody").status() == 404
+  })
+}
+
+test "a key that's given in place of its id isn't logged" {
+  with_server(() => {
+    _ = new_library("york")
+    (since, key) = (checkpoint(), issue_key("york").text_at("key"))
+    expect operator().delete("/members/york/keys/{key}").status() == 404
+    expect not since.was_logged(key)
   })
 }
