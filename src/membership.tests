@@ -1,5 +1,6 @@
-import server/scenarios { anonymous, checkpoint, kill, start }
-import ./scenes { admit, holder_of, issue_key, new_library, operator, with_server }
+import json
+import server/scenarios { anonymous, checkpoint, fill_in_path, kill, served_routes, start }
+import ./scenes { admit, holder_of, issue_key, new_library, operator, operator_token, with_server }
 
 with scenarios
 
@@ -43,5 +44,23 @@ test "a key that's given in place of its id isn't logged" {
     (since, key) = (checkpoint(), issue_key("york").text_at("key"))
     expect operator().delete("/members/york/keys/{key}").status() == 404
     expect not since.was_logged(key)
+  })
+}
+
+test "no secret is logged, wherever it's put in a request about members or keys" {
+  with_server(() => {
+    since = checkpoint()
+    york = new_library("york")
+    secret: Text = each(issue_key("york").text_at("key"), operator_token)
+    routes = served_routes().filter(((_, pattern)) => pattern.starts_with("/members"))
+    expect routes.size >= 5
+    for (method, pattern) in routes {
+      body = if method == "POST" { json.object().put("holder", secret).finish() } else { "" }
+      for path in fill_in_path(pattern, ["york", secret]) {
+        for caller in [operator(), york, anonymous()] { _ = caller.call(method, path, body) }
+      }
+    }
+
+    expect not since.was_logged(secret)
   })
 }
