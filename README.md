@@ -65,7 +65,7 @@ Bodies are JSON, and `?` marks a field that may be left out. A PATCH keeps the f
 | | `GET /library/explanations/:edition` | Each of the work's covers, and why it was chosen, outranked or refused. It takes `?limit=` and `?skip=` |
 | The operator | `POST /members` | `id`, `name`, `kind` (`library` or `supplier`) |
 | | `POST`, `GET /members/:member/keys` | `holder`. A new key is shown only once |
-| | `DELETE /members/:member/keys/:id` | Revokes a key |
+| | `DELETE /members/:member/keys/:key_id` | Revokes a key, given its `id` |
 | | `PATCH /series/:id`, `/works/:id`, `/editions/:id` | Corrects a record |
 
 ## What's proved
@@ -98,7 +98,7 @@ The limits on a member's records, a library's rulings, a work's editions and cov
 
 ## What's only tested
 - That valid requests are accepted and do what they ask, the ranking after its first step, and the reasons in an explanation. After each of 1,200 random steps, src/model.tests compares every cover, label, explanation, judgment and track record with a plain model.
-- Signing in, revoking a key, who may use each route, and caching.
+- Signing in, revoking a key, who may use each route, and caching. That a request about members or keys never puts a secret in the log.
 - That nobody else can tell what a library's policy, rulings, notes or pins are, except by the covers that it shows. src/privacy.tests compares the others' replies with and without each. It doesn't compare how long they take.
 - Reading a picture's size. The PNG, JPEG and GIF samples are from another program's encoders, and the WebP ones are made by hand.
 - That a reader is answered as just before a change or just after it.

@@ -47,7 +47,9 @@ fn run(quota: attachments.Options) {
   http_config = http.Config {
     max_body: 65_536,
     staff_role: operator_role,
-    logged_params: ["id", "member", "edition", "source", "file"],  // None of these is a secret.
+    // These are logged as they were typed, so they leave out `member` and `key_id`, where a key may
+    // be pasted by mistake.
+    logged_params: ["id", "edition", "source", "file"],
   }
 
   // Check the settings first, since opening the data may upgrade it, and that can't be undone.

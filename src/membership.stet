@@ -15,7 +15,7 @@ pub fn add_routes(edit router: http.Router<Text>) {
   router.read("GET /members", list_members)
   router.write("POST /members/:member/keys", add_key)
   router.read("GET /members/:member/keys", list_keys)
-  router.write("DELETE /members/:member/keys/:id", revoke_key)
+  router.write("DELETE /members/:member/keys/:key_id", revoke_key)
 }
 
 data NewMember is Json { id: Id, name: Title, kind: MemberKind }
@@ -50,6 +50,7 @@ fn add_key(operator: Operator, request: Request, member: Id, new: NewKey) -> Res
     if not state.members.has(member) { fail error.not_found() }
     (id, token) = (tx.new_id(), auth.new_token())
     state.keys.insert((member, id), ApiKey { holder: new.holder, hash: codec.hex(token.hash) })
+    tx.log_after_commit("issued key {id} to {member}")
     http.json_of(201, KeyView { id, holder: new.holder }).with_token("key", token)
   })
 }
@@ -63,11 +64,12 @@ fn list_keys(_: Operator, request: Request, member: Id, paging: Paging) -> Page<
   })
 }
 
-fn revoke_key(operator: Operator, request: Request, member: Id, id: Str) -> Response {
+fn revoke_key(operator: Operator, request: Request, member: Id, key_id: Str) -> Response {
   database.write(request, operator, (state, tx) => {
     access.permit_operator(tx)
-    if not state.keys.has((member, id)) { fail error.not_found() }
-    state.keys.remove((member, id))
+    if not state.keys.has((member, key_id)) { fail error.not_found() }
+    state.keys.remove((member, key_id))
+    tx.log_after_commit("revoked key {key_id} of {member}")
     http.empty(204)
   })
 }

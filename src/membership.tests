@@ -38,6 +38,17 @@ test "a key works until it's revoked, and the member's other keys go on working"
   })
 }
 
+test "the log says which key was issued and revoked" {
+  with_server(() => {
+    _ = new_library("york")
+    since = checkpoint()
+    id = issue_key("york").text_at("id")
+    expect operator().delete("/members/york/keys/{id}").status() == 204
+    expect since.was_logged("issued key {id} to york")
+    expect since.was_logged("revoked key {id} of york")
+  })
+}
+
 test "a key that's given in place of its id isn't logged" {
   with_server(() => {
     _ = new_library("york")
