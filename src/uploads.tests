@@ -2,7 +2,7 @@ import tasks
 import server/scenarios { anonymous }
 import ./scenes {
   art, hash_of, new_book, new_cover, new_library, new_supplier, operator, remove_cover, send_cover,
-  with_server,
+  shown, with_server,
 }
 
 with scenarios
@@ -57,5 +57,18 @@ test "only its uploader or the operator withdraws a cover" {
     expect acme.delete(path).status() == 404
     remove_cover(acme, "emma", art("b"))
     expect acme.get("/editions/emma/covers").int_at("items.size") == 0
+  })
+}
+
+test "a file that has a large size but no pixels doesn't take a real cover's place" {
+  with_server(() => {
+    (acme, york) = (new_supplier("acme"), new_library("york"))
+    new_book("emma")
+    new_cover(york, "emma", art("real"))
+
+    // A WebP's canvas of 4,096 by 4,096, and then one stray byte.
+    canvas = concat(["VP8X", [10, 0, 0, 0], [0, 0, 0, 0], [0xff, 0x0f, 0, 0xff, 0x0f, 0]])
+    reply = send_cover(acme, "emma", concat(["RIFF", [23, 0, 0, 0], "WEBP", canvas, "x"]))
+    expect shown("york", "emma") == art("real") and reply.status() == 415
   })
 }
