@@ -1,3 +1,5 @@
+import codec
+
 // Another program's encoders wrote these. The GIF has two frames, and the second has its own
 // palette.
 const real_png: [u8] = embed "samples/6x9.png"
@@ -64,4 +66,123 @@ test "damage never causes a panic" (edits: List<(u16, u8)>) {
     for (at, byte) in edits { bytes[Int(at) % sample.size] = byte }
     _ = inspect(bytes)
   }
+}
+
+// ## Files whose lengths and checksums are right, but whose parts may not be
+
+// A note holds what looks like a file's end. A second header has a larger size than the first.
+type Part = pixels | empty_pixels | note | second_header | end
+
+fn png_part(name: Str, data: [u8]) -> List<u8> {
+  chunk = concat([name, data])
+  concat([u32(data.size).be_bytes(), chunk, crc.crc32(0, chunk).be_bytes()])
+}
+
+fn png_of(parts: [Part]) -> List<u8> {
+  real_png[..33] + parts.flat_map(part => match part {
+    :pixels => png_part("IDAT", [1])
+    :empty_pixels => png_part("IDAT", [])
+    :note => png_part("noTe", png_part("IEND", []))
+    :second_header => png_part("IHDR", [0, 0, 1, 6, 0, 0, 1, 9, 8, 0, 0, 0, 0])
+    :end => png_part("IEND", [])
+  })
+}
+
+// The pixels have an escaped 0xff, and a restart marker.
+fn jpeg_of(parts: [Part]) -> List<u8> {
+  scan: [u8] = [0xff, 0xda, 0, 8, 1, 1, 0, 0, 63, 0]
+  start: [u8] = [0xff, 0xd8, 0xff, 0xc2, 0, 11, 8, 0, 9, 0, 6, 1, 1, 0x11, 0]
+  start + parts.flat_map(part => match part {
+    :pixels => concat([scan, [0xff, 0, 0xff, 0xd0, 0x7f]])
+    :empty_pixels => concat([scan])
+    :note => concat([[0xff, 0xfe, 0, 4, 0xff, 0xd9]])
+    :second_header => concat([[0xff, 0xc2, 0, 11, 8, 1, 9, 1, 6, 1, 1, 0x11, 0]])
+    :end => concat([[0xff, 0xd9]])
+  })
+}
+
+fn gif_of(parts: [Part]) -> List<u8> {
+  frame = concat([",", [0, 0, 0, 0, 6, 0, 9, 0, 0, 2]])
+  concat(["GIF89a", [6, 0, 9, 0, 0, 0, 0]]) + parts.flat_map(part => match part {
+    :pixels => concat([frame, [1, 0x2c, 0]])
+    :empty_pixels => concat([frame, [0]])
+    :note => concat(["!", [0xfe, 1], ";", [0]])
+    :second_header => concat(["GIF89a", [6, 1, 9, 1, 0, 0, 0]])
+    :end => concat([";"])
+  })
+}
+
+fn webp_part(name: Str, data: [u8]) -> List<u8> {
+  concat([name, u32(data.size).le_bytes(), data, List.filled(data.size % 2, u8(0))])
+}
+
+// A WebP ends where its first bytes say, so one with no end says that there's more to come.
+fn webp_with(parts: [Part], is_animated: Bool) -> List<u8> {
+  header: [u8] = [0x2f, 5, 0, 2, 0]
+  var body = concat(["WEBP", webp_canvas(6, 9, is_animated)]), size: Int? = none
+  for part in parts {
+    match part {
+      :pixels => body += webp_pixels_part(concat([header, [1]]), is_animated)
+      :empty_pixels => body += webp_pixels_part(header, is_animated)
+      :note => body += webp_part("EXIF", "odd")
+      :second_header => body += webp_canvas(60, 90, is_animated)
+      :end => size = size else body.size
+    }
+  }
+
+  concat(["RIFF", u32(size else body.size + 2).le_bytes(), body])
+}
+
+fn webp_canvas(width: u8, height: u8, is_animated: Bool) -> List<u8> {
+  webp_part("VP8X", [if is_animated { 2 } else { 0 }, 0, 0, 0, width - 1, 0, 0, height - 1, 0, 0])
+}
+
+fn webp_pixels_part(data: [u8], is_animated: Bool) -> List<u8> {
+  place: [u8] = [0, 0, 0, 0, 0, 0, 5, 0, 0, 8, 0, 0, 0, 0, 0, 0]
+  pixels = webp_part("VP8L", data)
+  if is_animated { webp_part("ANMF", concat([place, pixels])) } else { pixels }
+}
+
+test "a file is whole exactly if it has one header, some pixels and an end" {
+  parts = List.filled_by(each(0..=4), _ => each(Part.all))
+  (kind, bytes) = each<(PictureType, List<u8>)>(
+    (:png, png_of(parts)),
+    (:jpeg, jpeg_of(parts)),
+    (:gif, gif_of(parts)),
+    (:webp, webp_with(parts, is_animated: false)),
+    (:webp, webp_with(parts, is_animated: true)),
+  )
+
+  // The other formats may have an empty part beside one that has pixels.
+  read = parts[..parts.find(:end) else 0]
+  is_whole = read.has(:pixels)
+    and not read.has(:second_header)
+    and not (kind is :webp and read.has(:empty_pixels))
+  expect inspect(bytes) == if is_whole { Picture { kind, width: 6, height: 9 } } else { none }
+}
+
+test "a still WebP's canvas has to be the size of its pixels" {
+  (width, height) = (each<u8>(5, 6, 255), each<u8>(8, 9, 255))
+  pixels = webp_part("VP8L", [0x2f, 5, 0, 2, 0, 1])
+  body = concat(["WEBP", webp_canvas(width, height, is_animated: false), pixels])
+  expect (inspect(webp_part("RIFF", body)) is not none) == (width == 6 and height == 9)
+}
+
+test "a picture that's cut short and then sent again from its start is refused" {
+  for sample in [real_png, real_jpeg] {
+    expect inspect(concat([sample[..sample.size - 5], sample])) is none
+  }
+}
+
+// These are the pictures of one pixel that browsers are commonly probed with.
+test "real WebP files are accepted, whether lossy, lossless, transparent or animated" {
+  encoded = each(
+    "UklGRiIAAABXRUJQVlA4IBYAAAAwAQCdASoBAAEADsD+JaQAA3AAAAAA",
+    "UklGRhoAAABXRUJQVlA4TA0AAAAvAAAAEAcQERGIiP4HAA==",
+    "UklGRkoAAABXRUJQVlA4WAoAAAAQAAAAAAAAAAAAQUxQSAwAAAARBxAR/Q9ERP8DAABWUDggGAAAABQBAJ0BKgEAAQAAAP4AAA3AAP7mtQAAAA==",
+    "UklGRlIAAABXRUJQVlA4WAoAAAASAAAAAAAAAAAAQU5JTQYAAAD/////AABBTk1GJgAAAAAAAAAAAAAAAAAAAGQAAABWUDhMDQAAAC8AAAAQBxAREYiI/gcA",
+  )
+
+  bytes = codec.from_base64(encoded) else panic("it's base64")
+  expect inspect(bytes) == Picture { kind: :webp, width: 1, height: 1 }
 }
