@@ -27,7 +27,7 @@
 - A language is three lower-case letters. "und", "mul" and "mis" match no language, not even themselves. Languages and versions match only if they're spelled alike.
 - Files are identical only if every byte is, so a placeholder that's re-encoded for each book isn't spotted. A librarian can block it, or its source.
 - Only covers that exist at the same time count toward a judgment. A file that's withdrawn from the wrong book and then sent for the right one isn't a placeholder.
-- An upload that's cut short, or whose structure is damaged, gets 415. Its pixels aren't decoded, and it's served as it was sent, with any metadata.
+- An upload that's cut short, has no pixels, or whose structure is damaged, gets 415. Its pixels aren't decoded, and it's served as it was sent, with any metadata.
 - A library has one ruling on a file, so a new one replaces the last. A ruling without `works` also covers books on which the file turns up later.
 - Only a file that has been judged can be cleared. Any file can be blocked, even before it's uploaded. Neither affects a source's track record.
 - A pin is refused with 409 unless it takes effect at once. If it's later beaten or its cover becomes ineligible, it's kept, and applies again when it can.

@@ -100,7 +100,7 @@ The limits on a member's records, a library's rulings, a work's editions and cov
 - That valid requests are accepted and do what they ask, the ranking after its first step, and the reasons in an explanation. After each of 1,200 random steps, src/model.tests compares every cover, label, explanation, judgment and track record with a plain model.
 - Signing in, revoking a key, who may use each route, and caching. That a request about members or keys never puts a secret in the log.
 - That nobody else can tell what a library's policy, rulings, notes or pins are, except by the covers that it shows. src/privacy.tests compares the others' replies with and without each. It doesn't compare how long they take.
-- Reading a picture's size. The PNG, JPEG and GIF samples are from another program's encoders, and the WebP ones are made by hand.
+- Reading a picture's size, and refusing a damaged one. Each format has a sample from another program's encoder, and is tried with every short sequence of its parts.
 - That a reader is answered as just before a change or just after it.
 - Uploads that race, and surviving crashes, power failures and a full disk.
 - The disk quota, with room for two files in place of the real limits.

@@ -1,6 +1,6 @@
 // Reads a picture's type and size from its bytes, since ranking can't rest on what an uploader
 // says. It follows the file's structure to its end, so that a download which was cut short is
-// refused. It doesn't decode the pixels.
+// refused, and so is a file that has a size but no pixels. It doesn't decode them.
 must only panic explicitly
 
 import crc
@@ -55,9 +55,11 @@ fn read_png(bytes: [u8]) -> Picture {
   var header = cursor.new(png_chunk(edit input))
   check_that(header.bytes(4) == "IHDR".bytes)
   picture = sized(:png, header.be32(), header.be32())
+  check_that(header.remaining() == 5)  // how the pixels are stored
   loop {
     chunk = png_chunk(edit input)
-    if chunk.starts_with("IDAT") { has_pixels = true }
+    check_that(not chunk.starts_with("IHDR"))
+    if chunk.starts_with("IDAT") and chunk.size > 4 { has_pixels = true }
     if chunk.starts_with("IEND") { break }
   }
 
@@ -75,29 +77,37 @@ fn png_chunk(edit input: Cursor) -> [u8] {
 
 // ## JPEG
 
+const start_of_picture = 0xd8
+const end_of_picture = 0xd9
 const start_of_scan = 0xda
 
 fn read_jpeg(bytes: [u8]) -> Picture {
-  var input = cursor.new(bytes), picture: Picture? = none
+  var input = cursor.new(bytes), picture: Picture? = none, has_pixels = false
   loop {
     marker = jpeg_marker(edit input)
+    if marker == end_of_picture { break }
+    if has_no_segment(marker) { continue }
+    check_that(marker != start_of_picture)
     size: Int = input.be16()
     check_that(size >= 2)
     var segment = cursor.new(input.bytes(size - 2))
-    if marker == start_of_scan { break }
     if starts_frame(marker) {
+      check_that(picture is none)
       _ = segment.u8()  // bits in a sample
       (height, width) = (segment.be16(), segment.be16())
       picture = sized(:jpeg, width, height)
+    } else if marker == start_of_scan {
+      check_that(picture is not none)
+      if not is_at_marker(input.rest) { has_pixels = true }
     }
   }
 
-  // Compressed data escapes each 0xff, so this can only be the marker for the picture's end.
-  check_that(input.rest.contains([0xff, 0xd9]))
-  picture else fail Damaged {}
+  check_that(has_pixels)
+  picture else panic("a scan follows a frame")
 }
 
-// Decoders skip any stray bytes and padding before a marker, so real files have them.
+// Skips to the next marker, past a scan's pixels, in which each 0xff is followed by a zero.
+// Decoders also skip any stray bytes and padding before a marker, so real files have them.
 fn jpeg_marker(edit input: Cursor) -> u8 {
   var previous = input.u8()
   loop {
@@ -107,6 +117,8 @@ fn jpeg_marker(edit input: Cursor) -> u8 {
   }
 }
 
+fn is_at_marker(rest: [u8]) -> Bool { rest.starts_with([0xff]) and not rest.starts_with([0xff, 0]) }
+fn has_no_segment(marker: u8) -> Bool { marker is 0x01 | 0xd0..=0xd7 }
 fn starts_frame(marker: u8) -> Bool { marker is 0xc0..=0xcf and marker is not 0xc4 | 0xc8 | 0xcc }
 
 // ## GIF
@@ -124,7 +136,7 @@ fn read_gif(bytes: [u8]) -> Picture {
         _ = input.bytes(8)  // the frame's place and size
         frame_flags = input.u8()
         _ = input.bytes(gif_palette_size(frame_flags) + 1)
-        has_pixels = true
+        if not input.rest.starts_with([0]) { has_pixels = true }
       }
       else => fail Damaged {}
     }
@@ -150,30 +162,70 @@ fn skip_gif_blocks(edit input: Cursor) {
 
 // ## WebP
 
+data RiffChunk { name: [u8], data: [u8] }
+
 fn read_webp(bytes: [u8]) -> Picture {
   var file = cursor.new(bytes)
   var input = cursor.new(riff_data(edit file))
   check_that(input.bytes(4) == "WEBP".bytes)
-  name = input.bytes(4)
-  var chunk = cursor.new(riff_data(edit input))
-  if name == "VP8 ".bytes {
-    check_that(chunk.bytes(6).ends_with([0x9d, 0x01, 0x2a]))
-    return sized(:webp, chunk.le16() & 0x3fff, chunk.le16() & 0x3fff)
-  }
-
-  if name == "VP8L".bytes {
-    check_that(chunk.u8() == 0x2f)
-    sides: Int = chunk.le32()
-    return sized(:webp, (sides & 0x3fff) + 1, ((sides >> 14) & 0x3fff) + 1)
-  }
+  first = riff_chunk(edit input)
+  if webp_pixels(first) is some(picture) { return picture }
 
   // This chunk only describes the canvas, so the pixels have to follow it.
-  check_that(name == "VP8X".bytes and not input.is_at_end())
-  _ = chunk.bytes(4)  // flags
-  sized(:webp, Int(chunk.le24()) + 1, Int(chunk.le24()) + 1)
+  check_that(first.name == "VP8X".bytes)
+  var header = cursor.new(first.data), has_pixels = false
+  _ = header.bytes(4)  // flags
+  canvas = sized(:webp, Int(header.le24()) + 1, Int(header.le24()) + 1)
+  while not input.is_at_end() {
+    chunk = riff_chunk(edit input)
+    check_that(chunk.name != "VP8X".bytes)
+    if chunk.name == "ANMF".bytes {
+      check_webp_frame(chunk.data)
+      has_pixels = true
+    } else if webp_pixels(chunk) is some(picture) {
+      check_that(picture == canvas)
+      has_pixels = true
+    }
+  }
+
+  check_that(has_pixels)
+  canvas
 }
 
+// A frame of an animation needs pixels, though they needn't fill the canvas.
+fn check_webp_frame(data: [u8]) {
+  var frame = cursor.new(data)
+  _ = frame.bytes(16)  // its place, size and duration
+  while webp_pixels(riff_chunk(edit frame)) is none {}
+}
+
+// Returns none if it isn't the kind of chunk that holds pixels.
+fn webp_pixels(chunk: RiffChunk) -> Picture? {
+  var input = cursor.new(chunk.data)
+  picture = if chunk.name == "VP8 ".bytes {
+    check_that(input.bytes(6).ends_with([0x9d, 0x01, 0x2a]))
+    sized(:webp, input.le16() & 0x3fff, input.le16() & 0x3fff)
+  } else if chunk.name == "VP8L".bytes {
+    check_that(input.u8() == 0x2f)
+    sides: Int = input.le32()
+    sized(:webp, (sides & 0x3fff) + 1, ((sides >> 14) & 0x3fff) + 1)
+  } else {
+    return none
+  }
+
+  check_that(not input.is_at_end())
+  picture
+}
+
+fn riff_chunk(edit input: Cursor) -> RiffChunk {
+  name = input.bytes(4)
+  RiffChunk { name, data: riff_data(edit input) }
+}
+
+// Data of an odd size is padded with a byte, which some encoders leave off the last chunk.
 fn riff_data(edit input: Cursor) -> [u8] {
   size = input.le32()
-  input.bytes(size)
+  data = input.bytes(size)
+  if size % 2 == 1 and not input.is_at_end() { _ = input.u8() }
+  data
 }

@@ -13,7 +13,7 @@ fn webp_of(name: Str, data: [u8], rest: [u8] = []) -> List<u8> {
 
 // A file of each form, 6 pixels wide and 9 high.
 fn samples() -> List<(PictureType, List<u8>)> {
-  lossy = webp_of("VP8 ", [0x30, 1, 0, 0x9d, 0x01, 0x2a, 6, 0, 9, 0])
+  lossy = webp_of("VP8 ", [0x30, 1, 0, 0x9d, 0x01, 0x2a, 6, 0, 9, 0, 0, 0])
   [
     (:png, copy real_png),
     (:jpeg, copy real_jpeg),
@@ -58,6 +58,9 @@ test "other files, and pictures with no pixels, are refused" {
   expect inspect(concat(["GIF89a", [6, 0, 9, 0, 0, 0, 0], ";"])) is none
   expect inspect(concat([real_gif[..6], [0, 0], real_gif[8..]])) is none
   expect inspect(webp_of("VP8X", [0, 0, 0, 0, 5, 0, 0, 8, 0, 0])) is none
+  expect inspect(webp_of("VP8 ", [0x30, 1, 0, 0x9d, 0x01, 0x2a, 6, 0, 9, 0])) is none
+  expect inspect(concat([real_png[..8], png_part("IHDR", real_png[16..24]), real_png[33..]]))
+    is none
 }
 
 test "damage never causes a panic" (edits: List<(u16, u8)>) {
