@@ -15,12 +15,16 @@ OPERATOR = "the-operator's-long-token"
 MAX_COVER_BYTES = 10 << 20
 MAX_EDITIONS = 5_000
 MAX_COVERS = 20_000
+LONGEST_TEXT = "\N{OPEN BOOK}" * 500
+
+# The largest work's rows take about a quarter of this, so it's a fair limit to run it under.
+SMALL_MEMORY = "128M"
 
 local = threading.local()
 
 
-def start():
-    environment = dict(os.environ, OPERATOR_TOKEN=OPERATOR)
+def start(**settings):
+    environment = dict(os.environ, OPERATOR_TOKEN=OPERATOR, **settings)
     with open("server.log", "ab") as log:
         server = subprocess.Popen(
             [os.environ["PROGRAM"]], env=environment, stdout=subprocess.PIPE, stderr=log
@@ -71,7 +75,7 @@ def new_member(id, kind):
 
 
 def add_edition(status, id, work):
-    edition = {"id": id, "work": work, "language": "eng", "format": "print"}
+    edition = {"id": id, "work": work, "language": "eng", "format": "print", "version": LONGEST_TEXT}
     call(status, "POST", "/editions", OPERATOR, edition)
 
 
@@ -144,8 +148,9 @@ def main():
         server.kill()
         server.wait()
         del local.connection
-        server = timed("restart", start)
+        server = timed("restart", lambda: start(STET_MEMORY=SMALL_MEMORY))
         assert call(200, "GET", "/libraries/york/editions/atlas/cover") == largest
+        call(200, "GET", "/libraries/york/editions/e0/cover")
         server.terminate()
         assert server.wait(60) == 0, "the server didn't stop cleanly"
     finally:
