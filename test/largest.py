@@ -15,12 +15,22 @@ OPERATOR = "the-operator's-long-token"
 MAX_COVER_BYTES = 10 << 20
 MAX_EDITIONS = 5_000
 MAX_COVERS = 20_000
+MAX_LISTED = 200
 LONGEST_TEXT = "\N{OPEN BOOK}" * 500
 
 # The largest work's rows take about a quarter of this, so it's a fair limit to run it under.
 SMALL_MEMORY = "128M"
 
 local = threading.local()
+
+
+def longest_id(name):
+    return name.ljust(64, "-")
+
+
+ACME, EMMA = longest_id("acme"), longest_id("emma")
+EDITIONS = [longest_id(f"e{i}") for i in range(MAX_EDITIONS)]
+BORROWER = EDITIONS[0]
 
 
 def start(**settings):
@@ -100,8 +110,8 @@ def check_largest_picture(acme):
 
 
 def check_largest_work(york, acme):
-    timed("editions", lambda: in_parallel(MAX_EDITIONS, lambda i: add_edition(201, f"e{i}", "emma")))
-    add_edition(409, "one-more", "emma")
+    timed("editions", lambda: in_parallel(MAX_EDITIONS, lambda i: add_edition(201, EDITIONS[i], EMMA)))
+    add_edition(409, "one-more", EMMA)
 
     # One edition is left to borrow. Half of the covers are one file, and the rest all differ.
     def upload(i):
@@ -110,37 +120,57 @@ def check_largest_work(york, acme):
         edition = 1 + i % (MAX_EDITIONS - 1)
         if i in (MAX_EDITIONS - 1, MAX_COVERS // 2 - 1):
             file = png(str(i).encode(), 120, 180 + i % 7)
-        call(201, "POST", f"/editions/e{edition}/covers", source, file)
+        call(201, "POST", f"/editions/{EDITIONS[edition]}/covers", source, file)
 
     timed("covers", lambda: in_parallel(MAX_COVERS, upload))
-    call(409, "POST", "/editions/e0/covers", acme, png(b"one more"))
+    call(409, "POST", f"/editions/{BORROWER}/covers", acme, png(b"one more"))
 
-    label = timed("label", lambda: call(200, "GET", "/libraries/york/editions/e0/label"))
+    label = timed("label", lambda: call(200, "GET", f"/libraries/york/editions/{BORROWER}/label"))
     assert (label["match"], label["width"]) == ("borrowed", 120)
     timed("64 readers", lambda: in_parallel(64, lambda _: call(200, "GET", label["image"])))
-    path = "/library/explanations/e0?limit=500"
+    path = f"/library/explanations/{BORROWER}?limit=500"
     assert timed("explanation", lambda: call(200, "GET", path, york))["total"] == MAX_COVERS
     shared = hashlib.sha256(png(b"shared")).hexdigest()
-    timed("pin", lambda: call(200, "PUT", "/library/pins/e0", york, {"file": shared}))
-    timed("correction", lambda: call(200, "PATCH", "/works/emma", OPERATOR, {"title": "Emma"}))
+    timed("pin", lambda: call(200, "PUT", f"/library/pins/{BORROWER}", york, {"file": shared}))
+    timed("correction", lambda: call(200, "PATCH", f"/works/{EMMA}", OPERATOR, {"title": "Emma"}))
 
     path = "/editions/atlas/covers"
     assert timed("judgment", lambda: call(201, "POST", path, acme, png(b"shared")))["is_placeholder"]
-    assert call(200, "GET", "/libraries/york/editions/e0/label") == label
+    assert call(200, "GET", f"/libraries/york/editions/{BORROWER}/label") == label
 
     # Moving an edition away makes room for a cover, and it can't come back until that's withdrawn.
-    call(200, "PATCH", "/editions/e9", OPERATOR, {"work": "atlas"})
-    added = call(201, "POST", "/editions/e0/covers", acme, png(b"one more"))
-    call(409, "PATCH", "/editions/e9", OPERATOR, {"work": "emma"})
-    call(204, "DELETE", f"/editions/e0/covers/acme/{added['file']}", acme)
-    call(200, "PATCH", "/editions/e9", OPERATOR, {"work": "emma"})
+    call(200, "PATCH", f"/editions/{EDITIONS[9]}", OPERATOR, {"work": "atlas"})
+    added = call(201, "POST", f"/editions/{BORROWER}/covers", acme, png(b"one more"))
+    call(409, "PATCH", f"/editions/{EDITIONS[9]}", OPERATOR, {"work": EMMA})
+    call(204, "DELETE", f"/editions/{BORROWER}/covers/{ACME}/{added['file']}", acme)
+    call(200, "PATCH", f"/editions/{EDITIONS[9]}", OPERATOR, {"work": EMMA})
+
+
+def check_largest_overrides(york):
+    """Calls each route that weighs the whole work, with all else that it reads at its largest."""
+    others = [longest_id(f"other{i}") for i in range(2 * MAX_LISTED)]
+    for id in others:
+        call(201, "POST", "/members", OPERATOR, {"id": id, "name": id, "kind": "supplier"})
+        call(201, "POST", "/works", york, {"id": id, "title": id})
+    policy = {"preferred_sources": others[:MAX_LISTED], "blocked_sources": others[MAX_LISTED:]}
+    call(200, "PATCH", "/library/policy", york, policy)
+    shared = hashlib.sha256(png(b"shared")).hexdigest()
+    ruling = {"verdict": "cleared", "works": others[1:MAX_LISTED] + [EMMA], "note": LONGEST_TEXT}
+    call(200, "PUT", f"/library/rulings/{shared}", york, ruling)
+
+    timed("slowest pin", lambda: call(200, "PUT", f"/library/pins/{BORROWER}", york, {"file": shared}))
+    path = f"/libraries/york/editions/{BORROWER}"
+    assert timed("slowest cover", lambda: call(200, "GET", f"{path}/cover")) == png(b"shared")
+    assert timed("slowest label", lambda: call(200, "GET", f"{path}/label"))["file"] == shared
+    path = f"/library/explanations/{BORROWER}?limit=500"
+    assert timed("slowest explanation", lambda: call(200, "GET", path, york))["total"] == MAX_COVERS
 
 
 def main():
     server = start()
     try:
-        york, acme = new_member("york", "library"), new_member("acme", "supplier")
-        for work in ["atlas", "emma"]:
+        york, acme = new_member("york", "library"), new_member(ACME, "supplier")
+        for work in ["atlas", EMMA]:
             call(201, "POST", "/works", york, {"id": work, "title": work})
         largest = check_largest_picture(acme)
         check_largest_work(york, acme)
@@ -150,7 +180,7 @@ def main():
         del local.connection
         server = timed("restart", lambda: start(STET_MEMORY=SMALL_MEMORY))
         assert call(200, "GET", "/libraries/york/editions/atlas/cover") == largest
-        call(200, "GET", "/libraries/york/editions/e0/cover")
+        check_largest_overrides(york)
         server.terminate()
         assert server.wait(60) == 0, "the server didn't stop cleanly"
     finally:
