@@ -104,4 +104,4 @@ The limits on a member's records, a library's rulings, a work's editions and cov
 - That a reader is answered as just before a change or just after it.
 - Uploads that race, and surviving crashes, power failures and a full disk.
 - The disk quota, with room for two files in place of the real limits.
-- The largest inputs. test/largest.py runs a 10 MiB picture and a work with 20,000 covers through the built server, where a choice took about 25 ms.
+- The largest inputs. test/largest.py runs a 10 MiB picture and a work with 20,000 covers through the built server, with the longest ids, versions, policy and ruling, and 128 MB of memory. A choice there took about 100 ms.

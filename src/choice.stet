@@ -55,7 +55,7 @@ fn covers_of_edition(state: State, id: Str) -> List<Candidate> {
     }
   }
 
-  edition = state.edition(id)
+  edition = Frozen.of(state.edition(id))
   state.covers.all().under(id).to_list().map(((key, cover)) => {
     Candidate {
       key,

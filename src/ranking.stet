@@ -16,7 +16,7 @@ pub data Wanted {
 // A cover, with all that's needed to judge it. The edition is the one that it was uploaded for.
 pub data Candidate {
   key: CoverKey,
-  edition: Edition,
+  edition: Frozen<Edition>,  // shared by its covers, since its version may be long
   cover: Cover,
   track_record: TrackRecord = TrackRecord {},
   is_placeholder: Bool = false,

@@ -18,7 +18,7 @@ fn offer(
 ) -> Candidate {
   picture = Picture { kind: :png, width, height }
   cover = Cover { file: attachments.fake_file(), picture, uploaded_at: Moment.epoch() }
-  Candidate { key: (edition_id, source, cover.file.sha256), edition, cover }
+  Candidate { key: (edition_id, source, cover.file.sha256), edition: Frozen.of(edition), cover }
 }
 
 test "a placeholder, a blocked source and a small picture are refused, even for the exact edition" {
