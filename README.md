@@ -79,7 +79,7 @@ Every proof takes the store's and the HTTP library's own code on trust, and says
 - An explanation of the same data names it as chosen, and marks no other cover so. A cover that it lists is marked "refused" exactly if it isn't eligible. Its reasons, its order and that it lists every cover are only tested.
 
 **Of what's sent** (src/serving.stet and src/explanations.stet):
-- Only the route for a cover calls the library to send a picture. It sends no file but the one that it has just chosen, and only if that matches the link's `from` and `file`. The last values that it has given `cover-match`, `cover-edition` and `cover-source` are from that cover's label.
+- Only the route for a cover sends a stored picture, and no route reads files by other means than the store's. That route sends no file but the one that it has just chosen, and only if that matches the link's `from` and `file`. The last values that it has given `cover-match`, `cover-edition` and `cover-source` are from that cover's label.
 - The label route's body is the JSON that the library writes for the chosen cover's label. How that's spelled, and its `image` link, are only tested.
 - The route for an explanation returns the one for the caller's own library.
 

@@ -27,6 +27,9 @@ const file_quota = attachments.Options {
 claim never uses attachments.show except [serving.send_cover]
 
 fn add_routes(edit router: http.Router<Text>) {
+  // Nor may a route get at a picture by reading its file in some other way.
+  claim never uses files except [attachments.create, attachments.show, saved_state.Store]
+
   membership.add_routes(edit router)
   catalog.add_routes(edit router)
   uploads.add_routes(edit router)
