@@ -74,7 +74,8 @@ Every proof takes the store's and the HTTP library's own code on trust, and says
 **Of the cover that's chosen,** for any stored data (src/guarantees.stet):
 - It's never a file that was judged a placeholder, unless that library has cleared it for that work.
 - It's eligible, so a borrowed one is a safe match. Its label has its own edition, language, source, file, type and size. The label says "borrowed", and has a caption, exactly when that's another edition.
-- If any cover is eligible, one is chosen. If one for the exact edition is eligible, the choice isn't borrowed. The rest of the ranking is only tested.
+- If any cover is eligible, one is chosen. If one for the exact edition is eligible, the choice isn't borrowed.
+- No eligible cover beats it on the first four steps of the ranking. If one ties on those, and the chosen cover's source isn't preferred, then neither is the other's, and the other's stored share of placeholders isn't lower by a millionth or more. The order among preferred sources, their records, and the last step are only tested.
 - It doesn't depend on any other library's policy, rulings or pins.
 - An explanation of the same data names it as chosen, and marks no other cover so. A cover that it lists is marked "refused" exactly if it isn't eligible. Its reasons, its order and that it lists every cover are only tested.
 
@@ -97,7 +98,7 @@ Every proof takes the store's and the HTTP library's own code on trust, and says
 The limits on a member's records, a library's rulings, a work's editions and covers, and a source's covers for an edition are checked at every change. The server library checks each member's disk quota. Each of these has a test.
 
 ## What's only tested
-- That valid requests are accepted and do what they ask, the ranking after its first step, and the reasons in an explanation. After each of 1,200 random steps, src/model.tests compares every cover, label, explanation, judgment and track record with a plain model.
+- That valid requests are accepted and do what they ask, the rest of the ranking, and the reasons in an explanation. After each of 1,200 random steps, src/model.tests compares every cover, label, explanation, judgment and track record with a plain model.
 - Signing in, revoking a key, who may use each route, and caching. That a request about members or keys never puts a secret in the log.
 - That nobody else can tell what a library's policy, rulings, notes or pins are, except by the covers that it shows. src/privacy.tests compares the others' replies with and without each. It doesn't compare how long they take.
 - Reading a picture's size, and refusing a damaged one. Each format has a sample from another program's encoder, and is tried with every short sequence of its parts.

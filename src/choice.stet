@@ -3,7 +3,7 @@
 import server/attachments { File }
 import ./labels { Label, label_for }
 import ./ranking { Candidate, Wanted }
-import ./state { CoverKey, State }
+import ./state { CoverKey, State, TrackRecord }
 
 // Returns none unless both the library and the edition exist.
 pub fn wanted_by(state: State, library: Str, edition_id: Str) -> Wanted? {
@@ -70,6 +70,7 @@ fn covers_of_edition(state: State, id: Str) -> List<Candidate> {
 pub spec fn is_as_stored(state: State, it: Candidate) -> Bool {
   identical(state.covers.row(it.key), some(it.cover))
     and state.editions.row(it.key.0) == it.edition
+    and it.track_record == (state.track_records.row(it.key.1) else TrackRecord {})
     and it.is_placeholder == (state.placeholders.row(it.cover.file.sha256) is not none)
 }
 

@@ -4,11 +4,11 @@
 import ./choice { candidates, has_own_verdict, is_as_stored, serve, wanted_by }
 import ./explanations { explain, Part }
 import ./integrity { has_file, is_sound, may_share }
-import ./labels { Label }
+import ./labels { Label, label_for }
 import ./policies { Policy, Verdict }
-import ./ranking { best, Candidate, refusal, Wanted }
+import ./ranking { best, Candidate, rank, refusal, Wanted }
 import ./records { Edition }
-import ./state { Cover, CoverKey, State }
+import ./state { Cover, CoverKey, State, TrackRecord }
 
 spec fn has_ruled(state: State, library: Str, file: Str, work: Str, verdict: Verdict) -> Bool {
   state.rulings.row((library, file)) is some(ruling)
@@ -55,6 +55,50 @@ spec fn describes(state: State, label: Label, key: CoverKey) -> Bool {
     and label.file == cover.file.sha256
     and label.media_type == cover.picture.kind.media_type
     and (label.width, label.height) == (cover.picture.width, cover.picture.height)
+}
+
+// What counts in a cover's favor before its source does, most important first: being for the exact
+// edition, being pinned, being known to be in the edition's language, and its number of pixels.
+spec fn merit(
+  state: State,
+  library: Str,
+  edition_id: Str,
+  key: CoverKey,
+) -> (Bool, Bool, Bool, Int) {
+  cover = state.covers.row(key) else return (false, false, false, 0)
+  language = state.editions.row(key.0)?.language
+  (
+    key.0 == edition_id,
+    state.pins.row((library, edition_id)) == cover.file.sha256,
+    language == state.editions.row(edition_id)?.language
+      and language != "und"
+      and language != "mul"
+      and language != "mis",
+    cover.picture.width * cover.picture.height,
+  )
+}
+
+spec fn is_preferred(state: State, library: Str, source: Str) -> Bool {
+  any id in (state.policies.row(library) else Policy {}).preferred_sources { id == source }
+}
+
+// Whether this source's share of placeholders is above the other's by a millionth or more.
+spec fn has_worse_record(state: State, source: Str, other: Str) -> Bool {
+  own = state.track_records.row(source) else return false
+  theirs = state.track_records.row(other) else TrackRecord {}
+  own.placeholders > 0
+    and (theirs.placeholders == 0
+      or 1_000_000 * (own.placeholders * theirs.covers - theirs.placeholders * own.covers)
+        >= own.covers * theirs.covers)
+}
+
+// This leaves out the order among a library's preferred sources, and how a tie is broken.
+spec fn is_better(state: State, library: Str, edition_id: Str, a: CoverKey, b: CoverKey) -> Bool {
+  (one, other) = (merit(state, library, edition_id, a), merit(state, library, edition_id, b))
+  one > other
+    or (one == other
+      and not is_preferred(state, library, b.1)
+      and (is_preferred(state, library, a.1) or has_worse_record(state, b.1, a.1)))
 }
 
 pub proof fn no_placeholder_is_served_unless_cleared(state: State, library: Str, edition_id: Str) {
@@ -122,6 +166,25 @@ pub proof fn an_exact_cover_beats_a_borrowed_one(
   refusal_follows_the_spec(state, library, edition_id, wanted, it)
 }
 
+pub proof fn no_better_cover_is_passed_over(
+  state: State,
+  library: Str,
+  edition_id: Str,
+  rival: CoverKey,
+) {
+  require is_eligible(state, library, edition_id, rival)
+  claim serve(state, library, edition_id) is some(served) and any key: CoverKey {
+    describes(state, served.label, key) and not is_better(state, library, edition_id, rival, key)
+  }
+
+  wanted = wanted_by(state, library, edition_id) else return
+  it = candidates(state, wanted).first_where(it => it.key == rival) else return
+  refusal_follows_the_spec(state, library, edition_id, wanted, it)
+  chosen = best(wanted, candidates(state, wanted)) else return
+  rank_follows_the_spec(state, library, edition_id, wanted, it, chosen)
+  prove describes(state, label_for(wanted, chosen), chosen.key)
+}
+
 pub proof fn other_libraries_make_no_difference(a: State, b: State, library: Str, edition_id: Str) {
   require identical(b, State { ..a, policies: b.policies, rulings: b.rulings, pins: b.pins })
   require a.policies.row(library) == b.policies.row(library)
@@ -180,4 +243,59 @@ proof fn refusal_follows_the_spec(
   require wanted_by(state, library, edition_id) == wanted
   require is_as_stored(state, it), has_own_verdict(state, wanted, it)
   claim (refusal(wanted, it) is none) == is_eligible(state, library, edition_id, it.key)
+}
+
+// The code ranks a cover ahead of another whenever the spec does.
+proof fn rank_follows_the_spec(
+  state: State,
+  library: Str,
+  edition_id: Str,
+  wanted: Wanted,
+  a: Candidate,
+  b: Candidate,
+) {
+  require wanted_by(state, library, edition_id) == wanted
+  require is_as_stored(state, a), is_as_stored(state, b)
+  claim if is_better(state, library, edition_id, a.key, b.key) { rank(wanted, a) < rank(wanted, b) }
+
+  rank_is_as_stored(state, library, edition_id, wanted, a)
+  rank_is_as_stored(state, library, edition_id, wanted, b)
+  if has_worse_record(state, b.key.1, a.key.1) and a.track_record.placeholders > 0 {
+    rounding_keeps_the_order(a.track_record, b.track_record)
+  }
+}
+
+proof fn rank_is_as_stored(
+  state: State,
+  library: Str,
+  edition_id: Str,
+  wanted: Wanted,
+  it: Candidate,
+) {
+  require wanted_by(state, library, edition_id) == wanted, is_as_stored(state, it)
+  claim merit(state, library, edition_id, it.key)
+    == (
+      not rank(wanted, it).is_borrowed,
+      not rank(wanted, it).is_unpinned,
+      not rank(wanted, it).is_other_language,
+      -rank(wanted, it).negated_pixels,
+    )
+  claim is_preferred(state, library, it.key.1)
+    == (rank(wanted, it).source_preference < wanted.policy.preferred_sources.size)
+  claim rank(wanted, it).source_preference <= wanted.policy.preferred_sources.size
+}
+
+proof fn rounding_keeps_the_order(a: TrackRecord, b: TrackRecord) {
+  require a.covers > 0, b.covers > 0
+  require 1_000_000 * (b.placeholders * a.covers - a.placeholders * b.covers) >= b.covers * a.covers
+  claim (a.placeholders * 1_000_000).ceil_div(a.covers)
+    < (b.placeholders * 1_000_000).ceil_div(b.covers)
+
+  low = (a.placeholders * 1_000_000).ceil_div(a.covers)
+  high = (b.placeholders * 1_000_000).ceil_div(b.covers)
+  prove low * a.covers < a.placeholders * 1_000_000 + a.covers
+  prove high * b.covers >= b.placeholders * 1_000_000
+  prove low * a.covers * b.covers < (a.placeholders * 1_000_000 + a.covers) * b.covers
+  prove high * b.covers * a.covers >= b.placeholders * 1_000_000 * a.covers
+  prove low * (a.covers * b.covers) < high * (a.covers * b.covers)
 }
