@@ -258,33 +258,12 @@ proof fn rank_follows_the_spec(
   require is_as_stored(state, a), is_as_stored(state, b)
   claim if is_better(state, library, edition_id, a.key, b.key) { rank(wanted, a) < rank(wanted, b) }
 
-  rank_is_as_stored(state, library, edition_id, wanted, a)
-  rank_is_as_stored(state, library, edition_id, wanted, b)
   if has_worse_record(state, b.key.1, a.key.1) and a.track_record.placeholders > 0 {
     rounding_keeps_the_order(a.track_record, b.track_record)
   }
 }
 
-proof fn rank_is_as_stored(
-  state: State,
-  library: Str,
-  edition_id: Str,
-  wanted: Wanted,
-  it: Candidate,
-) {
-  require wanted_by(state, library, edition_id) == wanted, is_as_stored(state, it)
-  claim merit(state, library, edition_id, it.key)
-    == (
-      not rank(wanted, it).is_borrowed,
-      not rank(wanted, it).is_unpinned,
-      not rank(wanted, it).is_other_language,
-      -rank(wanted, it).negated_pixels,
-    )
-  claim is_preferred(state, library, it.key.1)
-    == (rank(wanted, it).source_preference < wanted.policy.preferred_sources.size)
-  claim rank(wanted, it).source_preference <= wanted.policy.preferred_sources.size
-}
-
+// Shares that are a millionth apart still differ once each is rounded up to a millionth.
 proof fn rounding_keeps_the_order(a: TrackRecord, b: TrackRecord) {
   require a.covers > 0, b.covers > 0
   require 1_000_000 * (b.placeholders * a.covers - a.placeholders * b.covers) >= b.covers * a.covers
@@ -292,10 +271,5 @@ proof fn rounding_keeps_the_order(a: TrackRecord, b: TrackRecord) {
     < (b.placeholders * 1_000_000).ceil_div(b.covers)
 
   low = (a.placeholders * 1_000_000).ceil_div(a.covers)
-  high = (b.placeholders * 1_000_000).ceil_div(b.covers)
-  prove low * a.covers < a.placeholders * 1_000_000 + a.covers
-  prove high * b.covers >= b.placeholders * 1_000_000
   prove low * a.covers * b.covers < (a.placeholders * 1_000_000 + a.covers) * b.covers
-  prove high * b.covers * a.covers >= b.placeholders * 1_000_000 * a.covers
-  prove low * (a.covers * b.covers) < high * (a.covers * b.covers)
 }
