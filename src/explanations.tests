@@ -68,3 +68,18 @@ test "an explanation says when a cover is borrowed, and that language came befor
     expect york.get("/library/explanations/emma").text_at("chosen.match") == "borrowed"
   })
 }
+
+test "a cover that differs from the chosen one only by its ids is said to tie" {
+  chosen = Rank {
+    is_borrowed: false,
+    is_unpinned: true,
+    is_other_language: false,
+    negated_pixels: -100,
+    source_preference: 0,
+    placeholders_per_million: 0,
+    uploaded_at: Moment.epoch(),
+    key: ("emma", "acme", "file"),
+  }
+
+  expect deciding_criterion(chosen, Rank { ..chosen, key: ("emma", "york", "file") }) == :tie
+}

@@ -34,6 +34,7 @@ test "a file on two unrelated books is a placeholder, and counts against each of
     expect acme.get("/placeholders").json_at("items.0.first_seen_on") == `["emma","mort"]`
     new_cover(acme, "dune", art("blank"))
     expect acme.get("/files/{hash_of(art("blank"))}/covers").int_at("items.size") == 3
+    expect acme.get("/placeholders").int_at("items.0.covers") == 3
     expect not is_judged(art("emma"))
     expect record_of(acme) == (3, 2) and record_of(bolt) == (1, 1)
 

@@ -83,6 +83,17 @@ test "an exact cover's link and label don't outlast it, even if the same file is
   })
 }
 
+test "a label's link doesn't show the edition's next cover" {
+  with_server(() => {
+    york = new_library("york")
+    new_book("emma")
+    new_cover(york, "emma", art("small"))
+    link = get_label("emma").text_at("image")
+    new_cover(york, "emma", art("large", 800, 1200))
+    expect anonymous().get(link).text_at("error") == "changed"
+  })
+}
+
 test "between covers of one size, the source with fewer placeholders wins" {
   with_server(() => {
     (york, acme) = (new_library("york"), new_supplier("acme"))
@@ -110,6 +121,11 @@ test "only a library has covers served, and any site's page may fetch them" {
       reply = page.get("/libraries/york/editions/emma/{part}")
       expect reply.status() == 200 and reply.header("access-control-allow-origin") == "*"
     }
+
+    // A browser hides from the page any header that isn't listed here.
+    exposed =
+      page.get("/libraries/york/editions/emma/cover").header("access-control-expose-headers")
+    expect ["cover-match", "cover-edition", "cover-source"].all(name => exposed.contains(name))
   })
 }
 
