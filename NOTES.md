@@ -1,11 +1,18 @@
 # Notes
 
 ## Open questions about the spec
+- **How far is a member trusted?** Fully, since the operator admits each one. So any member can do the following to every library. The alternative is to count a judgment only from several sources, and to give each member its own share of the limits.
+  - Hide any cover for good, by downloading it, uploading it for an unrelated book and withdrawing that. Only the honest source's track record suffers, and the judgment doesn't say who caused it.
+  - Fill a work's 5,000 editions or 20,000 covers, so that nobody else can add one until the operator clears some away.
+  - Add judgments without limit, since they outlast their covers and no quota counts them.
+  - Win on size with a very large picture, or with one whose pixels are garbage.
 - **How many unrelated books make a placeholder?** Two. So one upload to the wrong book hides a real cover until librarians clear it. A higher number would instead show some placeholders.
 - **Does a judgment ever lapse?** No, since the spec lets only a librarian clear one. It stands after the other copies are withdrawn, and after the books are put in one series. So group a series before uploading its artwork.
+- **Should the operator be able to merge records in one step?** Today each correction is judged by itself. So moving a work's editions, or a series' works, one at a time turns the artwork that they share into a placeholder for good. To merge two works, put both in one series first. Two series can't be merged safely.
 - **May a librarian look at a placeholder before clearing it?** No, since "never served" has no exception. They can see where it appears, clear it for one work, look, and take that back.
-- **What is "source record"?** It's read as the track record of whoever uploaded the cover: the share of their covers that are placeholders. A library can put sources that it prefers ahead of that.
+- **What is "source record"?** It's read as the track record of whoever uploaded the cover: the share of their covers that are placeholders. A library can put sources that it prefers ahead of that. It counts only the covers that a source has now, so withdrawing its placeholders mends its record. The alternative is to count all that it ever sent.
 - **When is a match safe?** When both editions are of one work and have the same version, such as "abridged". They also need the same language and format, unless the library's policy waives those. A series alone is never enough.
+- **Should a photo's rotation count?** It doesn't. A JPEG's width and height are as stored, so for one that's marked as turned, a label and `min_width` have them the other way round from a browser. The alternative is to read its EXIF data.
 - **Who keeps the shared catalog?** Libraries add records, and only the operator changes one, since a correction changes every library's results.
 
 ## Rules that must always hold
@@ -18,6 +25,8 @@
 7. An explanation names the cover that's served.
 8. A source's track record, and a work's count of covers, equal the covers that are stored.
 9. Nobody else can tell what a library's policy, overrides or notes are, except by the covers that it shows.
+10. A reader who asks during a change is answered as just before it or just after it.
+11. A request about members or keys never puts a key in the log.
 
 ## Other rules that a user would notice
 - An id has 1 to 64 lower-case letters, digits, hyphens or underscores. A title, a name, a version or a note has at most 500 characters.
@@ -33,7 +42,8 @@
 - A pin is refused with 409 unless it takes effect at once. If it's later beaten or its cover becomes ineligible, it's kept, and applies again when it can.
 - A source's share of placeholders is rounded up to a millionth before it's compared.
 - Covers that tie in every way go by their edition's id, their source's and then their hash.
+- If a chosen file has been lost from the disk, readers get 503. Uploading it again doesn't restore it, until every cover that has it is withdrawn.
 - A cache may keep a cover, but has to ask before each use.
 - A picture has at most 10 MiB, and 65,535 pixels along a side. A member stores at most 200 GiB, in 2,000,000 files. Past those, an upload gets 403 `over_quota` or 507 `too_many_files`. A file that several send counts against the first, for as long as any cover has it.
-- A source has at most 10 covers for an edition, and a work at most 5,000 editions and 20,000 covers. A member adds at most 2,000,000 records, and a library has at most 100,000 rulings. Past these, a write gets 409.
+- A source has at most 10 covers for an edition, and a work at most 5,000 editions and 20,000 covers. A member, or the operator, adds at most 2,000,000 records, and a library has at most 100,000 rulings. Past these, a write gets 409.
 - A policy lists at most 200 preferred and 200 blocked sources, and a ruling at most 200 works.
