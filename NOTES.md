@@ -1,19 +1,8 @@
 # Notes
 
 ## Open questions about the spec
-- **How far is a member trusted?** Fully, since the operator admits each one. So any member can do the following to every library. The alternative is to count a judgment only from several sources, and to give each member its own share of the limits.
-  - Hide any cover for good, by downloading it, uploading it for an unrelated book and withdrawing that. Only the honest source's track record suffers, and the judgment doesn't say who caused it.
-  - Fill a work's 5,000 editions or 20,000 covers, so that nobody else can add one until the operator clears some away.
-  - Add judgments without limit, since they outlast their covers and no quota counts them.
-  - Win on size with a very large picture, or with one whose pixels are garbage.
-- **How many unrelated books make a placeholder?** Two. So one upload to the wrong book hides a real cover until librarians clear it. A higher number would instead show some placeholders.
-- **Does a judgment ever lapse?** No, since the spec lets only a librarian clear one. It stands after the other copies are withdrawn, and after the books are put in one series. So group a series before uploading its artwork.
 - **Should the operator be able to merge records in one step?** Today each correction is judged by itself. So moving a work's editions, or a series' works, one at a time turns the artwork that they share into a placeholder for good. To merge two works, put both in one series first. Two series can't be merged safely.
-- **May a librarian look at a placeholder before clearing it?** No, since "never served" has no exception. They can see where it appears, clear it for one work, look, and take that back.
-- **What is "source record"?** It's read as the track record of whoever uploaded the cover: the share of their covers that are placeholders. A library can put sources that it prefers ahead of that. It counts only the covers that a source has now, so withdrawing its placeholders mends its record. The alternative is to count all that it ever sent.
-- **When is a match safe?** When both editions are of one work and have the same version, such as "abridged". They also need the same language and format, unless the library's policy waives those. A series alone is never enough.
 - **Should a photo's rotation count?** It doesn't. A JPEG's width and height are as stored, so for one that's marked as turned, a label and `min_width` have them the other way round from a browser. The alternative is to read its EXIF data.
-- **Who keeps the shared catalog?** Libraries add records, and only the operator changes one, since a correction changes every library's results.
 
 ## Rules that must always hold
 1. A file that was judged a placeholder is never served for a library, unless one of its librarians has cleared it.
@@ -29,6 +18,14 @@
 11. A request about members or keys never puts a key in the log.
 
 ## Other rules that a user would notice
+- Members are trusted, since the operator admits each one. They share a work's limits, and no quota counts judgments.
+- One source alone can cause a judgment, since a placeholder usually comes from one supplier.
+- Two unrelated books make a placeholder. So one upload to the wrong book hides a real cover until librarians clear it.
+- A judgment never lapses. It stands after the other copies are withdrawn, and after the books are put in one series. So group a series before uploading its artwork.
+- Nobody is shown a placeholder that their library hasn't cleared. A librarian can see where it appears, clear it for one work, look, and take that back.
+- A source's record is the share of placeholders among the covers that it has now, so withdrawing its placeholders mends it. A library can put sources that it prefers ahead of that.
+- A match is safe when both editions are of one work and have the same version, such as "abridged". They also need the same language and format, unless the library's policy waives those. A series alone is never enough.
+- Libraries add records to the shared catalog, and only the operator changes one, since a correction changes every library's results.
 - An id has 1 to 64 lower-case letters, digits, hyphens or underscores. A title, a name, a version or a note has at most 500 characters.
 - Members and records are never deleted. To shut a member out, the operator revokes its keys. Its covers stay, and a library's are still served.
 - Everyone with a library's key is one of its librarians.
