@@ -62,6 +62,11 @@ pub fn new_edition(
   expect operator().post("/editions", edition.finish()).status() == 201
 }
 
+// `kind` is "series" or "works".
+pub fn merge(kind: Str, id: Str, into: Str) -> Reply {
+  operator().post("/{kind}/{id}/merge", json.object().put("into", into).finish())
+}
+
 // Returns a small GIF of this size. Those with different names are different files.
 pub fn art(name: Str, width: u16 = 400, height: u16 = 600) -> List<u8> {
   size = concat([width.le_bytes(), height.le_bytes()])

@@ -1,0 +1,108 @@
+// Tests of merging duplicate series and works.
+import json
+import server/scenarios { Reply, TestClient, anonymous }
+import ./scenes {
+  art, get_cover, hash_of, merge, new_book, new_cover, new_edition, new_library, new_series,
+  new_supplier, new_work, operator, shown, with_server,
+}
+
+with scenarios
+
+const file_a = art("a", 60, 90)
+const file_b = art("b", 60, 90)
+
+fn moved_by(reply: Reply) -> Int {
+  expect reply.status() == 200
+  reply.int_at("moved")
+}
+
+fn listed_at(path: Str, field: Str) -> List<Text> {
+  json.parse(operator().get(path).body).at("items").items().map(it => it.at(field).text())
+}
+
+fn judged_files() -> List<Text> { listed_at("/placeholders", "file") }
+fn editions_in(work: Str) -> List<Text> { listed_at("/works/{work}/editions", "id") }
+
+fn is_served(edition: Str, file: [u8], label: Str) -> Bool {
+  shown("york", edition) == file and get_cover("york", edition).header("cover-match") == label
+}
+
+test "works that share artwork keep it when their series is merged into another" {
+  with_server(() => {
+    (york, acme) = (new_library("york"), new_supplier("acme"))
+    for id in ["disc", "discworld"] { new_series(id) }
+    for id in ["mort", "sourcery"] { new_book(id, series: "disc") }
+    new_book("eric", series: "discworld")
+    for id in ["mort", "sourcery"] { new_cover(acme, id, file_a) }
+
+    expect merge("series", "disc", "discworld").body == `{"moved":2}`
+    for id in ["mort", "sourcery"] {
+      expect york.get("/works/{id}").text_at("series") == "discworld"
+      expect is_served(id, file_a, "exact")
+    }
+
+    expect judged_files().is_empty() and shown("york", "eric") is none
+    expect york.get("/series/disc").status() == 200
+    expect moved_by(merge("series", "disc", "discworld")) == 0
+  })
+}
+
+test "editions that share artwork keep it when their work is merged into another, and lend it" {
+  with_server(() => {
+    york = new_library("york")
+    for id in ["emma-dup", "emma"] { new_work(id) }
+    for id in ["e1", "e2"] {
+      new_edition(id, "emma-dup")
+      new_cover(york, id, file_a)
+    }
+
+    new_edition("e3", "emma")
+    expect moved_by(merge("works", "emma-dup", "emma")) == 2
+    expect judged_files().is_empty()
+    expect is_served("e1", file_a, "exact") and is_served("e2", file_a, "exact")
+    expect is_served("e3", file_a, "borrowed")
+    expect editions_in("emma-dup").is_empty() and editions_in("emma") == ["e1", "e2", "e3"]
+  })
+}
+
+test "a merge judges a file that it leaves on unrelated books, and no other" {
+  with_server(() => {
+    (york, acme) = (new_library("york"), new_supplier("acme"))
+    new_series("disc")
+    for id in ["mort", "sourcery"] { new_book(id, series: "disc") }
+    new_edition("mort-2", "mort")
+    new_work("emma")
+    for id in ["mort", "sourcery"] { new_cover(acme, id, file_a) }
+    for id in ["mort", "mort-2"] { new_cover(acme, id, file_b) }
+
+    expect moved_by(merge("works", "mort", "emma")) == 2
+    expect judged_files() == [hash_of(file_a)]
+    expect york.get("/members").json_at("items.0").ends_with(`"covers":4,"placeholders":2}`)
+    expect shown("york", "mort") == file_b and shown("york", "mort-2") == file_b
+    expect shown("york", "sourcery") is none
+    expect york.get("/works/emma").json_at("series") == "null"
+  })
+}
+
+test "only the operator merges, and only one known record into another" {
+  kind = each("series", "works")
+  with_server(() => {
+    (york, acme) = (new_library("york"), new_supplier("acme"))
+    for id in ["emma", "mort"] {
+      new_series(id)
+      new_book(id, series: id)
+    }
+
+    (path, body) = ("/{kind}/emma/merge", `{"into":"mort"}`)
+    expect york.post(path, body).status() == 403 and acme.post(path, body).status() == 403
+    expect anonymous().post(path, body).status() == 401
+    for into in ["emma", "nothing"] {
+      expect merge(kind, "nothing", into).status() == 404
+      refusal = merge(kind, "emma", into)
+      expect refusal.status() == 400 and refusal.text_at("field") == "into"
+    }
+
+    expect operator().post(path, `{}`).status() == 400
+    expect york.get("/works/emma").text_at("series") == "emma" and editions_in("emma") == ["emma"]
+  })
+}
