@@ -4,8 +4,8 @@ import json
 import random { Rng }
 import server/scenarios { TestClient, anonymous, wait }
 import ./scenes {
-  art, get_cover, hash_of, new_edition, new_library, new_series, new_supplier, new_work, operator,
-  pin, rule_on, send_cover, with_server,
+  art, get_cover, hash_of, merge, new_edition, new_library, new_series, new_supplier, new_work,
+  operator, pin, rule_on, send_cover, with_server,
 }
 
 // Members, works, editions and files are numbers. The first two members are libraries.
@@ -144,13 +144,24 @@ fn some_of(edit rng: Rng, count: Int, size: Int) -> List<Int> {
 
 fn listed(prefix: Str, numbers: [Int]) -> List<Text> { numbers.map(number => "{prefix}{number}") }
 
+// Gives the server the model's catalog, and returns the members.
+fn Model.set_up(self) -> List<TestClient> {
+  for series in ["a", "b"] { new_series(series) }
+  for work, series in @series { new_work("w{work}", series) }
+  for edition, book in @editions { new_edition("e{edition}", "w{book.work}") }
+  [new_library("m0"), new_library("m1"), new_supplier("m2"), new_supplier("m3")]
+}
+
 fn Model.upload(edit self, edit rng: Rng, members: [TestClient]) {
   // Most files go to their usual work, or they would all soon be placeholders.
   edition = rng.below(edition_count)
   usual = @editions[edition].work * 4 + rng.below(4)
   file = if rng.below(8) == 0 { rng.below(file_count) } else { usual }
-  upload = Upload { edition, source: rng.below(member_count), file }
-  status = send_cover(members[upload.source], "e{edition}", bytes_of(file)).status()
+  @send(Upload { edition, source: rng.below(member_count), file }, members)
+}
+
+fn Model.send(edit self, upload: Upload, members: [TestClient]) {
+  status = send_cover(members[upload.source], "e{upload.edition}", bytes_of(upload.file)).status()
   expect status == if @uploads.has(upload) { 200 } else { 201 }
   @uploads.push_unique(upload)
 }
@@ -185,6 +196,34 @@ fn Model.correct_edition(edit self, edit rng: Rng) {
     .put("version", book.version)
   expect operator().patch("/editions/e{edition}", fields.finish()).status() == 200
   @editions[edition] = book
+}
+
+// A merge is one step, so nothing is judged until all of it is done.
+fn Model.merge_series(edit self, from: Str, into: Str) {
+  moved = @series.count(series => series == from)
+  expect merge("series", from, into).int_at("moved") == moved
+  for edit series in @series {
+    if series == from { series = into }
+  }
+}
+
+fn Model.merge_works(edit self, from: Int, into: Int) {
+  moved = @editions.count(book => book.work == from)
+  expect merge("works", "w{from}", "w{into}").int_at("moved") == moved
+  for edit book in @editions {
+    if book.work == from { book.work = into }
+  }
+}
+
+fn Model.merge_any(edit self, edit rng: Rng) {
+  match rng.below(4) {
+    0 => @merge_series("a", "b")
+    1 => @merge_series("b", "a")
+    else => {
+      works = some_of(edit rng, work_count, 2)
+      @merge_works(works[0], works[1])
+    }
+  }
 }
 
 fn Library.change_policy(edit self, edit rng: Rng, librarian: TestClient) {
@@ -325,19 +364,39 @@ fn Model.expect_same_judgments(self) {
   }
 }
 
+fn Model.expect_same_catalog(self) {
+  for work, series in @series {
+    expect operator().get("/works/w{work}").json_at("series") == json.encode(series)
+  }
+
+  for edition, book in @editions {
+    stored = operator().get("/editions/e{edition}")
+    expect stored.text_at("work") == "w{book.work}" and stored.text_at("language") == book.language
+    expect stored.text_at("format") == book.format
+    expect stored.json_at("version") == json.encode(book.version)
+  }
+}
+
+fn Model.expect_same(self, members: [TestClient]) {
+  @expect_same_catalog()
+  @expect_same_judgments()
+  for asker in 0..library_count {
+    for edition in 0..edition_count {
+      @expect_same_cover(asker, edition)
+      @expect_same_explanation(asker, edition, members[asker])
+    }
+  }
+}
+
 test "every library is served and told what the model says, after every step" with scenarios {
   set_time_limit(120s)
   var rng = random.new(u64(each(0..8))), model = Model {}
   with_server(() => {
-    members = [new_library("m0"), new_library("m1"), new_supplier("m2"), new_supplier("m3")]
-    for series in ["a", "b"] { new_series(series) }
-    for work, series in model.series { new_work("w{work}", series) }
-    for edition, book in model.editions { new_edition("e{edition}", "w{book.work}") }
-
+    members = model.set_up()
     for _ in 0..150 {
       wait(10ms)  // so that no two uploads have the same time
       library = rng.below(library_count)
-      match rng.below(26) {
+      match rng.below(27) {
         0..=9 => model.upload(edit rng, members)
         10 | 11 => model.withdraw(edit rng, members)
         12 => model.correct_work(edit rng)
@@ -346,17 +405,34 @@ test "every library is served and told what the model says, after every step" wi
         17..=19 => model.decide(edit rng, library, members[library])
         20 => model.remove_ruling(edit rng, library, members[library])
         21..=24 => model.try_pin(edit rng, library, members[library])
+        25 => model.merge_any(edit rng)
         else => model.remove_pin(edit rng, library, members[library])
       }
 
       model.judge()
-      model.expect_same_judgments()
-      for asker in 0..library_count {
-        for edition in 0..edition_count {
-          model.expect_same_cover(asker, edition)
-          model.expect_same_explanation(asker, edition, members[asker])
-        }
+      model.expect_same(members)
+    }
+  })
+}
+
+test "however the works are grouped, a merge judges just what it leaves on unrelated books"
+    with scenarios {
+  set_time_limit(120s)
+  var model = Model { series: List.filled_by(work_count, _ => each<Text?>("a", "b", none)) }
+  with_server(() => {
+    // There's a file for each set of works, and it's on all of their editions.
+    members = model.set_up()
+    for file in 1..(1 << work_count) {
+      for edition in 0..edition_count {
+        if ((file >> model.editions[edition].work) & 1) == 0 { continue }
+        wait(10ms)
+        model.send(Upload { edition, source: edition % member_count, file }, members)
       }
     }
+
+    model.judge()
+    if each(true, false) { model.merge_series("a", "b") } else { model.merge_works(0, 1) }
+    model.judge()
+    model.expect_same(members)
   })
 }
