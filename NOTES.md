@@ -1,7 +1,6 @@
 # Notes
 
 ## Open questions about the spec
-- **Should the operator be able to merge records in one step?** Today each correction is judged by itself. So moving a work's editions, or a series' works, one at a time turns the artwork that they share into a placeholder for good. To merge two works, put both in one series first. Two series can't be merged safely.
 - **Should a photo's rotation count?** It doesn't. A JPEG's width and height are as stored, so for one that's marked as turned, a label and `min_width` have them the other way round from a browser. The alternative is to read its EXIF data.
 
 ## Rules that must always hold
@@ -16,6 +15,7 @@
 9. Nobody else can tell what a library's policy, overrides or notes are, except by the covers that it shows.
 10. A reader who asks during a change is answered as just before it or just after it.
 11. A request about members or keys never puts a key in the log.
+12. A merge happens wholly or not at all, and newly judges exactly the files that it leaves on unrelated books.
 
 ## Other rules that a user would notice
 - Members are trusted, since the operator admits each one. They share a work's limits, and no quota counts judgments.
@@ -25,7 +25,7 @@
 - Nobody is shown a placeholder that their library hasn't cleared. A librarian can see where it appears, clear it for one work, look, and take that back.
 - A source's record is the share of placeholders among the covers that it has now, so withdrawing its placeholders mends it. A library can put sources that it prefers ahead of that.
 - A match is safe when both editions are of one work and have the same version, such as "abridged". They also need the same language and format, unless the library's policy waives those. A series alone is never enough.
-- Libraries add records to the shared catalog, and only the operator changes one, since a correction changes every library's results.
+- Libraries add records to the shared catalog, and only the operator corrects or merges them, since that changes every library's results.
 - An id has 1 to 64 lower-case letters, digits, hyphens or underscores. A title, a name, a version or a note has at most 500 characters.
 - Members and records are never deleted. To shut a member out, the operator revokes its keys. Its covers stay, and a library's are still served.
 - Everyone with a library's key is one of its librarians.

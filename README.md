@@ -67,6 +67,15 @@ Bodies are JSON, and `?` marks a field that may be left out. A PATCH keeps the f
 | | `POST`, `GET /members/:member/keys` | `holder`. A new key is shown only once |
 | | `DELETE /members/:member/keys/:key_id` | Revokes a key, given its `id` |
 | | `PATCH /series/:id`, `/works/:id`, `/editions/:id` | Corrects a record |
+| | `POST /series/:id/merge` | `into`. Moves all of its works to that series, and returns how many as `moved` |
+| | `POST /works/:id/merge` | `into`. Moves all of its editions, with their covers, to that work, and returns how many as `moved` |
+
+## Merging duplicate records
+Use a merge, and don't move the records one at a time. Each correction is judged by itself, so artwork that they share would become a placeholder for good. A merge is judged only on the catalog as all of it leaves it, and earlier judgments stand.
+
+The emptied record stays, and a work that's merged into keeps its own series. If that takes editions out of a series, any artwork that they share with it becomes a placeholder. An unknown `:id` gets 404, an `into` that's unknown or is the record itself gets 400, and passing a work's limit on editions or covers gets 409. A refusal changes nothing.
+
+**A ruling that's limited to the emptied work doesn't follow its editions,** since no library's rulings or pins are rewritten. A file that was blocked for that work can be served again, and one that was cleared for it is withheld, until the library adds the other work to the ruling's `works`. A ruling that names the other work covers the moved editions too.
 
 ## What's proved
 Every proof takes the store's and the HTTP library's own code on trust, and says nothing of a request that panics. It takes the caller from signing in, and a picture's hash, type and size from its row.
@@ -90,15 +99,17 @@ Every proof takes the store's and the HTTP library's own code on trust, and says
 - No member changes another's policy, rulings or pins, or changes anything shared along with its own.
 
 **Of the stored rows** (src/integrity.stet). These hold of an empty store, and every route is proved to keep them. Nothing checks them as the server runs, so they aren't proved of data that other code wrote, including an earlier version.
-- Every file that's on two unrelated books has been judged, whether an upload or a correction put it there. So no such file is chosen unless the library has cleared it.
+- Every file that's on two unrelated books has been judged, whether an upload, a correction or a merge put it there. So no such file is chosen unless the library has cleared it.
 - A change judges a file only if it leaves that file on two unrelated books. Which two editions the judgment names is only tested.
 - A work's count of covers, and a source's counts of covers and placeholders, equal the covers that are stored.
+
+**Of the move that a merge makes** (src/catalog.stet): every work of the one series, or every edition of the one work, goes to the other with the rest of its record unchanged, and no other record changes. The count in the reply, and which merges are refused, are only tested.
 
 ## What's only checked as it runs
 The limits on a member's records, a library's rulings, a work's editions and covers, and a source's covers for an edition are checked at every change. The server library checks each member's disk quota. Each of these has a test.
 
 ## What's only tested
-- That valid requests are accepted and do what they ask, the rest of the ranking, and the reasons in an explanation. After each of 1,200 random steps, src/model.tests compares every cover, label, explanation, judgment and track record with a plain model.
+- That valid requests are accepted and do what they ask, the rest of the ranking, and the reasons in an explanation. After each of 1,200 random steps, src/model.tests compares every record, cover, label, explanation, judgment and track record with a plain model.
 - Signing in, revoking a key, who may use each route, and caching. That a request about members or keys never puts a secret in the log.
 - That nobody else can tell what a library's policy, rulings, notes or pins are, except by the covers that it shows. src/privacy.tests compares the others' replies with and without each. It doesn't compare how long they take.
 - Reading a picture's size, and refusing a damaged one. Each format has a sample from another program's encoder, and is tried with every short sequence of its parts.

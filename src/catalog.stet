@@ -1,5 +1,5 @@
-// The routes for the shared catalog. Libraries add records. Only the operator corrects one, since
-// that changes every library's results.
+// The routes for the shared catalog. Libraries add records. Only the operator corrects or merges
+// them, since that changes every library's results.
 import error
 import format { Flat }
 import json { Json }
@@ -27,8 +27,10 @@ pub fn add_routes(edit router: http.Router<Text>) {
 fn add_writes(edit router: http.Router<Text>) {
   router.write("POST /series", add_series)
   router.write("PATCH /series/:id", correct_series)
+  router.write("POST /series/:id/merge", merge_series)
   router.write("POST /works", add_work)
   router.write("PATCH /works/:id", correct_work)
+  router.write("POST /works/:id/merge", merge_works)
   router.write("POST /editions", add_edition)
   router.write("PATCH /editions/:id", correct_edition)
 }
@@ -42,6 +44,10 @@ fn with_id<Record>(id: Id, take record: Record) -> WithId<Record> {
 }
 
 fn id_taken() -> error.Error { error.conflict("that id is in use", code: "taken") }
+
+fn not_in_catalog(field: Str) -> error.Error {
+  error.with_field(error.bad_request("isn't in the catalog", code: "unknown"), field)
+}
 
 fn count_new_record(edit state: State, tx: Tx) {
   state.records_added.put(tx.user_id, (state.records_added.get(tx.user_id) else 0) + 1)
@@ -75,10 +81,7 @@ fn correct_series(operator: Operator, request: Request, id: Id, patch: Patch<Ser
 // ## Works
 
 fn put_work(edit state: State, id: Id, work: Work) {
-  if work.series is some(series) and not state.series.has(series) {
-    fail error.with_field(error.bad_request("isn't in the catalog", code: "unknown"), "series")
-  }
-
+  if work.series is some(series) and not state.series.has(series) { fail not_in_catalog("series") }
   state.works.put(id, work)
 }
 
@@ -122,9 +125,7 @@ fn put_edition(edit state: State, id: Id, edition: Edition) {
   claim state.editions.differs_only_at(old state.editions, id)
   claim if succeeds { state.editions.row(id) == edition }
 
-  if not state.works.has(edition.work) {
-    fail error.with_field(error.bad_request("isn't in the catalog", code: "unknown"), "work")
-  }
+  if not state.works.has(edition.work) { fail not_in_catalog("work") }
 
   // An edition takes its covers with it to another work.
   if state.editions.get(id) is some(previous) {
@@ -176,4 +177,100 @@ fn correct_edition(
     placeholders.review_work(edit state, edition.work, tx.now)
     http.json_of(200, with_id(id, edition))
   })
+}
+
+// ## Merges
+
+data Merge is Json { into: Id }
+data Merged is Json { moved: Int }
+
+fn check_merge(id: Str, into: Str, exists: fn(Str) -> Bool) {
+  if not exists(id) { fail error.not_found() }
+  if not exists(into) { fail not_in_catalog("into") }
+  if into == id {
+    fail error.with_field(error.bad_request("must be another record"), "into")
+  }
+}
+
+// Works that were related still are, so there's no file to judge.
+fn merge_series(operator: Operator, request: Request, id: Id, merge: Merge) -> Response {
+  database.write(request, operator, (state, tx) => {
+    access.permit_operator(tx)
+    check_merge(id, merge.into, series => state.series.has(series))
+    http.json_of(200, Merged { moved: move_works(edit state, id, merge.into) })
+  })
+}
+
+// Returns how many works it moved.
+fn move_works(edit state: State, from: Id, into: Id) -> Int {
+  claim identical(state, State { ..old state, works: state.works })
+  claim state.works.has_same_origin(old state.works)
+  claim every id: Text {
+    state.works.row(id) == match (old state).works.row(id) {
+      some(work) if work.series == from => some(Work { ..work, series: into })
+      unmoved => unmoved
+    }
+  }
+
+  ids = state.works.all_with_key(it => it.series, from).keys()
+  for done, id in ids {
+    invariant every other: Text {
+      state.works.row(other) == match (old state).works.row(other) {
+        some(work) if ids[..done].has(other) => some(Work { ..work, series: into })
+        unmoved => unmoved
+      }
+    }
+
+    state.works.put(id, Work { ..state.work(id), series: into })
+  }
+
+  ids.size
+}
+
+// Files are judged only after the last edition has moved, since those that share artwork are apart
+// until then.
+fn merge_works(operator: Operator, request: Request, id: Id, merge: Merge) -> Response {
+  database.write(request, operator, (state, tx) => {
+    access.permit_operator(tx)
+    check_merge(id, merge.into, work => state.works.has(work))
+    moved = move_editions(edit state, id, merge.into)
+    placeholders.review_work(edit state, merge.into, tx.now)
+    http.json_of(200, Merged { moved })
+  })
+}
+
+// Returns how many editions it moved.
+fn move_editions(edit state: State, from: Id, into: Id) -> Int {
+  claim if has_sound_keys(old state) and has_true_cover_counts(old state) {
+    has_true_cover_counts(state)
+  }
+
+  claim identical(state, State {
+    ..old state,
+    editions: state.editions,
+    cover_counts: state.cover_counts,
+  })
+
+  claim if succeeds {
+    every id: Text {
+      state.editions.row(id) == match (old state).editions.row(id) {
+        some(edition) if edition.work == from => some(Edition { ..edition, work: into })
+        unmoved => unmoved
+      }
+    }
+  }
+
+  ids = state.editions_of(from)
+  for done, id in ids {
+    invariant every other: Text {
+      state.editions.row(other) == match (old state).editions.row(other) {
+        some(edition) if ids[..done].has(other) => some(Edition { ..edition, work: into })
+        unmoved => unmoved
+      }
+    }
+
+    put_edition(edit state, id, Edition { ..state.edition(id), work: into })
+  }
+
+  ids.size
 }

@@ -4,8 +4,8 @@ import server/access_test { Customer }
 import server/request_search
 import server/scenarios { Reply, TestClient, power_loss, set_disk_fault, start, wait }
 import ./scenes {
-  art, hash_of, holder_of, issue_key, new_book, new_cover, new_edition, new_library, new_series,
-  new_supplier, operator, operator_token, pin, remove_cover, rule_on, send_cover, shown,
+  art, hash_of, holder_of, issue_key, merge, new_book, new_cover, new_edition, new_library,
+  new_series, new_supplier, operator, operator_token, pin, remove_cover, rule_on, send_cover, shown,
   with_server,
 }
 
@@ -191,8 +191,9 @@ test "uploads that arrive at once don't get a member past its quota" {
 fn set_up_customer(name: Str) -> Customer {
   librarian = new_library(name)
   (book, other, blank) = ("{name}-book", "{name}-other", art("{name}'s blank"))
-  new_series("{name}-series")
-  new_book(book, series: "{name}-series")
+  for id in ["{name}-series", "{name}-twin"] { new_series(id) }
+  new_book(book, series: "{name}-twin")
+  expect merge("series", "{name}-twin", "{name}-series").status() == 200
   new_book(other)
   new_cover(librarian, book, art(name))
   for id in [book, other] { new_cover(librarian, id, blank) }
@@ -212,6 +213,8 @@ fn set_up_customer(name: Str) -> Customer {
       "PATCH /series/:id",
       "PATCH /works/:id",
       "PATCH /editions/:id",
+      "POST /series/:id/merge",
+      "POST /works/:id/merge",
     ],
     leavers: [(holder_of(issued, "{name}'s spare"), revoke)],
   }

@@ -4,8 +4,8 @@
 import server/scenarios { Reply, TestClient, anonymous }
 import server/two_worlds
 import ./scenes {
-  art, new_book, new_cover, new_library, new_supplier, operator, pin, remove_cover, rule_on,
-  with_server,
+  art, merge, new_book, new_cover, new_library, new_series, new_supplier, operator, pin,
+  remove_cover, rule_on, with_server,
 }
 
 with scenarios
@@ -28,6 +28,11 @@ fn expect_hidden(make_override: concurrent fn(TestClient) -> Reply) {
       remove_cover(source, "emma", file)
       new_cover(source, "emma", file)
     }
+
+    for id in ["austen", "twin"] { new_series(id) }
+    new_book("twin", series: "twin")
+    expect merge("series", "twin", "austen").status() == 200
+    expect merge("works", "twin", "emma").status() == 200
 
     // A patch that names nothing shows which policy it started from.
     expect hull.patch("/library/policy", `{}`).status() == 200

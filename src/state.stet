@@ -38,6 +38,14 @@ pub ApiKeyIndexes is store.Indexes<(Text, Text), ApiKey> {
   fn add_keys(edit self, _id: (Text, Text), key: ApiKey) { @hash.add_unique(key.hash) }
 }
 
+pub data WorkIndexes { series: store.Index<Text> }
+
+pub WorkIndexes is store.Indexes<Text, Work> {
+  fn add_keys(edit self, _id: Text, work: Work) {
+    if work.series is some(series) { @series.add(series) }
+  }
+}
+
 pub data EditionIndexes { work: store.Index<Text> }
 
 pub EditionIndexes is store.Indexes<Text, Edition> {
@@ -67,7 +75,7 @@ pub type State {
   pub keys: store.Table<(Text, Text), ApiKey, store.InMemory, ApiKeyIndexes> = store.Table(),
 
   pub series: store.Table<Text, Series> = store.Table(),
-  pub works: store.Table<Text, Work> = store.Table(),
+  pub works: store.Table<Text, Work, store.InMemory, WorkIndexes> = store.Table(),
   pub editions: store.Table<Text, Edition, store.InMemory, EditionIndexes> = store.Table(),
   pub records_added: store.Table<Text, Size> = store.Table(),  // by member
 
