@@ -1,9 +1,10 @@
 // Tests of merging duplicate series and works.
 import json
+import tasks
 import server/scenarios { Reply, TestClient, anonymous }
 import ./scenes {
   art, get_cover, hash_of, merge, new_book, new_cover, new_edition, new_library, new_series,
-  new_supplier, new_work, operator, shown, with_server,
+  new_supplier, new_work, operator, pin, rule_on, shown, with_server,
 }
 
 with scenarios
@@ -104,5 +105,66 @@ test "only the operator merges, and only one known record into another" {
 
     expect operator().post(path, `{}`).status() == 400
     expect york.get("/works/emma").text_at("series") == "emma" and editions_in("emma") == ["emma"]
+  })
+}
+
+test "pins follow their editions, but a ruling that's limited to the emptied work doesn't" {
+  with_server(() => {
+    york = new_library("york")
+    for id in ["emma-dup", "emma", "mort"] { new_book(id) }
+    new_edition("pinned", "emma-dup")
+    for id in ["emma-dup", "mort"] { new_cover(york, id, art("blank")) }
+    for file in [file_a, file_b] { new_cover(york, "pinned", file) }
+    expect pin(york, "pinned", file_b).status() == 200
+    expect rule_on(york, art("blank"), `{"verdict":"cleared","works":["emma-dup"]}`).status() == 200
+    expect shown("york", "emma-dup") == art("blank")
+    overrides = (york.get("/library/rulings").body, york.get("/library/pins").body)
+
+    expect moved_by(merge("works", "emma-dup", "emma")) == 2
+    expect (york.get("/library/rulings").body, york.get("/library/pins").body) == overrides
+    expect shown("york", "pinned") == file_b and is_served("emma-dup", file_a, "borrowed")
+  })
+}
+
+test "whatever fails, a merge is saved with its judgments, or not at all" {
+  set_time_limit(120s)
+  with_server(() => {
+    york = new_library("york")
+    for id in ["disc", "discworld"] { new_series(id) }
+    for id in ["mort", "eric"] { new_book(id, series: "disc") }
+    new_edition("mort-2", "mort")
+    new_work("emma")
+    for id in ["mort", "eric"] { new_cover(york, id, file_a) }
+    for id in ["mort", "mort-2"] { new_cover(york, id, file_b) }
+    merges = [("series", "disc", "discworld"), ("works", "mort", "emma")]
+    replies = simulate(() => tasks.map_index(2, i => merge(merges[i].0, merges[i].1, merges[i].2)))
+
+    series = york.get("/works/mort").text_at("series")
+    expect york.get("/works/eric").text_at("series") == series
+    if replies[0].end is :status(200) { expect series == "discworld" }
+    if editions_in("emma").is_empty() {
+      expect replies[1].end is not :status(200) and judged_files().is_empty()
+    } else {
+      expect editions_in("emma") == ["mort", "mort-2"] and judged_files() == [hash_of(file_a)]
+    }
+  })
+}
+
+test "two works that are merged into each other at once, during an upload, end up as one" {
+  with_server(() => {
+    york = new_library("york")
+    for id in ["emma", "twin"] { new_book(id) }
+    new_edition("emma-2", "emma")
+    new_cover(york, "emma", file_a)
+    simulate(only: [], () => {
+      _ = tasks.map_index(3, i => match i {
+        0 => expect merge("works", "emma", "twin").status() == 200
+        1 => expect merge("works", "twin", "emma").status() == 200
+        else => new_cover(york, "emma-2", file_a)
+      })
+    })
+
+    expect [editions_in("emma").size, editions_in("twin").size].sorted() == [0, 3]
+    expect judged_files().is_empty() and is_served("twin", file_a, "borrowed")
   })
 }

@@ -166,6 +166,50 @@ def check_largest_overrides(york):
     assert timed("slowest explanation", lambda: call(200, "GET", path, york))["total"] == MAX_COVERS
 
 
+def merge(status, kind, id, into):
+    return call(status, "POST", f"/{kind}/{id}/merge", OPERATOR, {"into": into})
+
+
+def work_of(edition):
+    return call(200, "GET", f"/editions/{edition}", OPERATOR)["work"]
+
+
+def check_largest_merges(acme):
+    """Merges the largest work, and takes it to each of its limits and past them."""
+    twin, pair, spare = longest_id("twin"), "pair", "spare"
+    for work in [twin, pair, spare]:
+        call(201, "POST", "/works", OPERATOR, {"id": work, "title": work})
+    label = call(200, "GET", f"/libraries/york/editions/{EDITIONS[1]}/label")
+    assert timed("largest merge", lambda: merge(200, "works", EMMA, twin)) == {"moved": MAX_EDITIONS}
+    assert call(200, "GET", f"/works/{EMMA}/editions", OPERATOR)["items"] == []
+
+    def check_refused():
+        members = call(200, "GET", "/members?limit=500", OPERATOR)
+        for id, into in [(pair, twin), (twin, pair)]:
+            timed("refused merge", lambda: merge(409, "works", id, into))
+        assert [work_of(id) for id in ["p1", "p2", EDITIONS[1]]] == [pair, pair, twin]
+        assert call(200, "GET", "/libraries/york/editions/p1/cover") == png(b"p1")
+        assert call(200, "GET", f"/libraries/york/editions/{EDITIONS[1]}/label")["file"] == label["file"]
+        assert call(200, "GET", "/members?limit=500", OPERATOR) == members
+
+    # Two editions don't fit in a work of 4,999, though there's room for their covers.
+    for id in ["p1", "p2"]:
+        add_edition(201, id, pair)
+    call(201, "POST", "/editions/p1/covers", acme, png(b"p1"))
+    call(200, "PATCH", f"/editions/{EDITIONS[9]}", OPERATOR, {"work": spare})
+    check_refused()
+
+    # They fit in one of 4,998, unless they have a cover too many.
+    call(200, "PATCH", f"/editions/{EDITIONS[10]}", OPERATOR, {"work": spare})
+    room = sum(len(call(200, "GET", f"/editions/{id}/covers", acme)["items"]) for id in EDITIONS[9:11])
+    for i in range(room):
+        last = call(201, "POST", "/editions/p2/covers", acme, png(f"p2 {i}".encode()))
+    check_refused()
+    call(204, "DELETE", f"/editions/p2/covers/{ACME}/{last['file']}", acme)
+    assert merge(200, "works", pair, twin) == {"moved": 2}
+    assert [work_of(id) for id in ["p1", "p2"]] == [twin, twin]
+
+
 def main():
     server = start()
     try:
@@ -181,6 +225,7 @@ def main():
         server = timed("restart", lambda: start(STET_MEMORY=SMALL_MEMORY))
         assert call(200, "GET", "/libraries/york/editions/atlas/cover") == largest
         check_largest_overrides(york)
+        check_largest_merges(acme)
         server.terminate()
         assert server.wait(60) == 0, "the server didn't stop cleanly"
     finally:
