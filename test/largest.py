@@ -1,5 +1,5 @@
 #!/usr/bin/env python3
-"""Runs the built server at its limits: the largest picture, and a work with the most covers."""
+"""Runs the built server at its limits: the largest picture, work and merges."""
 import hashlib
 import http.client
 import json
@@ -16,6 +16,7 @@ MAX_COVER_BYTES = 10 << 20
 MAX_EDITIONS = 5_000
 MAX_COVERS = 20_000
 MAX_LISTED = 200
+LARGE_SERIES = 29_000  # With the longest titles, this is nearly all that one change can write.
 LONGEST_TEXT = "\N{OPEN BOOK}" * 500
 
 # The largest work's rows take about a quarter of this, so it's a fair limit to run it under.
@@ -31,6 +32,7 @@ def longest_id(name):
 ACME, EMMA = longest_id("acme"), longest_id("emma")
 EDITIONS = [longest_id(f"e{i}") for i in range(MAX_EDITIONS)]
 BORROWER = EDITIONS[0]
+SERIES = [longest_id("disc"), longest_id("discworld")]
 
 
 def start(**settings):
@@ -210,6 +212,22 @@ def check_largest_merges(acme):
     assert [work_of(id) for id in ["p1", "p2"]] == [twin, twin]
 
 
+def check_largest_series():
+    for id in SERIES:
+        call(201, "POST", "/series", OPERATOR, {"id": id, "title": id})
+    works = [longest_id(f"w{i}") for i in range(LARGE_SERIES)]
+    work = {"title": LONGEST_TEXT, "series": SERIES[0]}
+    in_parallel(len(works), lambda i: call(201, "POST", "/works", OPERATOR, dict(work, id=works[i])))
+    assert timed("series merge", lambda: merge(200, "series", *SERIES)) == {"moved": len(works)}
+
+
+def restart(server, **settings):
+    server.kill()
+    server.wait()
+    del local.connection
+    return timed("restart", lambda: start(**settings))
+
+
 def main():
     server = start()
     try:
@@ -219,13 +237,13 @@ def main():
         largest = check_largest_picture(acme)
         check_largest_work(york, acme)
 
-        server.kill()
-        server.wait()
-        del local.connection
-        server = timed("restart", lambda: start(STET_MEMORY=SMALL_MEMORY))
+        server = restart(server, STET_MEMORY=SMALL_MEMORY)
         assert call(200, "GET", "/libraries/york/editions/atlas/cover") == largest
         check_largest_overrides(york)
         check_largest_merges(acme)
+
+        server = restart(server)
+        check_largest_series()
         server.terminate()
         assert server.wait(60) == 0, "the server didn't stop cleanly"
     finally:
