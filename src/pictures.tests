@@ -1,4 +1,6 @@
 import codec
+import cursor { ByteOrder }
+import ./photos { exif, orientation_tag, segment, Tag }
 
 // Another program's encoders wrote these. The GIF has two frames, and the second has its own
 // palette.
@@ -188,4 +190,78 @@ test "real WebP files are accepted, whether lossy, lossless, transparent or anim
 
   bytes = codec.from_base64(encoded) else panic("it's base64")
   expect inspect(bytes) == Picture { kind: :webp, width: 1, height: 1 }
+}
+
+// ## Photos that are turned
+
+const as_stored = Picture { kind: :jpeg, width: 6, height: 9 }
+const on_its_side = Picture { kind: :jpeg, width: 9, height: 6 }
+const turned_block = exif(:little, [orientation_tag(6)])
+
+fn with_exif(block: [u8]) -> List<u8> {
+  concat([real_jpeg[..2], segment(0xe1, block), real_jpeg[2..]])
+}
+
+test "only the main picture's orientation counts, wherever it is among other tags" (
+  order: ByteOrder,
+  around: [Tag; 4],
+  thumbnail: u8,
+  gap: u8,
+) {
+  var tags = around.filter(tag => tag.id != 0x0112)
+  orientation = each<u16?>(none, u16(each(0..=9)), 0x0106, 0x0600)
+  if orientation is some(value) { tags.insert(each(0..=tags.size), orientation_tag(value)) }
+  block = exif(order, tags, [orientation_tag(thumbnail % 10)], gap)
+  expect inspect(with_exif(block))
+    == if orientation is some(5 | 6 | 7 | 8) { on_its_side } else { as_stored }
+}
+
+// XMP has the same marker as EXIF, and the comment holds what looks like a block.
+type Metadata = turned | upright | unreadable | xmp | comment
+
+test "only the first EXIF block counts, whether it comes before the frame or after" {
+  blocks = List.filled_by(each(0..=3), _ => each(Metadata.all))
+  segments = blocks.map(block => match block {
+    :turned => segment(0xe1, turned_block)
+    :upright => segment(0xe1, exif(:big, [orientation_tag(1)]))
+    :unreadable => segment(0xe1, turned_block[..9])
+    :xmp => segment(0xe1, `http://ns.adobe.com/xap/1.0/ <x tiff:Orientation="6"/>`)
+    :comment => segment(0xfe, segment(0xe1, turned_block))
+  })
+
+  (plain, early) = (jpeg_of([:pixels, :end]), each(0..=blocks.size))
+  (before, after) = (segments[..early].flat_map(it => it), segments[early..].flat_map(it => it))
+  first = blocks.first_where(block => block is :turned | :upright | :unreadable)
+  expect inspect(concat([plain[..2], before, plain[2..15], after, plain[15..]]))
+    == if first is some(:turned) { on_its_side } else { as_stored }
+}
+
+test "an orientation isn't read past the end of its block, or with the wrong header or type" {
+  // Its entry takes bytes 16 to 27. Bytes 14 and 15 count the entries, and 26 and 27 are unused.
+  for size in 0..=turned_block.size {
+    expect inspect(with_exif(turned_block[..size]))
+      == if size >= 28 { on_its_side } else { as_stored }
+  }
+
+  for at in 0..26 {
+    var block = copy turned_block
+    block[at] ^= 0x80
+    expect inspect(with_exif(block)) == if at is 14 | 15 { on_its_side } else { as_stored }
+  }
+}
+
+test "a photo is never refused for its EXIF data" (order: ByteOrder, edits: List<(u8, u8)>) {
+  var block = exif(order, [Tag { id: 0x0100, value: 6 }, orientation_tag(6)])
+  for (at, byte) in edits { block[Int(at) % block.size] = byte }
+  expect [some(as_stored), some(on_its_side)].has(inspect(with_exif(block)))
+}
+
+test "other formats keep their sizes, whatever their EXIF data says" {
+  data = turned_block[each(0, 6)..]
+  png = concat([real_png[..33], png_part("eXIf", data), real_png[33..]])
+  expect inspect(png) == Picture { kind: :png, width: 6, height: 9 }
+
+  pixels = webp_part("VP8L", [0x2f, 5, 0, 2, 0, 1])
+  body = concat(["WEBP", webp_canvas(6, 9, is_animated: false), pixels, webp_part("EXIF", data)])
+  expect inspect(webp_part("RIFF", body)) == Picture { kind: :webp, width: 6, height: 9 }
 }
