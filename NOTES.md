@@ -1,7 +1,7 @@
 # Notes
 
 ## Open questions about the spec
-- **Should a photo's rotation count?** It doesn't. A JPEG's width and height are as stored, so for one that's marked as turned, a label and `min_width` have them the other way round from a browser. The alternative is to read its EXIF data.
+None.
 
 ## Rules that must always hold
 1. A file that was judged a placeholder is never served for a library, unless one of its librarians has cleared it.
@@ -34,6 +34,8 @@
 - Files are identical only if every byte is, so a placeholder that's re-encoded for each book isn't spotted. A librarian can block it, or its source.
 - Only covers that exist at the same time count toward a judgment. A file that's withdrawn from the wrong book and then sent for the right one isn't a placeholder.
 - An upload that's cut short, has no pixels, or whose structure is damaged, gets 415. Its pixels aren't decoded, and it's served as it was sent, with any metadata.
+- A JPEG's width and height are swapped, wherever they're reported or compared, if its first EXIF block gives the main picture an orientation of 5 to 8. That has to be one 16-bit number whose entry is wholly inside the block. Otherwise the JPEG is measured as stored, and it's never refused for its EXIF data. Other formats are always measured as stored.
+- A cover keeps the size that it was given when it was first uploaded. To have a turned photo from an earlier version measured again, withdraw it and send it again.
 - A library has one ruling on a file, so a new one replaces the last. A ruling without `works` also covers books on which the file turns up later.
 - Only a file that has been judged can be cleared. Any file can be blocked, even before it's uploaded. Neither affects a source's track record.
 - A pin is refused with 409 unless it takes effect at once. If it's later beaten or its cover becomes ineligible, it's kept, and applies again when it can.

@@ -30,7 +30,7 @@ The sample is too small for the default policy, so lower that. The other edition
     curl $url/library/explanations/emma-2003 -H "$york"
 
 ## How a cover is chosen
-A cover is **eligible** unless it's a placeholder that the library hasn't cleared, the library has blocked its file or its source, or it's too small. Another edition's cover also has to be a **safe match**: the same work, version, language and format. A policy can waive the last two.
+A cover is **eligible** unless it's a placeholder that the library hasn't cleared, the library has blocked its file or its source, or it's too small. A JPEG that's marked as turned is measured as it stands. Another edition's cover also has to be a **safe match**: the same work, version, language and format. A policy can waive the last two.
 
 Eligible covers are ranked by these, in order:
 1. The exact edition, before a borrowed cover
@@ -112,7 +112,7 @@ The limits on a member's records, a library's rulings, a work's editions and cov
 - That valid requests are accepted and do what they ask, the rest of the ranking, and the reasons in an explanation. After each of 1,200 random steps, src/model.tests compares every record, cover, label, explanation, judgment and track record with a plain model.
 - Signing in, revoking a key, who may use each route, and caching. That a request about members or keys never puts a secret in the log.
 - That nobody else can tell what a library's policy, rulings, notes or pins are, except by the covers that it shows. src/privacy.tests compares the others' replies with and without each. It doesn't compare how long they take.
-- Reading a picture's size, and refusing a damaged one. Each format has a sample from another program's encoder, and is tried with every short sequence of its parts.
+- Reading a picture's size and a JPEG's orientation, and refusing a damaged picture. Each format has a sample from another program's encoder, and is tried with every short sequence of its parts. The EXIF blocks are made by the tests.
 - That a reader is answered as just before a change or just after it.
 - Uploads that race, and surviving crashes, power failures and a full disk.
 - The disk quota, with room for two files in place of the real limits.

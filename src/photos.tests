@@ -26,7 +26,7 @@ fn directory(tags: [Tag], next_at: Int, order: ByteOrder) -> List<u8> {
 }
 
 // The main picture's directory comes after `gap` unused bytes, and the thumbnail's follows it.
-pub fn exif(order: ByteOrder, tags: [Tag], thumbnail: [Tag] = [], gap: u8 = 0) -> List<u8> {
+pub fn exif_block(order: ByteOrder, tags: [Tag], thumbnail: [Tag] = [], gap: u8 = 0) -> List<u8> {
   main_at = 8 + Int(gap)
   concat([
     "Exif",
@@ -60,7 +60,7 @@ test "a turned photo is reported and compared as it stands, and served unchanged
   with_server(() => {
     (york, hull) = (new_library("york"), new_library("hull"))
     new_book("emma")
-    file = photo(exif(:big, [orientation_tag(6)]))
+    file = photo(exif_block(:big, [orientation_tag(6)]))
     reports = [
       send_cover(york, "emma", file).body,
       york.get("/editions/emma/covers").json_at("items.0"),
@@ -80,16 +80,16 @@ test "a photo's sides are swapped only by its main picture's orientation of 5 to
   order = each(ByteOrder.all)
   var cases = List<(List<u8>, (Int, Int))>()
   for turned in [5, 7, 8] {
-    cases.push((exif(order, [orientation_tag(u16(turned))]), (600, 900)))
+    cases.push((exif_block(order, [orientation_tag(u16(turned))]), (600, 900)))
   }
 
   for other in [0, 1, 2, 3, 4, 9] {
-    cases.push((exif(order, [orientation_tag(u16(other))]), (900, 600)))
+    cases.push((exif_block(order, [orientation_tag(u16(other))]), (900, 600)))
   }
 
-  past_the_end = exif(order, [orientation_tag(6)], gap: 200).first_items(100)
+  past_the_end = exif_block(order, [orientation_tag(6)], gap: 200).first_items(100)
   cases.push((copy past_the_end, (900, 600)))
-  cases.push((exif(order, [], thumbnail: [orientation_tag(6)]), (900, 600)))
+  cases.push((exif_block(order, [], thumbnail: [orientation_tag(6)]), (900, 600)))
   with_server(() => {
     york = new_library("york")
     for i, (block, size) in cases {

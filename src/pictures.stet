@@ -5,6 +5,7 @@ must only panic explicitly
 
 import crc
 import cursor { Cursor }
+import ./exif
 
 pub table PictureType | media_type: Str {
   png                 | "image/png"
@@ -16,6 +17,7 @@ pub table PictureType | media_type: Str {
 // The most pixels that a JPEG or a GIF can have along a side.
 pub type Side = Int where 1 <= it <= 65_535
 
+// The size is as the picture stands, which for a JPEG may not be as it's stored.
 pub data Picture { kind: PictureType, width: Side, height: Side }
 
 type Damaged {}
@@ -83,6 +85,7 @@ const start_of_scan = 0xda
 
 fn read_jpeg(bytes: [u8]) -> Picture {
   var input = cursor.new(bytes), picture: Picture? = none, has_pixels = false
+  var first_exif: [u8]? = none
   loop {
     marker = jpeg_marker(edit input)
     if marker == end_of_picture { break }
@@ -99,11 +102,18 @@ fn read_jpeg(bytes: [u8]) -> Picture {
     } else if marker == start_of_scan {
       check_that(picture is not none)
       if not is_at_marker(input.rest) { has_pixels = true }
+    } else if first_exif is none {
+      first_exif = exif.block_in(marker, segment.rest)
     }
   }
 
   check_that(has_pixels)
-  picture else panic("a scan follows a frame")
+  stored = picture else panic("a scan follows a frame")
+  if first_exif is some(block) and exif.is_sideways(block) {
+    return Picture { ..stored, width: stored.height, height: stored.width }
+  }
+
+  stored
 }
 
 // Skips to the next marker, past a scan's pixels, in which each 0xff is followed by a zero.

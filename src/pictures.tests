@@ -1,6 +1,6 @@
 import codec
 import cursor { ByteOrder }
-import ./photos { exif, orientation_tag, segment, Tag }
+import ./photos { exif_block, orientation_tag, segment, Tag }
 
 // Another program's encoders wrote these. The GIF has two frames, and the second has its own
 // palette.
@@ -196,7 +196,7 @@ test "real WebP files are accepted, whether lossy, lossless, transparent or anim
 
 const as_stored = Picture { kind: :jpeg, width: 6, height: 9 }
 const on_its_side = Picture { kind: :jpeg, width: 9, height: 6 }
-const turned_block = exif(:little, [orientation_tag(6)])
+const turned_block = exif_block(:little, [orientation_tag(6)])
 
 fn with_exif(block: [u8]) -> List<u8> {
   concat([real_jpeg[..2], segment(0xe1, block), real_jpeg[2..]])
@@ -211,7 +211,7 @@ test "only the main picture's orientation counts, wherever it is among other tag
   var tags = around.filter(tag => tag.id != 0x0112)
   orientation = each<u16?>(none, u16(each(0..=9)), 0x0106, 0x0600)
   if orientation is some(value) { tags.insert(each(0..=tags.size), orientation_tag(value)) }
-  block = exif(order, tags, [orientation_tag(thumbnail % 10)], gap)
+  block = exif_block(order, tags, [orientation_tag(thumbnail % 10)], gap)
   expect inspect(with_exif(block))
     == if orientation is some(5 | 6 | 7 | 8) { on_its_side } else { as_stored }
 }
@@ -223,7 +223,7 @@ test "only the first EXIF block counts, whether it comes before the frame or aft
   blocks = List.filled_by(each(0..=3), _ => each(Metadata.all))
   segments = blocks.map(block => match block {
     :turned => segment(0xe1, turned_block)
-    :upright => segment(0xe1, exif(:big, [orientation_tag(1)]))
+    :upright => segment(0xe1, exif_block(:big, [orientation_tag(1)]))
     :unreadable => segment(0xe1, turned_block[..9])
     :xmp => segment(0xe1, `http://ns.adobe.com/xap/1.0/ <x tiff:Orientation="6"/>`)
     :comment => segment(0xfe, segment(0xe1, turned_block))
@@ -251,7 +251,7 @@ test "an orientation isn't read past the end of its block, or with the wrong hea
 }
 
 test "a photo is never refused for its EXIF data" (order: ByteOrder, edits: List<(u8, u8)>) {
-  var block = exif(order, [Tag { id: 0x0100, value: 6 }, orientation_tag(6)])
+  var block = exif_block(order, [Tag { id: 0x0100, value: 6 }, orientation_tag(6)])
   for (at, byte) in edits { block[Int(at) % block.size] = byte }
   expect [some(as_stored), some(on_its_side)].has(inspect(with_exif(block)))
 }
