@@ -2,7 +2,7 @@
 import codec
 import json
 import sha256
-import server/scenarios { Reply, TestClient, anonymous, as_user }
+import server/scenarios { Reply, TestClient, anonymous, as_user, main_host }
 import ./main
 
 pub const operator_token = "the-operator's-long-token"
@@ -86,6 +86,11 @@ pub fn new_cover(source: TestClient, edition: Str, file: [u8]) {
 
 pub fn remove_cover(source: TestClient, edition: Str, file: [u8]) {
   expect source.delete("/editions/{edition}/covers/{source.name}/{hash_of(file)}").status() == 204
+}
+
+// Deletes the server's copy of a file, behind its back.
+pub fn lose(file: [u8]) {
+  main_host().edit_disk(disk => disk.files.retain((_, bytes) => not bytes.contains(file)))
 }
 
 // Adds a work with one edition, which has the same id.

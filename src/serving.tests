@@ -1,7 +1,7 @@
 import tasks
-import server/scenarios { Reply, anonymous, main_host }
+import server/scenarios { Reply, anonymous }
 import ./scenes {
-  art, get_cover, hash_of, new_book, new_cover, new_edition, new_library, new_series, new_supplier,
+  art, get_cover, hash_of, lose, new_book, new_cover, new_edition, new_library, new_series, new_supplier,
   remove_cover, rule_on, shown, with_server,
 }
 
@@ -134,7 +134,7 @@ test "a reader gets 503 if the chosen file has been lost from the disk" {
     york = new_library("york")
     new_book("emma")
     new_cover(york, "emma", art("lost"))
-    main_host().edit_disk(disk => disk.files.retain((_, bytes) => not bytes.contains(art("lost"))))
+    lose(art("lost"))
     expect get_cover("york", "emma").status() == 503
   })
 }
