@@ -4,8 +4,8 @@ import json
 import random { Rng }
 import server/scenarios { TestClient, anonymous, wait }
 import ./scenes {
-  art, get_cover, hash_of, merge, new_edition, new_library, new_series, new_supplier, new_work,
-  operator, pin, rule_on, send_cover, with_server,
+  art, get_cover, hash_of, lose, merge, new_edition, new_library, new_series, new_supplier,
+  new_work, operator, pin, rule_on, send_cover, with_server,
 }
 
 // Members, works, editions and files are numbers. The first two members are libraries.
@@ -45,6 +45,7 @@ data Model {
     List.filled_by(edition_count, edition => Book { work: edition % work_count }),
   uploads: List<Upload> = [],  // oldest first
   judged: Set<Int> = Set(),
+  lost: Set<Int> = Set(),  // the files that have gone from the disk since they were last sent
   libraries: List<Library> = List.filled(library_count, Library {}),
 }
 
@@ -164,6 +165,13 @@ fn Model.send(edit self, upload: Upload, members: [TestClient]) {
   status = send_cover(members[upload.source], "e{upload.edition}", bytes_of(upload.file)).status()
   expect status == if @uploads.has(upload) { 200 } else { 201 }
   @uploads.push_unique(upload)
+  @lost.retain(file => file != upload.file)
+}
+
+fn Model.lose_file(edit self, edit rng: Rng) {
+  file = rng.choice(@uploads)?.file else return
+  lose(bytes_of(file))
+  @lost.add(file)
 }
 
 fn Model.withdraw(edit self, edit rng: Rng, members: [TestClient]) {
@@ -305,11 +313,16 @@ fn Model.expect_same_cover(self, library: Int, edition: Int) {
     return
   }
 
+  @expect_label(json.parse(label.body).root(), edition, best)
+  if @lost.has(best.file) {
+    expect reply.status() == 503
+    return
+  }
+
   expect reply.bytes() == bytes_of(best.file)
   expect reply.header("cover-source") == "m{best.source}"
   expect reply.header("cover-edition") == "e{best.edition}"
   expect reply.header("cover-match") == if best.edition == edition { "exact" } else { "borrowed" }
-  @expect_label(json.parse(label.body).root(), edition, best)
   expect anonymous().get(label.text_at("image")).bytes() == bytes_of(best.file)
 }
 
@@ -396,7 +409,7 @@ test "every library is served and told what the model says, after every step" wi
     for _ in 0..150 {
       wait(10ms)  // so that no two uploads have the same time
       library = rng.below(library_count)
-      match rng.below(27) {
+      match rng.below(28) {
         0..=9 => model.upload(edit rng, members)
         10 | 11 => model.withdraw(edit rng, members)
         12 => model.correct_work(edit rng)
@@ -406,6 +419,7 @@ test "every library is served and told what the model says, after every step" wi
         20 => model.remove_ruling(edit rng, library, members[library])
         21..=24 => model.try_pin(edit rng, library, members[library])
         25 => model.merge_any(edit rng)
+        26 => model.lose_file(edit rng)
         else => model.remove_pin(edit rng, library, members[library])
       }
 

@@ -1,5 +1,5 @@
 // Tests of sending a file again after it was lost from the disk.
-import server/scenarios { kill, start, wait }
+import server/scenarios { kill, main_host, start, wait }
 import ./scenes {
   art, get_cover, lose, new_book, new_cover, new_edition, new_library, new_supplier, new_work,
   remove_cover, rule_on, send_cover, shown, with_server,
@@ -58,5 +58,75 @@ test "a placeholder that's restored is served only for a library that has cleare
     }
 
     expect york.get("/members").body == members
+  })
+}
+
+// Returns the paths of the server's whole copies of a file, once it has deleted those it's done
+// with.
+fn copies_of(file: [u8]) -> List<Text> {
+  wait(1m)
+  main_host().edit_disk(disk => {
+    disk.files.filter_map((path, bytes) => if bytes.contains(file) {
+      some(copy path)
+    } else {
+      none
+    })
+  })
+}
+
+type Mishap =
+  | unharmed
+  | deleted
+  | emptied
+  | cut_short
+  | lengthened
+  | first_byte
+  | late_byte
+  | last_byte
+  | swapped
+
+// `other` is a stored file of the same size.
+fn inflict(mishap: Mishap, file: [u8], other: [u8]) {
+  (path, other_path) = (copies_of(file)[0], copies_of(other)[0])
+  main_host().edit_disk(disk => {
+    var bytes = copy disk.files[path]
+    match mishap {
+      :unharmed => return
+      :deleted => return disk.files.retain((name, _) => name != path)
+      :emptied => bytes.clear()
+      :cut_short => bytes.truncate(file.size - 1)
+      :lengthened => bytes.push(0)
+      :first_byte => bytes[0] ^= 1
+      :late_byte => bytes[file.size - 1] ^= 1
+      :last_byte => bytes[bytes.size - 1] ^= 1
+      :swapped => bytes = disk.files[other_path]
+    }
+
+    disk.files[path] = bytes
+  })
+}
+
+test "whatever befell a file, and whoever sends it again, all of its covers then have its bytes" {
+  set_time_limit(120s)
+  (mishap, is_first_sender, edition) = (each(Mishap.all), each(true, false), each("l1", "l3"))
+
+  // A large file is read in several parts.
+  padding = List.filled(each(0, 300_000), u8(0))
+  (file, other) = (concat([art("a"), padding]), concat([art("b"), padding]))
+  with_server(() => {
+    (york, acme) = (new_library("york"), new_supplier("acme"))
+    new_work("lear")
+    for id in ["l1", "l2", "l3"] { new_edition(id, "lear") }
+    for id in ["l1", "l2"] { new_cover(acme, id, file) }
+    new_book("emma")
+    new_cover(acme, "emma", other)
+    first_copy = copies_of(file)
+
+    inflict(mishap, file, other)
+    status = send_cover(if is_first_sender { acme } else { york }, edition, file).status()
+    expect status == if is_first_sender and edition == "l1" { 200 } else { 201 }
+    for id in ["l1", "l2", "l3"] { expect shown("york", id) == file }
+    expect shown("york", "emma") == other
+    if mishap is :unharmed { expect copies_of(file) == first_copy }
   })
 }
