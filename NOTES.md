@@ -43,7 +43,7 @@ None.
 - Covers that tie in every way go by their edition's id, their source's and then their hash.
 - If a chosen file has been lost from the disk, readers get 503. Uploading it again doesn't restore it, until every cover that has it is withdrawn.
 - A cache may keep a cover, but has to ask before each use.
-- A picture has at most 10 MiB, and 65,535 pixels along a side. A member stores at most 200 GiB, in 2,000,000 files. Past those, an upload gets 403 `over_quota` or 507 `too_many_files`. A file that several send counts against the first, for as long as any cover has it.
+- A picture has at most 10 MiB, and 65,535 pixels along a side. A member stores at most 200 GiB, in 2,000,000 files. Past those, an upload gets 403 `over_quota` or 507 `too_many_files`. A file that several send counts against the first, for as long as any cover has it. In an earlier release's data, that's the first sender that still had a cover with it at the upgrade.
 - A source has at most 10 covers for an edition, and a work at most 5,000 editions and 20,000 covers. A member, or the operator, adds at most 2,000,000 records, and a library has at most 100,000 rulings. Past these, a write gets 409.
 - A merge is one change to the store, which writes at most 64 MiB. That's over 300,000 ordinary works, or about 30,000 with the longest titles. Merging a larger series gets 413, and changes nothing.
 - A policy lists at most 200 preferred and 200 blocked sources, and a ruling at most 200 works.

@@ -7,7 +7,7 @@ An HTTP store of book covers for a group of libraries. Libraries and suppliers u
     stet build
     OPERATOR_TOKEN=[REDACTED] tmp/main
 
-It listens on 127.0.0.1:8080 and keeps its data in data/. `HOST`, `PORT` and `DATA` change those, and `HOSTS` lists the names that it answers to. `OPERATOR_TOKEN` needs at least 16 bytes.
+It listens on 127.0.0.1:8080 and keeps its data in data/. `HOST`, `PORT` and `DATA` change those, and `HOSTS` lists the names that it answers to. `OPERATOR_TOKEN` needs at least 16 bytes. It upgrades an earlier release's data as it starts, and that release then refuses it, so take a backup first.
 
 In another shell, admit a library, add a book with two editions, and give one of them a cover:
 
@@ -89,13 +89,14 @@ Every proof takes the store's and the HTTP library's own code on trust, and says
 - An explanation of the same data names it as chosen, and marks no other cover so. A cover that it lists is marked "refused" exactly if it isn't eligible. Its reasons, its order and that it lists every cover are only tested.
 
 **Of what's sent** (src/serving.stet and src/explanations.stet):
-- Only the route for a cover sends a stored picture, and no route reads files by other means than the store's. That route sends no file but the one that it has just chosen, and only if that matches the link's `from` and `file`. The last values that it has given `cover-match`, `cover-edition` and `cover-source` are from that cover's label.
+- Only the route for a cover sends a stored picture, and no route reads files by other means than the store's. That route sends only a file that has the hash of the cover it has just chosen, which is checked on every call, and only if that cover matches the link's `from` and `file`. The last values that it has given `cover-match`, `cover-edition` and `cover-source` are from that cover's label.
 - The label route's body is the JSON that the library writes for the chosen cover's label. How that's spelled, and its `image` link, are only tested.
 - The route for an explanation returns the one for the caller's own library.
 
 **Of every change,** by any route (`State.rules` in src/state.stet). These are also checked as each change is made:
 - Nobody but the operator changes members, keys or an existing record, and nobody but its uploader or the operator removes a cover.
 - No judgment is changed or removed.
+- A file is saved only under its own hash, and its row isn't removed while a cover has that hash.
 - No member changes another's policy, rulings or pins, or changes anything shared along with its own.
 
 **Of the stored rows** (src/integrity.stet). These hold of an empty store, and every route is proved to keep them. Nothing checks them as the server runs, so they aren't proved of data that other code wrote, including an earlier version.
@@ -115,5 +116,6 @@ The limits on a member's records, a library's rulings, a work's editions and cov
 - Reading a picture's size and a JPEG's orientation, and refusing a damaged picture. Each format has a sample from another program's encoder, and is tried with every short sequence of its parts. The EXIF blocks are made by the tests.
 - That a reader is answered as just before a change or just after it.
 - Uploads that race, and surviving crashes, power failures and a full disk.
+- Upgrading a data folder that an earlier release wrote.
 - The disk quota, with room for two files in place of the real limits.
 - The largest inputs. test/largest.py runs a 10 MiB picture and a work with 20,000 covers through the built server, with the longest ids, versions, policy and ruling, and 128 MB of memory. A choice there took about 100 ms.

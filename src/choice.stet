@@ -1,6 +1,5 @@
 // Chooses a library's cover for an edition. Nothing is cached, so a new judgment, policy or
 // override applies to the very next request.
-import server/attachments { File }
 import ./labels { Label, label_for }
 import ./ranking { Candidate, Wanted }
 import ./state { CoverKey, State, TrackRecord }
@@ -30,7 +29,7 @@ pub fn candidates(state: State, wanted: Wanted) -> List<Candidate> {
   }
 
   covers_of_work(state, wanted.edition.work).map(it => {
-    ruling = state.rulings.get((wanted.library, it.cover.file.sha256))
+    ruling = state.rulings.get((wanted.library, it.key.2))
     Candidate { ..it, verdict: ruling?.verdict_for(wanted.edition.work) }
   })
 }
@@ -62,7 +61,7 @@ fn covers_of_edition(state: State, id: Str) -> List<Candidate> {
       edition,
       cover,
       track_record: state.track_record(key.1),
-      is_placeholder: state.placeholders.has(cover.file.sha256),
+      is_placeholder: state.placeholders.has(key.2),
     }
   })
 }
@@ -71,11 +70,11 @@ pub spec fn is_as_stored(state: State, it: Candidate) -> Bool {
   identical(state.covers.row(it.key), some(it.cover))
     and state.editions.row(it.key.0) == it.edition
     and it.track_record == (state.track_records.row(it.key.1) else TrackRecord {})
-    and it.is_placeholder == (state.placeholders.row(it.cover.file.sha256) is not none)
+    and it.is_placeholder == (state.placeholders.row(it.key.2) is not none)
 }
 
 pub spec fn has_own_verdict(state: State, wanted: Wanted, it: Candidate) -> Bool {
-  it.verdict == match state.rulings.row((wanted.library, it.cover.file.sha256)) {
+  it.verdict == match state.rulings.row((wanted.library, it.key.2)) {
     some(ruling)
       if (if ruling.works is some(works) {
         any id in works { id == wanted.edition.work }
@@ -84,11 +83,10 @@ pub spec fn has_own_verdict(state: State, wanted: Wanted, it: Candidate) -> Bool
   }
 }
 
-pub data Served { file: File, label: Label }
-
-// Returns the cover that a library shows for an edition. guarantees.stet has what's proved of it.
-pub fn serve(state: State, library: Str, edition_id: Str) -> Served? {
+// Returns the label of the cover that a library shows for an edition. guarantees.stet has what's
+// proved of it.
+pub fn serve(state: State, library: Str, edition_id: Str) -> Label? {
   wanted = try wanted_by(state, library, edition_id)
   chosen = try ranking.best(wanted, candidates(state, wanted))
-  Served { file: chosen.cover.file, label: label_for(wanted, chosen) }
+  label_for(wanted, chosen)
 }

@@ -6,7 +6,7 @@ import ./integrity {
 }
 import ./pictures { Picture }
 import ./placeholders
-import ./state { Cover, CoverKey, State }
+import ./state { Cover, CoverKey, State, StoredFile }
 
 // Returns false, and changes nothing, if this source has already given the edition this file.
 pub fn add(
@@ -33,9 +33,12 @@ pub fn add(
   if state.covers.has(key) { return false }
 
   // Identical uploads share the first one's copy on disk.
+  if not state.files.has(file.sha256) {
+    state.files.insert(file.sha256, StoredFile { file, owner: source })
+  }
+
   earlier = state.covers.all_with_key(it => it.file, file.sha256).limit(1).to_list()
-  stored = earlier.first()?.1.file else file
-  state.covers.insert(key, Cover { file: stored, picture, uploaded_at: now })
+  state.covers.insert(key, Cover { picture, uploaded_at: now })
   adjust_counts(edit state, key, 1)
   prove if has_sound_keys(old state) { has_sound_keys(state) }
   prove if has_true_cover_counts(old state) { has_true_cover_counts(state) }
@@ -52,6 +55,7 @@ pub fn withdraw(edit state: State, key: CoverKey) -> Bool {
   if not state.covers.has(key) { return false }
   state.covers.remove(key)
   adjust_counts(edit state, key, -1)
+  if state.covers.count_by(it => it.file, key.2) == 0 { state.files.remove(key.2) }
   true
 }
 

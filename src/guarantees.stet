@@ -35,7 +35,7 @@ spec fn is_eligible(state: State, library: Str, edition_id: Str, key: CoverKey) 
   cover = state.covers.row(key) else return false
   edition = state.editions.row(edition_id) else return false
   lender = state.editions.row(key.0) else return false
-  (file, policy) = (cover.file.sha256, state.policies.row(library) else Policy {})
+  (file, policy) = (key.2, state.policies.row(library) else Policy {})
   state.members.row(library)?.kind == :library
     and (state.placeholders.row(file) is none
       or has_ruled(state, library, file, edition.work, :cleared))
@@ -52,7 +52,7 @@ spec fn describes(state: State, label: Label, key: CoverKey) -> Bool {
   label.edition == key.0
     and state.editions.row(key.0)?.language == label.language
     and label.source == key.1
-    and label.file == cover.file.sha256
+    and label.file == key.2
     and label.media_type == cover.picture.kind.media_type
     and (label.width, label.height) == (cover.picture.width, cover.picture.height)
 }
@@ -69,7 +69,7 @@ spec fn merit(
   language = state.editions.row(key.0)?.language
   (
     key.0 == edition_id,
-    state.pins.row((library, edition_id)) == cover.file.sha256,
+    state.pins.row((library, edition_id)) == key.2,
     language == state.editions.row(edition_id)?.language
       and language != "und"
       and language != "mul"
@@ -103,9 +103,9 @@ spec fn is_better(state: State, library: Str, edition_id: Str, a: CoverKey, b: C
 
 pub proof fn no_placeholder_is_served_unless_cleared(state: State, library: Str, edition_id: Str) {
   claim if serve(state, library, edition_id) is some(served)
-      and state.placeholders.has(served.file.sha256) {
+      and state.placeholders.has(served.file) {
     state.editions.row(edition_id) is some(edition)
-      and has_ruled(state, library, served.file.sha256, edition.work, :cleared)
+      and has_ruled(state, library, served.file, edition.work, :cleared)
   }
 }
 
@@ -118,10 +118,10 @@ pub proof fn no_file_on_unrelated_books_is_served_unless_cleared(
 ) {
   require is_sound(state)
   claim if serve(state, library, edition_id) is some(served)
-      and has_file(state, other, served.file.sha256)
+      and has_file(state, other, served.file)
       and not may_share(state, edition_id, other.0) {
     state.editions.row(edition_id) is some(edition)
-      and has_ruled(state, library, served.file.sha256, edition.work, :cleared)
+      and has_ruled(state, library, served.file, edition.work, :cleared)
   }
 
   no_placeholder_is_served_unless_cleared(state, library, edition_id)
@@ -131,18 +131,15 @@ pub proof fn no_file_on_unrelated_books_is_served_unless_cleared(
 pub proof fn what_is_served_is_eligible_and_labeled(state: State, library: Str, edition_id: Str) {
   claim if serve(state, library, edition_id) is some(served) {
     any key: CoverKey {
-      is_eligible(state, library, edition_id, key)
-        and state.covers.row(key) is some(cover)
-        and identical(cover.file, served.file)
-        and describes(state, served.label, key)
+      is_eligible(state, library, edition_id, key) and describes(state, served, key)
     }
   }
 
   claim if serve(state, library, edition_id) is some(served) {
-    if served.label.edition == edition_id {
-      served.label.match is :exact and served.label.caption is none
+    if served.edition == edition_id {
+      served.match is :exact and served.caption is none
     } else {
-      served.label.match is :borrowed and served.label.caption is not none
+      served.match is :borrowed and served.caption is not none
     }
   }
 
@@ -159,7 +156,7 @@ pub proof fn an_exact_cover_beats_a_borrowed_one(
 ) {
   require is_eligible(state, library, edition_id, key)
   claim serve(state, library, edition_id) is some(served)
-    and if key.0 == edition_id { served.label.edition == edition_id }
+    and if key.0 == edition_id { served.edition == edition_id }
 
   wanted = wanted_by(state, library, edition_id) else return
   it = candidates(state, wanted).first_where(it => it.key == key) else return
@@ -174,7 +171,7 @@ pub proof fn no_better_cover_is_passed_over(
 ) {
   require is_eligible(state, library, edition_id, rival)
   claim serve(state, library, edition_id) is some(served) and any key: CoverKey {
-    describes(state, served.label, key) and not is_better(state, library, edition_id, rival, key)
+    describes(state, served, key) and not is_better(state, library, edition_id, rival, key)
   }
 
   wanted = wanted_by(state, library, edition_id) else return
@@ -205,8 +202,7 @@ pub proof fn an_explanation_agrees_with_what_is_served(
   edition_id: Str,
   part: Part,
 ) {
-  claim explain(state, library, edition_id, part)?.chosen
-    == serve(state, library, edition_id)?.label
+  claim explain(state, library, edition_id, part)?.chosen == serve(state, library, edition_id)
 
   claim if explain(state, library, edition_id, part) is some(explanation) {
     every entry in explanation.covers {

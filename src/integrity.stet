@@ -12,12 +12,10 @@ pub spec fn is_sound(state: State) -> Bool {
 
 pub proof fn a_new_store_is_sound() { claim is_sound(State {}) }
 
-// A cover's key names an edition in the catalog, and the cover's own file.
+// A cover's key names an edition in the catalog.
 pub spec fn has_sound_keys(state: State) -> Bool {
   every key: CoverKey {
-    if state.covers.row(key) is some(cover) {
-      state.editions.row(key.0) is not none and key.2 == cover.file.sha256
-    }
+    if state.covers.row(key) is not none { state.editions.row(key.0) is not none }
   }
 }
 
@@ -48,7 +46,7 @@ pub spec fn may_share(state: State, a: Str, b: Str) -> Bool {
 }
 
 pub spec fn has_file(state: State, key: CoverKey, file: Str) -> Bool {
-  state.covers.row(key) is some(cover) and cover.file.sha256 == file
+  state.covers.row(key) is not none and key.2 == file
 }
 
 // Whether every edition that has this file may share it with `edition`.
@@ -91,7 +89,7 @@ pub spec fn covers_from(state: State, source: Str) -> Int {
 }
 
 pub spec fn placeholders_from(state: State, source: Str) -> Int {
-  state.covers.entries().count(row => row.0.1 == source and has_judgment(state, row.1.file.sha256))
+  state.covers.entries().count(row => row.0.1 == source and has_judgment(state, row.0.2))
 }
 
 // Counting a list of some covers' keys is the same as counting those covers in the table.

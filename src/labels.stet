@@ -29,7 +29,7 @@ pub fn label_for(wanted: Wanted, candidate: Candidate) -> Label {
     edition: candidate.edition_id(),
     language: candidate.edition.language,
     source: candidate.source(),
-    file: candidate.cover.file.sha256,
+    file: candidate.file(),
     media_type: picture.kind.media_type,
     width: picture.width,
     height: picture.height,

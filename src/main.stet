@@ -15,6 +15,7 @@ import ./membership
 import ./overrides
 import ./serving
 import ./state { database, operator_role }
+import ./upgrades
 import ./uploads
 
 // Each member's share of the disk. A supplier may have a cover for every book in print.
@@ -58,6 +59,7 @@ fn run(quota: attachments.Options) {
   // Check the settings first, since opening the data may upgrade it, and that can't be undone.
   http_config.validate(host)
   with saved_state.Store = database.open(saved_state.Options { files: quota }) {
+    upgrades.move_files()
     cores.each(config.core_count(port), _ => {
       http.serve(
         host,

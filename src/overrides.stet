@@ -103,7 +103,7 @@ fn set_pin(librarian: Librarian, request: Request, edition: Id, pin: NewPin) -> 
   database.write(request, librarian.by, (state, tx) => {
     if not state.editions.has(edition) { fail error.not_found() }
     state.pins.put((tx.user_id, edition), pin.file)
-    if choice.serve(state, tx.user_id, edition)?.file.sha256 != pin.file {
+    if choice.serve(state, tx.user_id, edition)?.file != pin.file {
       fail error.conflict(
         "that file isn't an eligible cover, or is borrowed while the edition has its own",
         code: "cannot_pin",

@@ -25,6 +25,7 @@ pub data Candidate {
 
 pub fn Candidate.edition_id(self) -> Str { @key.0 }
 pub fn Candidate.source(self) -> Str { @key.1 }
+pub fn Candidate.file(self) -> Str { @key.2 }
 pub fn Candidate.is_borrowed(self, wanted: Wanted) -> Bool { @edition_id() != wanted.edition_id }
 
 // ## Which covers are eligible
@@ -87,7 +88,7 @@ pub fn rank(wanted: Wanted, candidate: Candidate) -> Rank {
   (cover, preferred) = (candidate.cover, wanted.policy.preferred_sources)
   Rank {
     is_borrowed: candidate.is_borrowed(wanted),
-    is_unpinned: wanted.pinned_file != cover.file.sha256,
+    is_unpinned: wanted.pinned_file != candidate.file(),
     is_other_language: not same_language(candidate.edition, wanted.edition),
     negated_pixels: -cover.picture.width * cover.picture.height,
     source_preference: preferred.find_where(id => id == candidate.source()) else preferred.size,

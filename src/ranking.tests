@@ -1,4 +1,3 @@
-import server/attachments
 import ./pictures { Picture, Side }
 
 const english = Edition { work: "emma", language: "eng", format: :print }
@@ -17,8 +16,8 @@ fn offer(
   height: Side = 600,
 ) -> Candidate {
   picture = Picture { kind: :png, width, height }
-  cover = Cover { file: attachments.fake_file(), picture, uploaded_at: Moment.epoch() }
-  Candidate { key: (edition_id, source, cover.file.sha256), edition: Frozen.of(edition), cover }
+  cover = Cover { picture, uploaded_at: Moment.epoch() }
+  Candidate { key: (edition_id, source, "hash"), edition: Frozen.of(edition), cover }
 }
 
 test "a placeholder, a blocked source and a small picture are refused, even for the exact edition" {

@@ -5,7 +5,7 @@ import json { Json }
 import server/attachments { File }
 import server/http { Anyone, Request, Response }
 import server/verbs { Verbs }
-import ./choice { Served }
+import ./choice
 import ./labels { Label }
 import ./names { FileHash, Id }
 import ./state { database, State }
@@ -18,7 +18,7 @@ pub fn add_routes(edit router: http.Router<Text>) {
   })
 }
 
-fn served_for(state: State, library: Str, edition: Str) -> Served {
+fn served_for(state: State, library: Str, edition: Str) -> Label {
   if choice.serve(state, library, edition) is some(served) { return served }
   if choice.wanted_by(state, library, edition) is none { fail error.not_found() }
   fail error.new(404, "no cover is eligible", code: "no_cover")
@@ -51,13 +51,13 @@ fn send_cover(
     any choice.serve(_, for_library, for_edition) returned some(served) {
       for_library == library
         and for_edition == edition
-        and identical(served.file, sent)
-        and (expected.from is none or expected.from == served.label.edition)
-        and (expected.file is none or expected.file == served.label.file)
-        and media_type == served.label.media_type
-        and has_header("cover-match", served.label.match.name)
-        and has_header("cover-edition", served.label.edition)
-        and has_header("cover-source", served.label.source)
+        and sent.sha256 == served.file
+        and (expected.from is none or expected.from == served.edition)
+        and (expected.file is none or expected.file == served.file)
+        and media_type == served.media_type
+        and has_header("cover-match", served.match.name)
+        and has_header("cover-edition", served.edition)
+        and has_header("cover-source", served.source)
     }
   }
 
@@ -65,7 +65,11 @@ fn send_cover(
   // So if the file can't be read, choose again, and give up only if the same one is chosen.
   var unread: (File, error.Error)? = none
   loop {
-    Served { file, label } = database.read(request, state => served_for(state, library, edition))
+    (file, label) = database.read(request, state => {
+      served = served_for(state, library, edition)
+      (state.file(served.file), served)
+    })
+
     if unread is some((tried, failure)) and tried == file { fail failure }
     if not expected.allows(label) {
       fail error.new(404, "another cover is chosen now", code: "changed")
@@ -100,7 +104,7 @@ fn show_label(_: Anyone, request: Request, library: Id, edition: Id) -> Response
   // The reply is the JSON of the label that was just chosen for this library and edition.
   claim before http.json_of<LabelView>(_, view) {
     any choice.serve(_, for_library, for_edition) returned some(served) {
-      for_library == library and for_edition == edition and view.label.value == served.label
+      for_library == library and for_edition == edition and view.label.value == served
     }
   }
 
@@ -108,7 +112,7 @@ fn show_label(_: Anyone, request: Request, library: Id, edition: Id) -> Response
     any http.json_of<LabelView>(_, _) returned reply { result.bytes() == reply.bytes() }
   }
 
-  label = database.read(request, state => served_for(state, library, edition).label)
+  label = database.read(request, state => served_for(state, library, edition))
   image = "/libraries/{library}/editions/{edition}/cover?from={label.edition}&file={label.file}"
   http.json_of(200, LabelView { label: Flat(label), image }).header("cache-control", "no-cache")
 }

@@ -1,8 +1,8 @@
 import tasks
 import server/scenarios { Reply, anonymous }
 import ./scenes {
-  art, get_cover, hash_of, lose, new_book, new_cover, new_edition, new_library, new_series, new_supplier,
-  remove_cover, rule_on, shown, with_server,
+  art, get_cover, hash_of, lose, new_book, new_cover, new_edition, new_library, new_series,
+  new_supplier, remove_cover, rule_on, shown, with_server,
 }
 
 with scenarios

@@ -55,13 +55,27 @@ pub EditionIndexes is store.Indexes<Text, Edition> {
 // A cover's edition, the member that uploaded it, and its file's hash.
 pub type CoverKey = (Text, Text, Text)
 
-pub data Cover { file: File, picture: Picture, uploaded_at: Moment }
+// `unmoved_file` is none once the server has started, which moves it to `State.files`.
+pub data Cover { picture: Picture, uploaded_at: Moment, unmoved_file: File? = none }
+
+pub Cover is store.Row {
+  version = 2
+  fn upgrade(take old: CoverV1) -> Cover {
+    Cover { picture: old.picture, uploaded_at: old.uploaded_at, unmoved_file: old.file }
+  }
+}
+
+data CoverV1 { file: File, picture: Picture, uploaded_at: Moment }
+pub CoverV1 is store.Row
 
 pub data CoverIndexes { file: store.Index<Text> }
 
 pub CoverIndexes is store.Indexes<CoverKey, Cover> {
-  fn add_keys(edit self, _key: CoverKey, cover: Cover) { @file.add(cover.file.sha256) }
+  fn add_keys(edit self, key: CoverKey, _cover: Cover) { @file.add(key.2) }
 }
+
+// The one copy on disk that all of a file's covers share, and the member that it counts against.
+pub data StoredFile { file: File, owner: Text }
 
 // Why a file is a placeholder: the two unrelated editions on which it was first seen.
 pub data Judgment { judged_at: Moment, editions: (Text, Text) }
@@ -80,6 +94,7 @@ pub type State {
   pub records_added: store.Table<Text, Size> = store.Table(),  // by member
 
   pub covers: store.Table<CoverKey, Cover, store.InMemory, CoverIndexes> = store.Table(),
+  pub files: store.Table<Text, StoredFile> = store.Table(),           // by hash
   pub cover_counts: store.Table<Text, Size> = store.Table(),          // by work
   pub placeholders: store.Table<Text, Judgment> = store.Table(),      // by file
   pub track_records: store.Table<Text, TrackRecord> = store.Table(),  // by source
@@ -100,6 +115,15 @@ pub fn State.edition(self, id: Str) -> Edition {
 }
 
 pub fn State.work(self, id: Str) -> Work { @works.get(id) else panic("a work is never removed") }
+
+// This is for the hash in a cover's key.
+pub fn State.file(self, hash: Str) -> File {
+  claim result.sha256 == hash
+
+  stored = @files.get(hash) else panic("a file is kept while a cover has it")
+  if stored.file.sha256 != hash { panic("a file is kept under its own hash") }
+  stored.file
+}
 
 pub fn State.editions_of(self, work: Str) -> List<Text> {
   claim every id in result { @editions.row(id)?.work == work }
@@ -160,6 +184,7 @@ pub State is saved_state.Stored {
       editions,
       records_added,
       covers,
+      files,
       cover_counts,
       placeholders,
       track_records,
@@ -182,13 +207,24 @@ pub State is saved_state.Stored {
       tx.keeps_rule("only the operator corrects a record", is_operator or only_new_records)
     proved require kept_records
 
-    only_own_covers = covers.all_changes(before.covers, ((_, source, _), _, cover) => {
-      source == tx.user_id or (is_operator and cover is none)
+    only_own_covers = covers.all_changes(before.covers, ((_, source, _), was, cover) => {
+      source == tx.user_id
+        or (is_operator and cover is none)
+        or (was is some(it) and cover == Cover { ..it, unmoved_file: none })
     })
 
     kept_covers =
       tx.keeps_rule("a cover is its uploader's, though the operator may remove it", only_own_covers)
     proved require kept_covers
+
+    only_true_files = files.all_changes(before.files, (hash, _, stored) => match stored {
+      some(it) => it.file.sha256 == hash
+      none => covers.count_by(it => it.file, hash) == 0
+    })
+
+    kept_files =
+      tx.keeps_rule("a file is kept under its own hash, while a cover has it", only_true_files)
+    proved require kept_files
 
     only_new_judgments = placeholders.all_old_rows(before.placeholders, _ => false)
     kept_judgments = tx.keeps_rule("a judgment is never changed or removed", only_new_judgments)
@@ -207,6 +243,7 @@ pub State is saved_state.Stored {
       and is_unchanged(editions, before.editions)
       and is_unchanged(records_added, before.records_added)
       and is_unchanged(covers, before.covers)
+      and is_unchanged(files, before.files)
       and is_unchanged(cover_counts, before.cover_counts)
       and is_unchanged(placeholders, before.placeholders)
       and is_unchanged(track_records, before.track_records)

@@ -5,13 +5,17 @@ const emma = Work { title: "Emma" }
 const cleared = Ruling { verdict: :cleared }
 const printing = Edition { work: "emma", language: "eng", format: :print }
 
-fn cover(number: Int) -> Cover {
-  picture = Picture { kind: :png, width: 1, height: 1 }
-  Cover { file: attachments.fake_file("{number}"), picture, uploaded_at: Moment.epoch() }
+const cover = Cover {
+  picture: Picture { kind: :png, width: 1, height: 1 },
+  uploaded_at: Moment.epoch(),
+}
+
+fn stored(number: Int) -> StoredFile {
+  StoredFile { file: attachments.fake_file("{number}"), owner: "york" }
 }
 
 fn key_of(edition: Str, source: Str, number: Int) -> CoverKey {
-  (edition, source, cover(number).file.sha256)
+  (edition, source, stored(number).file.sha256)
 }
 
 fn sample() -> State {
@@ -20,7 +24,8 @@ fn sample() -> State {
   state.series.put("austen", Series { title: "Austen" })
   state.works.put("emma", emma)
   state.editions.put("emma-1", printing)
-  state.covers.put(key_of("emma-1", "york", 0), cover(0))
+  state.covers.put(key_of("emma-1", "york", 0), cover)
+  state.files.put(stored(0).file.sha256, stored(0))
   state.placeholders.put("blank", Judgment { judged_at: Moment.epoch(), editions: ("a", "b") })
   state
 }
@@ -64,7 +69,22 @@ test "a member adds at most 2,000,000 records, and a work has at most 5,000 edit
 test "a member can't add or remove another's cover" {
   expect is_allowed("york", state => state.covers.remove(key_of("emma-1", "york", 0)))
   expect not is_allowed("hull", state => state.covers.remove(key_of("emma-1", "york", 0)))
-  expect not is_allowed("hull", state => state.covers.put(key_of("emma-1", "york", 1), cover(1)))
+  expect not is_allowed("hull", state => state.covers.put(key_of("emma-1", "york", 1), cover))
+}
+
+test "a member can't change another's cover" {
+  later = Cover { ..cover, uploaded_at: Moment.epoch() + 1s }
+  expect not is_allowed("hull", state => state.covers.put(key_of("emma-1", "york", 0), later))
+}
+
+test "a file is kept only under its own hash, and stays until its last cover goes" {
+  hash = stored(0).file.sha256
+  expect not is_allowed("york", state => state.files.put(hash, stored(1)))
+  expect not is_allowed("york", state => state.files.remove(hash))
+  expect is_allowed("york", state => {
+    state.covers.remove(key_of("emma-1", "york", 0))
+    state.files.remove(hash)
+  })
 }
 
 test "a work has at most 20,000 covers" {

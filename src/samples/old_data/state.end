@@ -1,0 +1,2 @@
+
+3688832877 6060 19 2 3500
