@@ -16,6 +16,8 @@ None.
 10. A reader who asks during a change is answered as just before it or just after it.
 11. A request about members or keys never puts a key in the log.
 12. A merge happens wholly or not at all, and newly judges exactly the files that it leaves on unrelated books.
+13. Restoring a file changes no library's choice of cover, so a placeholder stays withheld.
+14. A cover is only ever served with the bytes that were uploaded for it.
 
 ## Other rules that a user would notice
 - Members are trusted, since the operator admits each one. They share a work's limits, and no quota counts judgments.
@@ -41,8 +43,8 @@ None.
 - A pin is refused with 409 unless it takes effect at once. If it's later beaten or its cover becomes ineligible, it's kept, and applies again when it can.
 - A source's share of placeholders is rounded up to a millionth before it's compared.
 - Covers that tie in every way go by their edition's id, their source's and then their hash.
-- If a chosen file has been lost from the disk, readers get 503. Uploading it again doesn't restore it, until every cover that has it is withdrawn.
-- A cache may keep a cover, but has to ask before each use.
+- If a chosen file has been lost from the disk or damaged, readers get 503. An accepted upload of it, by any member for any edition, restores it for every cover that has it, and changes nothing else about them. It still counts against its first sender.
+- A cache may keep a cover, but has to ask before each use. Each upload of a file replaces its copy on disk and so its `etag`, and a cache then fetches it again.
 - A picture has at most 10 MiB, and 65,535 pixels along a side. A member stores at most 200 GiB, in 2,000,000 files. Past those, an upload gets 403 `over_quota` or 507 `too_many_files`. A file that several send counts against the first, for as long as any cover has it. In an earlier release's data, that's the first sender that still had a cover with it at the upgrade.
 - A source has at most 10 covers for an edition, and a work at most 5,000 editions and 20,000 covers. A member, or the operator, adds at most 2,000,000 records, and a library has at most 100,000 rulings. Past these, a write gets 409.
 - A merge is one change to the store, which writes at most 64 MiB. That's over 300,000 ordinary works, or about 30,000 with the longest titles. Merging a larger series gets 413, and changes nothing.

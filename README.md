@@ -53,7 +53,7 @@ Bodies are JSON, and `?` marks a field that may be left out. A PATCH keeps the f
 | | `GET /series/:id`, `/works/:id`, `/works/:id/editions`, `/editions/:id` | The catalog |
 | | `GET /editions/:edition/covers`, `/files/:file/covers` | The covers of an edition, or those that are one file. A `file` is a SHA-256 in hex |
 | | `GET /placeholders` | The files judged placeholders, and the two editions that gave each away |
-| A member | `POST /editions/:edition/covers` | Uploads the body, which is a PNG, JPEG, GIF or WebP. 201, or 200 if they'd already sent it |
+| A member | `POST /editions/:edition/covers` | Uploads the body, which is a PNG, JPEG, GIF or WebP. 201, or 200 if they'd already sent it. Either restores the file if it was lost from the disk |
 | Its source, or the operator | `DELETE /editions/:edition/covers/:source/:file` | Withdraws a cover |
 | A library, or the operator | `POST /series` | `id`, `title` |
 | | `POST /works` | `id`, `title`, `series?` |
@@ -85,7 +85,7 @@ Every proof takes the store's and the HTTP library's own code on trust, and says
 - It's eligible, so a borrowed one is a safe match. Its label has its own edition, language, source, file, type and size. The label says "borrowed", and has a caption, exactly when that's another edition.
 - If any cover is eligible, one is chosen. If one for the exact edition is eligible, the choice isn't borrowed.
 - No eligible cover beats it on the first four steps of the ranking. If one ties on those, and the chosen cover's source isn't preferred, then neither is the other's, and the other's stored share of placeholders isn't lower by a millionth or more. The order among preferred sources, their records, and the last step are only tested.
-- It doesn't depend on any other library's policy, rulings or pins.
+- It doesn't depend on any other library's policy, rulings or pins, or on the files' copies, which are all that restoring one changes.
 - An explanation of the same data names it as chosen, and marks no other cover so. A cover that it lists is marked "refused" exactly if it isn't eligible. Its reasons, its order and that it lists every cover are only tested.
 
 **Of what's sent** (src/serving.stet and src/explanations.stet):
@@ -114,6 +114,7 @@ The limits on a member's records, a library's rulings, a work's editions and cov
 - Signing in, revoking a key, who may use each route, and caching. That a request about members or keys never puts a secret in the log.
 - That nobody else can tell what a library's policy, rulings, notes or pins are, except by the covers that it shows. src/privacy.tests compares the others' replies with and without each. It doesn't compare how long they take.
 - Reading a picture's size and a JPEG's orientation, and refusing a damaged picture. Each format has a sample from another program's encoder, and is tried with every short sequence of its parts. The EXIF blocks are made by the tests.
+- That an upload restores a file that's missing or damaged, that each file is stored once, and that a damaged one isn't served.
 - That a reader is answered as just before a change or just after it.
 - Uploads that race, and surviving crashes, power failures and a full disk.
 - Upgrading a data folder that an earlier release wrote.

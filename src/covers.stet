@@ -1,5 +1,4 @@
-// The stored covers: how one is added and taken away.
-import server/attachments { File }
+// The stored covers: how one is added and taken away, along with its file.
 import ./integrity {
   count_listed, has_sound_keys, has_true_cover_counts, has_true_track_records, is_kept_to_relatives,
   is_sound, is_unmixed, judges_fairly,
@@ -8,43 +7,47 @@ import ./pictures { Picture }
 import ./placeholders
 import ./state { Cover, CoverKey, State, StoredFile }
 
+// Identical uploads share one copy on disk. It's the newest, since an older one may have been lost,
+// and the store deletes the one that it replaces. But a copy that has another owner was saved while
+// this one was arriving, so it's as good, and its sender came first.
+pub fn keep_file(edit state: State, fresh: StoredFile) {
+  claim identical(state, State { ..old state, files: state.files })
+
+  hash = fresh.file.sha256
+  if state.files.get(hash) is some(stored) and stored.owner != fresh.owner { return }
+  state.files.put(hash, fresh)
+}
+
 // Returns false, and changes nothing, if this source has already given the edition this file.
 pub fn add(
   edit state: State,
   edition: Str,
   source: Str,
-  file: File,
+  file: Str,
   picture: Picture,
   now: Moment,
 ) -> Bool {
   // If a file's covers were all related, an upload makes it a placeholder exactly when one of them
   // isn't related to this edition.
-  claim if result
-      and not (old state).placeholders.has(file.sha256)
-      and is_unmixed(old state, file.sha256) {
-    state.placeholders.has(file.sha256) == not is_kept_to_relatives(old state, file.sha256, edition)
+  claim if result and not (old state).placeholders.has(file) and is_unmixed(old state, file) {
+    state.placeholders.has(file) == not is_kept_to_relatives(old state, file, edition)
   }
 
   claim if is_sound(old state) { is_sound(state) }
   claim if is_sound(old state) { judges_fairly(old state, state) }
-  claim state.placeholders.differs_only_at(old state.placeholders, file.sha256)
+  claim state.placeholders.differs_only_at(old state.placeholders, file)
 
-  key: CoverKey = (edition, source, file.sha256)
+  key: CoverKey = (edition, source, file)
   if state.covers.has(key) { return false }
 
-  // Identical uploads share the first one's copy on disk.
-  if not state.files.has(file.sha256) {
-    state.files.insert(file.sha256, StoredFile { file, owner: source })
-  }
-
-  earlier = state.covers.all_with_key(it => it.file, file.sha256).limit(1).to_list()
+  earlier = state.covers.all_with_key(it => it.file, file).limit(1).to_list()
   state.covers.insert(key, Cover { picture, uploaded_at: now })
   adjust_counts(edit state, key, 1)
   prove if has_sound_keys(old state) { has_sound_keys(state) }
   prove if has_true_cover_counts(old state) { has_true_cover_counts(state) }
   prove if has_true_track_records(old state) { has_true_track_records(state) }
   if earlier.first() is some(((other, _, _), _)) {
-    placeholders.review_pair(edit state, file.sha256, other, edition, now)
+    placeholders.review_pair(edit state, file, other, edition, now)
   }
 
   true

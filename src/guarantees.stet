@@ -196,6 +196,11 @@ pub proof fn other_libraries_make_no_difference(a: State, b: State, library: Str
   prove identical(candidates(a, wanted), candidates(b, wanted))
 }
 
+pub proof fn restoring_a_file_changes_no_choice(a: State, b: State, library: Str, edition_id: Str) {
+  require identical(b, State { ..a, files: b.files })
+  claim identical(serve(a, library, edition_id), serve(b, library, edition_id))
+}
+
 pub proof fn an_explanation_agrees_with_what_is_served(
   state: State,
   library: Str,

@@ -120,13 +120,13 @@ test "whatever befell a file, and whoever sends it again, all of its covers then
     for id in ["l1", "l2"] { new_cover(acme, id, file) }
     new_book("emma")
     new_cover(acme, "emma", other)
-    first_copy = copies_of(file)
 
     inflict(mishap, file, other)
+    expect (get_cover("york", "l1").end is :status(200)) == (mishap is :unharmed)
     status = send_cover(if is_first_sender { acme } else { york }, edition, file).status()
     expect status == if is_first_sender and edition == "l1" { 200 } else { 201 }
     for id in ["l1", "l2", "l3"] { expect shown("york", id) == file }
     expect shown("york", "emma") == other
-    if mishap is :unharmed { expect copies_of(file) == first_copy }
+    expect copies_of(file).size == 1
   })
 }

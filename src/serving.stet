@@ -61,8 +61,9 @@ fn send_cover(
     }
   }
 
-  // The store deletes a file with its last cover, which can happen between choosing and opening it.
-  // So if the file can't be read, choose again, and give up only if the same one is chosen.
+  // The store deletes a copy with its last cover, or when an upload replaces it, which can happen
+  // between choosing and opening it. So if it can't be read, choose again, and give up only if the
+  // same copy is chosen.
   var unread: (File, error.Error)? = none
   loop {
     (file, label) = database.read(request, state => {

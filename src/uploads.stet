@@ -1,6 +1,8 @@
 // The routes by which members upload, list and withdraw covers, and see which are placeholders.
+import codec
 import error
 import json { Json }
+import sha256
 import streams
 import server/attachments
 import server/http { Request, Response, SignedIn }
@@ -10,7 +12,7 @@ import ./covers
 import ./names { FileHash, Id }
 import ./paging { Page, Paging }
 import ./pictures
-import ./state { Cover, CoverKey, database, State }
+import ./state { Cover, CoverKey, database, State, StoredFile }
 
 const max_cover_bytes = 10 << 20
 
@@ -60,16 +62,20 @@ fn upload(uploader: Uploader, request: Request, edition: Id, body: http.Body) ->
     code: "not_a_picture",
   )
 
+  // This copy will replace any earlier one, so it counts against the same member.
+  hash = request.compute(() => codec.hex(sha256.sha256(body.bytes)))
+  owner: Text = database.state().files.get(hash)?.owner else uploader.by.id
   var sent: Size = 0
   attachments.create(
     uploader.by,
-    uploader.by.id,
+    owner,
     database.upload_folder(),
     max_cover_bytes,
     () => streams.next_from(body.bytes, edit sent),
     database,
     (state, tx, file) => {
-      is_new = covers.add(edit state, edition, tx.user_id, file, picture, tx.now)
+      covers.keep_file(edit state, StoredFile { file, owner })
+      is_new = covers.add(edit state, edition, tx.user_id, file.sha256, picture, tx.now)
       key: CoverKey = (edition, tx.user_id, file.sha256)
       cover = state.covers.get(key) else panic("it was just added, or was there already")
       http.json_of(if is_new { 201 } else { 200 }, view_of(state, key, cover))
