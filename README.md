@@ -7,7 +7,7 @@ An HTTP store of book covers for a group of libraries. Libraries and suppliers u
     stet build
     OPERATOR_TOKEN=[REDACTED] tmp/main
 
-It listens on 127.0.0.1:8080 and keeps its data in data/. `HOST`, `PORT` and `DATA` change those, and `HOSTS` lists the names that it answers to. `OPERATOR_TOKEN` needs at least 16 bytes. It upgrades an earlier release's data as it starts, and that release then refuses it, so take a backup first.
+It listens on 127.0.0.1:8080 and keeps its data in data/. `HOST`, `PORT` and `DATA` change those, and `HOSTS` lists the names that it answers to. `OPERATOR_TOKEN` needs at least 16 bytes. It upgrades an earlier release's data as it starts, and that release then refuses it, so take a backup first. For 100,000 covers that took under 2 s and 200 MB of memory.
 
 In another shell, admit a library, add a book with two editions, and give one of them a cover:
 
@@ -116,7 +116,7 @@ The limits on a member's records, a library's rulings, a work's editions and cov
 - Reading a picture's size and a JPEG's orientation, and refusing a damaged picture. Each format has a sample from another program's encoder, and is tried with every short sequence of its parts. The EXIF blocks are made by the tests.
 - That an upload restores a file that's missing or damaged, that each file is stored once, and that a damaged one isn't served.
 - That a reader is answered as just before a change or just after it.
-- Uploads that race, and surviving crashes, power failures and a full disk.
+- Uploads and merges that race, and surviving crashes, power failures and a full disk.
 - Upgrading a data folder that an earlier release wrote.
 - The disk quota, with room for two files in place of the real limits.
-- The largest inputs. test/largest.py runs a 10 MiB picture and a work with 20,000 covers through the built server, with the longest ids, versions, policy and ruling, and 128 MB of memory. A choice there took about 100 ms.
+- The largest inputs. test/largest.py runs a 10 MiB picture and a work with 20,000 covers through the built server, with the longest ids, versions, policy and ruling, and 128 MB of memory. A choice there took about 100 ms, and so did merging that work. It also merges a series of 29,000 works with the longest titles.

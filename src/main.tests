@@ -4,7 +4,7 @@ import server/access_test { Customer }
 import server/request_search
 import server/scenarios { Reply, TestClient, power_loss, set_disk_fault, start, wait }
 import ./scenes {
-  art, hash_of, holder_of, issue_key, merge, new_book, new_cover, new_edition, new_library,
+  art, hash_of, holder_of, issue_key, lose, merge, new_book, new_cover, new_edition, new_library,
   new_series, new_supplier, operator, operator_token, pin, remove_cover, rule_on, send_cover, shown,
   with_server,
 }
@@ -170,6 +170,29 @@ test "a file that several send counts against the first, for as long as any cove
     expect failure_of(send_cover(acme, "emma", art("e"))) == refusal
     remove_cover(york, "emma", art("a"))
     new_cover(acme, "emma", art("e"))
+  })
+}
+
+test "a restored file still counts once, against its first sender, even if nobody has room left" {
+  is_first_sender = each(true, false)
+  with_room_for_two(refusal => {
+    (york, acme) = (new_library("york"), new_supplier("acme"))
+    for id in ["emma", "mort"] { new_book(id) }
+    for name in ["a", "b"] { new_cover(acme, "emma", art(name)) }
+    for name in ["c", "d"] { new_cover(york, "mort", art(name)) }
+    lose(art("a"))
+    new_edition("emma-2", "emma")
+    new_cover(if is_first_sender { acme } else { york }, "emma-2", art("a"))
+    expect shown("york", "emma") == art("a")
+
+    for member in [york, acme] {
+      expect failure_of(send_cover(member, "emma", art("e"))) == refusal
+    }
+
+    remove_cover(york, "mort", art("c"))
+    new_cover(york, "mort", art("e"))
+    remove_cover(acme, "emma", art("b"))
+    new_cover(acme, "emma", art("f"))
   })
 }
 

@@ -1,5 +1,6 @@
 // Tests of sending a file again after it was lost from the disk.
-import server/scenarios { kill, main_host, start, wait }
+import tasks
+import server/scenarios { kill, main_host, power_loss, start, wait }
 import ./scenes {
   art, get_cover, lose, new_book, new_cover, new_edition, new_library, new_supplier, new_work,
   remove_cover, rule_on, send_cover, shown, with_server,
@@ -128,5 +129,50 @@ test "whatever befell a file, and whoever sends it again, all of its covers then
     for id in ["l1", "l2", "l3"] { expect shown("york", id) == file }
     expect shown("york", "emma") == other
     expect copies_of(file).size == 1
+  })
+}
+
+test "whatever fails, an acknowledged upload has restored its file, and an intact one is still there" {
+  set_time_limit(120s)
+  with_server(() => {
+    (york, acme) = (new_library("york"), new_supplier("acme"))
+    for id in ["emma", "mort"] {
+      new_book(id)
+      new_cover(acme, id, art(id))
+    }
+
+    lose(art("emma"))
+    books = ["emma", "mort"]
+    replies = simulate(() => tasks.map_index(2, i => send_cover(york, books[i], art(books[i]))))
+    power_loss()
+    start([])
+
+    expect shown("york", "mort") == art("mort")
+    is_saved = york.get("/editions/emma/covers").int_at("items.size") == 2
+    if replies[0].end is :status(201) { expect is_saved }
+    expect get_cover("york", "emma").status() == if is_saved { 200 } else { 503 }
+    expect send_cover(york, "emma", art("emma")).status() == if is_saved { 200 } else { 201 }
+    expect shown("york", "emma") == art("emma")
+  })
+}
+
+test "two uploads of a lost file that race with its withdrawal leave one copy, until its last cover goes" {
+  set_time_limit(120s)
+  with_server(() => {
+    members = [new_library("york"), new_library("hull"), new_supplier("acme")]
+    new_book("emma")
+    new_cover(members[2], "emma", file_a)
+    lose(file_a)
+    simulate(only: [], () => {
+      _ = tasks.map_index(3, i => {
+        if i == 2 { return remove_cover(members[i], "emma", file_a) }
+        new_cover(members[i], "emma", file_a)
+        expect shown("york", "emma") == file_a
+      })
+    })
+
+    expect copies_of(file_a).size == 1 and shown("york", "emma") == file_a
+    for i in 0..2 { remove_cover(members[i], "emma", file_a) }
+    expect copies_of(file_a).is_empty()
   })
 }

@@ -167,6 +167,19 @@ test "a reader gets the next cover if the best is withdrawn as they ask" {
   })
 }
 
+test "a reader gets a cover while its file is sent again" {
+  with_server(() => {
+    york = new_library("york")
+    new_book("emma")
+    new_cover(york, "emma", art("own"))
+    replies = replies_during("/libraries/york/editions/emma/cover", () => {
+      expect scenes.send_cover(york, "emma", art("own")).status() == 200
+    })
+
+    for reply in replies { expect reply.bytes() == art("own") }
+  })
+}
+
 // The status, the body, and the label that a picture comes with.
 fn as_seen(reply: Reply) -> (Int, List<u8>, List<Text>) {
   is_picture = reply.header("content-type").starts_with("image/")

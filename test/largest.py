@@ -4,10 +4,12 @@ import hashlib
 import http.client
 import json
 import os
+import pathlib
 import struct
 import subprocess
 import threading
 import time
+import urllib.request
 import zlib
 from concurrent.futures import ThreadPoolExecutor
 
@@ -91,6 +93,21 @@ def add_edition(status, id, work):
     call(status, "POST", "/editions", OPERATOR, edition)
 
 
+def only_copy_of(file):
+    """Returns the path of the server's copy, once it has deleted any that this one replaced."""
+    def is_copy(path):
+        try:
+            return path.is_file() and path.read_bytes().startswith(file)
+        except FileNotFoundError:
+            return False
+
+    deadline = time.monotonic() + 60
+    while len(copies := list(filter(is_copy, pathlib.Path("data/blobs").iterdir()))) != 1:
+        assert time.monotonic() < deadline, copies
+        time.sleep(0.1)
+    return copies[0]
+
+
 def check_largest_picture(acme):
     add_edition(201, "atlas", "atlas")
     largest = png(os.urandom(MAX_COVER_BYTES - len(png(b""))))
@@ -98,6 +115,18 @@ def check_largest_picture(acme):
     path = "/libraries/york/editions/atlas/cover"
     assert timed("largest download", lambda: call(200, "GET", path)) == largest
     assert call(200, "HEAD", path) == b""
+
+    # A slow download outlasts its copy on disk, which the repeat replaces.
+    with urllib.request.urlopen(f"http://127.0.0.1:{os.environ['PORT']}{path}") as download:
+        beginning = download.read(1_000)
+        timed("largest repeat", lambda: call(200, "POST", "/editions/atlas/covers", acme, largest))
+        only_copy_of(largest)
+        assert beginning + download.read() == largest
+
+    only_copy_of(largest).unlink()
+    call(503, "GET", path)
+    timed("largest restore", lambda: call(200, "POST", "/editions/atlas/covers", acme, largest))
+    assert call(200, "GET", path) == largest
 
     # These keep the readers of each format busy for the whole file.
     padding = MAX_COVER_BYTES - 40
@@ -108,6 +137,17 @@ def check_largest_picture(acme):
         png(b"")[:33] + empty_chunk * (padding // 12),
     ]:
         timed("damaged upload", lambda: call(415, "POST", "/editions/atlas/covers", acme, slow))
+
+    # The orientation is the last tag that fits in an EXIF block, and more blocks fill the file.
+    tags = bytes(12 * 5_458) + struct.pack(">HHIHH", 0x0112, 3, 1, 6, 0)
+    block = b"Exif\0\0MM" + struct.pack(">HIH", 42, 8, len(tags) // 12) + tags
+    exif = struct.pack(">HH", 0xFFE1, len(block) + 2) + block
+    rest = bytes.fromhex("ffc0 000b 08 0258 0384 01011100 ffda 0008 010100003f00 7f ffd9")
+    photo = b"\xff\xd8" + exif * (padding // len(exif)) + rest
+    call(201, "POST", "/works", OPERATOR, {"id": "album", "title": "Album"})
+    add_edition(201, "album", "album")
+    added = timed("largest photo", lambda: call(201, "POST", "/editions/album/covers", acme, photo))
+    assert (added["width"], added["height"]) == (600, 900)
     return largest
 
 
@@ -139,6 +179,10 @@ def check_largest_work(york, acme):
     path = "/editions/atlas/covers"
     assert timed("judgment", lambda: call(201, "POST", path, acme, png(b"shared")))["is_placeholder"]
     assert call(200, "GET", f"/libraries/york/editions/{BORROWER}/label") == label
+
+    # Readers get this file at the end, in check_largest_overrides.
+    only_copy_of(png(b"shared")).unlink()
+    timed("widest restore", lambda: call(200, "POST", path, acme, png(b"shared")))
 
     # Moving an edition away makes room for a cover, and it can't come back until that's withdrawn.
     call(200, "PATCH", f"/editions/{EDITIONS[9]}", OPERATOR, {"work": "atlas"})
