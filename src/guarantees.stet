@@ -125,7 +125,6 @@ pub proof fn no_file_on_unrelated_books_is_served_unless_cleared(
   }
 
   no_placeholder_is_served_unless_cleared(state, library, edition_id)
-  what_is_served_is_eligible_and_labeled(state, library, edition_id)
 }
 
 pub proof fn what_is_served_is_eligible_and_labeled(state: State, library: Str, edition_id: Str) {
