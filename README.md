@@ -85,7 +85,7 @@ Every proof takes the store's and the HTTP library's own code on trust, and says
 - It's eligible, so a borrowed one is a safe match. Its label has its own edition, language, source, file, type and size. The label says "borrowed", and has a caption, exactly when that's another edition.
 - If any cover is eligible, one is chosen. If one for the exact edition is eligible, the choice isn't borrowed.
 - No eligible cover beats it on the first four steps of the ranking. If one ties on those, and the chosen cover's source isn't preferred, then neither is the other's, and the other's stored share of placeholders isn't lower by a millionth or more. The order among preferred sources, their records, and the last step are only tested.
-- It doesn't depend on any other library's policy, rulings or pins, or on the files' copies, which are all that restoring one changes.
+- It doesn't depend on any other library's policy, rulings or pins, or on which copy of a file is stored. Replacing a copy changes nothing else. That a repeated upload does no more than that is only tested.
 - An explanation of the same data names it as chosen, and marks no other cover so. A cover that it lists is marked "refused" exactly if it isn't eligible. Its reasons, its order and that it lists every cover are only tested.
 
 **Of what's sent** (src/serving.stet and src/explanations.stet):
@@ -104,7 +104,7 @@ Every proof takes the store's and the HTTP library's own code on trust, and says
 - A change judges a file only if it leaves that file on two unrelated books. Which two editions the judgment names is only tested.
 - A work's count of covers, and a source's counts of covers and placeholders, equal the covers that are stored.
 
-**Of the move that a merge makes** (src/catalog.stet): every work of the one series, or every edition of the one work, goes to the other with the rest of its record unchanged, and no other record changes. The count in the reply, and which merges are refused, are only tested.
+**Of the move that a merge makes** (src/catalog.stet): every work of the one series, or every edition of the one work, goes to the other with the rest of its record unchanged, and no other record changes. That the route moves the records that the request names, the count in its reply, and which merges are refused, are only tested.
 
 ## What's only checked as it runs
 The limits on a member's records, a library's rulings, a work's editions and covers, and a source's covers for an edition are checked at every change. The server library checks each member's disk quota. Each of these has a test.
