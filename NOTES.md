@@ -1,7 +1,7 @@
 # Notes
 
 ## Open questions about the spec
-None.
+- **Which matters more: that any upload restores a lost file, or that a file which is sent again keeps its `etag`?** With this copy of Stet we can't have both (README.md says why), so restoring stays, and the 304 after a resend in the ISBN ticket's case 8 is a 200. A resend could keep its `etag` if only an upload that asks to, as by `?restore`, replaced the stored copy. A feed would then no longer mend lost files by itself.
 
 ## Rules that must always hold
 1. A file that was judged a placeholder is never served for a library, unless one of its librarians has cleared it.
@@ -9,7 +9,7 @@ None.
 3. An eligible cover for the exact edition always beats a borrowed one.
 4. A cover is borrowed only from a safe match, and is always labeled as borrowed.
 5. One library's policy and overrides never change another library's results.
-6. Nobody but its uploader or the operator takes a cover away, and an upload that was acknowledged survives a crash.
+6. Nobody but its uploader or the operator takes a cover away, and an upload that was acknowledged survives a crash. No request changes another member's cover: only the upgrade at a start may.
 7. An explanation names the cover that's served.
 8. A source's track record, and a work's count of covers, equal the covers that are stored.
 9. Nobody else can tell what a library's policy, overrides or notes are, except by the covers that it shows.
@@ -18,6 +18,11 @@ None.
 12. A merge happens wholly or not at all, and newly judges exactly the files that it leaves on unrelated books.
 13. Restoring a file changes no library's choice of cover, so a placeholder stays withheld.
 14. A cover is only ever served with the bytes that were uploaded for it.
+15. An ISBN names at most one edition, however it's spelled, and even when requests race.
+16. Asking by ISBN, alone or in a page, gives exactly what asking for its edition would give at that moment.
+17. All of a page's answers come from one moment.
+18. An upload by ISBN is for the edition that has the ISBN when the cover is stored.
+19. Only the operator changes an edition's ISBNs. They play no part in placeholders, borrowing or ranking.
 
 ## Other rules that a user would notice
 - Members are trusted, since the operator admits each one. They share a work's limits, and no quota counts judgments.
@@ -33,6 +38,11 @@ None.
 - Everyone with a library's key is one of its librarians.
 - A work is in at most one series.
 - A language is three lower-case letters. "und", "mul" and "mis" match no language, not even themselves. Languages and versions match only if they're spelled alike.
+- Only the ASCII hyphen and space are ignored in an ISBN, so one with a typeset dash or a tab gets `bad_isbn`. An `isbns` that isn't a list of strings, or is null, gets the usual 400 for a field of the wrong type. `[]` takes all of an edition's ISBNs off.
+- If several of an edition's ISBNs are taken, the refusal names the lowest and its edition. A bad ISBN is refused before a taken id, and that before a taken ISBN.
+- Under `/libraries`, a bad ISBN or a page of the wrong size is refused first, then an unknown library, and then an unknown ISBN.
+- A label's `image` link names the edition and not the ISBN, so it doesn't follow an ISBN that's moved.
+- Every comma in a page's `isbns` starts another entry, so a comma at the end adds an empty one, which counts toward the 50.
 - Files are identical only if every byte is, so a placeholder that's re-encoded for each book isn't spotted. A librarian can block it, or its source.
 - Only covers that exist at the same time count toward a judgment. A file that's withdrawn from the wrong book and then sent for the right one isn't a placeholder.
 - An upload that's cut short, has no pixels, or whose structure is damaged, gets 415. Its pixels aren't decoded, and it's served as it was sent, with any metadata.
