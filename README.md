@@ -51,13 +51,14 @@ Bodies are JSON, and `?` marks a field that may be left out. A PATCH keeps the f
 | | `GET /healthz` | Whether the server is up |
 | Any key | `GET /members` | The members, with their counts of covers and placeholders |
 | | `GET /series/:id`, `/works/:id`, `/works/:id/editions`, `/editions/:id` | The catalog |
+| | `GET /isbns/:isbn` | The record of the edition that has that ISBN |
 | | `GET /editions/:edition/covers`, `/files/:file/covers` | The covers of an edition, or those that are one file. A `file` is a SHA-256 in hex |
 | | `GET /placeholders` | The files judged placeholders, and the two editions that gave each away |
 | A member | `POST /editions/:edition/covers` | Uploads the body, which is a PNG, JPEG, GIF or WebP. 201, or 200 if they'd already sent it. Either restores the file if it was lost from the disk |
 | Its source, or the operator | `DELETE /editions/:edition/covers/:source/:file` | Withdraws a cover |
 | A library, or the operator | `POST /series` | `id`, `title` |
 | | `POST /works` | `id`, `title`, `series?` |
-| | `POST /editions` | `id`, `work`, `language` (such as `eng`), `format` (`print`, `ebook` or `audio`), `version?` (such as `abridged`) |
+| | `POST /editions` | `id`, `work`, `language` (such as `eng`), `format` (`print`, `ebook` or `audio`), `version?` (such as `abridged`), `isbns?` |
 | A library | `GET`, `PATCH /library/policy` | `borrows` (true), `borrows_other_languages` and `borrows_other_formats` (false), `min_width` and `min_height` (50), `preferred_sources` and `blocked_sources` (empty) |
 | | `PUT`, `DELETE /library/rulings/:file` | `verdict` (`cleared` or `blocked`), `works?` to limit it to those, `note?` |
 | | `PUT`, `DELETE /library/pins/:edition` | `file` |
@@ -69,6 +70,11 @@ Bodies are JSON, and `?` marks a field that may be left out. A PATCH keeps the f
 | | `PATCH /series/:id`, `/works/:id`, `/editions/:id` | Corrects a record |
 | | `POST /series/:id/merge` | `into`. Moves all of its works to that series, and returns how many as `moved` |
 | | `POST /works/:id/merge` | `into`. Moves all of its editions, with their covers, to that work, and returns how many as `moved` |
+
+## ISBNs
+An ISBN may be sent in its 13-digit or its 10-character form, with hyphens and spaces anywhere. Anything else, or a wrong check digit, gets 400 `bad_isbn`. One that no edition has gets 404 `unknown_isbn`.
+
+An edition has at most 20, which its record lists in their 13-digit forms, ascending. One that another edition has gets 409 `isbn_taken`, with a message that names that edition. The operator's PATCH replaces the list, and an ISBN that's taken off is free at once. Covers, pins and judgments stay with the edition, and a merge keeps its ISBNs.
 
 ## Merging duplicate records
 Use a merge, and don't move the records one at a time. Each correction is judged by itself, so artwork that they share would become a placeholder for good. A merge is judged only on the catalog as all of it leaves it, and earlier judgments stand.

@@ -9,10 +9,11 @@ import server/verbs { Verbs }
 import ./access { Cataloger, Operator }
 import ./covers
 import ./integrity { has_sound_keys, has_true_cover_counts }
-import ./names { Id }
+import ./isbns
+import ./names { Id, Title }
 import ./paging { Page, Paging }
 import ./placeholders
-import ./records { Edition, Series, Work }
+import ./records { Edition, Format, Language, Series, Work }
 import ./state { database, State }
 
 pub fn add_routes(edit router: http.Router<Text>) {
@@ -20,6 +21,7 @@ pub fn add_routes(edit router: http.Router<Text>) {
   router.read("GET /works/:id", show_work)
   router.read("GET /works/:id/editions", list_editions)
   router.read("GET /editions/:id", show_edition)
+  router.read("GET /isbns/:isbn", show_by_isbn)
   add_writes(edit router)
 }
 
@@ -111,6 +113,35 @@ fn correct_work(operator: Operator, request: Request, id: Id, patch: Patch<Work>
 
 // ## Editions
 
+// An edition as a request has it, with its ISBNs in any spelling.
+data SentEdition is Json {
+  work: Id,
+  language: Language,
+  format: Format,
+  version: Title? = none,
+  isbns: List<Text> = [],
+}
+
+fn SentEdition.of(edition: Edition) -> SentEdition {
+  Edition { work, language, format, version, isbns: list } = edition
+  SentEdition { work, language, format, version, isbns: list.map(isbn => Text(isbn)) }
+}
+
+fn SentEdition.parse(self) -> Edition {
+  list = isbns.parse_list(@isbns) catch e { fail error.with_field(e, "isbns") }
+  Edition { work: @work, language: @language, format: @format, version: @version, isbns: list }
+}
+
+// The index would refuse a taken ISBN too, but couldn't say whose it is.
+fn check_isbns_are_free(state: State, id: Id, edition: Edition) {
+  for isbn in edition.isbns {
+    if state.edition_with(isbn) is some(holder) and holder != id {
+      // These are safe to log, since one is all digits and the other is a stored id.
+      fail error.conflict(error.any_text("edition {holder} has ISBN {isbn}"), code: "isbn_taken")
+    }
+  }
+}
+
 fn put_edition(edit state: State, id: Id, edition: Edition) {
   claim if has_sound_keys(old state) and has_true_cover_counts(old state) {
     has_true_cover_counts(state)
@@ -126,6 +157,7 @@ fn put_edition(edit state: State, id: Id, edition: Edition) {
   claim if succeeds { state.editions.row(id) == edition }
 
   if not state.works.has(edition.work) { fail not_in_catalog("work") }
+  check_isbns_are_free(state, id, edition)
 
   // An edition takes its covers with it to another work.
   if state.editions.get(id) is some(previous) {
@@ -137,17 +169,25 @@ fn put_edition(edit state: State, id: Id, edition: Edition) {
   state.editions.put(id, edition)
 }
 
-fn add_edition(by: Cataloger, request: Request, new: WithId<Edition>) -> Response {
+fn add_edition(by: Cataloger, request: Request, new: WithId<SentEdition>) -> Response {
+  edition = new.record.value.parse()
   database.write(request, by.caller, (state, tx) => {
     if state.editions.has(new.id) { fail id_taken() }
-    put_edition(edit state, new.id, new.record.value)
+    put_edition(edit state, new.id, edition)
     count_new_record(edit state, tx)
-    Created(new).respond()
+    Created(with_id(new.id, edition)).respond()
   })
 }
 
 fn show_edition(_: SignedIn<Text>, id: Id) -> WithId<Edition> {
   with_id(id, error.found(database.state().editions.get(id)))
+}
+
+fn show_by_isbn(_: SignedIn<Text>, isbn: Str) -> WithId<Edition> {
+  state = database.state()
+  id = state.edition_with(isbns.parse(isbn))
+    else fail error.new(404, "no edition has that ISBN", code: "unknown_isbn")
+  with_id(id, state.edition(id))
 }
 
 fn list_editions(
@@ -168,11 +208,11 @@ fn correct_edition(
   operator: Operator,
   request: Request,
   id: Id,
-  patch: Patch<Edition>,
+  patch: Patch<SentEdition>,
 ) -> Response {
   database.write(request, operator, (state, tx) => {
     access.permit_operator(tx)
-    edition = patch.applied_to(error.found(state.editions.get(id)))
+    edition = patch.applied_to(SentEdition.of(error.found(state.editions.get(id)))).parse()
     put_edition(edit state, id, edition)
     placeholders.review_work(edit state, edition.work, tx.now)
     http.json_of(200, with_id(id, edition))

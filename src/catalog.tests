@@ -9,7 +9,8 @@ test "a library adds records, which any member can read" {
   with_server(() => {
     (york, acme) = (new_library("york"), new_supplier("acme"))
     work = `{"id":"mort","title":"Mort","series":"discworld"}`
-    edition = `{"id":"mort-1","work":"mort","language":"eng","format":"print","version":null}`
+    edition =
+      `{"id":"mort-1","work":"mort","language":"eng","format":"print","version":null,"isbns":[]}`
     expect york.post("/works", work).text_at("field") == "series"
     expect york.post("/editions", edition).text_at("field") == "work"
 

@@ -1,9 +1,32 @@
 // ISBNs. Each is read into its one spelling as it comes in, so that the rest can compare them.
 
+import error
+
+const max_per_edition = 20
 const separators = ascii_set("- ")
 
 // The 13-digit form, with no hyphens or spaces.
 pub type Isbn = distinct Text where is_long_form(it.bytes)
+
+pub type Isbns = List<Isbn>
+  where it.size <= max_per_edition and every i in 1..it.size { it[i - 1] < it[i] }
+
+// Reads an ISBN that a request has.
+pub fn parse(spelling: Str) -> Isbn {
+  Isbn.read(spelling) else fail error.bad_request("that isn't an ISBN", code: "bad_isbn")
+}
+
+// Reads the list that a request gives an edition, in which two spellings of one ISBN count once.
+pub fn parse_list(spellings: [Text]) -> Isbns {
+  var isbns = spellings.map(spelling => parse(spelling))
+  isbns.sort()
+  isbns.dedup()
+  if isbns.size > max_per_edition {
+    fail error.bad_request("must have at most {max_per_edition} different ISBNs")
+  }
+
+  isbns
+}
 
 // Accepts either form, with hyphens and spaces anywhere.
 pub fn Isbn.read(spelling: Str) -> Isbn? {

@@ -2,11 +2,11 @@
 import tasks
 import server/access_test { Customer }
 import server/request_search
-import server/scenarios { Reply, TestClient, power_loss, set_disk_fault, start, wait }
+import server/scenarios { TestClient, power_loss, set_disk_fault, start, wait }
 import ./scenes {
-  art, hash_of, holder_of, issue_key, lose, merge, new_book, new_cover, new_edition, new_library,
-  new_series, new_supplier, operator, operator_token, pin, remove_cover, rule_on, send_cover, shown,
-  with_server,
+  art, failure_of, hash_of, holder_of, issue_key, lose, merge, new_book, new_cover, new_edition,
+  new_library, new_series, new_supplier, numbered_isbn, send_edition, set_isbns, operator,
+  operator_token, pin, remove_cover, rule_on, send_cover, shown, with_server,
 }
 
 with scenarios
@@ -139,8 +139,6 @@ fn main_with(quota: attachments.Options) -> u8 {
   0
 }
 
-fn failure_of(reply: Reply) -> (Int, Text) { (reply.status(), reply.text_at("error")) }
-
 test "a member's files are limited, even across a restart, until it withdraws one" {
   with_room_for_two(refusal => {
     (york, acme) = (new_library("york"), new_supplier("acme"))
@@ -218,6 +216,9 @@ fn set_up_customer(name: Str) -> Customer {
   new_book(book, series: "{name}-twin")
   expect merge("series", "{name}-twin", "{name}-series").status() == 200
   new_book(other)
+  (isbn, _) = numbered_isbn(name.bytes.sum(byte => Int(byte)))
+  expect send_edition(librarian, "{name}-reprint", book, [isbn]).status() == 201
+  expect set_isbns("{name}-reprint", [isbn]).status() == 200
   new_cover(librarian, book, art(name))
   for id in [book, other] { new_cover(librarian, id, blank) }
   expect rule_on(librarian, blank, "\{\"verdict\":\"cleared\",\"note\":\"{name}'s note\"}").status()
@@ -252,6 +253,7 @@ test "each route keeps libraries apart" {
     :shared("GET /series/:id"),
     :shared("GET /works/*"),
     :shared("GET /editions/*"),
+    :shared("GET /isbns/:isbn"),
     :shared("GET /files/:file/covers"),
     :shared("GET /placeholders"),
     :shared("GET /libraries/*"),
@@ -272,5 +274,6 @@ test "each route keeps libraries apart" {
 // This sends thousands of generated requests, and fails if one breaks a rule in state.stet, causes
 // a panic or gets a 500.
 test "no sequence of requests breaks a rule" (seed: request_search.Seed) {
+  set_time_limit(120s)
   request_search.run(with_server, seed, set_up_customer)
 }

@@ -5,7 +5,7 @@ import server/scenarios { Reply, TestClient, anonymous }
 import server/two_worlds
 import ./scenes {
   art, merge, new_book, new_cover, new_library, new_series, new_supplier, operator, pin,
-  remove_cover, rule_on, with_server,
+  remove_cover, rule_on, set_isbns, with_server,
 }
 
 with scenarios
@@ -18,6 +18,8 @@ fn expect_hidden(make_override: concurrent fn(TestClient) -> Reply) {
   two_worlds.run(with_server, except: [withdrawal], worlds => {
     (york, hull, acme) = (new_library("york"), new_library("hull"), new_supplier("acme"))
     for id in ["emma", "mort"] { new_book(id) }
+    books = [("emma", "9780141439587"), ("mort", "9780441172719")]
+    for (id, isbn) in books { expect set_isbns(id, [isbn]).status() == 200 }
     for id in ["emma", "mort"] { new_cover(acme, id, art("blank")) }
     new_cover(acme, "emma", art("large"))
     new_cover(hull, "emma", art("small", 200, 300))
@@ -39,7 +41,8 @@ fn expect_hidden(make_override: concurrent fn(TestClient) -> Reply) {
 
     // York's own covers are public, so it ends by showing none in either world.
     expect york.patch("/library/policy", `{"min_width":65535}`).status() == 200
-    for edition in ["emma", "mort"] {
+    for (edition, isbn) in books {
+      worlds.also_get(["/isbns/{isbn}"])
       worlds.also_get(["/libraries/hull/editions/{edition}/cover"])
       worlds.also_get(["/libraries/hull/editions/{edition}/label"])
       worlds.also_get(["/library/explanations/{edition}"])

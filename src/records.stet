@@ -1,5 +1,6 @@
 // The catalog's records. Editions are grouped into works, and works into series.
 import json { Json }
+import ./isbns { Isbns }
 import ./names { Id, Title }
 
 pub data Series { title: Title }
@@ -21,7 +22,14 @@ pub type Language = Text
 pub type Format = print | ebook | audio
 
 // `version` sets apart an edition whose contents differ, such as "abridged" or "3rd edition".
-pub data Edition { work: Id, language: Language, format: Format, version: Title? = none }
+pub data Edition {
+  work: Id,
+  language: Language,
+  format: Format,
+  version: Title? = none,
+  isbns: Isbns = [],
+}
+
 pub Edition is Json { writes_null = true }
 
 // The codes for an undetermined, a mixed and an uncoded language don't say which one a book is in,

@@ -62,6 +62,40 @@ pub fn new_edition(
   expect operator().post("/editions", edition.finish()).status() == 201
 }
 
+pub fn send_edition(cataloger: TestClient, id: Str, work: Str, isbns: List<Text>) -> Reply {
+  edition = json.object().put("id", id).put("work", work).put("language", "eng")
+  cataloger.post("/editions", edition.put("format", "print").put("isbns", isbns).finish())
+}
+
+pub fn set_isbns(edition: Str, isbns: List<Text>) -> Reply {
+  operator().patch("/editions/{edition}", json.object().put("isbns", isbns).finish())
+}
+
+// Returns a different ISBN for each number, in its 13-digit form and then its 10-character one.
+pub fn numbered_isbn(number: Int) -> (Text, Text) {
+  body = number.zero_pad(9)
+  digits = body.bytes.map(byte => Int(byte - '0'))
+  long_sum = 38 + List.filled_by(9, i => digits[i] * if i % 2 == 0 { 3 } else { 1 }).sum()
+  short_check = List.filled_by(9, i => digits[i] * (i + 1)).sum() % 11
+  (
+    "978{body}{(10 - long_sum % 10) % 10}",
+    if short_check == 10 { "{body}X" } else { "{body}{short_check}" },
+  )
+}
+
+// Adds the catalog that the tests of ISBNs start from, and returns York, Hull and Acme.
+pub fn isbn_catalog() -> (TestClient, TestClient, TestClient) {
+  york = new_library("york")
+  for id in ["emma", "dune"] { new_work(id) }
+  penguins: List<Text> = ["978-0-8044-2957-3", "0-14-143958-0", "080442957x"]
+  expect send_edition(york, "penguin", "emma", penguins).status() == 201
+  expect send_edition(york, "oxford", "emma", ["0 19 953552 3"]).status() == 201
+  expect send_edition(york, "ace", "dune", ["9780441172719"]).status() == 201
+  (york, new_library("hull"), new_supplier("acme"))
+}
+
+pub fn failure_of(reply: Reply) -> (Int, Text) { (reply.status(), reply.text_at("error")) }
+
 // `kind` is "series" or "works".
 pub fn merge(kind: Str, id: Str, into: Str) -> Reply {
   operator().post("/{kind}/{id}/merge", json.object().put("into", into).finish())

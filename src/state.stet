@@ -5,6 +5,7 @@ import server/attachments { File }
 import server/saved_state { Tx }
 import server/store
 import ./integrity { is_sound, judges_fairly }
+import ./isbns { Isbn }
 import ./names { FileHash, Title }
 import ./pictures { Picture }
 import ./policies { Policy, Ruling }
@@ -46,10 +47,13 @@ pub WorkIndexes is store.Indexes<Text, Work> {
   }
 }
 
-pub data EditionIndexes { work: store.Index<Text> }
+pub data EditionIndexes { work: store.Index<Text>, isbn: store.Index<Isbn> }
 
 pub EditionIndexes is store.Indexes<Text, Edition> {
-  fn add_keys(edit self, _id: Text, edition: Edition) { @work.add(edition.work) }
+  fn add_keys(edit self, _id: Text, edition: Edition) {
+    @work.add(edition.work)
+    for isbn in edition.isbns { @isbn.add_unique(isbn) }
+  }
 }
 
 // A cover's edition, the member that uploaded it, and its file's hash.
@@ -132,6 +136,11 @@ pub fn State.editions_of(self, work: Str) -> List<Text> {
   }
 
   @editions.all_with_key(it => it.work, work).keys()
+}
+
+pub fn State.edition_with(self, isbn: Isbn) -> Text? {
+  (id, _) = try @editions.find(it => it.isbn, isbn)
+  id
 }
 
 pub fn State.covers_of(self, edition: Str) -> List<CoverKey> {

@@ -1,0 +1,164 @@
+// Tests of the ISBNs in an edition's record.
+import json
+import tasks
+import server/scenarios { anonymous, kill, power_loss, start }
+import ./scenes {
+  art, failure_of, isbn_catalog, merge, new_cover, new_edition, numbered_isbn, operator,
+  send_edition, set_isbns, shown, with_server,
+}
+
+with scenarios
+
+const penguins = `["9780141439587","9780804429573"]`
+
+fn isbns_of(edition: Str) -> Text { operator().get("/editions/{edition}").json_at("isbns") }
+
+fn holder_of(isbn: Str) -> Text? {
+  reply = operator().get("/isbns/{isbn}")
+  if reply.status() == 200 { return reply.text_at("id") }
+  expect failure_of(reply) == (404, "unknown_isbn")
+  none
+}
+
+test "an edition's record has its ISBNs in one form, and any member can find it by them" {
+  with_server(() => {
+    (york, _, acme) = isbn_catalog()
+    record = acme.get("/editions/penguin")
+    expect record.json_at("isbns") == penguins
+    expect acme.get("/works/emma/editions").json_at("items.1") == record.body
+    for isbn in ["080442957X", "0%2014%20143958-0"] {
+      expect acme.get("/isbns/{isbn}").body == record.body
+    }
+
+    expect anonymous().get("/isbns/080442957X").status() == 401
+    expect holder_of("9791090636071") is none
+
+    new_edition("plain", "emma")
+    expect isbns_of("plain") == "[]"
+    added = send_edition(york, "folio", "emma", ["979-10-90636-07-1", "0-306-40615-2"])
+    expect added.json_at("isbns") == `["9780306406157","9791090636071"]`
+  })
+}
+
+test "what isn't an ISBN is refused in a path, a new edition and a correction" {
+  with_server(() => {
+    (york, _, _) = isbn_catalog()
+    for bad in [
+      "9780141439588", "0141439581", "5012345678900", "014143958", "X141439580", "0141439580pbk",
+    ] {
+      expect failure_of(york.get("/isbns/{bad}")) == (400, "bad_isbn")
+      expect failure_of(send_edition(york, "new", "emma", [bad])) == (400, "bad_isbn")
+      expect failure_of(set_isbns("penguin", ["0141439580", bad])) == (400, "bad_isbn")
+    }
+
+    for list in ["null", `"0141439580"`, "[9780141439587]"] {
+      expect operator().patch("/editions/penguin", `{"isbns":` + list + "}").status() == 400
+    }
+
+    expect york.get("/editions/new").status() == 404 and isbns_of("penguin") == penguins
+  })
+}
+
+test "an ISBN that another edition has is refused, and the refusal changes nothing" {
+  with_server(() => {
+    (_, hull, _) = isbn_catalog()
+    refused = send_edition(hull, "dup", "emma", ["9791090636071", "0199535523"])
+    expect failure_of(refused) == (409, "isbn_taken")
+    expect refused.text_at("message") == "edition oxford has ISBN 9780199535521"
+    expect hull.get("/editions/dup").status() == 404 and holder_of("9791090636071") is none
+
+    longest = "e".repeat(64)
+    expect send_edition(hull, longest, "emma", ["9791090636071"]).status() == 201
+    expect set_isbns("ace", ["9791090636071"]).text_at("message").contains(longest)
+  })
+}
+
+test "an edition has at most 20 different ISBNs" {
+  with_server(() => {
+    (york, _, _) = isbn_catalog()
+    twenty = List.filled_by(20, i => numbered_isbn(i).0)
+    too_many = twenty + [numbered_isbn(20).0]
+    expect send_edition(york, "set", "emma", too_many).status() == 400
+    added = send_edition(york, "set", "emma", twenty.reversed() + [numbered_isbn(7).1])
+    expect added.status() == 201 and added.json_at("isbns") == json.encode(twenty)
+    expect set_isbns("set", too_many).status() == 400 and isbns_of("set") == json.encode(twenty)
+  })
+}
+
+test "of 16 editions that are sent at once with one ISBN, one gets it" {
+  set_time_limit(120s)
+  with_server(() => {
+    (york, _, _) = isbn_catalog()
+    (long, short) = numbered_isbn(1)
+    replies = simulate(only: [], () => tasks.map_index(16, i => {
+      send_edition(york, "e{i}", "emma", [if i % 2 == 0 { long } else { short }])
+    }))
+
+    winner = replies.find_where(it => it.status() == 201) else panic("all were refused")
+    expect holder_of(long) == "e{winner}"
+    for i, reply in replies {
+      if i == winner { continue }
+      expect failure_of(reply) == (409, "isbn_taken")
+      expect york.get("/editions/e{i}").status() == 404
+    }
+  })
+}
+
+test "whatever fails as a correction races a new edition for an ISBN, at most one has it" {
+  set_time_limit(120s)
+  with_server(() => {
+    (york, _, _) = isbn_catalog()
+    (long, short) = numbered_isbn(1)
+    replies = simulate(() => tasks.map_index(2, i => {
+      if i == 0 { set_isbns("ace", [long]) } else { send_edition(york, "new", "emma", [short]) }
+    }))
+
+    power_loss()
+    start([])
+    (holder, is_added) = (holder_of(long), york.get("/editions/new").status() == 200)
+    expect (holder == "ace") == isbns_of("ace").contains(long) and (holder == "new") == is_added
+    expect (holder == "ace") == (holder_of("9780441172719") is none)
+    if replies[0].end is :status(200) { expect holder == "ace" }
+    if replies[1].end is :status(201) { expect holder == "new" }
+  })
+}
+
+test "only the operator moves an ISBN, which is free at once and leaves its covers behind" {
+  with_server(() => {
+    (york, _, acme) = isbn_catalog()
+    new_cover(acme, "penguin", art("a"))
+    expect york.patch("/editions/penguin", `{"isbns":[]}`).status() == 403
+    ace = york.get("/editions/ace").body
+    refused = operator().patch("/editions/ace", `{"isbns":["0141439580"],"format":"ebook"}`)
+    expect failure_of(refused) == (409, "isbn_taken") and york.get("/editions/ace").body == ace
+
+    expect set_isbns("penguin", ["080442957X"]).json_at("isbns") == `["9780804429573"]`
+    expect holder_of("0141439580") is none
+    expect set_isbns("ace", ["0441172717", "0141439580"]).status() == 200
+    both = `["9780141439587","9780441172719"]`
+    expect operator().patch("/editions/ace", `{"format":"ebook"}`).json_at("isbns") == both
+
+    for has_crashed in [false, true] {
+      if has_crashed {
+        kill()
+        start([])
+      }
+
+      expect holder_of("0141439580") == "ace" and isbns_of("ace") == both
+      expect shown("york", "ace") is none and shown("york", "penguin") == art("a")
+      expect york.get("/placeholders").int_at("items.size") == 0
+    }
+
+    expect set_isbns("ace", []).json_at("isbns") == "[]" and holder_of("0441172717") is none
+  })
+}
+
+test "a merge keeps each edition's ISBNs" {
+  with_server(() => {
+    _ = isbn_catalog()
+    before = ["penguin", "oxford", "ace"].map(id => isbns_of(id))
+    expect merge("works", "emma", "dune").status() == 200
+    expect ["penguin", "oxford", "ace"].map(id => isbns_of(id)) == before
+    expect operator().get("/isbns/0199535523").text_at("work") == "dune"
+  })
+}
