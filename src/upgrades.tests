@@ -2,7 +2,15 @@ import server/attachments
 import server/scenarios { power_loss, start }
 import ./main
 import ./pictures { Picture }
-import ./scenes { art, get_cover, hash_of, merge, operator, operator_token, shown }
+import ./scenes { art, get_cover, hash_of, merge, operator, operator_token, set_isbns, shown }
+
+// Runs `scene` with this data folder, and the server not yet started.
+fn with_data(folder: [(Str, [u8])], scene: fn()) {
+  paths = folder.map(((name, _)) => "data/{name}")
+  files = List.filled_by(paths.size, i => (paths[i][..], folder[i].1))
+  settings = ["OPERATOR_TOKEN={operator_token}"]
+  scenarios.run(main.main, autostart: false, settings: settings, files: files, scene)
+}
 
 // The release before `State.files` wrote this folder. York and then Acme sent one GIF for mort and
 // eric, which are in the series disc, and York sent a turned photo for emma.
@@ -11,10 +19,7 @@ const old_data = embed "samples/old_data/"
 test "an earlier release's covers are served as they were, whatever fails as it's upgraded"
     with scenarios {
   set_time_limit(120s)
-  paths = old_data.map(((name, _)) => "data/{name}")
-  files = List.filled_by(paths.size, i => (paths[i][..], old_data[i].1))
-  settings = ["OPERATOR_TOKEN={operator_token}"]
-  scenarios.run(main.main, autostart: false, settings: settings, files: files, () => {
+  with_data(old_data, () => {
     simulate(() => start([]))
     power_loss()
     start([])
@@ -28,6 +33,29 @@ test "an earlier release's covers are served as they were, whatever fails as it'
 
     expect operator().delete("/editions/mort/covers/york/{hash_of(art("a"))}").status() == 204
     expect shown("york", "eric") == art("a")
+  })
+}
+
+// The release before ISBNs wrote this folder. It has penguin and oxford of emma, and ace of dune.
+// Acme sent a cover for penguin, and one placeholder for the other two.
+const data_before_isbns = embed "samples/data_before_isbns/"
+
+test "editions that were stored before ISBNs have none, keep their covers, and can be given some"
+    with scenarios {
+  with_data(data_before_isbns, () => {
+    start([])
+    for id in ["penguin", "oxford", "ace"] {
+      expect operator().get("/editions/{id}").json_at("isbns") == "[]"
+      expect shown("york", id) == if id == "ace" { none } else { some(art("a")) }
+    }
+
+    // This is the tag that the earlier release sent.
+    expect get_cover("york", "penguin").header("etag") == `"0ec23d1ea1cc0172ce3ede0b"`
+
+    expect set_isbns("penguin", ["0141439580"]).status() == 200
+    power_loss()
+    start([])
+    expect operator().get("/isbns/9780141439587").text_at("id") == "penguin"
   })
 }
 

@@ -1,0 +1,2 @@
+
+378698951 6597 17 2 3658
