@@ -55,6 +55,7 @@ Bodies are JSON, and `?` marks a field that may be left out. A PATCH keeps the f
 | | `GET /editions/:edition/covers`, `/files/:file/covers` | The covers of an edition, or those that are one file. A `file` is a SHA-256 in hex |
 | | `GET /placeholders` | The files judged placeholders, and the two editions that gave each away |
 | A member | `POST /editions/:edition/covers` | Uploads the body, which is a PNG, JPEG, GIF or WebP. 201, or 200 if they'd already sent it. Either restores the file if it was lost from the disk |
+| | `POST /isbns/:isbn/covers` | The same, for the edition that has that ISBN when the cover is stored |
 | Its source, or the operator | `DELETE /editions/:edition/covers/:source/:file` | Withdraws a cover |
 | A library, or the operator | `POST /series` | `id`, `title` |
 | | `POST /works` | `id`, `title`, `series?` |

@@ -10,6 +10,7 @@ import ./access { Cataloger, Operator }
 import ./covers
 import ./integrity { has_sound_keys, has_true_cover_counts }
 import ./isbns
+import ./lookup { edition_named }
 import ./names { Id, Title }
 import ./paging { Page, Paging }
 import ./placeholders
@@ -185,8 +186,7 @@ fn show_edition(_: SignedIn<Text>, id: Id) -> WithId<Edition> {
 
 fn show_by_isbn(_: SignedIn<Text>, isbn: Str) -> WithId<Edition> {
   state = database.state()
-  id = state.edition_with(isbns.parse(isbn))
-    else fail error.new(404, "no edition has that ISBN", code: "unknown_isbn")
+  id = edition_named(state, :isbn(isbns.parse(isbn)))
   with_id(id, state.edition(id))
 }
 

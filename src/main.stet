@@ -53,7 +53,7 @@ fn run(quota: attachments.Options) {
     staff_role: operator_role,
     // These are logged as they were typed, so they leave out `member` and `key_id`, where a key may
     // be pasted by mistake.
-    logged_params: ["id", "edition", "source", "file"],
+    logged_params: ["id", "edition", "isbn", "source", "file"],
   }
 
   // Check the settings first, since opening the data may upgrade it, and that can't be undone.

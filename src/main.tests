@@ -5,8 +5,8 @@ import server/request_search
 import server/scenarios { TestClient, power_loss, set_disk_fault, start, wait }
 import ./scenes {
   art, failure_of, hash_of, holder_of, issue_key, lose, merge, new_book, new_cover, new_edition,
-  new_library, new_series, new_supplier, numbered_isbn, send_edition, set_isbns, operator,
-  operator_token, pin, remove_cover, rule_on, send_cover, shown, with_server,
+  new_library, new_series, new_supplier, numbered_isbn, send_by_isbn, send_edition, set_isbns,
+  operator, operator_token, pin, remove_cover, rule_on, send_cover, shown, with_server,
 }
 
 with scenarios
@@ -220,6 +220,7 @@ fn set_up_customer(name: Str) -> Customer {
   expect send_edition(librarian, "{name}-reprint", book, [isbn]).status() == 201
   expect set_isbns("{name}-reprint", [isbn]).status() == 200
   new_cover(librarian, book, art(name))
+  expect send_by_isbn(librarian, isbn, art(name)).status() == 201
   for id in [book, other] { new_cover(librarian, id, blank) }
   expect rule_on(librarian, blank, "\{\"verdict\":\"cleared\",\"note\":\"{name}'s note\"}").status()
     == 200
@@ -261,6 +262,7 @@ test "each route keeps libraries apart" {
     :shared_input("POST /works", "series"),
     :shared_input("POST /editions", "work"),
     :shared_input("POST /editions/:edition/covers", "edition"),
+    :shared_input("POST /isbns/:isbn/covers", "isbn"),
     :shared_input("PUT /library/pins/:edition", "edition"),
     :shared_input("PUT /library/pins/:edition", "file"),
     :shared_input("PUT /library/rulings/:file", "file"),

@@ -5,7 +5,7 @@ import server/scenarios { Reply, TestClient, anonymous }
 import server/two_worlds
 import ./scenes {
   art, merge, new_book, new_cover, new_library, new_series, new_supplier, operator, pin,
-  remove_cover, rule_on, set_isbns, with_server,
+  remove_cover, rule_on, send_by_isbn, set_isbns, with_server,
 }
 
 with scenarios
@@ -31,6 +31,7 @@ fn expect_hidden(make_override: concurrent fn(TestClient) -> Reply) {
       new_cover(source, "emma", file)
     }
 
+    expect send_by_isbn(acme, books[0].1, art("large")).status() == 200
     for id in ["austen", "twin"] { new_series(id) }
     new_book("twin", series: "twin")
     expect merge("series", "twin", "austen").status() == 200

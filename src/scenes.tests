@@ -114,6 +114,10 @@ pub fn send_cover(source: TestClient, edition: Str, file: [u8]) -> Reply {
   source.call_with_bytes("POST", "/editions/{edition}/covers", file)
 }
 
+pub fn send_by_isbn(source: TestClient, isbn: Str, file: [u8]) -> Reply {
+  source.call_with_bytes("POST", "/isbns/{isbn}/covers", file)
+}
+
 pub fn new_cover(source: TestClient, edition: Str, file: [u8]) {
   expect send_cover(source, edition, file).status() == 201
 }

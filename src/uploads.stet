@@ -9,6 +9,8 @@ import server/http { Request, Response, SignedIn }
 import server/verbs { Verbs }
 import ./access { Uploader }
 import ./covers
+import ./isbns
+import ./lookup { edition_named, EditionName }
 import ./names { FileHash, Id }
 import ./paging { Page, Paging }
 import ./pictures
@@ -18,7 +20,8 @@ const max_cover_bytes = 10 << 20
 
 pub fn add_routes(edit router: http.Router<Text>) {
   router.with(http.Options { max_body: max_cover_bytes }, group => {
-    group.write("POST /editions/:edition/covers", upload)
+    group.write("POST /editions/:edition/covers", upload_by_id)
+    group.write("POST /isbns/:isbn/covers", upload_by_isbn)
   })
 
   router.read("GET /editions/:edition/covers", list_for_edition)
@@ -52,10 +55,18 @@ fn view_of(state: State, key: CoverKey, cover: Cover) -> CoverView {
   }
 }
 
+fn upload_by_id(uploader: Uploader, request: Request, edition: Id, body: http.Body) -> Response {
+  upload(uploader, request, :id(edition), body)
+}
+
+fn upload_by_isbn(uploader: Uploader, request: Request, isbn: Str, body: http.Body) -> Response {
+  upload(uploader, request, :isbn(isbns.parse(isbn)), body)
+}
+
 // The file's hash is part of a cover's key, so it's safe to send an upload again.
-fn upload(uploader: Uploader, request: Request, edition: Id, body: http.Body) -> Response {
-  // Editions are never removed, so this still holds when the change is made.
-  if not database.state().editions.has(edition) { fail error.not_found() }
+fn upload(uploader: Uploader, request: Request, name: EditionName, body: http.Body) -> Response {
+  // This only refuses early. An ISBN may move while the file is written, so the change asks again.
+  _ = edition_named(database.state(), name)
   picture = request.compute(() => pictures.inspect(body.bytes)) else fail error.new(
     415,
     "that isn't a whole PNG, JPEG, GIF or WebP file",
@@ -74,6 +85,7 @@ fn upload(uploader: Uploader, request: Request, edition: Id, body: http.Body) ->
     () => streams.next_from(body.bytes, edit sent),
     database,
     (state, tx, file) => {
+      edition = edition_named(state, name)
       covers.keep_file(edit state, StoredFile { file, owner })
       is_new = covers.add(edit state, edition, tx.user_id, file.sha256, picture, tx.now)
       key: CoverKey = (edition, tx.user_id, file.sha256)

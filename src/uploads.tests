@@ -1,8 +1,8 @@
 import tasks
-import server/scenarios { anonymous }
+import server/scenarios { anonymous, main_host, set_disk_fault, wait }
 import ./scenes {
-  art, hash_of, new_book, new_cover, new_library, new_supplier, operator, remove_cover, send_cover,
-  shown, with_server,
+  art, failure_of, isbn_catalog, lose, send_by_isbn, set_isbns, hash_of, new_book, new_cover,
+  new_library, new_supplier, operator, remove_cover, send_cover, shown, with_server,
 }
 
 with scenarios
@@ -70,5 +70,68 @@ test "a file that has a large size but no pixels doesn't take a real cover's pla
     canvas = concat(["VP8X", [10, 0, 0, 0], [0, 0, 0, 0], [0xff, 0x0f, 0, 0xff, 0x0f, 0]])
     reply = send_cover(acme, "emma", concat(["RIFF", [23, 0, 0, 0], "WEBP", canvas, "x"]))
     expect shown("york", "emma") == art("real") and reply.status() == 415
+  })
+}
+
+// ## By ISBN
+
+fn is_on_disk(file: [u8]) -> Bool {
+  wait(1m)
+  main_host().edit_disk(disk => disk.files.any((_, bytes) => bytes.contains(file)))
+}
+
+test "an upload by ISBN is one for its edition, whichever of its ISBNs is used" {
+  with_server(() => {
+    (york, _, acme) = isbn_catalog()
+    first = send_by_isbn(acme, "0141439580", art("a"))
+    expect first.status() == 201 and first.text_at("edition") == "penguin"
+
+    lose(art("a"))
+    again = send_by_isbn(acme, "9780804429573", art("a"))
+    expect again.status() == 200 and again.body == first.body
+    expect shown("york", "penguin") == art("a")
+    expect send_cover(acme, "penguin", art("a")).body == first.body
+    expect york.get("/members").json_at("items.0").ends_with(`"covers":1,"placeholders":0}`)
+    expect york.get("/placeholders").int_at("items.size") == 0
+  })
+}
+
+test "an upload by ISBN needs a member, a known ISBN, a whole picture and room" {
+  with_server(() => {
+    (_, _, acme) = isbn_catalog()
+    expect send_by_isbn(anonymous(), "0141439580", art("a")).status() == 401
+    expect send_by_isbn(operator(), "0141439580", art("a")).status() == 403
+    expect failure_of(send_by_isbn(acme, "0141439581", art("a"))) == (400, "bad_isbn")
+    expect failure_of(send_by_isbn(acme, "9791090636071", art("a"))) == (404, "unknown_isbn")
+    expect failure_of(send_by_isbn(acme, "0141439580", art("a")[..30])) == (415, "not_a_picture")
+
+    for i in 0..10 { new_cover(acme, "penguin", art("{i}")) }
+    expect send_by_isbn(acme, "0141439580", art("a")).status() == 409
+    expect acme.get("/members").int_at("items.0.covers") == 10 and not is_on_disk(art("a"))
+  })
+}
+
+test "an upload goes to the edition that has its ISBN once its file has been written" {
+  is_given_to_ace = each(true, false)
+  with_server(() => {
+    (york, _, acme) = isbn_catalog()
+
+    // Each step of a write takes a second, and a file takes more of them than two corrections.
+    set_disk_fault(:slow(1s))
+    replies = tasks.map_index(3, i => {
+      if i == 0 { return send_by_isbn(acme, "0141439580", art("a")) }
+      wait(100ms * i)
+      if i == 1 { return set_isbns("penguin", []) }
+      set_isbns("ace", if is_given_to_ace { ["0141439580"] } else { [] })
+    })
+
+    set_disk_fault(:ok)
+    expect replies[1].status() == 200 and replies[2].status() == 200
+    expect york.get("/editions/penguin/covers").int_at("items.size") == 0
+    if is_given_to_ace {
+      expect replies[0].text_at("edition") == "ace" and shown("york", "ace") == art("a")
+    } else {
+      expect failure_of(replies[0]) == (404, "unknown_isbn") and not is_on_disk(art("a"))
+    }
   })
 }
