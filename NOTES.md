@@ -40,7 +40,7 @@
 - A language is three lower-case letters. "und", "mul" and "mis" match no language, not even themselves. Languages and versions match only if they're spelled alike.
 - Only the ASCII hyphen and space are ignored in an ISBN, so one with a typeset dash or a tab gets `bad_isbn`. An `isbns` that isn't a list of strings, or is null, gets the usual 400 for a field of the wrong type. `[]` takes all of an edition's ISBNs off.
 - If several of an edition's ISBNs are taken, the refusal names the lowest and its edition. A bad ISBN is refused before a taken id, and that before a taken ISBN.
-- Under `/libraries`, a bad ISBN or a page of the wrong size is refused first, then an unknown library, and then an unknown ISBN.
+- Under `/libraries`, an unknown library is refused before a bad or unknown ISBN.
 - A label's `image` link names the edition and not the ISBN, so it doesn't follow an ISBN that's moved.
 - Every comma in a page's `isbns` starts another entry, so a comma at the end adds an empty one, which counts toward the 50.
 - Files are identical only if every byte is, so a placeholder that's re-encoded for each book isn't spotted. A librarian can block it, or its source.

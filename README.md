@@ -19,7 +19,7 @@ In another shell, admit a library, add a book with two editions, and give one of
 
     curl $url/works -H "$york" --json '{"id": "emma", "title": "Emma"}'
     curl $url/editions -H "$york" --json '{"id": "emma-1996", "work": "emma", "language": "eng", "format": "print"}'
-    curl $url/editions -H "$york" --json '{"id": "emma-2003", "work": "emma", "language": "eng", "format": "print"}'
+    curl $url/editions -H "$york" --json '{"id": "emma-2003", "work": "emma", "language": "eng", "format": "print", "isbns": ["0-14-143958-0"]}'
     curl $url/editions/emma-1996/covers -H "$york" --data-binary @src/samples/6x9.png
 
 The sample is too small for the default policy, so lower that. The other edition then borrows it:
@@ -28,6 +28,11 @@ The sample is too small for the default policy, so lower that. The other edition
     curl $url/libraries/york/editions/emma-2003/cover -D - -o /dev/null
     curl $url/libraries/york/editions/emma-2003/label
     curl $url/library/explanations/emma-2003 -H "$york"
+
+A catalog that knows only the book's ISBN can ask by that, in either form:
+
+    curl $url/isbns/9780141439587 -H "$york"
+    curl $url/libraries/york/isbns/0-14-143958-0/label
 
 ## How a cover is chosen
 A cover is **eligible** unless it's a placeholder that the library hasn't cleared, the library has blocked its file or its source, or it's too small. A JPEG that's marked as turned is measured as it stands. Another edition's cover also has to be a **safe match**: the same work, version, language and format. A policy can waive the last two.
@@ -48,6 +53,7 @@ Bodies are JSON, and `?` marks a field that may be left out. A PATCH keeps the f
 |-|-|-|
 | Anyone | `GET /libraries/:library/editions/:edition/cover` | The picture, with the headers `cover-match` (`exact` or `borrowed`), `cover-edition` and `cover-source`. 404 `no_cover` if none is eligible |
 | | `GET /libraries/:library/editions/:edition/label` | The same facts as JSON, with a `caption` to show beside a borrowed cover. Its `image` link gets 404 once another file, or another edition's, is chosen, so a page never shows the wrong picture under a label |
+| | `GET /libraries/:library/isbns/:isbn/cover`, `/label` | The same two, for the edition that has that ISBN |
 | | `GET /healthz` | Whether the server is up |
 | Any key | `GET /members` | The members, with their counts of covers and placeholders |
 | | `GET /series/:id`, `/works/:id`, `/works/:id/editions`, `/editions/:id` | The catalog |

@@ -186,7 +186,7 @@ fn show_edition(_: SignedIn<Text>, id: Id) -> WithId<Edition> {
 
 fn show_by_isbn(_: SignedIn<Text>, isbn: Str) -> WithId<Edition> {
   state = database.state()
-  id = edition_named(state, :isbn(isbns.parse(isbn)))
+  id = edition_named(state, :isbn(isbn))
   with_id(id, state.edition(id))
 }
 

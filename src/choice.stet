@@ -4,9 +4,11 @@ import ./labels { Label, label_for }
 import ./ranking { Candidate, Wanted }
 import ./state { CoverKey, State, TrackRecord }
 
+pub fn is_library(state: State, id: Str) -> Bool { state.members.get(id)?.kind == :library }
+
 // Returns none unless both the library and the edition exist.
 pub fn wanted_by(state: State, library: Str, edition_id: Str) -> Wanted? {
-  if state.members.get(library)?.kind != :library { return none }
+  if not is_library(state, library) { return none }
   Wanted {
     library,
     edition_id,

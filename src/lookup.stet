@@ -4,14 +4,24 @@ import ./isbns { Isbn }
 import ./names { Id }
 import ./state { State }
 
-pub type EditionName = id(Id) | isbn(Isbn)
+// An ISBN is as it was sent, so it may not be one.
+pub type EditionName = id(Id) | isbn(Text)
+
+// Whether this is a name of that edition. It reads the edition's row, and not the index.
+pub spec fn is_name_of(state: State, name: EditionName, edition: Str) -> Bool {
+  record = state.editions.row(edition) else return false
+  match name {
+    :id(id) => id == edition
+    :isbn(spelling) => Isbn.read(spelling) is some(isbn) and record.isbns.has(isbn)
+  }
+}
 
 // Returns the edition's id. An ISBN can be moved, so call this on the same State that the answer is
 // used with.
 pub fn edition_named(state: State, name: EditionName) -> Text {
   match name {
     :id(id) => if state.editions.has(id) { id } else { fail error.not_found() }
-    :isbn(isbn) => state.edition_with(isbn)
+    :isbn(spelling) => state.edition_with(isbns.parse(spelling))
       else fail error.new(404, "no edition has that ISBN", code: "unknown_isbn")
   }
 }

@@ -37,6 +37,10 @@ fn expect_hidden(make_override: concurrent fn(TestClient) -> Reply) {
     expect merge("series", "twin", "austen").status() == 200
     expect merge("works", "twin", "emma").status() == 200
 
+    // Without a path that's known to work, this route's query is tried with every pair of words,
+    // which is more than a test can hold.
+    expect anonymous().get("/libraries/hull/isbns/{books[0].1}/cover").status() == 200
+
     // A patch that names nothing shows which policy it started from.
     expect hull.patch("/library/policy", `{}`).status() == 200
 
@@ -44,6 +48,7 @@ fn expect_hidden(make_override: concurrent fn(TestClient) -> Reply) {
     expect york.patch("/library/policy", `{"min_width":65535}`).status() == 200
     for (edition, isbn) in books {
       worlds.also_get(["/isbns/{isbn}"])
+      worlds.also_get(["/libraries/hull/isbns/{isbn}/cover", "/libraries/hull/isbns/{isbn}/label"])
       worlds.also_get(["/libraries/hull/editions/{edition}/cover"])
       worlds.also_get(["/libraries/hull/editions/{edition}/label"])
       worlds.also_get(["/library/explanations/{edition}"])

@@ -7,22 +7,30 @@ import server/http { Anyone, Request, Response }
 import server/verbs { Verbs }
 import ./choice
 import ./labels { Label }
+import ./lookup { edition_named, EditionName, is_name_of }
 import ./names { FileHash, Id }
 import ./state { database, State }
 
 pub fn add_routes(edit router: http.Router<Text>) {
   // Each library's catalog is on a site of its own, and these show nothing that's private.
   router.any_origin(group => {
-    group.stream("GET /libraries/:library/editions/:edition/cover", send_cover)
-    group.read("GET /libraries/:library/editions/:edition/label", show_label)
+    group.stream("GET /libraries/:library/editions/:edition/cover", cover_by_id)
+    group.read("GET /libraries/:library/editions/:edition/label", label_by_id)
+    group.stream("GET /libraries/:library/isbns/:isbn/cover", cover_by_isbn)
+    group.read("GET /libraries/:library/isbns/:isbn/label", label_by_isbn)
   })
 }
 
-fn served_for(state: State, library: Str, edition: Str) -> Label {
-  if choice.serve(state, library, edition) is some(served) { return served }
-  if choice.wanted_by(state, library, edition) is none { fail error.not_found() }
-  fail error.new(404, "no cover is eligible", code: "no_cover")
+// Returns the id of the edition that has this name, and the label of its cover.
+fn served_for(state: State, library: Str, name: EditionName) -> (Text, Label) {
+  if not choice.is_library(state, library) { fail error.not_found() }
+  edition = edition_named(state, name)
+  label = choice.serve(state, library, edition)
+    else fail error.new(404, "no cover is eligible", code: "no_cover")
+  (edition, label)
 }
+
+// ## Pictures
 
 // A page that has a label names its cover by these, so that it never shows another under that
 // label.
@@ -37,7 +45,7 @@ spec fn has_header(name: Str, value: Str) -> Bool {
   last http.add_response_header(name, text) returned _ and text == value
 }
 
-fn send_cover(
+fn cover_by_id(
   _: Anyone,
   edit out: http.Stream,
   request: Request,
@@ -45,12 +53,34 @@ fn send_cover(
   edition: Id,
   expected: Expected,
 ) {
-  // No bytes are sent but those of the cover that was just chosen for this library and edition, and
-  // only if it's the one that the link names, and the headers have its label.
+  send_cover(edit out, request, library, :id(edition), expected)
+}
+
+fn cover_by_isbn(
+  _: Anyone,
+  edit out: http.Stream,
+  request: Request,
+  library: Id,
+  isbn: Str,
+  expected: Expected,
+) {
+  send_cover(edit out, request, library, :isbn(isbn), expected)
+}
+
+fn send_cover(
+  edit out: http.Stream,
+  request: Request,
+  library: Id,
+  name: EditionName,
+  expected: Expected,
+) {
+  // No bytes are sent but those of the cover that was just chosen for this library and the edition
+  // that then had this name, and only if it's the one that the link names, and the headers have its
+  // label.
   claim before attachments.show(_, _, sent, media_type, _) {
-    any choice.serve(_, for_library, for_edition) returned some(served) {
+    any choice.serve(seen, for_library, for_edition) returned some(served) {
       for_library == library
-        and for_edition == edition
+        and is_name_of(seen, name, for_edition)
         and sent.sha256 == served.file
         and (expected.from is none or expected.from == served.edition)
         and (expected.file is none or expected.file == served.file)
@@ -67,7 +97,7 @@ fn send_cover(
   var unread: (File, error.Error)? = none
   loop {
     (file, label) = database.read(request, state => {
-      served = served_for(state, library, edition)
+      (_, served) = served_for(state, library, name)
       (state.file(served.file), served)
     })
 
@@ -99,13 +129,29 @@ fn add_label_headers(label: Label) {
   )
 }
 
+// ## Labels
+
 data LabelView is Json { label: Flat<Label>, image: Text }
 
-fn show_label(_: Anyone, request: Request, library: Id, edition: Id) -> Response {
-  // The reply is the JSON of the label that was just chosen for this library and edition.
+fn view_of(library: Str, edition: Str, label: Label) -> LabelView {
+  image = "/libraries/{library}/editions/{edition}/cover?from={label.edition}&file={label.file}"
+  LabelView { label: Flat(label), image }
+}
+
+fn label_by_id(_: Anyone, request: Request, library: Id, edition: Id) -> Response {
+  show_label(request, library, :id(edition))
+}
+
+fn label_by_isbn(_: Anyone, request: Request, library: Id, isbn: Str) -> Response {
+  show_label(request, library, :isbn(isbn))
+}
+
+fn show_label(request: Request, library: Id, name: EditionName) -> Response {
+  // The reply is the JSON of the label that was just chosen for this library and the edition that
+  // then had this name.
   claim before http.json_of<LabelView>(_, view) {
-    any choice.serve(_, for_library, for_edition) returned some(served) {
-      for_library == library and for_edition == edition and view.label.value == served
+    any choice.serve(seen, for_library, for_edition) returned some(served) {
+      for_library == library and is_name_of(seen, name, for_edition) and view.label.value == served
     }
   }
 
@@ -113,7 +159,6 @@ fn show_label(_: Anyone, request: Request, library: Id, edition: Id) -> Response
     any http.json_of<LabelView>(_, _) returned reply { result.bytes() == reply.bytes() }
   }
 
-  label = database.read(request, state => served_for(state, library, edition))
-  image = "/libraries/{library}/editions/{edition}/cover?from={label.edition}&file={label.file}"
-  http.json_of(200, LabelView { label: Flat(label), image }).header("cache-control", "no-cache")
+  (edition, label) = database.read(request, state => served_for(state, library, name))
+  http.json_of(200, view_of(library, edition, label)).header("cache-control", "no-cache")
 }

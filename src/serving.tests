@@ -1,8 +1,9 @@
 import tasks
 import server/scenarios { Reply, anonymous }
 import ./scenes {
-  art, get_cover, hash_of, lose, new_book, new_cover, new_edition, new_library, new_series,
-  new_supplier, remove_cover, rule_on, shown, with_server,
+  art, failure_of, isbn_catalog, merge, send_by_isbn, set_isbns, get_cover, hash_of, lose, new_book,
+  new_cover, new_edition, new_library, new_series, new_supplier, remove_cover, rule_on, shown,
+  with_server,
 }
 
 with scenarios
@@ -139,6 +140,80 @@ test "a reader gets 503 if the chosen file has been lost from the disk" {
   })
 }
 
+// ## By ISBN
+
+fn cover_by(isbn: Str) -> Reply { anonymous().get("/libraries/york/isbns/{isbn}/cover") }
+
+test "an ISBN's cover is its edition's, whether it's exact, borrowed or missing" {
+  with_server(() => {
+    (_, _, acme) = isbn_catalog()
+    expect send_by_isbn(acme, "0141439580", art("a")).status() == 201
+    expect as_seen(cover_by("0-14-143958-0")) == (200, art("a"), ["exact", "penguin", "acme"])
+    expect as_seen(cover_by("9780199535521")) == (200, art("a"), ["borrowed", "penguin", "acme"])
+    expect failure_of(cover_by("0441172717")) == (404, "no_cover")
+
+    expect merge("works", "emma", "dune").status() == 200
+    expect as_seen(cover_by("9780441172719")) == (200, art("a"), ["borrowed", "penguin", "acme"])
+  })
+}
+
+test "an ISBN that's moved gets its new edition's cover" {
+  with_server(() => {
+    (_, _, acme) = isbn_catalog()
+    expect send_by_isbn(acme, "0141439580", art("a")).status() == 201
+    expect set_isbns("penguin", ["080442957X"]).status() == 200
+    expect failure_of(cover_by("0141439580")) == (404, "unknown_isbn")
+    expect set_isbns("ace", ["0441172717", "0141439580"]).status() == 200
+    expect failure_of(cover_by("0141439580")) == (404, "no_cover")
+    expect cover_by("080442957X").bytes() == art("a")
+  })
+}
+
+fn headers_of(reply: Reply) -> List<Text> {
+  reply.header_text.lines().filter(line => not line.starts_with("date:")).map(line => Text(line))
+}
+
+test "an ISBN's routes have the replies, the headers and the caching of its edition's" {
+  with_server(() => {
+    (_, _, acme) = isbn_catalog()
+    new_cover(acme, "penguin", art("a"))
+    page = anonymous().with_header("origin", "https://catalog.example")
+    cache = page.with_header("if-none-match", get_cover("york", "penguin").header("etag"))
+    expect cache.get("/libraries/york/isbns/0141439580/cover").status() == 304
+
+    books = [("penguin", "0141439580"), ("oxford", "9780199535521"), ("ace", "0441172717")]
+    (a, b) = (hash_of(art("a")), hash_of(art("b")))
+    ends = ["label", "cover", "cover?from=penguin&file={a}", "cover?from=ace", "cover?file={b}"]
+    for (edition, isbn) in books {
+      for end in ends {
+        for reader in [page, cache] {
+          by_id = reader.get("/libraries/york/editions/{edition}/{end}")
+          by_isbn = reader.get("/libraries/york/isbns/{isbn}/{end}")
+          expect by_isbn.status() == by_id.status() and by_isbn.bytes() == by_id.bytes()
+          expect headers_of(by_isbn) == headers_of(by_id)
+        }
+      }
+    }
+  })
+}
+
+test "a bad ISBN, an unknown one and an unknown library are told apart" {
+  with_server(() => {
+    _ = isbn_catalog()
+    for (path, failure) in [
+      ("york/isbns/0141439581", (400, "bad_isbn")),
+      ("york/isbns/9791090636071", (404, "unknown_isbn")),
+      ("acme/isbns/0141439580", (404, "not_found")),
+      ("bath/isbns/9791090636071", (404, "not_found")),
+      ("bath/isbns/junk", (404, "not_found")),
+    ] {
+      for end in ["cover", "label"] {
+        expect failure_of(anonymous().get("/libraries/{path}/{end}")) == failure
+      }
+    }
+  })
+}
+
 // ## Reading during a change
 
 // Makes the change while several readers keep asking for `path`, and returns all that they get.
@@ -215,5 +290,26 @@ test "whatever changes the choice, a reader is answered as just before it or jus
     after = as_seen(anonymous().get(path))
     expect after != before
     for reply in replies { expect [before, after].has(as_seen(reply)) }
+  })
+}
+
+// Penguin's new cover was never that of this ISBN, so nobody who asks by it may be sent that.
+test "a reader by ISBN never gets a cover that its edition was given after losing the ISBN" {
+  set_time_limit(120s)
+  path = "/libraries/york/isbns/0141439580/" + each("cover", "label")
+  with_server(() => {
+    (_, _, acme) = isbn_catalog()
+    for id in ["penguin", "ace"] { new_cover(acme, id, art(id)) }
+    before = as_seen(anonymous().get(path))
+    between = as_seen(cover_by("9791090636071"))
+    replies = replies_during(path, () => {
+      expect set_isbns("penguin", []).status() == 200
+      new_cover(acme, "penguin", art("large", 800, 1200))
+      remove_cover(acme, "penguin", art("penguin"))
+      expect set_isbns("ace", ["0141439580"]).status() == 200
+    })
+
+    after = as_seen(anonymous().get(path))
+    for reply in replies { expect [before, between, after].has(as_seen(reply)) }
   })
 }

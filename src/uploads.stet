@@ -9,7 +9,6 @@ import server/http { Request, Response, SignedIn }
 import server/verbs { Verbs }
 import ./access { Uploader }
 import ./covers
-import ./isbns
 import ./lookup { edition_named, EditionName }
 import ./names { FileHash, Id }
 import ./paging { Page, Paging }
@@ -60,7 +59,7 @@ fn upload_by_id(uploader: Uploader, request: Request, edition: Id, body: http.Bo
 }
 
 fn upload_by_isbn(uploader: Uploader, request: Request, isbn: Str, body: http.Body) -> Response {
-  upload(uploader, request, :isbn(isbns.parse(isbn)), body)
+  upload(uploader, request, :isbn(isbn), body)
 }
 
 // The file's hash is part of a cover's key, so it's safe to send an upload again.
