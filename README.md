@@ -33,6 +33,7 @@ A catalog that knows only the book's ISBN can ask by that, in either form:
 
     curl $url/isbns/9780141439587 -H "$york"
     curl $url/libraries/york/isbns/0-14-143958-0/label
+    curl "$url/libraries/york/labels?isbns=0141439580,9780441172719"
 
 ## How a cover is chosen
 A cover is **eligible** unless it's a placeholder that the library hasn't cleared, the library has blocked its file or its source, or it's too small. A JPEG that's marked as turned is measured as it stands. Another edition's cover also has to be a **safe match**: the same work, version, language and format. A policy can waive the last two.
@@ -54,6 +55,7 @@ Bodies are JSON, and `?` marks a field that may be left out. A PATCH keeps the f
 | Anyone | `GET /libraries/:library/editions/:edition/cover` | The picture, with the headers `cover-match` (`exact` or `borrowed`), `cover-edition` and `cover-source`. 404 `no_cover` if none is eligible |
 | | `GET /libraries/:library/editions/:edition/label` | The same facts as JSON, with a `caption` to show beside a borrowed cover. Its `image` link gets 404 once another file, or another edition's, is chosen, so a page never shows the wrong picture under a label |
 | | `GET /libraries/:library/isbns/:isbn/cover`, `/label` | The same two, for the edition that has that ISBN |
+| | `GET /libraries/:library/labels?isbns=A,B,C` | The labels for a page of 1 to 50 search results, all from one moment. `items` has one item for each entry, in order: its `isbn` as sent, its `edition`, its `label`, and an `error` of `bad_isbn`, `unknown_isbn` or `no_cover`. What an item doesn't have is null |
 | | `GET /healthz` | Whether the server is up |
 | Any key | `GET /members` | The members, with their counts of covers and placeholders |
 | | `GET /series/:id`, `/works/:id`, `/works/:id/editions`, `/editions/:id` | The catalog |

@@ -37,9 +37,10 @@ fn expect_hidden(make_override: concurrent fn(TestClient) -> Reply) {
     expect merge("series", "twin", "austen").status() == 200
     expect merge("works", "twin", "emma").status() == 200
 
-    // Without a path that's known to work, this route's query is tried with every pair of words,
-    // which is more than a test can hold.
+    // Without a path that's known to work, these routes' queries are tried with every pair of
+    // words, which is more than a test can hold.
     expect anonymous().get("/libraries/hull/isbns/{books[0].1}/cover").status() == 200
+    expect anonymous().get("/libraries/hull/labels?isbns={books[0].1},{books[1].1}").status() == 200
 
     // A patch that names nothing shows which policy it started from.
     expect hull.patch("/library/policy", `{}`).status() == 200

@@ -6,6 +6,7 @@ import server/attachments { File }
 import server/http { Anyone, Request, Response }
 import server/verbs { Verbs }
 import ./choice
+import ./isbns { Isbn }
 import ./labels { Label }
 import ./lookup { edition_named, EditionName, is_name_of }
 import ./names { FileHash, Id }
@@ -18,6 +19,7 @@ pub fn add_routes(edit router: http.Router<Text>) {
     group.read("GET /libraries/:library/editions/:edition/label", label_by_id)
     group.stream("GET /libraries/:library/isbns/:isbn/cover", cover_by_isbn)
     group.read("GET /libraries/:library/isbns/:isbn/label", label_by_isbn)
+    group.read("GET /libraries/:library/labels", show_page)
   })
 }
 
@@ -161,4 +163,35 @@ fn show_label(request: Request, library: Id, name: EditionName) -> Response {
 
   (edition, label) = database.read(request, state => served_for(state, library, name))
   http.json_of(200, view_of(library, edition, label)).header("cache-control", "no-cache")
+}
+
+// ## A page of results
+
+type Entries = Text where not it.is_empty() and it.count(",") < 50, "must have 1 to 50 entries"
+data PageQuery is http.Query { isbns: Entries }
+
+type NoLabel = bad_isbn | unknown_isbn | no_cover
+
+// `isbn` is the entry as it was sent.
+data Item { isbn: Text, edition: Text? = none, label: LabelView? = none, error: NoLabel? = none }
+Item is Json { writes_null = true }
+
+data PageView is Json { items: List<Item> }
+
+fn item_for(state: State, library: Str, entry: Str) -> Item {
+  isbn = Isbn.read(entry) else return Item { isbn: entry, error: :bad_isbn }
+  edition = state.edition_with(isbn) else return Item { isbn: entry, error: :unknown_isbn }
+  label = choice.serve(state, library, edition)
+    else return Item { isbn: entry, edition, error: :no_cover }
+  Item { isbn: entry, edition, label: view_of(library, edition, label) }
+}
+
+fn page_for(state: State, library: Str, entries: [Str]) -> PageView {
+  if not choice.is_library(state, library) { fail error.not_found() }
+  PageView { items: entries.map(entry => item_for(state, library, entry)) }
+}
+
+fn show_page(_: Anyone, request: Request, library: Id, query: PageQuery) -> Response {
+  page = database.read(request, state => page_for(state, library, query.isbns.split(',').list()))
+  http.json_of(200, page).header("cache-control", "no-cache")
 }
