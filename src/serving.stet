@@ -19,7 +19,12 @@ pub fn add_routes(edit router: http.Router<Text>) {
     group.read("GET /libraries/:library/editions/:edition/label", label_by_id)
     group.stream("GET /libraries/:library/isbns/:isbn/cover", cover_by_isbn)
     group.read("GET /libraries/:library/isbns/:isbn/label", label_by_isbn)
-    group.read("GET /libraries/:library/labels", show_page)
+
+    // A page may weigh 50 of the largest works, so it goes on past the CPU limit, behind other
+    // work.
+    group.with(http.Options { slow: :cut }, slow => {
+      slow.read("GET /libraries/:library/labels", show_page)
+    })
   })
 }
 

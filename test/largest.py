@@ -1,5 +1,5 @@
 #!/usr/bin/env python3
-"""Runs the built server at its limits: the largest picture, work and merges."""
+"""Runs the built server at its limits: the largest picture, work, page and merges."""
 import hashlib
 import http.client
 import json
@@ -18,6 +18,8 @@ MAX_COVER_BYTES = 10 << 20
 MAX_EDITIONS = 5_000
 MAX_COVERS = 20_000
 MAX_LISTED = 200
+MAX_ISBNS = 20
+MAX_ENTRIES = 50
 LARGE_SERIES = 29_000  # With the longest titles, this is nearly all that one change can write.
 LONGEST_TEXT = "\N{OPEN BOOK}" * 500
 
@@ -88,9 +90,15 @@ def new_member(id, kind):
     return call(201, "POST", f"/members/{id}/keys", OPERATOR, {"holder": "a test"})["key"]
 
 
-def add_edition(status, id, work):
+def isbns_of(number):
+    """Returns as many ISBNs as an edition may have, which no other number gives."""
+    bodies = [f"978{number * MAX_ISBNS + i:09}" for i in range(MAX_ISBNS)]
+    return [f"{body}{-sum(int(d) * (1, 3)[i % 2] for i, d in enumerate(body)) % 10}" for body in bodies]
+
+
+def add_edition(status, id, work, isbns=()):
     edition = {"id": id, "work": work, "language": "eng", "format": "print", "version": LONGEST_TEXT}
-    call(status, "POST", "/editions", OPERATOR, edition)
+    call(status, "POST", "/editions", OPERATOR, dict(edition, isbns=isbns))
 
 
 def only_copy_of(file):
@@ -109,7 +117,8 @@ def only_copy_of(file):
 
 
 def check_largest_picture(acme):
-    add_edition(201, "atlas", "atlas")
+    isbns = isbns_of(MAX_EDITIONS)
+    add_edition(201, "atlas", "atlas", isbns)
     largest = png(os.urandom(MAX_COVER_BYTES - len(png(b""))))
     timed("largest upload", lambda: call(201, "POST", "/editions/atlas/covers", acme, largest))
     path = "/libraries/york/editions/atlas/cover"
@@ -127,6 +136,10 @@ def check_largest_picture(acme):
     call(503, "GET", path)
     timed("largest restore", lambda: call(200, "POST", "/editions/atlas/covers", acme, largest))
     assert call(200, "GET", path) == largest
+
+    by_isbn = f"/isbns/{isbns[-1]}/covers"
+    timed("largest by ISBN", lambda: call(200, "POST", by_isbn, acme, largest))
+    assert call(200, "GET", f"/libraries/york/isbns/{isbns[0]}/cover") == largest
 
     # These keep the readers of each format busy for the whole file.
     padding = MAX_COVER_BYTES - 40
@@ -152,7 +165,10 @@ def check_largest_picture(acme):
 
 
 def check_largest_work(york, acme):
-    timed("editions", lambda: in_parallel(MAX_EDITIONS, lambda i: add_edition(201, EDITIONS[i], EMMA)))
+    def add(i):
+        add_edition(201, EDITIONS[i], EMMA, isbns_of(i))
+
+    timed("editions", lambda: in_parallel(MAX_EDITIONS, add))
     add_edition(409, "one-more", EMMA)
 
     # One edition is left to borrow. Half of the covers are one file, and the rest all differ.
@@ -210,6 +226,21 @@ def check_largest_overrides(york):
     assert timed("slowest label", lambda: call(200, "GET", f"{path}/label"))["file"] == shared
     path = f"/library/explanations/{BORROWER}?limit=500"
     assert timed("slowest explanation", lambda: call(200, "GET", path, york))["total"] == MAX_COVERS
+
+
+def get_largest_page():
+    """Asks for 50 editions of the largest work."""
+    isbns = ",".join(isbns_of(i)[-1] for i in range(MAX_ENTRIES))
+    return call(200, "GET", f"/libraries/york/labels?isbns={isbns}")["items"]
+
+
+def check_slowest_page():
+    items = timed("slowest page", get_largest_page)
+    assert [item["edition"] for item in items] == EDITIONS[:MAX_ENTRIES]
+    for i in [0, 1, MAX_ENTRIES - 1]:
+        label = call(200, "GET", f"/libraries/york/editions/{EDITIONS[i]}/label")
+        assert items[i]["label"] == label
+        assert call(200, "GET", f"/libraries/york/isbns/{isbns_of(i)[0]}/label") == label
 
 
 def merge(status, kind, id, into):
@@ -280,10 +311,12 @@ def main():
             call(201, "POST", "/works", york, {"id": work, "title": work})
         largest = check_largest_picture(acme)
         check_largest_work(york, acme)
+        timed("4 pages", lambda: in_parallel(4, lambda _: get_largest_page()))
 
         server = restart(server, STET_MEMORY=SMALL_MEMORY)
         assert call(200, "GET", "/libraries/york/editions/atlas/cover") == largest
         check_largest_overrides(york)
+        check_slowest_page()
         check_largest_merges(acme)
 
         server = restart(server)
