@@ -125,7 +125,7 @@ Every proof takes the store's and the HTTP library's own code on trust, and says
 The limits on a member's records, a library's rulings, a work's editions and covers, and a source's covers for an edition are checked at every change. The server library checks each member's disk quota. Each of these has a test.
 
 ## What's only tested
-- That valid requests are accepted and do what they ask, the rest of the ranking, and the reasons in an explanation. After each of 1,200 random steps, src/model.tests compares every record, cover, label, explanation, judgment and track record with a plain model.
+- That valid requests are accepted and do what they ask, the rest of the ranking, and the reasons in an explanation. After each of 1,360 random steps, src/model.tests compares every record, cover, label, page of labels, explanation, judgment and track record with a plain model.
 - Signing in, revoking a key, who may use each route, and caching. That a request about members or keys never puts a secret in the log.
 - That nobody else can tell what a library's policy, rulings, notes or pins are, except by the covers that it shows. src/privacy.tests compares the others' replies with and without each. It doesn't compare how long they take.
 - Reading a picture's size and a JPEG's orientation, and refusing a damaged picture. Each format has a sample from another program's encoder, and is tried with every short sequence of its parts. The EXIF blocks are made by the tests.

@@ -4,16 +4,18 @@ import json
 import random { Rng }
 import server/scenarios { TestClient, anonymous, wait }
 import ./scenes {
-  art, get_cover, hash_of, lose, merge, new_edition, new_library, new_series, new_supplier,
-  new_work, operator, pin, rule_on, send_cover, with_server,
+  art, failure_of, numbered_isbn, send_by_isbn, set_isbns, get_cover, hash_of, lose, merge,
+  new_edition, new_library, new_series, new_supplier, new_work, operator, pin, rule_on, send_cover,
+  with_server,
 }
 
-// Members, works, editions and files are numbers. The first two members are libraries.
+// Members, works, editions, files and ISBNs are numbers. The first two members are libraries.
 const library_count = 2
 const member_count = 4
 const work_count = 3
 const edition_count = 7
 const file_count = 12
+const isbn_count = 6
 
 // The first two shapes have as many pixels as each other, and the tallest has the fewest.
 fn width_of(file: Int) -> Int { [400, 600, 200, 600][file % 4] }
@@ -43,7 +45,8 @@ data Model {
   series: List<Text?> = ["a", "a", none],  // by work
   editions: List<Book> =
     List.filled_by(edition_count, edition => Book { work: edition % work_count }),
-  uploads: List<Upload> = [],  // oldest first
+  holders: List<Int?> = List.filled(isbn_count, none),  // each ISBN's edition
+  uploads: List<Upload> = [],                           // oldest first
   judged: Set<Int> = Set(),
   lost: Set<Int> = Set(),  // the files that have gone from the disk since they were last sent
   libraries: List<Library> = List.filled(library_count, Library {}),
@@ -162,8 +165,14 @@ fn Model.upload(edit self, edit rng: Rng, members: [TestClient]) {
 }
 
 fn Model.send(edit self, upload: Upload, members: [TestClient]) {
-  status = send_cover(members[upload.source], "e{upload.edition}", bytes_of(upload.file)).status()
-  expect status == if @uploads.has(upload) { 200 } else { 201 }
+  // Half of the members use an ISBN where they can.
+  (source, bytes) = (members[upload.source], bytes_of(upload.file))
+  reply = match @holders.find(upload.edition) {
+    some(isbn) if upload.source % 2 == 0 => send_by_isbn(source, numbered_isbn(isbn).1, bytes)
+    else => send_cover(source, "e{upload.edition}", bytes)
+  }
+
+  expect reply.status() == if @uploads.has(upload) { 200 } else { 201 }
   @uploads.push_unique(upload)
   @lost.retain(file => file != upload.file)
 }
@@ -204,6 +213,30 @@ fn Model.correct_edition(edit self, edit rng: Rng) {
     .put("version", book.version)
   expect operator().patch("/editions/e{edition}", fields.finish()).status() == 200
   @editions[edition] = book
+}
+
+fn any_spelling(edit rng: Rng, isbn: Int) -> Text {
+  (long, short) = numbered_isbn(isbn)
+  pick<Text>(edit rng, [long, short, "{long[..3]}-{long[3..]}", "{short[..9]} {short[9..]}"])
+}
+
+fn Model.replace_isbns(edit self, edit rng: Rng) {
+  edition = rng.below(edition_count)
+  wanted = List.filled_by(rng.below(4), _ => rng.below(isbn_count))
+  reply = set_isbns("e{edition}", wanted.map(isbn => any_spelling(edit rng, isbn)))
+  others = wanted.filter_map(isbn => @holders[isbn]).filter(holder => holder != edition)
+  if not others.is_empty() {
+    expect failure_of(reply) == (409, "isbn_taken")
+    expect others.any(holder => reply.text_at("message").contains("e{holder}"))
+    return
+  }
+
+  expect reply.status() == 200
+  for edit holder in @holders {
+    if holder == edition { holder = none }
+  }
+
+  for isbn in wanted { @holders[isbn] = edition }
 }
 
 // A merge is one step, so nothing is judged until all of it is done.
@@ -326,6 +359,28 @@ fn Model.expect_same_cover(self, library: Int, edition: Int) {
   expect anonymous().get(label.text_at("image")).bytes() == bytes_of(best.file)
 }
 
+// Each edition's own routes are compared with the model, and these with those.
+fn Model.expect_same_by_isbn(self, library: Int) {
+  path = "/libraries/m{library}"
+  entries = List.filled_by(isbn_count, isbn => numbered_isbn(isbn).1)
+  page = anonymous().get("{path}/labels?isbns={entries.join(",")}")
+  for isbn, entry in entries {
+    label = anonymous().get("{path}/isbns/{entry}/label")
+    cover = anonymous().get("{path}/isbns/{entry}/cover")
+    edition = @holders[isbn] else {
+      for reply in [label, cover] { expect failure_of(reply) == (404, "unknown_isbn") }
+      expect page.text_at("items.{isbn}.error") == "unknown_isbn"
+      continue
+    }
+
+    expect label.body == anonymous().get("{path}/editions/e{edition}/label").body
+    expect cover.bytes() == get_cover("m{library}", "e{edition}").bytes()
+    expect page.text_at("items.{isbn}.edition") == "e{edition}"
+    expect (page.json_at("items.{isbn}.label"), page.json_at("items.{isbn}.error"))
+      == if label.status() == 200 { (label.body, "null") } else { ("null", `"no_cover"`) }
+  }
+}
+
 fn Model.expect_same_explanation(self, library: Int, edition: Int, librarian: TestClient) {
   reply = json.parse(librarian.get("/library/explanations/e{edition}").body)
   var unlisted = @uploads.filter(it => @editions[it.edition].work == @editions[edition].work)
@@ -387,6 +442,8 @@ fn Model.expect_same_catalog(self) {
     expect stored.text_at("work") == "w{book.work}" and stored.text_at("language") == book.language
     expect stored.text_at("format") == book.format
     expect stored.json_at("version") == json.encode(book.version)
+    held = List.filled_by(isbn_count, isbn => isbn).filter(isbn => @holders[isbn] == edition)
+    expect stored.json_at("isbns") == json.encode(held.map(isbn => numbered_isbn(isbn).0))
   }
 }
 
@@ -394,6 +451,7 @@ fn Model.expect_same(self, members: [TestClient]) {
   @expect_same_catalog()
   @expect_same_judgments()
   for asker in 0..library_count {
+    @expect_same_by_isbn(asker)
     for edition in 0..edition_count {
       @expect_same_cover(asker, edition)
       @expect_same_explanation(asker, edition, members[asker])
@@ -406,10 +464,10 @@ test "every library is served and told what the model says, after every step" wi
   var rng = random.new(u64(each(0..8))), model = Model {}
   with_server(() => {
     members = model.set_up()
-    for _ in 0..150 {
+    for _ in 0..170 {
       wait(10ms)  // so that no two uploads have the same time
       library = rng.below(library_count)
-      match rng.below(28) {
+      match rng.below(31) {
         0..=9 => model.upload(edit rng, members)
         10 | 11 => model.withdraw(edit rng, members)
         12 => model.correct_work(edit rng)
@@ -420,6 +478,7 @@ test "every library is served and told what the model says, after every step" wi
         21..=24 => model.try_pin(edit rng, library, members[library])
         25 => model.merge_any(edit rng)
         26 => model.lose_file(edit rng)
+        27..=29 => model.replace_isbns(edit rng)
         else => model.remove_pin(edit rng, library, members[library])
       }
 
