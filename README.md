@@ -110,6 +110,7 @@ Every proof takes the store's and the HTTP library's own code on trust, and says
 
 **Of every change,** by any route (`State.rules` in src/state.stet). These are also checked as each change is made:
 - Nobody but the operator changes members, keys or an existing record, and nobody but its uploader or the operator removes a cover.
+- No request adds or changes a cover but its uploader's. Only a change that has no caller may clear the place where an earlier release kept a cover's file. The upgrade at a start makes those, and no route can.
 - No judgment is changed or removed.
 - A file is saved only under its own hash, and its row isn't removed while a cover has that hash.
 - No member changes another's policy, rulings or pins, or changes anything shared along with its own.

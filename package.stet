@@ -8,4 +8,6 @@ limits src/main.stet
   may edit ($DATA or data) including $MORE_DATA
   // Only the route that serves a library's chosen cover can send a stored picture.
   only src/serving may use attachments.show
-  nobody may use attachments.send, saved_state.Tx.skip_proof
+  // A change that has no caller may upgrade anyone's cover. Main needs this for the store's upkeep.
+  only src/main, src/upgrades may use rules.no_caller
+  nobody may use attachments.send, saved_state.Tx.skip_proof, rules.caller_or_anonymous

@@ -7,6 +7,7 @@ import system
 import server/attachments
 import server/config
 import server/http
+import server/rules
 import server/saved_state
 import ./access
 import ./catalog
@@ -30,6 +31,10 @@ claim never uses attachments.show except [serving.send_cover]
 fn add_routes(edit router: http.Router<Text>) {
   // Nor may a route get at a picture by reading its file in some other way.
   claim never uses files except [attachments.create, attachments.show, saved_state.Store]
+
+  // Every change that a request makes has a caller, so none gets the upgrade's exception in
+  // `State.rules`.
+  claim never uses rules.no_caller
 
   membership.add_routes(edit router)
   catalog.add_routes(edit router)

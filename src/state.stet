@@ -216,10 +216,13 @@ pub State is saved_state.Stored {
       tx.keeps_rule("only the operator corrects a record", is_operator or only_new_records)
     proved require kept_records
 
+    // No request can make a change that has no caller. package.stet and a claim in main.stet see to
+    // that.
+    is_upgrade = tx.caller_id == ""
     only_own_covers = covers.all_changes(before.covers, ((_, source, _), was, cover) => {
       source == tx.user_id
         or (is_operator and cover is none)
-        or (was is some(it) and cover == Cover { ..it, unmoved_file: none })
+        or (is_upgrade and was is some(it) and cover == Cover { ..it, unmoved_file: none })
     })
 
     kept_covers =

@@ -77,6 +77,25 @@ test "a member can't change another's cover" {
   expect not is_allowed("hull", state => state.covers.put(key_of("emma-1", "york", 0), later))
 }
 
+test "only the upgrade may clear the old file of a cover that isn't its own, and it may do no more" {
+  key = key_of("emma-1", "york", 0)
+  var unmoved = sample()
+  unmoved.covers.put(key, Cover { ..cover, unmoved_file: stored(0).file })
+  upgrade = ""
+  expect is_allowed_after(unmoved, upgrade, state => state.covers.put(key, cover))
+  expect not is_allowed_after(unmoved, "hull", state => state.covers.put(key, cover))
+
+  var after = copy unmoved
+  var tx = saved_state.fake_tx("OPERATOR_TOKEN", Moment.epoch(), role: operator_role)
+  after.covers.put(key, cover)
+  saved_state.run_rules(unmoved, after, edit tx)
+  expect tx.broken_rule is not none
+
+  later = Cover { ..cover, uploaded_at: Moment.epoch() + 1s }
+  expect not is_allowed_after(unmoved, upgrade, state => state.covers.put(key, later))
+  expect not is_allowed_after(unmoved, upgrade, state => state.covers.remove(key))
+}
+
 test "a file is kept only under its own hash, and stays until its last cover goes" {
   hash = stored(0).file.sha256
   expect not is_allowed("york", state => state.files.put(hash, stored(1)))

@@ -8,6 +8,8 @@ const batch_size = 10_000
 pub fn move_files() {
   for batch in unmoved_covers(database.state()).chunks(batch_size) {
     database.change(rules.no_caller(), (state, tx) => {
+      // A proof of `State.rules` sees only the change, and not who it's made for.
+      if tx.caller_id != "" { panic("the upgrade has no caller") }
       tx.allow_when_full()
       for key in batch { move_file(edit state, key) }
     })
