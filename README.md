@@ -103,9 +103,15 @@ Every proof takes the store's and the HTTP library's own code on trust, and says
 - It doesn't depend on any other library's policy, rulings or pins, or on which copy of a file is stored. Replacing a copy changes nothing else. That a repeated upload does no more than that is only tested.
 - An explanation of the same data names it as chosen, and marks no other cover so. A cover that it lists is marked "refused" exactly if it isn't eligible. Its reasons, its order and that it lists every cover are only tested.
 
+**Of finding an edition** (src/lookup.stet and src/uploads.stet):
+- A lookup by ISBN gives the edition whose record has that ISBN, and fails only if there's none or the text isn't an ISBN. Which texts are ISBNs, and that all of one's spellings are read alike, are only tested.
+- An upload adds its cover only to the edition that has the id or the ISBN in the data that it's added to.
+
 **Of what's sent** (src/serving.stet and src/explanations.stet):
-- Only the route for a cover sends a stored picture, and no route reads files by other means than the store's. That route sends only a file that has the hash of the cover it has just chosen, which is checked on every call, and only if that cover matches the link's `from` and `file`. The last values that it has given `cover-match`, `cover-edition` and `cover-source` are from that cover's label.
-- The label route's body is the JSON that the library writes for the chosen cover's label. How that's spelled, and its `image` link, are only tested.
+- The routes by id and by ISBN share one function for a cover and one for a label. Each chooses for the edition that has the id or the ISBN in the very data that it chooses from. That the routes pass on what their paths name is only tested.
+- Only the function for a cover sends a stored picture, and no route reads files by other means than the store's. It sends only a file that has the hash of the cover it has just chosen, which is checked on every call, and only if that cover matches the link's `from` and `file`. The last values that it has given `cover-match`, `cover-edition` and `cover-source` are from that cover's label.
+- A label's body is the JSON that the library writes for the chosen cover's label. How that's spelled, and its `image` link, are only tested.
+- A page has one item for each entry, in order, all from the data as it was at one moment. Each has its entry as it came, the edition that has that ISBN, the label that's chosen for that edition, and the right error if there's none. Splitting the query into entries, and each `image` link, are only tested.
 - The route for an explanation returns the one for the caller's own library.
 
 **Of every change,** by any route (`State.rules` in src/state.stet). These are also checked as each change is made:
@@ -115,7 +121,8 @@ Every proof takes the store's and the HTTP library's own code on trust, and says
 - A file is saved only under its own hash, and its row isn't removed while a cover has that hash.
 - No member changes another's policy, rulings or pins, or changes anything shared along with its own.
 
-**Of the stored rows** (src/integrity.stet). These hold of an empty store, and every route is proved to keep them. Nothing checks them as the server runs, so they aren't proved of data that other code wrote, including an earlier version.
+**Of the stored rows** (src/integrity.stet). These hold of an empty store, and every route is proved to keep them. But for the first, nothing checks them as the server runs, so they aren't proved of data that other code wrote, including an earlier version.
+- No two editions have the same ISBN. The store's index checks this one too, at every change and at each start.
 - Every file that's on two unrelated books has been judged, whether an upload, a correction or a merge put it there. So no such file is chosen unless the library has cleared it.
 - A change judges a file only if it leaves that file on two unrelated books. Which two editions the judgment names is only tested.
 - A work's count of covers, and a source's counts of covers and placeholders, equal the covers that are stored.
@@ -123,7 +130,7 @@ Every proof takes the store's and the HTTP library's own code on trust, and says
 **Of the move that a merge makes** (src/catalog.stet): every work of the one series, or every edition of the one work, goes to the other with the rest of its record unchanged, and no other record changes. That the route moves the records that the request names, the count in its reply, and which merges are refused, are only tested.
 
 ## What's only checked as it runs
-The limits on a member's records, a library's rulings, a work's editions and covers, and a source's covers for an edition are checked at every change. The server library checks each member's disk quota. Each of these has a test.
+An edition's ISBNs are checked to be valid, ascending and at most 20 as its record is made. The limits on a member's records, a library's rulings, a work's editions and covers, and a source's covers for an edition are checked at every change. The server library checks each member's disk quota. Each of these has a test.
 
 ## What's only tested
 - That valid requests are accepted and do what they ask, the rest of the ranking, and the reasons in an explanation. After each of 1,360 random steps, src/model.tests compares every record, cover, label, page of labels, explanation, judgment and track record with a plain model.
@@ -132,7 +139,8 @@ The limits on a member's records, a library's rulings, a work's editions and cov
 - Reading a picture's size and a JPEG's orientation, and refusing a damaged picture. Each format has a sample from another program's encoder, and is tried with every short sequence of its parts. The EXIF blocks are made by the tests.
 - That an upload restores a file that's missing or damaged, that each file is stored once, and that a damaged one isn't served.
 - That a reader is answered as just before a change or just after it.
-- Uploads and merges that race, and surviving crashes, power failures and a full disk.
-- Upgrading a data folder that an earlier release wrote.
+- That an ISBN's routes have the same headers, caching and refusals as its edition's.
+- Uploads, merges and claims to an ISBN that race, and surviving crashes, power failures and a full disk.
+- Opening the data folders that two earlier releases wrote.
 - The disk quota, with room for two files in place of the real limits.
-- The largest inputs. test/largest.py runs a 10 MiB picture and a work with 20,000 covers through the built server, with the longest ids, versions, policy and ruling, and 128 MB of memory. A choice there took about 100 ms, and so did merging that work. It also merges a series of 29,000 works with the longest titles.
+- The largest inputs. test/largest.py runs a 10 MiB picture and a work with 20,000 covers through the built server, with the longest ids, versions, policy and ruling, 20 ISBNs for each edition, and 128 MB of memory. A choice there took about 100 ms, and so did merging that work. A page of 50 of its editions makes 50 choices, and took about 6 s, or under 2 s with the default policy. It also merges a series of 29,000 works with the longest titles.

@@ -8,8 +8,8 @@ import server/saved_state { Tx }
 import server/verbs { Verbs }
 import ./access { Cataloger, Operator }
 import ./covers
-import ./integrity { has_sound_keys, has_true_cover_counts }
-import ./isbns
+import ./integrity { has_isbn, has_sound_keys, has_true_cover_counts, has_unique_isbns }
+import ./isbns { Isbn }
 import ./lookup { edition_named }
 import ./names { Id, Title }
 import ./paging { Page, Paging }
@@ -135,6 +135,12 @@ fn SentEdition.parse(self) -> Edition {
 
 // The index would refuse a taken ISBN too, but couldn't say whose it is.
 fn check_isbns_are_free(state: State, id: Id, edition: Edition) {
+  claim succeeds == every isbn in edition.isbns {
+    every holder: Text {
+      if has_isbn(state, holder, isbn) { holder == id }
+    }
+  }
+
   for isbn in edition.isbns {
     if state.edition_with(isbn) is some(holder) and holder != id {
       // These are safe to log, since one is all digits and the other is a stored id.
@@ -154,6 +160,7 @@ fn put_edition(edit state: State, id: Id, edition: Edition) {
     cover_counts: state.cover_counts,
   })
 
+  claim if has_unique_isbns(old state) { has_unique_isbns(state) }
   claim state.editions.differs_only_at(old state.editions, id)
   claim if succeeds { state.editions.row(id) == edition }
 

@@ -1,6 +1,7 @@
 // What's true of the stored rows after every change. `State.rules` has each route prove that it
 // keeps these, and none of them runs. They read the tables directly, and share no helper with the
 // code.
+import ./isbns { Isbn }
 import ./state { CoverKey, State }
 
 pub spec fn is_sound(state: State) -> Bool {
@@ -10,12 +11,29 @@ pub spec fn is_sound(state: State) -> Bool {
     and has_true_track_records(state)
 }
 
-pub proof fn a_new_store_is_sound() { claim is_sound(State {}) }
+pub proof fn a_new_store_is_sound() { claim is_sound(State {}) and has_unique_isbns(State {}) }
 
 // A cover's key names an edition in the catalog.
 pub spec fn has_sound_keys(state: State) -> Bool {
   every key: CoverKey {
     if state.covers.row(key) is not none { state.editions.row(key.0) is not none }
+  }
+}
+
+// ## ISBNs
+
+pub spec fn has_isbn(state: State, edition: Str, isbn: Isbn) -> Bool {
+  state.editions.row(edition) is some(record) and record.isbns.has(isbn)
+}
+
+// No two editions have the same ISBN.
+pub spec fn has_unique_isbns(state: State) -> Bool {
+  every isbn: Isbn {
+    every a: Text {
+      every b: Text {
+        if has_isbn(state, a, isbn) and has_isbn(state, b, isbn) { a == b }
+      }
+    }
   }
 }
 

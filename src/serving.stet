@@ -183,7 +183,24 @@ Item is Json { writes_null = true }
 
 data PageView is Json { items: List<Item> }
 
+// Whether an item has the edition that its entry names, and the label that's chosen for that one.
+spec fn answers(state: State, library: Str, entry: Str, item: Item) -> Bool {
+  item.isbn == entry
+    and (every id: Text {
+      is_name_of(state, :isbn(item.isbn), id) == (item.edition == id)
+    })
+    and match item.edition {
+      some(edition) => item.label?.label.value == choice.serve(state, library, edition)
+        and item.error == if item.label is none { some(NoLabel.no_cover) } else { none }
+      none => item.label is none
+        and item.error
+          == if Isbn.read(entry) is none { NoLabel.bad_isbn } else { NoLabel.unknown_isbn }
+    }
+}
+
 fn item_for(state: State, library: Str, entry: Str) -> Item {
+  claim answers(state, library, entry, result)
+
   isbn = Isbn.read(entry) else return Item { isbn: entry, error: :bad_isbn }
   edition = state.edition_with(isbn) else return Item { isbn: entry, error: :unknown_isbn }
   label = choice.serve(state, library, edition)
@@ -192,11 +209,25 @@ fn item_for(state: State, library: Str, entry: Str) -> Item {
 }
 
 fn page_for(state: State, library: Str, entries: [Str]) -> PageView {
+  claim if succeeds {
+    result.items.size == entries.size
+      and every i in 0..entries.size { answers(state, library, entries[i], result.items[i]) }
+  }
+
   if not choice.is_library(state, library) { fail error.not_found() }
   PageView { items: entries.map(entry => item_for(state, library, entry)) }
 }
 
 fn show_page(_: Anyone, request: Request, library: Id, query: PageQuery) -> Response {
+  // The whole reply comes from one call of `page_for`, and so from one State.
+  claim before http.json_of<PageView>(_, view) {
+    any page_for(_, for_library, _) returned made { for_library == library and view == made }
+  }
+
+  claim if succeeds {
+    any http.json_of<PageView>(_, _) returned reply { result.bytes() == reply.bytes() }
+  }
+
   page = database.read(request, state => page_for(state, library, query.isbns.split(',').list()))
   http.json_of(200, page).header("cache-control", "no-cache")
 }

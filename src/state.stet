@@ -4,7 +4,7 @@ import json { Json }
 import server/attachments { File }
 import server/saved_state { Tx }
 import server/store
-import ./integrity { is_sound, judges_fairly }
+import ./integrity { has_isbn, has_unique_isbns, is_sound, judges_fairly }
 import ./isbns { Isbn }
 import ./names { FileHash, Title }
 import ./pictures { Picture }
@@ -51,6 +51,14 @@ pub data EditionIndexes { work: store.Index<Text>, isbn: store.Index<Isbn> }
 
 pub EditionIndexes is store.Indexes<Text, Edition> {
   fn add_keys(edit self, _id: Text, edition: Edition) {
+    claim every work: Text {
+      @work.has(work) == ((old @work).has(work) or work == edition.work)
+    }
+
+    claim every isbn: Isbn {
+      @isbn.has(isbn) == ((old @isbn).has(isbn) or edition.isbns.has(isbn))
+    }
+
     @work.add(edition.work)
     for isbn in edition.isbns { @isbn.add_unique(isbn) }
   }
@@ -139,6 +147,8 @@ pub fn State.editions_of(self, work: Str) -> List<Text> {
 }
 
 pub fn State.edition_with(self, isbn: Isbn) -> Text? {
+  claim every id: Text { has_isbn(self, id, isbn) == (result == id) }
+
   (id, _) = try @editions.find(it => it.isbn, isbn)
   id
 }
@@ -271,6 +281,7 @@ pub State is saved_state.Stored {
     if not tx.skips_proof {
       proved require if is_sound(before) { is_sound(after) }
       proved require if is_sound(before) { judges_fairly(before, after) }
+      proved require if has_unique_isbns(before) { has_unique_isbns(after) }
     }
 
     // A request may break the rules below. They have messages, so it then gets 409.

@@ -9,7 +9,7 @@ import server/http { Request, Response, SignedIn }
 import server/verbs { Verbs }
 import ./access { Uploader }
 import ./covers
-import ./lookup { edition_named, EditionName }
+import ./lookup { edition_named, EditionName, is_name_of }
 import ./names { FileHash, Id }
 import ./paging { Page, Paging }
 import ./pictures
@@ -64,6 +64,9 @@ fn upload_by_isbn(uploader: Uploader, request: Request, isbn: Str, body: http.Bo
 
 // The file's hash is part of a cover's key, so it's safe to send an upload again.
 fn upload(uploader: Uploader, request: Request, name: EditionName, body: http.Body) -> Response {
+  // A cover is added only to the edition that has this name in the State that it's added to.
+  claim before covers.add(state, edition, _, _, _, _) { is_name_of(state, name, edition) }
+
   // This only refuses early. An ISBN may move while the file is written, so the change asks again.
   _ = edition_named(database.state(), name)
   picture = request.compute(() => pictures.inspect(body.bytes)) else fail error.new(
