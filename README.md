@@ -85,6 +85,14 @@ An ISBN may be sent in its 13-digit or its 10-character form, with hyphens and s
 
 An edition has at most 20, which its record lists in their 13-digit forms, ascending. One that another edition has gets 409 `isbn_taken`, with a message that names that edition. The operator's PATCH replaces the list, and an ISBN that's taken off is free at once. Covers, pins and judgments stay with the edition, and a merge keeps its ISBNs.
 
+## Caching, and sending a file again
+A cache may keep a cover, and asks before each use. It gets 304 if it has the stored copy of the chosen file, whether it asks by edition or by ISBN. **But each upload of a file still changes its `etag`,** so caches fetch it once more. With this copy of Stet, that's the price of restoring lost files:
+- The `etag` belongs to the copy on disk, and not to its bytes. `attachments.show` sets it, and the HTTP library doesn't let a route put its own in its place, such as the file's hash.
+- So an `etag` only lasts if an upload keeps the older copy, which is safe only if that one is intact. An upload can't tell. The library for reading a stored file, server/blobs, is left out of this copy, and the other calls only send a file to a client.
+- Keeping both copies would take twice the disk, and damage late in a large file would still reach a reader before the spare could be used.
+
+With server/blobs, an upload could read the older copy, and replace it only if it's lost or damaged. Until then, a supplier can spare the caches by skipping each file whose hash `GET /editions/:edition/covers` already lists for it.
+
 ## Merging duplicate records
 Use a merge, and don't move the records one at a time. Each correction is judged by itself, so artwork that they share would become a placeholder for good. A merge is judged only on the catalog as all of it leaves it, and earlier judgments stand.
 

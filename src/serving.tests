@@ -197,6 +197,34 @@ test "an ISBN's routes have the replies, the headers and the caching of its edit
   })
 }
 
+test "a cache is answered alike by edition and by ISBN, as a file is sent again and then blocked" {
+  with_server(() => {
+    (york, hull, acme) = isbn_catalog()
+    paths = ["editions/penguin", "isbns/0141439580"].map(book => "/libraries/york/{book}/cover")
+    new_cover(acme, "penguin", art("a"))
+    first = anonymous().with_header("if-none-match", get_cover("york", "penguin").header("etag"))
+    for path in paths { expect first.get(path).status() == 304 }
+
+    // The owner would like 304 here. README.md says why the file has to be fetched once more.
+    expect send_by_isbn(acme, "0141439580", art("a")).status() == 200
+    new_cover(hull, "oxford", art("a"))
+    for path in paths {
+      expect as_seen(first.get(path)) == (200, art("a"), ["exact", "penguin", "acme"])
+    }
+
+    second = anonymous().with_header("if-none-match", first.get(paths[0]).header("etag"))
+    for path in paths {
+      reply = second.get(path)
+      expect reply.status() == 304 and reply.header("cover-match") == "exact"
+    }
+
+    expect rule_on(york, art("a"), `{"verdict":"blocked"}`).status() == 200
+    for path in paths {
+      for cache in [first, second] { expect failure_of(cache.get(path)) == (404, "no_cover") }
+    }
+  })
+}
+
 test "a bad ISBN, an unknown one and an unknown library are told apart" {
   with_server(() => {
     _ = isbn_catalog()
