@@ -113,10 +113,10 @@ Every proof takes the store's and the HTTP library's own code on trust, and says
 
 **Of finding an edition** (src/lookup.stet and src/uploads.stet):
 - A lookup by ISBN gives the edition whose record has that ISBN, and fails only if there's none or the text isn't an ISBN. Which texts are ISBNs, and that all of one's spellings are read alike, are only tested.
-- An upload adds its cover only to the edition that has the id or the ISBN in the data that it's added to.
+- An upload adds its cover only to the edition that has the id or the ISBN in the data that it's added to. That the two routes for uploads pass on their paths' values is only tested.
 
 **Of what's sent** (src/serving.stet and src/explanations.stet):
-- The routes by id and by ISBN share one function for a cover and one for a label. Each chooses for the edition that has the id or the ISBN in the very data that it chooses from. That the routes pass on what their paths name is only tested.
+- The routes by id and by ISBN share one function for a cover and one for a label. Each chooses for the path's library, and for the edition that has the path's id or ISBN in the very data that it chooses from.
 - Only the function for a cover sends a stored picture, and no route reads files by other means than the store's. It sends only a file that has the hash of the cover it has just chosen, which is checked on every call, and only if that cover matches the link's `from` and `file`. The last values that it has given `cover-match`, `cover-edition` and `cover-source` are from that cover's label.
 - A label's body is the JSON that the library writes for the chosen cover's label. How that's spelled, and its `image` link, are only tested.
 - A page has one item for each entry, in order, all from the data as it was at one moment. Each has its entry as it came, the edition that has that ISBN, the label that's chosen for that edition, and the right error if there's none. Splitting the query into entries, and each `image` link, are only tested.
@@ -147,7 +147,7 @@ An edition's ISBNs are checked to be valid, ascending and at most 20 as its reco
 - Reading a picture's size and a JPEG's orientation, and refusing a damaged picture. Each format has a sample from another program's encoder, and is tried with every short sequence of its parts. The EXIF blocks are made by the tests.
 - That an upload restores a file that's missing or damaged, that each file is stored once, and that a damaged one isn't served.
 - That a reader is answered as just before a change or just after it.
-- That an ISBN's routes have the same headers, caching and refusals as its edition's.
+- That an ISBN's routes have the same headers, caching and refusals as its edition's, and that ISBNs play no part in the ranking.
 - Uploads, merges and claims to an ISBN that race, and surviving crashes, power failures and a full disk.
 - Opening the data folders that two earlier releases wrote.
 - The disk quota, with room for two files in place of the real limits.

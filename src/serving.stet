@@ -60,6 +60,10 @@ fn cover_by_id(
   edition: Id,
   expected: Expected,
 ) {
+  claim before send_cover(_, _, for_library, name, link) {
+    for_library == library and name == :id(edition) and link == expected
+  }
+
   send_cover(edit out, request, library, :id(edition), expected)
 }
 
@@ -71,6 +75,10 @@ fn cover_by_isbn(
   isbn: Str,
   expected: Expected,
 ) {
+  claim before send_cover(_, _, for_library, name, link) {
+    for_library == library and name == :isbn(isbn) and link == expected
+  }
+
   send_cover(edit out, request, library, :isbn(isbn), expected)
 }
 
@@ -146,10 +154,22 @@ fn view_of(library: Str, edition: Str, label: Label) -> LabelView {
 }
 
 fn label_by_id(_: Anyone, request: Request, library: Id, edition: Id) -> Response {
+  claim if succeeds {
+    any show_label(_, for_library, name) returned reply {
+      for_library == library and name == :id(edition) and result.bytes() == reply.bytes()
+    }
+  }
+
   show_label(request, library, :id(edition))
 }
 
 fn label_by_isbn(_: Anyone, request: Request, library: Id, isbn: Str) -> Response {
+  claim if succeeds {
+    any show_label(_, for_library, name) returned reply {
+      for_library == library and name == :isbn(isbn) and result.bytes() == reply.bytes()
+    }
+  }
+
   show_label(request, library, :isbn(isbn))
 }
 
