@@ -43,6 +43,7 @@
 - Under `/libraries`, an unknown library is refused before a bad or unknown ISBN.
 - A label's `image` link names the edition and not the ISBN, so it doesn't follow an ISBN that's moved.
 - A page costs as much as its entries' labels would. One that takes over 250 ms runs behind other requests, and gets 429 or 503 if too many do at once.
+- A URL that can't be decoded, or whose path has an encoded slash or a control character, gets the usual 400 for that, and not `bad_isbn`. So a bad percent escape fails a whole page.
 - Every comma in a page's `isbns` starts another entry, so a comma at the end adds an empty one, which counts toward the 50.
 - Files are identical only if every byte is, so a placeholder that's re-encoded for each book isn't spotted. A librarian can block it, or its source.
 - Only covers that exist at the same time count toward a judgment. A file that's withdrawn from the wrong book and then sent for the right one isn't a placeholder.
