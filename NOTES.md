@@ -1,10 +1,10 @@
 # Notes
 
 ## Open questions about the spec
-- **Which matters more: that any upload restores a lost file, or that a file which is sent again keeps its `etag`?** With this copy of Stet we can't have both (README.md says why), so restoring stays, and the 304 after a resend in the ISBN ticket's case 8 is a 200. A resend could keep its `etag` if only an upload that asks to, as by `?restore`, replaced the stored copy. A feed would then no longer mend lost files by itself.
+- **Should a librarian be able to look at a placeholder that their library hasn't cleared?** The ticket on looking at covers doesn't mention placeholders, and SPEC.md says that one is never served unless a librarian clears it. So rule 1 holds for `/library/covers` too, and such a cover's path gets 404 `placeholder`. To see one, a librarian still has to clear it, and their readers may then see it too. Allowing the look would need an exception in SPEC.md and rule 1.
 
 ## Rules that must always hold
-1. A file that was judged a placeholder is never served for a library, unless one of its librarians has cleared it.
+1. A file that was judged a placeholder is never served for a library, unless one of its librarians has cleared it. That goes for its librarians as well as its readers.
 2. A file that's on two unrelated books is judged a placeholder. One that has stayed within a work or a series isn't.
 3. An eligible cover for the exact edition always beats a borrowed one.
 4. A cover is borrowed only from a safe match, and is always labeled as borrowed.
@@ -23,6 +23,8 @@
 17. All of a page's answers come from one moment.
 18. An upload by ISBN is for the edition that has the ISBN when the cover is stored.
 19. Only the operator changes an edition's ISBNs. They play no part in placeholders, borrowing or ranking.
+20. Looking at a cover changes nothing for any library or its readers.
+21. A cover's path never gives any picture but the one that was uploaded for it.
 
 ## Other rules that a user would notice
 - Members are trusted, since the operator admits each one. They share a work's limits, and no quota counts judgments.
@@ -30,6 +32,7 @@
 - Two unrelated books make a placeholder. So one upload to the wrong book hides a real cover until librarians clear it.
 - A judgment never lapses. It stands after the other copies are withdrawn, and after the books are put in one series. So group a series before uploading its artwork.
 - Nobody is shown a placeholder that their library hasn't cleared. A librarian can see where it appears, clear it for one work, look, and take that back.
+- A placeholder's path needs it to be cleared for the work that its edition is now in. So a file that's both judged and blocked can't be looked at. An explanation gives its `image` all the same, and it gets 404 `placeholder` even if the file is lost.
 - A source's record is the share of placeholders among the covers that it has now, so withdrawing its placeholders mends it. A library can put sources that it prefers ahead of that.
 - A match is safe when both editions are of one work and have the same version, such as "abridged". They also need the same language and format, unless the library's policy waives those. A series alone is never enough.
 - Libraries add records to the shared catalog, and only the operator corrects or merges them, since that changes every library's results.
