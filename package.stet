@@ -7,7 +7,8 @@ limits src/main.stet
   // `including` lets an operator link a subfolder to another disk, which they name in MORE_DATA.
   may edit ($DATA or data) including $MORE_DATA
   // Only the route that serves a library's chosen cover can send a stored picture.
-  only src/serving may use attachments.show
+  only src/sending may use attachments.show
+  only src/serving may use src/sending.send_picture
   // A change that has no caller may upgrade anyone's cover. Main needs this for the store's upkeep.
   only src/main, src/upgrades may use rules.no_caller
   nobody may use attachments.send, saved_state.Tx.skip_proof, rules.caller_or_anonymous

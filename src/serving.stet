@@ -2,7 +2,7 @@
 import error
 import format { Flat }
 import json { Json }
-import server/attachments { File }
+import server/attachments
 import server/http { Anyone, Request, Response }
 import server/verbs { Verbs }
 import ./choice
@@ -10,6 +10,7 @@ import ./isbns { Isbn }
 import ./labels { Label }
 import ./lookup { edition_named, EditionName, is_name_of }
 import ./names { FileHash, Id }
+import ./sending
 import ./state { database, State }
 
 pub fn add_routes(edit router: http.Router<Text>) {
@@ -106,30 +107,19 @@ fn send_cover(
     }
   }
 
-  // The store deletes a copy with its last cover, or when an upload replaces it, which can happen
-  // between choosing and opening it. So if it can't be read, choose again, and give up only if the
-  // same copy is chosen.
-  var unread: (File, error.Error)? = none
-  loop {
+  sending.send_picture(edit out, request, () => {
     (file, label) = database.read(request, state => {
       (_, served) = served_for(state, library, name)
       (state.file(served.file), served)
     })
 
-    if unread is some((tried, failure)) and tried == file { fail failure }
     if not expected.allows(label) {
       fail error.new(404, "another cover is chosen now", code: "changed")
     }
 
     add_label_headers(label)
-    attachments.show(request, database.upload_folder(), file, label.media_type, edit out) catch e {
-      if e.status != 503 or out.status() != 0 { fail e }
-      unread = (file, e)
-      continue
-    }
-
-    return
-  }
+    (file, label.media_type)
+  })
 }
 
 // `show` has a cache ask before each use, so a file that has since been judged a placeholder isn't
