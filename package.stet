@@ -6,9 +6,9 @@ limits src/main.stet
   may read $BACKUP_SENT
   // `including` lets an operator link a subfolder to another disk, which they name in MORE_DATA.
   may edit ($DATA or data) including $MORE_DATA
-  // Only the route that serves a library's chosen cover can send a stored picture.
+  // Only the routes for a library's chosen cover and a librarian's look at one can send a stored picture.
   only src/sending may use attachments.show
-  only src/serving may use src/sending.send_picture
+  only src/serving, src/previews may use src/sending.send_picture
   // A change that has no caller may upgrade anyone's cover. Main needs this for the store's upkeep.
   only src/main, src/upgrades may use rules.no_caller
   nobody may use attachments.send, saved_state.Tx.skip_proof, rules.caller_or_anonymous

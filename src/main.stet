@@ -14,6 +14,7 @@ import ./catalog
 import ./explanations
 import ./membership
 import ./overrides
+import ./previews
 import ./serving
 import ./state { database, operator_role }
 import ./upgrades
@@ -25,8 +26,8 @@ const file_quota = attachments.Options {
   max_files_per_owner: 2_000_000,
 }
 
-// A second route that sent pictures wouldn't have `send_cover`'s claim.
-claim never uses attachments.show except [serving.send_cover]
+// A third route that sent pictures wouldn't have the claims of these two.
+claim never uses attachments.show except [serving.send_cover, previews.send_preview]
 
 fn add_routes(edit router: http.Router<Text>) {
   // Nor may a route get at a picture by reading its file in some other way.
@@ -42,6 +43,7 @@ fn add_routes(edit router: http.Router<Text>) {
   serving.add_routes(edit router)
   overrides.add_routes(edit router)
   explanations.add_routes(edit router)
+  previews.add_routes(edit router)
   router.health("/healthz", () => true)
 }
 

@@ -4,9 +4,9 @@ import server/access_test { Customer }
 import server/request_search
 import server/scenarios { TestClient, power_loss, set_disk_fault, start, wait }
 import ./scenes {
-  art, failure_of, hash_of, holder_of, issue_key, lose, merge, new_book, new_cover, new_edition,
-  new_library, new_series, new_supplier, numbered_isbn, send_by_isbn, send_edition, set_isbns,
-  operator, operator_token, pin, remove_cover, rule_on, send_cover, shown, with_server,
+  art, cover_path, failure_of, hash_of, holder_of, issue_key, lose, merge, new_book, new_cover,
+  new_edition, new_library, new_series, new_supplier, numbered_isbn, send_by_isbn, send_edition,
+  set_isbns, operator, operator_token, pin, remove_cover, rule_on, send_cover, shown, with_server,
 }
 
 with scenarios
@@ -224,6 +224,7 @@ fn set_up_customer(name: Str) -> Customer {
   for id in [book, other] { new_cover(librarian, id, blank) }
   expect rule_on(librarian, blank, "\{\"verdict\":\"cleared\",\"note\":\"{name}'s note\"}").status()
     == 200
+  expect librarian.get(cover_path(book, name, art(name))).status() == 200
   expect pin(librarian, book, art(name)).status() == 200
   expect librarian.patch("/library/policy", "\{\"preferred_sources\":[\"{name}\"]}").status() == 200
 
@@ -258,6 +259,7 @@ test "each route keeps libraries apart" {
     :shared("GET /files/:file/covers"),
     :shared("GET /placeholders"),
     :shared("GET /libraries/*"),
+    :shared("GET /library/covers/*"),
     :shared_input("GET /library/explanations/:edition", "edition"),
     :shared_input("POST /works", "series"),
     :shared_input("POST /editions", "work"),

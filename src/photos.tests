@@ -44,12 +44,15 @@ pub fn segment(marker: u8, data: [u8]) -> List<u8> {
   concat([[0xff, marker], u16(data.size + 2).be_bytes(), data])
 }
 
-// A JPEG that's stored as 900 by 600, with this EXIF block.
-fn photo(block: [u8]) -> List<u8> {
-  frame = segment(0xc0, concat([[8], short(600, :big), short(900, :big), [1, 1, 0x11, 0]]))
+// `metadata` is any segments that come before the frame.
+pub fn jpeg_sized(width: u16, height: u16, metadata: [u8] = []) -> List<u8> {
+  frame = segment(0xc0, concat([[8], short(height, :big), short(width, :big), [1, 1, 0x11, 0]]))
   scan = segment(0xda, [1, 1, 0, 0, 63, 0])
-  concat([[0xff, 0xd8], segment(0xe1, block), frame, scan, [0x7f, 0xff, 0xd9]])
+  concat([[0xff, 0xd8], metadata, frame, scan, [0x7f, 0xff, 0xd9]])
 }
+
+// A JPEG that's stored as 900 by 600, with this EXIF block.
+fn photo(block: [u8]) -> List<u8> { jpeg_sized(900, 600, segment(0xe1, block)) }
 
 fn size_in(facts: Str) -> (Int, Int) {
   parsed = json.parse(facts)

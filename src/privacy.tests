@@ -4,7 +4,7 @@
 import server/scenarios { Reply, TestClient, anonymous }
 import server/two_worlds
 import ./scenes {
-  art, merge, new_book, new_cover, new_library, new_series, new_supplier, operator, pin,
+  art, cover_path, merge, new_book, new_cover, new_library, new_series, new_supplier, operator, pin,
   remove_cover, rule_on, send_by_isbn, set_isbns, with_server,
 }
 
@@ -53,6 +53,9 @@ fn expect_hidden(make_override: concurrent fn(TestClient) -> Reply) {
       worlds.also_get(["/libraries/hull/editions/{edition}/cover"])
       worlds.also_get(["/libraries/hull/editions/{edition}/label"])
       worlds.also_get(["/library/explanations/{edition}"])
+      for file in [art("blank"), art("large")] {
+        worlds.also_get([cover_path(edition, "acme", file)])
+      }
     }
   })
 }

@@ -149,6 +149,10 @@ pub fn shown(library: Str, edition: Str) -> List<u8>? {
   none
 }
 
+pub fn cover_path(edition: Str, source: Str, file: [u8]) -> Text {
+  "/library/covers/{edition}/{source}/{hash_of(file)}"
+}
+
 pub fn rule_on(librarian: TestClient, file: [u8], ruling: Str) -> Reply {
   librarian.put("/library/rulings/{hash_of(file)}", ruling)
 }

@@ -1,0 +1,44 @@
+// Lets a librarian look at a cover that their library doesn't show, before they pin it.
+import error
+import server/attachments { File }
+import server/http { Request }
+import server/verbs { Verbs }
+import ./access { Librarian }
+import ./sending
+import ./state { CoverKey, database, State }
+
+pub fn add_routes(edit router: http.Router<Text>) {
+  // The rest is `:edition/:source/:file`. As three inputs, privacy.tests would try every mix of
+  // their values, which is more than a test can hold, and it can't leave out a GET.
+  router.stream("GET /library/covers/*", send_preview)
+}
+
+fn key_in(rest: Str) -> CoverKey? {
+  [edition, source, file] = rest.split('/').list() else return none
+  (edition, source, file)
+}
+
+// Returns the cover's file and its media type. The library's policy and blocks don't count here,
+// but a placeholder is withheld from its librarians as it is from its readers.
+pub fn picture_for(state: State, library: Str, key: CoverKey) -> (File, Text) {
+  (edition, _, file) = key
+  cover = error.found(state.covers.get(key))
+  verdict = state.rulings.get((library, file))?.verdict_for(state.edition(edition).work)
+  if state.placeholders.has(file) and verdict != :cleared {
+    fail error.new(404, "that file is a placeholder that isn't cleared", code: "placeholder")
+  }
+
+  (state.file(file), cover.picture.kind.media_type)
+}
+
+pub fn send_preview(
+  librarian: Librarian,
+  edit out: http.Stream,
+  request: Request,
+  path: http.Rest,
+) {
+  key = error.found(key_in(path.text))
+  sending.send_picture(edit out, request, () => {
+    database.read(request, state => picture_for(state, librarian.by.id, key))
+  })
+}
