@@ -72,7 +72,7 @@ Bodies are JSON, and `?` marks a field that may be left out. A PATCH keeps the f
 | | `PUT`, `DELETE /library/rulings/:file` | `verdict` (`cleared` or `blocked`), `works?` to limit it to those, `note?` |
 | | `PUT`, `DELETE /library/pins/:edition` | `file` |
 | | `GET /library/rulings`, `/library/pins` | The library's overrides |
-| | `GET /library/explanations/:edition` | Each of the work's covers, and why it was chosen, outranked or refused. It takes `?limit=` and `?skip=` |
+| | `GET /library/explanations/:edition` | Each of the work's covers, and why it was chosen, outranked or refused. Each has an `image`, which is its path in the next row. It takes `?limit=` and `?skip=` |
 | | `GET /library/covers/:edition/:source/:file` | The picture that the source uploaded for that edition, whether or not it's chosen or eligible. 404 `not_found` if there's no such cover, and 404 `placeholder` if it's a placeholder that the library hasn't cleared for that work |
 | The operator | `POST /members` | `id`, `name`, `kind` (`library` or `supplier`) |
 | | `POST`, `GET /members/:member/keys` | `holder`. A new key is shown only once |

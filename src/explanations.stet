@@ -9,6 +9,7 @@ import ./choice
 import ./labels { Label, label_for }
 import ./names { Id }
 import ./paging { PageSize }
+import ./previews
 import ./ranking { Candidate, Rank, rank, refusal, Wanted }
 import ./state { database, State }
 
@@ -41,24 +42,31 @@ fn deciding_criterion(chosen: Rank, other: Rank) -> Criterion {
 
 pub type Outcome = chosen | outranked | refused
 
-// `reason` is a code for programs, and `because` is the same for people.
-pub data Entry { label: Flat<Label>, outcome: Outcome, reason: Text, because: Text }
+// `reason` is a code for programs, and `because` is the same for people. `image` is where a
+// librarian can look at the cover.
+pub data Entry { label: Flat<Label>, image: Text, outcome: Outcome, reason: Text, because: Text }
 
 // `covers` has the eligible covers from best to worst, and then the refused ones.
 pub data Explanation { chosen: Label?, total: Int, covers: List<Entry> }
 Explanation is Json { writes_null = true }
 
 fn entry_for(wanted: Wanted, candidate: Candidate, chosen: Candidate?) -> Entry {
-  label = Flat(label_for(wanted, candidate))
+  (label, image) = (Flat(label_for(wanted, candidate)), previews.path_of(candidate.key))
   if refusal(wanted, candidate) is some(why) {
-    return Entry { label, outcome: :refused, reason: why.name, because: why.sentence }
+    return Entry { label, image, outcome: :refused, reason: why.name, because: why.sentence }
   }
 
   winner = chosen else panic("a cover is chosen if any is eligible")
   (winning_rank, own_rank) = (rank(wanted, winner), rank(wanted, candidate))
   if own_rank != winning_rank {
     criterion = deciding_criterion(winning_rank, own_rank)
-    return Entry { label, outcome: :outranked, reason: criterion.name, because: criterion.sentence }
+    return Entry {
+      label,
+      image,
+      outcome: :outranked,
+      reason: criterion.name,
+      because: criterion.sentence,
+    }
   }
 
   (reason, because) = if candidate.is_borrowed(wanted) {
@@ -76,7 +84,7 @@ fn entry_for(wanted: Wanted, candidate: Candidate, chosen: Candidate?) -> Entry 
     ""
   }
 
-  Entry { label, outcome: :chosen, reason, because: because + cleared }
+  Entry { label, image, outcome: :chosen, reason, because: because + cleared }
 }
 
 pub data Part { skip: Size = 0, limit: PageSize = 100 }

@@ -29,6 +29,8 @@ data Book { work: Int, language: Text = "eng", format: Text = "print", version: 
 data Upload { edition: Int, source: Int, file: Int }
 data Decision { is_cleared: Bool, works: List<Int>? }
 
+fn Upload.path(self) -> Text { "/library/covers/e{@edition}/m{@source}/{hashes[@file]}" }
+
 data Library {
   borrows: Bool = true,
   any_language: Bool = false,
@@ -395,6 +397,7 @@ fn Model.expect_same_explanation(self, library: Int, edition: Int, librarian: Te
   for entry in reply.at("covers").items() {
     upload = unlisted.remove(unlisted.find_where(it => is_about(entry, it)) else panic("unknown"))
     @expect_label(entry, edition, upload)
+    expect entry.at("image").text() == upload.path()
     (outcome, reason) = (entry.at("outcome").text(), entry.at("reason").text())
     if eligible.is_empty() {
       expect outcome == "refused" and @objections(library, edition, upload).has(reason)
@@ -417,6 +420,31 @@ fn is_about(entry: json.Node, upload: Upload) -> Bool {
   entry.at("edition").text() == "e{upload.edition}"
     and entry.at("source").text() == "m{upload.source}"
     and entry.at("file").text() == hashes[upload.file]
+}
+
+fn Model.expect_same_preview(self, library: Int, upload: Upload, librarian: TestClient) {
+  reply = librarian.get(upload.path())
+  if not @uploads.has(upload) {
+    expect failure_of(reply) == (404, "not_found")
+  } else if @objections(library, upload.edition, upload).has("placeholder") {
+    expect failure_of(reply) == (404, "placeholder")
+  } else if @lost.has(upload.file) {
+    expect reply.status() == 503
+  } else {
+    expect reply.status() == 200 and reply.bytes() == bytes_of(upload.file)
+  }
+}
+
+// Looks at every cover, and at the paths that differ from the newest one's in one part.
+fn Model.expect_same_previews(self, library: Int, librarian: TestClient) {
+  newest = @uploads.last() else return
+  neighbors = [
+    Upload { ..newest, edition: (newest.edition + work_count) % edition_count },
+    Upload { ..newest, source: (newest.source + 1) % member_count },
+    Upload { ..newest, file: (newest.file + 1) % file_count },
+  ]
+
+  for upload in @uploads + neighbors { @expect_same_preview(library, upload, librarian) }
 }
 
 fn Model.expect_same_judgments(self) {
@@ -448,6 +476,8 @@ fn Model.expect_same_catalog(self) {
 }
 
 fn Model.expect_same(self, members: [TestClient]) {
+  // These come first, so that the rest would notice if looking changed anything.
+  for asker in 0..library_count { @expect_same_previews(asker, members[asker]) }
   @expect_same_catalog()
   @expect_same_judgments()
   for asker in 0..library_count {

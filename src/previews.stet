@@ -13,6 +13,8 @@ pub fn add_routes(edit router: http.Router<Text>) {
   router.stream("GET /library/covers/*", send_preview)
 }
 
+pub fn path_of(key: CoverKey) -> Text { "/library/covers/{key.0}/{key.1}/{key.2}" }
+
 fn key_in(rest: Str) -> CoverKey? {
   [edition, source, file] = rest.split('/').list() else return none
   (edition, source, file)

@@ -1,4 +1,5 @@
 import crc
+import json
 import server/scenarios { TestClient, anonymous }
 import ./photos { jpeg_sized }
 import ./scenes {
@@ -46,6 +47,29 @@ test "a librarian looks at an outranked cover, which changes nothing until they 
 
     expect pin(york, "penguin", file_b).status() == 200
     expect shown("york", "penguin") == file_b and shown("hull", "penguin") == file_a
+  })
+}
+
+test "an explanation gives the path of each cover that it lists" {
+  with_server(() => {
+    (york, _, _) = set_up()
+    explanation = york.get("/library/explanations/penguin")
+    expect explanation.int_at("covers.size") == 4
+    for i, (verdict, folder, file) in [
+      ("chosen best_exact", "penguin/acme", file_a),
+      ("outranked size", "penguin/hull", file_b),
+      ("refused too_small", "penguin/acme", file_c),
+      ("refused other_language", "folio/acme", file_d),
+    ] {
+      entry = json.parse(explanation.json_at("covers.{i}"))
+      expect "{entry.at("outcome").text()} {entry.at("reason").text()}" == verdict
+      expect entry.at("image").text() == "/library/covers/{folder}/{hash_of(file)}"
+      expect york.get(entry.at("image").text()).bytes() == file
+    }
+
+    expect not explanation.json_at("chosen").contains(`"image"`)
+    expect anonymous().get("/libraries/york/editions/penguin/label").text_at("image")
+      == "/libraries/york/editions/penguin/cover?from=penguin&file={hash_of(file_a)}"
   })
 }
 
