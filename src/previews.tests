@@ -4,7 +4,8 @@ import server/scenarios { TestClient, anonymous }
 import ./photos { jpeg_sized }
 import ./scenes {
   art, cover_path, failure_of, hash_of, lose, merge, new_book, new_cover, new_edition, new_library,
-  new_supplier, new_work, operator, pin, remove_cover, rule_on, send_cover, shown, with_server,
+  new_supplier, new_work, operator, pin, remove_cover, replies_during, rule_on, send_cover, shown,
+  with_server,
 }
 
 with scenarios
@@ -186,5 +187,30 @@ test "a placeholder that's cleared for one work can be looked at only on that wo
 
     expect merge("works", "emma", "mort").status() == 200
     expect failure_of(york.get(on_emma)) == withheld
+  })
+}
+
+// ## Looking during a change
+
+type Change = resending | withdrawal | judgment
+
+test "whatever befalls a cover, librarians are answered as just before it or just after" {
+  set_time_limit(120s)
+  change = each(Change.all)
+  with_server(() => {
+    (york, hull, acme) = set_up()
+    new_book("mort")
+    link = cover_path("penguin", "hull", file_b)
+    replies = replies_during(york, link, () => match change {
+      :resending => expect send_cover(hull, "penguin", file_b).status() == 200
+      :withdrawal => remove_cover(hull, "penguin", file_b)
+      :judgment => new_cover(acme, "mort", file_b)
+    })
+
+    after = york.get(link)
+    expect after.status() == if change is :resending { 200 } else { 404 }
+    for reply in replies {
+      expect [(200, file_b), (after.status(), after.bytes())].has((reply.status(), reply.bytes()))
+    }
   })
 }

@@ -2,6 +2,7 @@
 import codec
 import json
 import sha256
+import tasks
 import server/scenarios { Reply, TestClient, anonymous, as_user, main_host }
 import ./main
 
@@ -159,4 +160,17 @@ pub fn rule_on(librarian: TestClient, file: [u8], ruling: Str) -> Reply {
 
 pub fn pin(librarian: TestClient, edition: Str, file: [u8]) -> Reply {
   librarian.put("/library/pins/{edition}", json.object().put("file", hash_of(file)).finish())
+}
+
+// Makes the change while several readers keep asking for `path`, and returns all that they get.
+pub fn replies_during(reader: TestClient, path: Str, change: concurrent fn()) -> List<Reply> {
+  by_task = simulate(only: [], () => {
+    tasks.map_index(9, i => {
+      if i > 0 { return List.filled_by(4, _ => reader.get(path)) }
+      change()
+      []
+    })
+  })
+
+  by_task.flat_map(replies => replies)
 }

@@ -1,9 +1,8 @@
-import tasks
 import server/scenarios { Reply, anonymous }
 import ./scenes {
   art, failure_of, isbn_catalog, merge, send_by_isbn, set_isbns, get_cover, hash_of, lose, new_book,
-  new_cover, new_edition, new_library, new_series, new_supplier, remove_cover, rule_on, shown,
-  with_server,
+  new_cover, new_edition, new_library, new_series, new_supplier, remove_cover, replies_during,
+  rule_on, shown, with_server,
 }
 
 with scenarios
@@ -244,19 +243,6 @@ test "a bad ISBN, an unknown one and an unknown library are told apart" {
 
 // ## Reading during a change
 
-// Makes the change while several readers keep asking for `path`, and returns all that they get.
-fn replies_during(path: Str, change: concurrent fn()) -> List<Reply> {
-  by_task = simulate(only: [], () => {
-    tasks.map_index(9, i => {
-      if i > 0 { return List.filled_by(4, _ => anonymous().get(path)) }
-      change()
-      []
-    })
-  })
-
-  by_task.flat_map(replies => replies)
-}
-
 test "a reader gets the next cover if the best is withdrawn as they ask" {
   with_server(() => {
     york = new_library("york")
@@ -264,7 +250,7 @@ test "a reader gets the next cover if the best is withdrawn as they ask" {
     (large, small) = (art("large", 800, 1200), art("small"))
     for file in [large, small] { new_cover(york, "emma", file) }
     path = "/libraries/york/editions/emma/cover"
-    for reply in replies_during(path, () => remove_cover(york, "emma", large)) {
+    for reply in replies_during(anonymous(), path, () => remove_cover(york, "emma", large)) {
       expect reply.bytes() == large or reply.bytes() == small
     }
   })
@@ -275,7 +261,7 @@ test "a reader gets a cover while its file is sent again" {
     york = new_library("york")
     new_book("emma")
     new_cover(york, "emma", art("own"))
-    replies = replies_during("/libraries/york/editions/emma/cover", () => {
+    replies = replies_during(anonymous(), "/libraries/york/editions/emma/cover", () => {
       expect scenes.send_cover(york, "emma", art("own")).status() == 200
     })
 
@@ -308,7 +294,7 @@ test "whatever changes the choice, a reader is answered as just before it or jus
     }
 
     before = as_seen(anonymous().get(path))
-    replies = replies_during(path, () => match change {
+    replies = replies_during(anonymous(), path, () => match change {
       :withdrawal => remove_cover(york, "emma", art("own"))
       :judgment => new_cover(acme, "mort", art("own"))
       :block => expect rule_on(york, art("own"), `{"verdict":"blocked"}`).status() == 200
@@ -330,7 +316,7 @@ test "a reader by ISBN never gets a cover that its edition was given after losin
     for id in ["penguin", "ace"] { new_cover(acme, id, art(id)) }
     before = as_seen(anonymous().get(path))
     between = as_seen(cover_by("9791090636071"))
-    replies = replies_during(path, () => {
+    replies = replies_during(anonymous(), path, () => {
       expect set_isbns("penguin", []).status() == 200
       new_cover(acme, "penguin", art("large", 800, 1200))
       remove_cover(acme, "penguin", art("penguin"))

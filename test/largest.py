@@ -116,7 +116,7 @@ def only_copy_of(file):
     return copies[0]
 
 
-def check_largest_picture(acme):
+def check_largest_picture(york, acme):
     isbns = isbns_of(MAX_EDITIONS)
     add_edition(201, "atlas", "atlas", isbns)
     largest = png(os.urandom(MAX_COVER_BYTES - len(png(b""))))
@@ -124,6 +124,8 @@ def check_largest_picture(acme):
     path = "/libraries/york/editions/atlas/cover"
     assert timed("largest download", lambda: call(200, "GET", path)) == largest
     assert call(200, "HEAD", path) == b""
+    preview = f"/library/covers/atlas/{ACME}/{hashlib.sha256(largest).hexdigest()}"
+    assert timed("largest preview", lambda: call(200, "GET", preview, york)) == largest
 
     # A slow download outlasts its copy on disk, which the repeat replaces.
     with urllib.request.urlopen(f"http://127.0.0.1:{os.environ['PORT']}{path}") as download:
@@ -134,6 +136,7 @@ def check_largest_picture(acme):
 
     only_copy_of(largest).unlink()
     call(503, "GET", path)
+    call(503, "GET", preview, york)
     timed("largest restore", lambda: call(200, "POST", "/editions/atlas/covers", acme, largest))
     assert call(200, "GET", path) == largest
 
@@ -225,7 +228,14 @@ def check_largest_overrides(york):
     assert timed("slowest cover", lambda: call(200, "GET", f"{path}/cover")) == png(b"shared")
     assert timed("slowest label", lambda: call(200, "GET", f"{path}/label"))["file"] == shared
     path = f"/library/explanations/{BORROWER}?limit=500"
-    assert timed("slowest explanation", lambda: call(200, "GET", path, york))["total"] == MAX_COVERS
+    explanation = timed("slowest explanation", lambda: call(200, "GET", path, york))
+    assert explanation["total"] == MAX_COVERS
+
+    def look_at(i):
+        entry = explanation["covers"][i]
+        assert hashlib.sha256(call(200, "GET", entry["image"], york)).hexdigest() == entry["file"]
+
+    timed("500 previews", lambda: in_parallel(500, look_at))
 
 
 def get_largest_page():
@@ -309,7 +319,7 @@ def main():
         york, acme = new_member("york", "library"), new_member(ACME, "supplier")
         for work in ["atlas", EMMA]:
             call(201, "POST", "/works", york, {"id": work, "title": work})
-        largest = check_largest_picture(acme)
+        largest = check_largest_picture(york, acme)
         check_largest_work(york, acme)
         timed("4 pages", lambda: in_parallel(4, lambda _: get_largest_page()))
 
