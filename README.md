@@ -1,6 +1,6 @@
 # Book covers without placeholders
 
-An HTTP store of book covers for a group of libraries. Libraries and suppliers upload covers for editions. A file that turns up on unrelated books is judged a placeholder and withheld, though a series may share artwork. Each library is served the best remaining cover under its own policy, borrowed from another edition if that's safe, and can ask why.
+An HTTP store of book covers for a group of libraries. Libraries and suppliers upload covers for editions. A file that turns up on unrelated books is judged a placeholder and withheld, though a series may share artwork. Each library is served the best remaining cover under its own policy, borrowed from another edition if that's safe, and can ask why. Its librarians can look at the other covers before they pin one.
 
 ## Running it
 
@@ -81,13 +81,18 @@ Bodies are JSON, and `?` marks a field that may be left out. A PATCH keeps the f
 | | `POST /series/:id/merge` | `into`. Moves all of its works to that series, and returns how many as `moved` |
 | | `POST /works/:id/merge` | `into`. Moves all of its editions, with their covers, to that work, and returns how many as `moved` |
 
+## Looking at a cover before pinning it
+Fetch an explanation entry's `image` with the library's key. The cover may be outranked, too small, in another language or blocked, and looking changes nothing. The path names the cover's own edition, so nothing is borrowed. A lost file gets 503. The librarian's own cache may keep the picture, and asks before each use.
+
+**A placeholder is withheld here too,** with 404 `placeholder`, until the library clears it for that work. NOTES.md asks whether that should change.
+
 ## ISBNs
 An ISBN may be sent in its 13-digit or its 10-character form, with hyphens and spaces anywhere. Anything else, or a wrong check digit, gets 400 `bad_isbn`. One that no edition has gets 404 `unknown_isbn`.
 
 An edition has at most 20, which its record lists in their 13-digit forms, ascending. One that another edition has gets 409 `isbn_taken`, with a message that names that edition. The operator's PATCH replaces the list, and an ISBN that's taken off is free at once. Covers, pins and judgments stay with the edition, and a merge keeps its ISBNs.
 
 ## Caching, and sending a file again
-A cache may keep a cover, and asks before each use. It gets 304 if it has the stored copy of the chosen file, whether it asks by edition or by ISBN. **But each upload of a file still changes its `etag`,** so caches fetch it once more. With this copy of Stet, that's the price of restoring lost files:
+A cache may keep a cover, and asks before each use. It gets 304 if it has the stored copy of the chosen file, whether it asks by edition or by ISBN. **But each upload of a file still changes its `etag`,** so caches fetch it once more. With this copy of Stet, that's the price of restoring lost files, which matters more:
 - The `etag` belongs to the copy on disk, and not to its bytes. `attachments.show` sets it, and the HTTP library doesn't let a route put its own in its place, such as the file's hash.
 - So an `etag` only lasts if an upload keeps the older copy, which is safe only if that one is intact. An upload can't tell. The library for reading a stored file, server/blobs, is left out of this copy, and the other calls only send a file to a client.
 - Keeping both copies would take twice the disk, and damage late in a large file would still reach a reader before the spare could be used.
@@ -116,9 +121,14 @@ Every proof takes the store's and the HTTP library's own code on trust, and says
 - A lookup by ISBN gives the edition whose record has that ISBN, and fails only if there's none or the text isn't an ISBN. Which texts are ISBNs, and that all of one's spellings are read alike, are only tested.
 - An upload adds its cover only to the edition that has the id or the ISBN in the data that it's added to. That the two routes for uploads pass on their paths' values is only tested.
 
+**Of the cover that a librarian looks at** (src/previews.stet):
+- The route sends only a file that was just found for the caller's own library, and for the edition, source and hash that the path spells. It has that hash, which is checked on every call, and that cover's media type.
+- A file is found exactly if there's such a cover, and it either hasn't been judged a placeholder or is cleared by that library for that edition's work. That a well-formed path is accepted, which status a refusal gets, and each `image` in an explanation, are only tested.
+- The route saves nothing, which the compiler checks.
+
 **Of what's sent** (src/serving.stet and src/explanations.stet):
 - The routes by id and by ISBN share one function for a cover and one for a label. Each chooses for the path's library, and for the edition that has the path's id or ISBN in the very data that it chooses from.
-- Only the function for a cover sends a stored picture, and no route reads files by other means than the store's. It sends only a file that has the hash of the cover it has just chosen, which is checked on every call, and only if that cover matches the link's `from` and `file`. The last values that it has given `cover-match`, `cover-edition` and `cover-source` are from that cover's label.
+- Only the function for a cover and the route for a librarian's look send a stored picture, and no route reads files by other means than the store's. The function for a cover sends only a file that has the hash of the cover it has just chosen, which is checked on every call, and only if that cover matches the link's `from` and `file`. The last values that it has given `cover-match`, `cover-edition` and `cover-source` are from that cover's label.
 - A label's body is the JSON that the library writes for the chosen cover's label. How that's spelled, and its `image` link, are only tested.
 - A page has one item for each entry, in order, all from the data as it was at one moment. Each has its entry as it came, the edition that has that ISBN, the label that's chosen for that edition, and the right error if there's none. Splitting the query into entries, and each `image` link, are only tested.
 - The route for an explanation returns the one for the caller's own library.
@@ -132,7 +142,7 @@ Every proof takes the store's and the HTTP library's own code on trust, and says
 
 **Of the stored rows** (src/integrity.stet). These hold of an empty store, and every route is proved to keep them. But for the first, nothing checks them as the server runs, so they aren't proved of data that other code wrote, including an earlier version.
 - No two editions have the same ISBN. The store's index checks this one too, at every change and at each start.
-- Every file that's on two unrelated books has been judged, whether an upload, a correction or a merge put it there. So no such file is chosen unless the library has cleared it.
+- Every file that's on two unrelated books has been judged, whether an upload, a correction or a merge put it there. So no such file is chosen, or shown to a librarian, unless the library has cleared it.
 - A change judges a file only if it leaves that file on two unrelated books. Which two editions the judgment names is only tested.
 - A work's count of covers, and a source's counts of covers and placeholders, equal the covers that are stored.
 
@@ -142,12 +152,12 @@ Every proof takes the store's and the HTTP library's own code on trust, and says
 An edition's ISBNs are checked to be valid, ascending and at most 20 as its record is made. The limits on a member's records, a library's rulings, a work's editions and covers, and a source's covers for an edition are checked at every change. The server library checks each member's disk quota. Each of these has a test.
 
 ## What's only tested
-- That valid requests are accepted and do what they ask, the rest of the ranking, and the reasons in an explanation. After each of 1,360 random steps, src/model.tests compares every record, cover, label, page of labels, explanation, judgment and track record with a plain model.
+- That valid requests are accepted and do what they ask, the rest of the ranking, and the reasons in an explanation. After each of 1,360 random steps, src/model.tests compares every record, cover, label, page of labels, explanation, cover's path, judgment and track record with a plain model.
 - Signing in, revoking a key, who may use each route, and caching. That a request about members or keys never puts a secret in the log.
 - That nobody else can tell what a library's policy, rulings, notes or pins are, except by the covers that it shows. src/privacy.tests compares the others' replies with and without each. It doesn't compare how long they take.
 - Reading a picture's size and a JPEG's orientation, and refusing a damaged picture. Each format has a sample from another program's encoder, and is tried with every short sequence of its parts. The EXIF blocks are made by the tests.
 - That an upload restores a file that's missing or damaged, that each file is stored once, and that a damaged one isn't served.
-- That a reader is answered as just before a change or just after it.
+- That a reader, or a librarian who looks at a cover, is answered as just before a change or just after it.
 - That an ISBN's routes have the same headers, caching and refusals as its edition's, and that ISBNs play no part in the ranking.
 - Uploads, merges and claims to an ISBN that race, and surviving crashes, power failures and a full disk.
 - Opening the data folders that two earlier releases wrote.

@@ -1,11 +1,12 @@
-// What's proved of the cover that a library shows, for any stored rows unless a `require` says
-// otherwise. The terms here are written from the spec and read the tables directly, so they share
-// no helper with the code.
+// What's proved of the covers that a library shows and that its librarians look at, for any stored
+// rows unless a `require` says otherwise. The terms here are written from the spec and read the
+// tables directly, so they share no helper with the code.
 import ./choice { candidates, has_own_verdict, is_as_stored, serve, wanted_by }
 import ./explanations { explain, Part }
 import ./integrity { has_file, is_sound, may_share }
 import ./labels { Label, label_for }
 import ./policies { Policy, Verdict }
+import ./previews { picture_for }
 import ./ranking { best, Candidate, rank, refusal, Wanted }
 import ./records { Edition }
 import ./state { Cover, CoverKey, State, TrackRecord }
@@ -16,6 +17,12 @@ spec fn has_ruled(state: State, library: Str, file: Str, work: Str, verdict: Ver
     and if ruling.works is some(works) {
       any id in works { id == work }
     }
+}
+
+// Whether the library has cleared a cover's file for the work that its edition is in.
+pub spec fn has_cleared(state: State, library: Str, key: CoverKey) -> Bool {
+  state.editions.row(key.0) is some(edition)
+    and has_ruled(state, library, key.2, edition.work, :cleared)
 }
 
 spec fn is_safe_match(policy: Policy, borrower: Edition, lender: Edition) -> Bool {
@@ -230,6 +237,19 @@ pub proof fn an_explanation_agrees_with_what_is_served(
   } by {
     refusal_follows_the_spec(state, library, edition_id, wanted, it)
   }
+}
+
+// This too is the harm itself, and doesn't mention judgments.
+pub proof fn no_file_on_unrelated_books_is_looked_at_unless_cleared(
+  state: State,
+  library: Str,
+  key: CoverKey,
+  other: CoverKey,
+) {
+  require is_sound(state)
+  require has_file(state, other, key.2) and not may_share(state, key.0, other.0)
+
+  claim if picture_for(state, library, key) returns _ { has_cleared(state, library, key) }
 }
 
 // The code refuses a cover exactly when the spec does.
