@@ -107,42 +107,50 @@ The emptied record stays, and a work that's merged into keeps its own series. If
 **A ruling that's limited to the emptied work doesn't follow its editions,** since no library's rulings or pins are rewritten. A file that was blocked for that work can be served again, and one that was cleared for it is withheld, until the library adds the other work to the ruling's `works`. A ruling that names the other work covers the moved editions too.
 
 ## What's proved
-Every proof takes the store's and the HTTP library's own code on trust, and says nothing of a request that panics. It takes the caller from signing in, and a picture's hash, type and size from its row.
+These gaps apply to every rule below:
+- The proofs trust signing in, the store and the HTTP library, and say nothing of a request that panics.
+- They take a picture's hash, type and size from what was recorded at its upload. That those are right, and that the bytes on disk still match them, is only tested.
+- They limit what a route may send or change. That it does answer a valid request, from the latest data, and saves what was asked, is only tested. So are the default policy's values.
 
 **Of the cover that's chosen,** for any stored data (src/guarantees.stet):
 - It's never a file that was judged a placeholder, unless that library has cleared it for that work.
-- It's eligible, so a borrowed one is a safe match. Its label has its own edition, language, source, file, type and size. The label says "borrowed", and has a caption, exactly when that's another edition.
+- It's eligible, so a borrowed one is a safe match.
+- Its label gives that cover's own edition, language, source, file, type and size. The label says "borrowed", and has a caption, exactly when the cover is another edition's.
 - If any cover is eligible, one is chosen. If one for the exact edition is eligible, the choice isn't borrowed.
-- No eligible cover beats it on the first four steps of the ranking. If one ties on those, and the chosen cover's source isn't preferred, then neither is the other's, and the other's stored share of placeholders isn't lower by a millionth or more. The order among preferred sources, their records, and the last step are only tested.
-- It doesn't depend on any other library's policy, rulings or pins, or on which copy of a file is stored. Replacing a copy changes nothing else. That a repeated upload does no more than that is only tested.
-- An explanation of the same data names it as chosen, and marks no other cover so. A cover that it lists is marked "refused" exactly if it isn't eligible. Its reasons, its order and that it lists every cover are only tested.
+- No eligible cover beats it on the first four steps of the ranking.
+- Among covers that tie on those, a preferred source beats one that isn't. If neither is preferred, the smaller share of placeholders wins, when the shares are at least a millionth apart. How two preferred sources rank, and the earliest upload's winning, are only tested.
+- It doesn't depend on any other library's policy, rulings or pins.
+- It doesn't change when a file's copy on disk is replaced. That sending a file again does nothing but replace the copy is only tested.
+- An explanation of the same data names it as chosen, and marks no other cover so. A cover that it lists is marked "refused" exactly if it isn't eligible. Its reasons, its order, each `image` and that it lists every cover are only tested.
 
 **Of finding an edition** (src/lookup.stet and src/uploads.stet):
-- A lookup by ISBN gives the edition whose record has that ISBN, and fails only if there's none or the text isn't an ISBN. Which texts are ISBNs, and that all of one's spellings are read alike, are only tested.
-- An upload adds its cover only to the edition that has the id or the ISBN in the data that it's added to. That the two routes for uploads pass on their paths' values is only tested.
+- A lookup by ISBN gives the edition whose record has that ISBN, and fails only if there's none or the text isn't an ISBN. Which texts are ISBNs, and that all spellings of one are read alike, are only tested.
+- An upload is for the edition that has the id or the ISBN when the cover is stored. That this edition then has the cover is checked on every call. That no other edition gets it, and that the id or ISBN is the one in the path, are only tested.
 
-**Of the cover that a librarian looks at** (src/previews.stet):
-- The route sends only a file that was just found for the caller's own library, and for the edition, source and hash that the path spells. It has that hash, which is checked on every call, and that cover's media type.
-- A file is found exactly if there's such a cover, and it either hasn't been judged a placeholder or is cleared by that library for that edition's work. That a well-formed path is accepted, which status a refusal gets, and each `image` in an explanation, are only tested.
-- The route saves nothing, which the compiler checks.
+**Of what's sent to readers** (src/serving.stet):
+- A cover or a label, whether by id or by ISBN, is chosen during the request, for the library and the edition that the path names. The edition is looked up in the same data that the cover is chosen from.
+- The picture is the chosen cover's file, and is sent only if that cover matches any `from` and `file` in the link. That the file's recorded hash is the cover's is checked on every call.
+- The headers `cover-match`, `cover-edition` and `cover-source`, and a label's body, come from the chosen cover's label. How the JSON is spelled, and its `image` link, are only tested.
+- A page has one item for each entry, in order, all from one moment. Each has its entry as it came, the edition that has that ISBN, and that edition's label, or else the right error. Splitting the query into entries is only tested.
 
-**Of what's sent** (src/serving.stet and src/explanations.stet):
-- The routes by id and by ISBN share one function for a cover and one for a label. Each chooses for the path's library, and for the edition that has the path's id or ISBN in the very data that it chooses from.
-- Only the function for a cover and the route for a librarian's look send a stored picture, and no route reads files by other means than the store's. The function for a cover sends only a file that has the hash of the cover it has just chosen, which is checked on every call, and only if that cover matches the link's `from` and `file`. The last values that it has given `cover-match`, `cover-edition` and `cover-source` are from that cover's label.
-- A label's body is the JSON that the library writes for the chosen cover's label. How that's spelled, and its `image` link, are only tested.
-- A page has one item for each entry, in order, all from the data as it was at one moment. Each has its entry as it came, the edition that has that ISBN, the label that's chosen for that edition, and the right error if there's none. Splitting the query into entries, and each `image` link, are only tested.
-- The route for an explanation returns the one for the caller's own library.
+**Of what's sent to librarians** (src/previews.stet and src/explanations.stet):
+- A look at a cover sends only the file of the cover that the path names, with that cover's media type. Its recorded hash is checked on every call here too.
+- That file is found exactly if there's such a cover, and it either isn't a placeholder or is cleared by the caller's library for that edition's work. Which status a refusal gets is only tested.
+- Looking saves nothing, which the compiler checks.
+- An explanation is the one for the caller's own library, and for the edition that the path names.
+
+**Of every other route** (src/main.stet): none can send a stored picture, or read a file except through the store.
 
 **Of every change,** by any route (`State.rules` in src/state.stet). These are also checked as each change is made:
-- Nobody but the operator changes members, keys or an existing record, and nobody but its uploader or the operator removes a cover.
-- No request adds or changes a cover but its uploader's. Only a change that has no caller may clear the place where an earlier release kept a cover's file. The upgrade at a start makes those, and no route can.
+- Only the operator changes members, keys or an existing record.
+- Only a cover's uploader adds or changes it, and only its uploader or the operator removes it. The one exception is the upgrade at a start, which clears the place where an earlier release kept a cover's file. No request can do that.
 - No judgment is changed or removed.
-- A file is saved only under its own hash, and its row isn't removed while a cover has that hash.
-- No member changes another's policy, rulings or pins, or changes anything shared along with its own.
+- A file is recorded only under its own hash, and that record isn't removed while a cover has the hash. That every new cover has its file is only tested.
+- Nobody changes another member's policy, rulings or pins, and a change to their own touches nothing that's shared.
 
-**Of the stored rows** (src/integrity.stet). These hold of an empty store, and every route is proved to keep them. But for the first, nothing checks them as the server runs, so they aren't proved of data that other code wrote, including an earlier version.
-- No two editions have the same ISBN. The store's index checks this one too, at every change and at each start.
-- Every file that's on two unrelated books has been judged, whether an upload, a correction or a merge put it there. So no such file is chosen, or shown to a librarian, unless the library has cleared it.
+**Of the stored data** (src/integrity.stet). These hold of an empty store, and every route is proved to keep them. They aren't proved of data that other code wrote, including an earlier release, and only the first is also checked as the server runs.
+- No two editions have the same ISBN.
+- Every file that's now on two unrelated books has been judged, whether an upload, a correction or a merge put it there. So no such file is chosen, or shown to a librarian, unless the library has cleared it.
 - A change judges a file only if it leaves that file on two unrelated books. Which two editions the judgment names is only tested.
 - A work's count of covers, and a source's counts of covers and placeholders, equal the covers that are stored.
 
