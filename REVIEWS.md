@@ -34,3 +34,38 @@ All of it was through the built server.
 - Go's 85 sample PNG, JPEG and GIF files, against its decoders, and turned JPEGs. I had no WebP from another encoder, so I only read that code.
 - A work of 20,000 covers with the longest policy and 19,999 rulings of 200 works each. A choice took up to 0.19 s, which is near the 250 ms limit on a request's CPU time. A series of 120,000 works merged in 0.7 s, and a file on 100,000 of them was judged at once. Twelve callers asking for the slowest pages didn't hold up other requests.
 - I didn't reach the real disk quota.
+
+## 2027-01-09, of 0964e38
+A second review of the same code, which looked where the first didn't. Two small bugs, of which one widens the first review's bug 1. Neither loses data, serves a judged placeholder or lets one library affect another.
+
+### Bugs, worst first
+**1. A WebP with a broken header is also accepted, and takes a real cover's place.**
+- Input: an edition has a PNG of 600 by 900. A supplier sends either of these, given in hex, to `POST /editions/:edition/covers`. Both were made by hand.
+  - A lossy file of 32 bytes whose only frame isn't a key frame: `52494646 18000000 57454250 56503820 0b000000 010000 9d012a d007 b80b 00 00`
+  - A lossless file of 26 bytes whose version is 7, where the format allows only 0: `52494646 12000000 57454250 5650384c 06000000 2f cfc7ede2 00`
+- Right answer: 415, and readers keep the PNG. NOTES.md says that an upload "whose structure is damaged, gets 415". Both faults are in the header, and libwebp refuses both files.
+- What it did: 201, as 2000 by 3000, and readers were then sent that file. So was an animation whose only frame lies outside its canvas.
+
+**2. A series well under the stated limit can't be merged.**
+- Input: add series `a` and `b`, and 300,000 works like `{"id": "w1", "title": "Title 1", "series": "a"}`. The operator sends `{"into": "b"}` to `POST /series/a/merge`.
+- Right answer: 200 with `{"moved": 300000}`. NOTES.md says that a merge has room for "over 300,000 ordinary works", and that a larger one gets 413.
+- What it did: 422 `over_cpu` after 1 s, on an idle server, and it moved nothing. So did 250,000 works on both tries, while 200,000 merged. The reply says to "ask for less at once", but a merge can't be split. Few series are this large.
+
+### For the owner to decide
+README.md or NOTES.md names each of these, or the rule behind it. I tried each, and it could hurt a user.
+- **Correcting an ISBN turns a real cover into a placeholder, for good.** Emma's ISBN was on `dune` by mistake, so Acme's upload by ISBN went there. The operator moved the ISBN, with no warning that the cover stayed behind. Acme sent the same upload again, as a resent feed would. The file was judged and counted against Acme, and both libraries got `no_cover` for Emma, even after the stray cover was withdrawn.
+- **A work that was merged away still takes editions, with the same result.** Its record doesn't say that it was merged. Hull added an edition to it, Acme sent the book's usual cover for that, and the file was judged. Merging again didn't bring it back.
+- **A second block lifts the first.** York blocked a file for one work, and later for another. The second got a plain 200, and the first work's readers had the picture again.
+- **A photo's location is public.** A JPEG with a GPS position in its EXIF data was sent unchanged to a caller with no key. A librarian who photographs a book at home may not expect that.
+- **A WebP whose download was cut short and started again is accepted, and beats the good copy.** Half a file followed by the whole of it got 201, and half of its pixels decode wrongly. The intact file, sent next, was `outranked` for `age`. Most such non-interlaced GIFs were accepted too, and no such PNG or JPEG was.
+- **Callers with no key can stall every library's pages of labels,** if a very large work exists. While 50 of them asked for pages of a work with 20,000 covers, a page for an ordinary book took up to 13 s, and 24 s with 200 of them. That book's single covers and labels stayed fast.
+
+### What I tried, and found right
+All of it was through the built server.
+- 864 WebP files with pixels from libwebp's encoder: lossy, lossless, transparent, with metadata, animated and cut short. Each had the right size, type and bytes, or got 415.
+- The real quota of 2,000,000 files, on 500,000 works. The next file got 507, also after a kill, while a repeat and another member's upload went through. A restart took 10 s and 1.7 GB. One placeholder on all 500,000 works left one copy on disk. I didn't reach the 200 GiB quota.
+- 6,000 spellings of ISBNs and 400 pages of labels, against a reader of my own and the other label routes.
+- Every list at four page sizes, with ids that begin alike. Another list's cursor, or a broken one, gave only the list's own rows. Misspelled, repeated and null JSON fields, and the headers that another site's page needs.
+- Upgrading 80,000 covers that the release at 545b715 wrote, with kills and SIGTERMs as it started. Every choice and `etag` was as before. With 128 MB, the first start ran out of memory part way, and the second finished.
+- data/blobs removed, emptied or swapped for a copy as the server ran, and behind a link. With memory full, reads, withdrawals and revoking a key worked, though a new block got 507.
+- 400 readers at once on the largest work, among pins and uploads. Most got 503 or 504, and none got 500.
