@@ -3,8 +3,8 @@ import json
 import tasks
 import server/scenarios { Reply, TestClient, anonymous }
 import ./scenes {
-  art, get_cover, hash_of, merge, new_book, new_cover, new_edition, new_library, new_series,
-  new_supplier, new_work, operator, pin, rule_on, shown, with_server,
+  art, failure_of, get_cover, hash_of, merge, new_book, new_cover, new_edition, new_library,
+  new_series, new_supplier, new_work, operator, pin, rule_on, send_edition, shown, with_server,
 }
 
 with scenarios
@@ -166,5 +166,50 @@ test "two works that are merged into each other at once, during an upload, end u
 
     expect [editions_in("emma").size, editions_in("twin").size].sorted() == [0, 3]
     expect judged_files().is_empty() and is_served("twin", file_a, "borrowed")
+  })
+}
+
+// ## Records that have been merged
+
+fn is_sent_to(holder: Str, reply: Reply) -> Bool {
+  reply.status() == 409
+    and reply.text_at("error") == "merged"
+    and reply.text_at("message").ends_with(" {holder}")
+}
+
+test "a merged work takes no edition, so the book's usual cover isn't judged" {
+  with_server(() => {
+    (_, hull, acme) = (new_library("york"), new_library("hull"), new_supplier("acme"))
+    for id in ["emma-dup", "emma"] { new_work(id) }
+    new_edition("e1", "emma-dup")
+    new_edition("e2", "emma")
+    new_cover(acme, "e2", file_a)
+    expect moved_by(merge("works", "emma-dup", "emma")) == 1
+
+    expect is_sent_to("emma", send_edition(hull, "e3", "emma-dup", []))
+    expect is_sent_to("emma", operator().patch("/editions/e2", `{"work":"emma-dup"}`))
+    expect is_sent_to("emma", merge("works", "emma", "emma-dup"))
+    expect editions_in("emma-dup").is_empty() and editions_in("emma") == ["e1", "e2"]
+
+    expect send_edition(hull, "e3", "emma", []).status() == 201
+    new_cover(acme, "e3", file_a)
+    expect judged_files().is_empty() and is_served("e3", file_a, "exact")
+  })
+}
+
+test "a merged series takes no work" {
+  with_server(() => {
+    hull = new_library("hull")
+    for id in ["disc", "discworld", "empty"] { new_series(id) }
+    new_work("mort", series: "disc")
+    new_work("eric")
+    expect moved_by(merge("series", "disc", "discworld")) == 1
+
+    added = hull.post("/works", `{"id":"sourcery","title":"Sourcery","series":"disc"}`)
+    expect is_sent_to("discworld", added) and hull.get("/works/sourcery").status() == 404
+    expect is_sent_to("discworld", operator().patch("/works/eric", `{"series":"disc"}`))
+    for id in ["discworld", "empty"] { expect is_sent_to("discworld", merge("series", id, "disc")) }
+    expect hull.get("/works/eric").json_at("series") == "null"
+    expect hull.get("/works/mort").text_at("series") == "discworld"
   })
 }
