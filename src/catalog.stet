@@ -15,7 +15,7 @@ import ./names { Id, Title }
 import ./paging { Page, Paging }
 import ./placeholders
 import ./records { Edition, Format, Language, Series, Work }
-import ./state { database, State }
+import ./state { database, Holders, State }
 
 pub fn add_routes(edit router: http.Router<Text>) {
   router.read("GET /series/:id", show_series)
@@ -46,6 +46,21 @@ fn with_id<Record>(id: Id, take record: Record) -> WithId<Record> {
   WithId { id, record: Flat(record) }
 }
 
+// A series or a work as it's sent. One that's added may have a null `merged_into`, so that a record
+// which was read can be sent back.
+data Mergeable<Record> { id: Id, record: Flat<Record>, merged_into: Id? = none }
+Mergeable<Record: Json> is Json { writes_null = true }
+
+fn with_holder<Record>(holders: Holders, id: Id, take record: Record) -> Mergeable<Record> {
+  Mergeable { id, record: Flat(record), merged_into: holders.get(id) }
+}
+
+fn check_names_no_holder<Record>(new: Mergeable<Record>) {
+  if new.merged_into is not none {
+    fail error.with_field(error.bad_request("is set only by a merge"), "merged_into")
+  }
+}
+
 fn id_taken() -> error.Error { error.conflict("that id is in use", code: "taken") }
 
 fn not_in_catalog(field: Str) -> error.Error {
@@ -58,7 +73,8 @@ fn count_new_record(edit state: State, tx: Tx) {
 
 // ## Series
 
-fn add_series(by: Cataloger, request: Request, new: WithId<Series>) -> Response {
+fn add_series(by: Cataloger, request: Request, new: Mergeable<Series>) -> Response {
+  check_names_no_holder(new)
   database.write(request, by.caller, (state, tx) => {
     if state.series.has(new.id) { fail id_taken() }
     state.series.insert(new.id, new.record.value)
@@ -67,8 +83,9 @@ fn add_series(by: Cataloger, request: Request, new: WithId<Series>) -> Response 
   })
 }
 
-fn show_series(_: SignedIn<Text>, id: Id) -> WithId<Series> {
-  with_id(id, error.found(database.state().series.get(id)))
+fn show_series(_: SignedIn<Text>, id: Id) -> Mergeable<Series> {
+  state = database.state()
+  with_holder(state.series_holders, id, error.found(state.series.get(id)))
 }
 
 // allow(mass-assignment): the operator may set every field.
@@ -77,7 +94,7 @@ fn correct_series(operator: Operator, request: Request, id: Id, patch: Patch<Ser
     access.permit_operator(tx)
     series = patch.applied_to(error.found(state.series.get(id)))
     state.series.put(id, series)
-    http.json_of(200, with_id(id, series))
+    http.json_of(200, with_holder(state.series_holders, id, series))
   })
 }
 
@@ -88,7 +105,8 @@ fn put_work(edit state: State, id: Id, work: Work) {
   state.works.put(id, work)
 }
 
-fn add_work(by: Cataloger, request: Request, new: WithId<Work>) -> Response {
+fn add_work(by: Cataloger, request: Request, new: Mergeable<Work>) -> Response {
+  check_names_no_holder(new)
   database.write(request, by.caller, (state, tx) => {
     if state.works.has(new.id) { fail id_taken() }
     put_work(edit state, new.id, new.record.value)
@@ -97,8 +115,9 @@ fn add_work(by: Cataloger, request: Request, new: WithId<Work>) -> Response {
   })
 }
 
-fn show_work(_: SignedIn<Text>, id: Id) -> WithId<Work> {
-  with_id(id, error.found(database.state().works.get(id)))
+fn show_work(_: SignedIn<Text>, id: Id) -> Mergeable<Work> {
+  state = database.state()
+  with_holder(state.work_holders, id, error.found(state.works.get(id)))
 }
 
 // allow(mass-assignment): the operator may set every field.
@@ -108,7 +127,7 @@ fn correct_work(operator: Operator, request: Request, id: Id, patch: Patch<Work>
     work = patch.applied_to(error.found(state.works.get(id)))
     put_work(edit state, id, work)
     placeholders.review_work(edit state, id, tx.now)
-    http.json_of(200, with_id(id, work))
+    http.json_of(200, with_holder(state.work_holders, id, work))
   })
 }
 
@@ -239,11 +258,37 @@ fn check_merge(id: Str, into: Str, exists: fn(Str) -> Bool) {
   }
 }
 
+// The records that were merged into `from` go with it, so that finding a holder takes one lookup.
+fn record_merge(edit holders: Holders, from: Id, into: Id) {
+  claim holders.has_same_origin(old holders)
+  claim every id: Text {
+    holders.row(id)
+      == if id == from or (old holders).row(id) == from {
+        some(into)
+      } else {
+        (old holders).row(id)
+      }
+  }
+
+  ids = holders.all_with_key(it => it.holder, from).keys()
+  for done, id in ids {
+    invariant every other: Text {
+      holders.row(other)
+        == if ids[..done].has(other) { some(into) } else { (old holders).row(other) }
+    }
+
+    holders.put(id, into)
+  }
+
+  holders.put(from, into)
+}
+
 // Works that were related still are, so there's no file to judge.
 fn merge_series(operator: Operator, request: Request, id: Id, merge: Merge) -> Response {
   database.write(request, operator, (state, tx) => {
     access.permit_operator(tx)
     check_merge(id, merge.into, series => state.series.has(series))
+    record_merge(edit state.series_holders, id, merge.into)
     http.json_of(200, Merged { moved: move_works(edit state, id, merge.into) })
   })
 }
@@ -281,6 +326,7 @@ fn merge_works(operator: Operator, request: Request, id: Id, merge: Merge) -> Re
     access.permit_operator(tx)
     check_merge(id, merge.into, work => state.works.has(work))
     moved = move_editions(edit state, id, merge.into)
+    record_merge(edit state.work_holders, id, merge.into)
     placeholders.review_work(edit state, merge.into, tx.now)
     http.json_of(200, Merged { moved })
   })

@@ -22,7 +22,7 @@ test "a library adds records, which any member can read" {
     expect york.post("/editions", edition).status() == 201
 
     expect acme.get("/series/discworld").text_at("title") == "Discworld"
-    expect acme.get("/works/mort").body == work
+    expect acme.get("/works/mort").body == work.replace("}", `,"merged_into":null}`)
     expect acme.get("/editions/mort-1").body == edition
     expect acme.get("/works/mort/editions").json_at("items") == "[{edition}]"
     expect acme.get("/works/eric/editions").status() == 404

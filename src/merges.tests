@@ -1,7 +1,7 @@
 // Tests of merging duplicate series and works.
 import json
 import tasks
-import server/scenarios { Reply, TestClient, anonymous }
+import server/scenarios { Reply, TestClient, anonymous, kill, start }
 import ./scenes {
   art, failure_of, get_cover, hash_of, merge, new_book, new_cover, new_edition, new_library,
   new_series, new_supplier, new_work, operator, pin, rule_on, send_edition, shown, with_server,
@@ -170,6 +170,56 @@ test "two works that are merged into each other at once, during an upload, end u
 }
 
 // ## Records that have been merged
+
+fn holder_of(kind: Str, id: Str) -> Text? {
+  json.parse(operator().get("/{kind}/{id}").body).at("merged_into").opt_text()
+}
+
+fn new_records(ids: [Str]) {
+  for id in ids {
+    new_series(id)
+    new_book(id, series: id)
+  }
+}
+
+test "a merged record names its holder, through later merges and a crash" {
+  (kind, other_kind) = each(("series", "works"), ("works", "series"))
+  with_server(() => {
+    ids = ["emma-dup", "emma", "austen", "dune"]
+    new_records(ids)
+    expect moved_by(merge(kind, "emma-dup", "emma")) == 1
+    expect ids.map(id => holder_of(kind, id)) == ["emma", none, none, none]
+
+    expect moved_by(merge(kind, "emma", "austen")) == 2
+    kill()
+    start([])
+    expect ids.map(id => holder_of(kind, id)) == ["austen", "austen", none, none]
+    expect ids.all(id => holder_of(other_kind, id) is none)
+  })
+}
+
+test "only a merge sets a record's holder, and a correction keeps it" {
+  kind = each("series", "works")
+  with_server(() => {
+    new_records(["disc", "discworld", "dune"])
+    expect moved_by(merge(kind, "disc", "discworld")) == 1
+    corrected = operator().patch("/{kind}/disc", `{"title":"Disc"}`)
+    expect corrected.status() == 200 and corrected.text_at("merged_into") == "discworld"
+
+    for id in ["disc", "dune"] {
+      for holder in [`"discworld"`, "null"] {
+        expect operator().patch("/{kind}/{id}", `{"merged_into":` + holder + "}").status() == 400
+      }
+    }
+
+    expect holder_of(kind, "disc") == "discworld" and holder_of(kind, "dune") is none
+    record = operator().get("/{kind}/dune").body.replace(`"id":"dune"`, `"id":"new"`)
+    refused = operator().post("/{kind}", record.replace("null", `"discworld"`))
+    expect refused.status() == 400 and refused.text_at("field") == "merged_into"
+    added = operator().post("/{kind}", record)
+    expect added.status() == 201 and added.body == record and added.json_at("merged_into") == "null"
+  })
+}
 
 fn is_sent_to(holder: Str, reply: Reply) -> Bool {
   reply.status() == 409

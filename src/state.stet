@@ -6,7 +6,7 @@ import server/saved_state { Tx }
 import server/store
 import ./integrity { has_isbn, has_unique_isbns, is_sound, judges_fairly }
 import ./isbns { Isbn }
-import ./names { FileHash, Title }
+import ./names { FileHash, Id, Title }
 import ./pictures { Picture }
 import ./policies { Policy, Ruling }
 import ./records { Edition, Series, Work }
@@ -64,6 +64,15 @@ pub EditionIndexes is store.Indexes<Text, Edition> {
   }
 }
 
+pub data HolderIndexes { holder: store.Index<Text> }
+
+pub HolderIndexes is store.Indexes<Text, Id> {
+  fn add_keys(edit self, _merged: Text, holder: Id) { @holder.add(holder) }
+}
+
+// For each record that has been merged, its holder, which is the one that has its books now.
+pub type Holders = store.Table<Text, Id, store.InMemory, HolderIndexes>
+
 // A cover's edition, the member that uploaded it, and its file's hash.
 pub type CoverKey = (Text, Text, Text)
 
@@ -104,6 +113,8 @@ pub type State {
   pub works: store.Table<Text, Work, store.InMemory, WorkIndexes> = store.Table(),
   pub editions: store.Table<Text, Edition, store.InMemory, EditionIndexes> = store.Table(),
   pub records_added: store.Table<Text, Size> = store.Table(),  // by member
+  pub series_holders: Holders = store.Table(),
+  pub work_holders: Holders = store.Table(),
 
   pub covers: store.Table<CoverKey, Cover, store.InMemory, CoverIndexes> = store.Table(),
   pub files: store.Table<Text, StoredFile> = store.Table(),           // by hash
@@ -202,6 +213,8 @@ pub State is saved_state.Stored {
       works,
       editions,
       records_added,
+      series_holders,
+      work_holders,
       covers,
       files,
       cover_counts,
@@ -225,6 +238,11 @@ pub State is saved_state.Stored {
     kept_records =
       tx.keeps_rule("only the operator corrects a record", is_operator or only_new_records)
     proved require kept_records
+
+    same_holders = is_unchanged(series_holders, before.series_holders)
+      and is_unchanged(work_holders, before.work_holders)
+    kept_holders = tx.keeps_rule("only the operator merges records", is_operator or same_holders)
+    proved require kept_holders
 
     // No request can make a change that has no caller. package.stet and a claim in main.stet see to
     // that.
@@ -260,6 +278,7 @@ pub State is saved_state.Stored {
     proved require kept_overrides
 
     same_shared = same_members
+      and same_holders
       and is_unchanged(series, before.series)
       and is_unchanged(works, before.works)
       and is_unchanged(editions, before.editions)

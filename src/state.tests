@@ -55,6 +55,11 @@ test "a member can add a record, but can't change one" {
   expect not is_allowed("york", state => state.editions.remove("emma-1"))
 }
 
+test "a member can't merge records" {
+  expect not is_allowed("york", state => state.series_holders.put("austen", "bronte"))
+  expect not is_allowed("york", state => state.work_holders.put("emma-dup", "emma"))
+}
+
 test "a member adds at most 2,000,000 records, and a work has at most 5,000 editions" {
   expect is_allowed("york", state => state.records_added.put("york", 2_000_000))
   expect not is_allowed("york", state => state.records_added.put("york", 2_000_001))
