@@ -2,7 +2,7 @@
 // keeps these, and none of them runs. They read the tables directly, and share no helper with the
 // code.
 import ./isbns { Isbn }
-import ./state { CoverKey, State }
+import ./state { CoverKey, Holders, State }
 
 pub spec fn is_sound(state: State) -> Bool {
   has_sound_keys(state)
@@ -11,7 +11,9 @@ pub spec fn is_sound(state: State) -> Bool {
     and has_true_track_records(state)
 }
 
-pub proof fn a_new_store_is_sound() { claim is_sound(State {}) and has_unique_isbns(State {}) }
+pub proof fn a_new_store_is_sound() {
+  claim is_sound(State {}) and has_unique_isbns(State {}) and has_sound_merges(State {})
+}
 
 // A cover's key names an edition in the catalog.
 pub spec fn has_sound_keys(state: State) -> Bool {
@@ -34,6 +36,26 @@ pub spec fn has_unique_isbns(state: State) -> Bool {
         if has_isbn(state, a, isbn) and has_isbn(state, b, isbn) { a == b }
       }
     }
+  }
+}
+
+// ## Merges
+
+// No edition is in a merged work, and no work is in a merged series. Nor is either a holder.
+pub spec fn has_sound_merges(state: State) -> Bool {
+  has_final_holders(state.series_holders)
+    and has_final_holders(state.work_holders)
+    and every id: Text {
+      (if state.editions.row(id) is some(edition) { state.work_holders.row(edition.work) is none })
+        and if state.works.row(id)?.series is some(series) {
+          state.series_holders.row(series) is none
+        }
+    }
+}
+
+spec fn has_final_holders(holders: Holders) -> Bool {
+  every id: Text {
+    if holders.row(id) is some(holder) { holders.row(holder) is none }
   }
 }
 

@@ -4,7 +4,7 @@ import json { Json }
 import server/attachments { File }
 import server/saved_state { Tx }
 import server/store
-import ./integrity { has_isbn, has_unique_isbns, is_sound, judges_fairly }
+import ./integrity { has_isbn, has_sound_merges, has_unique_isbns, is_sound, judges_fairly }
 import ./isbns { Isbn }
 import ./names { FileHash, Id, Title }
 import ./pictures { Picture }
@@ -301,6 +301,7 @@ pub State is saved_state.Stored {
       proved require if is_sound(before) { is_sound(after) }
       proved require if is_sound(before) { judges_fairly(before, after) }
       proved require if has_unique_isbns(before) { has_unique_isbns(after) }
+      proved require if has_sound_merges(before) { has_sound_merges(after) }
     }
 
     // A request may break the rules below. They have messages, so it then gets 409.
