@@ -25,6 +25,7 @@
 19. Only the operator changes an edition's ISBNs. They play no part in placeholders, borrowing or ranking.
 20. Looking at a cover changes nothing for any library or its readers.
 21. A cover's path never gives any picture but the one that was uploaded for it.
+22. A merged work has no editions, and a merged series has no works, even when requests race.
 
 ## Other rules that a user would notice
 - Members are trusted, since the operator admits each one. They share a work's limits, and no quota counts judgments.
@@ -62,5 +63,8 @@
 - A cache may keep a cover, but has to ask before each use. Each upload of a file replaces its copy on disk and so its `etag`, and a cache then fetches it again.
 - A picture has at most 10 MiB, and 65,535 pixels along a side. A member stores at most 200 GiB, in 2,000,000 files. Past those, an upload gets 403 `over_quota` or 507 `too_many_files`. A file that several send counts against the first, for as long as any cover has it. In an earlier release's data, that's the first sender that still had a cover with it at the upgrade.
 - A source has at most 10 covers for an edition, and a work at most 5,000 editions and 20,000 covers. A member, or the operator, adds at most 2,000,000 records, and a library has at most 100,000 rulings. Past these, a write gets 409.
+- A new work or series may have a null `merged_into`, so that a record which was read can be sent back. A correction that names `merged_into` at all gets 400.
+- If both records of a merge have been merged, the refusal names the holder of `into`.
+- A merged work can still be corrected, and stays in its series. So it's moved, and counted, when that series is merged.
 - A merge is one change to the store, which writes at most 64 MiB. That's over 300,000 ordinary works, or about 30,000 with the longest titles. Merging a larger series gets 413, and changes nothing.
 - A policy lists at most 200 preferred and 200 blocked sources, and a ruling at most 200 works.

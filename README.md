@@ -104,6 +104,8 @@ Use a merge, and don't move the records one at a time. Each correction is judged
 
 The emptied record stays, and a work that's merged into keeps its own series. If that takes editions out of a series, any artwork that they share with it becomes a placeholder. An unknown `:id` gets 404, an `into` that's unknown or is the record itself gets 400, and passing a work's limit on editions or covers gets 409. A refusal changes nothing.
 
+A work's or a series' `merged_into` is null until it's merged, and then names its **holder**, which is the record that has its books now, following later merges. Only a merge sets it, and that can't be undone. Putting anything into a merged record, by an addition, a correction or a merge, gets 409 `merged`, with a message that names the holder. Merging it into its holder gives `{"moved": 0}`, and into any other record gets 409 `merged`. A merge's 404 and 400 come first. **Merges by a release before `merged_into` aren't known,** so repeat each one to record it.
+
 **A ruling that's limited to the emptied work doesn't follow its editions,** since no library's rulings or pins are rewritten. A file that was blocked for that work can be served again, and one that was cleared for it is withheld, until the library adds the other work to the ruling's `works`. A ruling that names the other work covers the moved editions too.
 
 ## What's proved
@@ -142,7 +144,7 @@ These gaps apply to every rule below:
 **Of every other route** (src/main.stet): none can send a stored picture, or read a file except through the store.
 
 **Of every change,** by any route (`State.rules` in src/state.stet). These are also checked as each change is made:
-- Only the operator changes members, keys or an existing record.
+- Only the operator changes members, keys or an existing record, or records a merge.
 - Only a cover's uploader adds or changes it, and only its uploader or the operator removes it. The one exception is the upgrade at a start, which clears the place where an earlier release kept a cover's file. No request can do that.
 - No judgment is changed or removed.
 - A file is recorded only under its own hash, and that record isn't removed while a cover has the hash. That every new cover has its file is only tested.
@@ -150,6 +152,7 @@ These gaps apply to every rule below:
 
 **Of the stored data** (src/integrity.stet). These hold of an empty store, and every route is proved to keep them. They aren't proved of data that other code wrote, including an earlier release, and only the first is also checked as the server runs.
 - No two editions have the same ISBN.
+- A merged work has no editions, a merged series has no works, and `merged_into` never names a record that has itself been merged. That a merge's route records it is only tested.
 - Every file that's now on two unrelated books has been judged, whether an upload, a correction or a merge put it there. So no such file is chosen, or shown to a librarian, unless the library has cleared it.
 - A change judges a file only if it leaves that file on two unrelated books. Which two editions the judgment names is only tested.
 - A work's count of covers, and a source's counts of covers and placeholders, equal the covers that are stored.

@@ -67,6 +67,13 @@ fn not_in_catalog(field: Str) -> error.Error {
   error.with_field(error.bad_request("isn't in the catalog", code: "unknown"), field)
 }
 
+fn check_is_unmerged(holders: Holders, id: Str) {
+  if holders.get(id) is some(holder) {
+    // These are safe to log, since both are stored ids.
+    fail error.conflict(error.any_text("{id} has been merged into {holder}"), code: "merged")
+  }
+}
+
 fn count_new_record(edit state: State, tx: Tx) {
   state.records_added.put(tx.user_id, (state.records_added.get(tx.user_id) else 0) + 1)
 }
@@ -101,7 +108,11 @@ fn correct_series(operator: Operator, request: Request, id: Id, patch: Patch<Ser
 // ## Works
 
 fn put_work(edit state: State, id: Id, work: Work) {
-  if work.series is some(series) and not state.series.has(series) { fail not_in_catalog("series") }
+  if work.series is some(series) {
+    if not state.series.has(series) { fail not_in_catalog("series") }
+    check_is_unmerged(state.series_holders, series)
+  }
+
   state.works.put(id, work)
 }
 
@@ -182,8 +193,10 @@ fn put_edition(edit state: State, id: Id, edition: Edition) {
   claim if has_unique_isbns(old state) { has_unique_isbns(state) }
   claim state.editions.differs_only_at(old state.editions, id)
   claim if succeeds { state.editions.row(id) == edition }
+  claim if succeeds { state.work_holders.row(edition.work) is none }
 
   if not state.works.has(edition.work) { fail not_in_catalog("work") }
+  check_is_unmerged(state.work_holders, edition.work)
   check_isbns_are_free(state, id, edition)
 
   // An edition takes its covers with it to another work.
@@ -250,12 +263,15 @@ fn correct_edition(
 data Merge is Json { into: Id }
 data Merged is Json { moved: Int }
 
-fn check_merge(id: Str, into: Str, exists: fn(Str) -> Bool) {
+fn check_merge(holders: Holders, id: Str, into: Str, exists: fn(Str) -> Bool) {
   if not exists(id) { fail error.not_found() }
   if not exists(into) { fail not_in_catalog("into") }
   if into == id {
     fail error.with_field(error.bad_request("must be another record"), "into")
   }
+
+  check_is_unmerged(holders, into)
+  if holders.get(id) != into { check_is_unmerged(holders, id) }
 }
 
 // The records that were merged into `from` go with it, so that finding a holder takes one lookup.
@@ -287,7 +303,7 @@ fn record_merge(edit holders: Holders, from: Id, into: Id) {
 fn merge_series(operator: Operator, request: Request, id: Id, merge: Merge) -> Response {
   database.write(request, operator, (state, tx) => {
     access.permit_operator(tx)
-    check_merge(id, merge.into, series => state.series.has(series))
+    check_merge(state.series_holders, id, merge.into, series => state.series.has(series))
     record_merge(edit state.series_holders, id, merge.into)
     http.json_of(200, Merged { moved: move_works(edit state, id, merge.into) })
   })
@@ -324,7 +340,7 @@ fn move_works(edit state: State, from: Id, into: Id) -> Int {
 fn merge_works(operator: Operator, request: Request, id: Id, merge: Merge) -> Response {
   database.write(request, operator, (state, tx) => {
     access.permit_operator(tx)
-    check_merge(id, merge.into, work => state.works.has(work))
+    check_merge(state.work_holders, id, merge.into, work => state.works.has(work))
     moved = move_editions(edit state, id, merge.into)
     record_merge(edit state.work_holders, id, merge.into)
     placeholders.review_work(edit state, merge.into, tx.now)

@@ -3,8 +3,8 @@ import json
 import tasks
 import server/scenarios { Reply, TestClient, anonymous, kill, start }
 import ./scenes {
-  art, failure_of, get_cover, hash_of, merge, new_book, new_cover, new_edition, new_library,
-  new_series, new_supplier, new_work, operator, pin, rule_on, send_edition, shown, with_server,
+  art, get_cover, hash_of, merge, new_book, new_cover, new_edition, new_library, new_series,
+  new_supplier, new_work, operator, pin, rule_on, send_cover, send_edition, shown, with_server,
 }
 
 with scenarios
@@ -142,6 +142,8 @@ test "whatever fails, a merge is saved with its judgments, or not at all" {
     series = york.get("/works/mort").text_at("series")
     expect york.get("/works/eric").text_at("series") == series
     if replies[0].end is :status(200) { expect series == "discworld" }
+    expect (holder_of("series", "disc") == "discworld") == (series == "discworld")
+    expect (holder_of("works", "mort") == "emma") == not editions_in("emma").is_empty()
     if editions_in("emma").is_empty() {
       expect replies[1].end is not :status(200) and judged_files().is_empty()
     } else {
@@ -156,14 +158,15 @@ test "two works that are merged into each other at once, during an upload, end u
     for id in ["emma", "twin"] { new_book(id) }
     new_edition("emma-2", "emma")
     new_cover(york, "emma", file_a)
-    simulate(only: [], () => {
-      _ = tasks.map_index(3, i => match i {
-        0 => expect merge("works", "emma", "twin").status() == 200
-        1 => expect merge("works", "twin", "emma").status() == 200
-        else => new_cover(york, "emma-2", file_a)
-      })
-    })
+    replies = simulate(only: [], () => tasks.map_index(3, i => match i {
+      0 => merge("works", "emma", "twin")
+      1 => merge("works", "twin", "emma")
+      else => send_cover(york, "emma-2", file_a)
+    }))
 
+    (holder, refused) = if replies[0].status() == 200 { ("twin", 1) } else { ("emma", 0) }
+    expect replies[1 - refused].status() == 200 and is_sent_to(holder, replies[refused])
+    expect replies[2].status() == 201
     expect [editions_in("emma").size, editions_in("twin").size].sorted() == [0, 3]
     expect judged_files().is_empty() and is_served("twin", file_a, "borrowed")
   })
@@ -261,5 +264,48 @@ test "a merged series takes no work" {
     for id in ["discworld", "empty"] { expect is_sent_to("discworld", merge("series", id, "disc")) }
     expect hull.get("/works/eric").json_at("series") == "null"
     expect hull.get("/works/mort").text_at("series") == "discworld"
+  })
+}
+
+test "a merged record can be merged again only into its holder, and a 404 or a 400 comes first" {
+  kind = each("series", "works")
+  with_server(() => {
+    ids = ["emma-dup", "emma", "austen", "dune"]
+    new_records(ids)
+    expect moved_by(merge(kind, "emma-dup", "emma")) == 1
+    expect moved_by(merge(kind, "emma", "austen")) == 2
+
+    expect merge(kind, "emma-dup", "austen").body == `{"moved":0}`
+    for into in ["emma", "dune"] { expect is_sent_to("austen", merge(kind, "emma-dup", into)) }
+    expect is_sent_to("austen", merge(kind, "dune", "emma"))
+    for into in ["emma-dup", "nothing"] { expect merge(kind, "emma-dup", into).status() == 400 }
+    expect merge(kind, "nothing", "emma-dup").status() == 404
+    expect ids.map(id => holder_of(kind, id)) == ["austen", "austen", none, none]
+  })
+}
+
+test "a book that's put into a record as it's merged is either moved or refused" {
+  set_time_limit(120s)
+  (kind, books, field) = each(("series", "works", "series"), ("works", "editions", "work"))
+  with_server(() => {
+    hull = new_library("hull")
+    new_records(["emma-dup", "emma", "dune"])
+    book = hull.get("/{books}/emma-dup").body.replace(`"id":"emma-dup"`, `"id":"new"`)
+    replies = simulate(only: [], () => tasks.map_index(3, i => match i {
+      0 => merge(kind, "emma-dup", "emma")
+      1 => hull.post("/{books}", book)
+      else => operator().patch("/{books}/dune", json.object().put(field, "emma-dup").finish())
+    }))
+
+    (is_added, is_corrected) = (replies[1].status() == 201, replies[2].status() == 200)
+    expect moved_by(replies[0]) == [true, is_added, is_corrected].count(it => it)
+    if is_added {
+      expect hull.get("/{books}/new").text_at(field) == "emma"
+    } else {
+      expect is_sent_to("emma", replies[1]) and hull.get("/{books}/new").status() == 404
+    }
+
+    expect is_corrected or is_sent_to("emma", replies[2])
+    expect hull.get("/{books}/dune").text_at(field) == if is_corrected { "emma" } else { "dune" }
   })
 }

@@ -2,7 +2,7 @@
 // steps. The model shares no code with the server.
 import json
 import random { Rng }
-import server/scenarios { TestClient, anonymous, wait }
+import server/scenarios { Reply, TestClient, anonymous, wait }
 import ./scenes {
   art, failure_of, numbered_isbn, send_by_isbn, set_isbns, get_cover, hash_of, lose, merge,
   new_edition, new_library, new_series, new_supplier, new_work, operator, pin, rule_on, send_cover,
@@ -12,7 +12,7 @@ import ./scenes {
 // Members, works, editions, files and ISBNs are numbers. The first two members are libraries.
 const library_count = 2
 const member_count = 4
-const work_count = 3
+const work_count = 3  // at first, since a new record takes the place of each one that's merged
 const edition_count = 7
 const file_count = 12
 const isbn_count = 6
@@ -45,6 +45,8 @@ data Library {
 
 data Model {
   series: List<Text?> = ["a", "a", none],  // by work
+  series_ids: List<Text> = ["a", "b"],
+  merges: Map<Text, Text> = Map(),  // the id that each series or work was first merged into
   editions: List<Book> =
     List.filled_by(edition_count, edition => Book { work: edition % work_count }),
   holders: List<Int?> = List.filled(isbn_count, none),  // each ISBN's edition
@@ -52,6 +54,15 @@ data Model {
   judged: Set<Int> = Set(),
   lost: Set<Int> = Set(),  // the files that have gone from the disk since they were last sent
   libraries: List<Library> = List.filled(library_count, Library {}),
+}
+
+// Returns the id of the record that has this one's books, which may be itself.
+fn Model.holder(self, id: Str) -> Text {
+  if @merges.get(id) is some(into) { @holder(into) } else { id }
+}
+
+fn Model.merged_into(self, id: Str) -> Text? {
+  if @merges.has(id) { @holder(id) } else { none }
 }
 
 fn Model.judge(edit self) {
@@ -150,9 +161,28 @@ fn some_of(edit rng: Rng, count: Int, size: Int) -> List<Int> {
 
 fn listed(prefix: Str, numbers: [Int]) -> List<Text> { numbers.map(number => "{prefix}{number}") }
 
+fn Model.all_works(self) -> List<Int> { List.filled_by(@series.size, work => work) }
+
+// These two mostly pick a record that hasn't been merged.
+fn Model.pick_work(self, edit rng: Rng) -> Int {
+  works = @all_works()
+  pick(edit rng, works + works.filter(work => not @merges.has("w{work}")))
+}
+
+fn Model.pick_series(self, edit rng: Rng) -> Text {
+  pick(edit rng, @series_ids + @series_ids.filter(id => not @merges.has(id)))
+}
+
+// Returns whether the reply should be a refusal because this record was merged, and expects that.
+fn Model.is_refused_for(self, id: Str, reply: Reply) -> Bool {
+  holder = @merged_into(id) else return false
+  expect failure_of(reply) == (409, "merged") and reply.text_at("message").ends_with(" {holder}")
+  true
+}
+
 // Gives the server the model's catalog, and returns the members.
 fn Model.set_up(self) -> List<TestClient> {
-  for series in ["a", "b"] { new_series(series) }
+  for series in @series_ids { new_series(series) }
   for work, series in @series { new_work("w{work}", series) }
   for edition, book in @editions { new_edition("e{edition}", "w{book.work}") }
   [new_library("m0"), new_library("m1"), new_supplier("m2"), new_supplier("m3")]
@@ -161,7 +191,7 @@ fn Model.set_up(self) -> List<TestClient> {
 fn Model.upload(edit self, edit rng: Rng, members: [TestClient]) {
   // Most files go to their usual work, or they would all soon be placeholders.
   edition = rng.below(edition_count)
-  usual = @editions[edition].work * 4 + rng.below(4)
+  usual = @editions[edition].work % work_count * 4 + rng.below(4)
   file = if rng.below(8) == 0 { rng.below(file_count) } else { usual }
   @send(Upload { edition, source: rng.below(member_count), file }, members)
 }
@@ -193,16 +223,18 @@ fn Model.withdraw(edit self, edit rng: Rng, members: [TestClient]) {
 }
 
 fn Model.correct_work(edit self, edit rng: Rng) {
-  (work, series) = (rng.below(work_count), pick<Text?>(edit rng, ["a", "a", "b", none]))
-  expect operator().patch("/works/w{work}", `{"series":` + json.encode(series) + "}").status()
-    == 200
+  work = @pick_work(edit rng)
+  series = if rng.below(4) > 0 { some(@pick_series(edit rng)) } else { none }
+  reply = operator().patch("/works/w{work}", `{"series":` + json.encode(series) + "}")
+  if series is some(id) and @is_refused_for(id, reply) { return }
+  expect reply.status() == 200
   @series[work] = series
 }
 
 fn Model.correct_edition(edit self, edit rng: Rng) {
   edition = rng.below(edition_count)
   book = Book {
-    work: maybe(edit rng, work_count) else @editions[edition].work,
+    work: if rng.below(2) == 0 { @pick_work(edit rng) } else { @editions[edition].work },
     language: pick<Text>(edit rng, ["eng", "eng", "fre", "und"]),
     format: pick<Text>(edit rng, ["print", "print", "audio"]),
     version: pick<Text?>(edit rng, [none, none, none, "abridged"]),
@@ -213,7 +245,9 @@ fn Model.correct_edition(edit self, edit rng: Rng) {
     .put("language", book.language)
     .put("format", book.format)
     .put("version", book.version)
-  expect operator().patch("/editions/e{edition}", fields.finish()).status() == 200
+  reply = operator().patch("/editions/e{edition}", fields.finish())
+  if @is_refused_for("w{book.work}", reply) { return }
+  expect reply.status() == 200
   @editions[edition] = book
 }
 
@@ -241,31 +275,52 @@ fn Model.replace_isbns(edit self, edit rng: Rng) {
   for isbn in wanted { @holders[isbn] = edition }
 }
 
+// Returns whether `from` has just become a merged record. It has `size` books.
+fn Model.try_merge(edit self, kind: Str, from: Str, into: Str, size: Int) -> Bool {
+  reply = merge(kind, from, into)
+  if from == into {
+    expect reply.status() == 400
+    return false
+  }
+
+  if @is_refused_for(into, reply) { return false }
+  if @holder(from) != into and @is_refused_for(from, reply) { return false }
+  expect reply.int_at("moved") == size
+  if @merges.has(from) { return false }
+  @merges[from] = into
+  true
+}
+
 // A merge is one step, so nothing is judged until all of it is done.
 fn Model.merge_series(edit self, from: Str, into: Str) {
-  moved = @series.count(series => series == from)
-  expect merge("series", from, into).int_at("moved") == moved
+  if not @try_merge("series", from, into, @series.count(series => series == from)) { return }
   for edit series in @series {
     if series == from { series = into }
   }
+
+  id = "s{@series_ids.size}"
+  new_series(id)
+  @series_ids.push(id)
 }
 
 fn Model.merge_works(edit self, from: Int, into: Int) {
-  moved = @editions.count(book => book.work == from)
-  expect merge("works", "w{from}", "w{into}").int_at("moved") == moved
+  size = @editions.count(book => book.work == from)
+  if not @try_merge("works", "w{from}", "w{into}", size) { return }
   for edit book in @editions {
     if book.work == from { book.work = into }
   }
+
+  new_work("w{@series.size}", @series[from])
+  @series.push(@series[from])
 }
 
 fn Model.merge_any(edit self, edit rng: Rng) {
-  match rng.below(4) {
-    0 => @merge_series("a", "b")
-    1 => @merge_series("b", "a")
-    else => {
-      works = some_of(edit rng, work_count, 2)
-      @merge_works(works[0], works[1])
-    }
+  if rng.below(2) == 0 {
+    (from, into) = (@pick_series(edit rng), @pick_series(edit rng))
+    @merge_series(from, into)
+  } else {
+    (from, into) = (@pick_work(edit rng), @pick_work(edit rng))
+    @merge_works(from, into)
   }
 }
 
@@ -291,7 +346,7 @@ fn Library.change_policy(edit self, edit rng: Rng, librarian: TestClient) {
 
 fn Model.decide(edit self, edit rng: Rng, library: Int, librarian: TestClient) {
   file = rng.below(file_count)
-  works = maybe(edit rng, 2).map(extra => some_of(edit rng, work_count, 1 + extra))
+  works = maybe(edit rng, 2).map(extra => some_of(edit rng, @series.size, 1 + extra))
   decision = Decision { is_cleared: rng.below(4) > 0, works }
   ruling = json.object()
     .put("verdict", if decision.is_cleared { "cleared" } else { "blocked" })
@@ -462,7 +517,13 @@ fn Model.expect_same_judgments(self) {
 
 fn Model.expect_same_catalog(self) {
   for work, series in @series {
-    expect operator().get("/works/w{work}").json_at("series") == json.encode(series)
+    stored = operator().get("/works/w{work}")
+    expect stored.json_at("series") == json.encode(series)
+    expect stored.json_at("merged_into") == json.encode(@merged_into("w{work}"))
+  }
+
+  for id in @series_ids {
+    expect operator().get("/series/{id}").json_at("merged_into") == json.encode(@merged_into(id))
   }
 
   for edition, book in @editions {
@@ -497,7 +558,7 @@ test "every library is served and told what the model says, after every step" wi
     for _ in 0..170 {
       wait(10ms)  // so that no two uploads have the same time
       library = rng.below(library_count)
-      match rng.below(31) {
+      match rng.below(33) {
         0..=9 => model.upload(edit rng, members)
         10 | 11 => model.withdraw(edit rng, members)
         12 => model.correct_work(edit rng)
@@ -506,9 +567,9 @@ test "every library is served and told what the model says, after every step" wi
         17..=19 => model.decide(edit rng, library, members[library])
         20 => model.remove_ruling(edit rng, library, members[library])
         21..=24 => model.try_pin(edit rng, library, members[library])
-        25 => model.merge_any(edit rng)
-        26 => model.lose_file(edit rng)
-        27..=29 => model.replace_isbns(edit rng)
+        25..=27 => model.merge_any(edit rng)
+        28 => model.lose_file(edit rng)
+        29..=31 => model.replace_isbns(edit rng)
         else => model.remove_pin(edit rng, library, members[library])
       }
 
