@@ -1,10 +1,11 @@
 // Tests of the ISBNs in an edition's record.
 import json
 import tasks
-import server/scenarios { anonymous, kill, power_loss, start }
+import server/scenarios { Reply, TestClient, anonymous, kill, power_loss, start }
 import ./scenes {
-  art, failure_of, isbn_catalog, merge, new_cover, new_edition, numbered_isbn, operator,
-  send_edition, set_isbns, shown, with_server,
+  art, failure_of, get_cover, hash_of, isbn_catalog, merge, new_cover, new_edition, new_library,
+  new_supplier, new_work, numbered_isbn, operator, send_by_isbn, send_edition, set_isbns, shown,
+  with_server,
 }
 
 with scenarios
@@ -160,5 +161,47 @@ test "a merge keeps each edition's ISBNs" {
     expect merge("works", "emma", "dune").status() == 200
     expect ["penguin", "oxford", "ace"].map(id => isbns_of(id)) == before
     expect operator().get("/isbns/0199535523").text_at("work") == "dune"
+  })
+}
+
+// ## Covers that came by an ISBN
+
+const emma_isbn = "9780141439587"
+const dune_isbn = "9780441172719"
+const file_a = art("a", 60, 90)
+
+// Gives Emma's ISBN to Dune's edition by mistake, and returns Hull and Acme.
+fn mistaken_catalog() -> (TestClient, TestClient) {
+  york = new_library("york")
+  for id in ["emma", "dune"] { new_work(id) }
+  expect send_edition(york, "ace", "dune", [emma_isbn, dune_isbn]).status() == 201
+  new_edition("penguin", "emma")
+  (new_library("hull"), new_supplier("acme"))
+}
+
+fn is_held_back_by(isbn: Str, reply: Reply) -> Bool {
+  reply.status() == 409
+    and reply.text_at("error") == "isbn_has_covers"
+    and reply.text_at("message").contains(isbn)
+}
+
+test "an ISBN is moved only once its covers are withdrawn, so a resent feed isn't judged" {
+  with_server(() => {
+    (_, acme) = mistaken_catalog()
+    expect send_by_isbn(acme, "0-14-143958-0", file_a).status() == 201
+    (ace, correction) =
+      (acme.get("/editions/ace").body, `{"isbns":["9780441172719"],"format":"ebook"}`)
+    expect is_held_back_by(emma_isbn, operator().patch("/editions/ace", correction))
+    expect acme.get("/editions/ace").body == ace
+
+    expect operator().delete("/editions/ace/covers/acme/{hash_of(file_a)}").status() == 204
+    expect operator().patch("/editions/ace", correction).status() == 200
+    expect set_isbns("penguin", [emma_isbn]).status() == 200
+    expect send_by_isbn(acme, "0-14-143958-0", file_a).status() == 201
+    expect acme.get("/placeholders").int_at("items.size") == 0
+    for library in ["york", "hull"] {
+      expect shown(library, "penguin") == file_a and shown(library, "ace") is none
+      expect get_cover(library, "penguin").header("cover-match") == "exact"
+    }
   })
 }
