@@ -3,6 +3,7 @@ import ./integrity {
   count_listed, has_sound_keys, has_true_cover_counts, has_true_track_records, is_kept_to_relatives,
   is_sound, is_unmixed, judges_fairly,
 }
+import ./isbns { Isbn }
 import ./pictures { Picture }
 import ./placeholders
 import ./state { Cover, CoverKey, State, StoredFile }
@@ -25,6 +26,7 @@ pub fn add(
   source: Str,
   file: Str,
   picture: Picture,
+  isbn: Isbn?,
   now: Moment,
 ) -> Bool {
   // If a file's covers were all related, an upload makes it a placeholder exactly when one of them
@@ -41,7 +43,7 @@ pub fn add(
   if state.covers.has(key) { return false }
 
   earlier = state.covers.all_with_key(it => it.file, file).limit(1).to_list()
-  state.covers.insert(key, Cover { picture, uploaded_at: now })
+  state.covers.insert(key, Cover { picture, uploaded_at: now, isbn })
   adjust_counts(edit state, key, 1)
   prove if has_sound_keys(old state) { has_sound_keys(state) }
   prove if has_true_cover_counts(old state) { has_true_cover_counts(state) }

@@ -4,8 +4,8 @@ import tasks
 import server/scenarios { Reply, TestClient, anonymous, kill, power_loss, start }
 import ./scenes {
   art, failure_of, get_cover, hash_of, isbn_catalog, merge, new_cover, new_edition, new_library,
-  new_supplier, new_work, numbered_isbn, operator, send_by_isbn, send_edition, set_isbns, shown,
-  with_server,
+  new_supplier, new_work, numbered_isbn, operator, send_by_isbn, send_cover, send_edition,
+  set_isbns, shown, with_server,
 }
 
 with scenarios
@@ -169,6 +169,7 @@ test "a merge keeps each edition's ISBNs" {
 const emma_isbn = "9780141439587"
 const dune_isbn = "9780441172719"
 const file_a = art("a", 60, 90)
+const file_b = art("b", 60, 90)
 
 // Gives Emma's ISBN to Dune's edition by mistake, and returns Hull and Acme.
 fn mistaken_catalog() -> (TestClient, TestClient) {
@@ -177,6 +178,26 @@ fn mistaken_catalog() -> (TestClient, TestClient) {
   expect send_edition(york, "ace", "dune", [emma_isbn, dune_isbn]).status() == 201
   new_edition("penguin", "emma")
   (new_library("hull"), new_supplier("acme"))
+}
+
+test "a cover shows the ISBN by which it was first uploaded, however it's sent again" {
+  with_server(() => {
+    (hull, acme) = mistaken_catalog()
+    first = [send_cover(acme, "ace", file_a), send_by_isbn(hull, "0441172717", file_b)]
+    expect first.map(reply => reply.json_at("isbn")) == ["null", json.encode(dune_isbn)]
+    expect merge("works", "dune", "emma").status() == 200
+    kill()
+    start([])
+
+    for i, (source, file) in [(acme, file_a), (hull, file_b)] {
+      for again in [send_by_isbn(source, emma_isbn, file), send_cover(source, "ace", file)] {
+        expect again.status() == 200 and again.body == first[i].body
+      }
+
+      expect acme.get("/editions/ace/covers").json_at("items.{i}") == first[i].body
+      expect acme.get("/files/{hash_of(file)}/covers").json_at("items.0") == first[i].body
+    }
+  })
 }
 
 fn is_held_back_by(isbn: Str, reply: Reply) -> Bool {

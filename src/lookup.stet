@@ -8,6 +8,10 @@ import ./state { State }
 // An ISBN is as it was sent, so it may not be one.
 pub type EditionName = id(Id) | isbn(Text)
 
+pub fn EditionName.as_isbn(self) -> Isbn? {
+  if self is :isbn(spelling) { Isbn.read(spelling) } else { none }
+}
+
 // Whether this is a name of that edition. It reads the edition's row, and not the index.
 pub spec fn is_name_of(state: State, name: EditionName, edition: Str) -> Bool {
   match name {

@@ -76,8 +76,9 @@ pub type Holders = store.Table<Text, Id, store.InMemory, HolderIndexes>
 // A cover's edition, the member that uploaded it, and its file's hash.
 pub type CoverKey = (Text, Text, Text)
 
-// `unmoved_file` is none once the server has started, which moves it to `State.files`.
-pub data Cover { picture: Picture, uploaded_at: Moment, unmoved_file: File? = none }
+// `isbn` is the one by which it was first uploaded, if any. `unmoved_file` is none once the server
+// has started, which moves it to `State.files`.
+pub data Cover { picture: Picture, uploaded_at: Moment, isbn: Isbn? = none, unmoved_file: File? = none }
 
 pub Cover is store.Row {
   version = 2

@@ -9,6 +9,7 @@ import server/http { Request, Response, SignedIn }
 import server/verbs { Verbs }
 import ./access { Uploader }
 import ./covers
+import ./isbns { Isbn }
 import ./lookup { edition_named, EditionName, is_name_of }
 import ./names { FileHash, Id }
 import ./paging { Page, Paging }
@@ -29,8 +30,9 @@ pub fn add_routes(edit router: http.Router<Text>) {
   router.read("GET /placeholders", list_placeholders)
 }
 
-data CoverView is Json {
+data CoverView {
   edition: Text,
+  isbn: Isbn?,
   source: Text,
   file: Text,
   media_type: Text,
@@ -40,10 +42,13 @@ data CoverView is Json {
   is_placeholder: Bool,
 }
 
+CoverView is Json { writes_null = true }
+
 fn view_of(state: State, key: CoverKey, cover: Cover) -> CoverView {
   (edition, source, file) = key
   CoverView {
     edition,
+    isbn: cover.isbn,
     source,
     file,
     media_type: cover.picture.kind.media_type,
@@ -65,7 +70,7 @@ fn upload_by_isbn(uploader: Uploader, request: Request, isbn: Str, body: http.Bo
 // The file's hash is part of a cover's key, so it's safe to send an upload again.
 fn upload(uploader: Uploader, request: Request, name: EditionName, body: http.Body) -> Response {
   // A cover is added only to the edition that has this name in the State that it's added to.
-  claim before covers.add(state, edition, _, _, _, _) { is_name_of(state, name, edition) }
+  claim before covers.add(state, edition, _, _, _, _, _) { is_name_of(state, name, edition) }
 
   // This only refuses early. An ISBN may move while the file is written, so the change asks again.
   _ = edition_named(database.state(), name)
@@ -89,7 +94,8 @@ fn upload(uploader: Uploader, request: Request, name: EditionName, body: http.Bo
     (state, tx, file) => {
       edition = edition_named(state, name)
       covers.keep_file(edit state, StoredFile { file, owner })
-      is_new = covers.add(edit state, edition, tx.user_id, file.sha256, picture, tx.now)
+      is_new =
+        covers.add(edit state, edition, tx.user_id, file.sha256, picture, name.as_isbn(), tx.now)
       key: CoverKey = (edition, tx.user_id, file.sha256)
       cover = state.covers.get(key) else panic("it was just added, or was there already")
       http.json_of(if is_new { 201 } else { 200 }, view_of(state, key, cover))
