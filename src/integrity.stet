@@ -13,6 +13,7 @@ pub spec fn is_sound(state: State) -> Bool {
 
 pub proof fn a_new_store_is_sound() {
   claim is_sound(State {}) and has_unique_isbns(State {}) and has_sound_merges(State {})
+  claim has_no_stray_covers(State {})
 }
 
 // A cover's key names an edition in the catalog.
@@ -36,6 +37,13 @@ pub spec fn has_unique_isbns(state: State) -> Bool {
         if has_isbn(state, a, isbn) and has_isbn(state, b, isbn) { a == b }
       }
     }
+  }
+}
+
+// A cover that came by an ISBN is on the edition that has that ISBN.
+pub spec fn has_no_stray_covers(state: State) -> Bool {
+  every key: CoverKey {
+    if state.covers.row(key)?.isbn is some(isbn) { has_isbn(state, key.0, isbn) }
   }
 }
 

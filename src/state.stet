@@ -4,7 +4,9 @@ import json { Json }
 import server/attachments { File }
 import server/saved_state { Tx }
 import server/store
-import ./integrity { has_isbn, has_sound_merges, has_unique_isbns, is_sound, judges_fairly }
+import ./integrity {
+  has_isbn, has_no_stray_covers, has_sound_merges, has_unique_isbns, is_sound, judges_fairly,
+}
 import ./isbns { Isbn }
 import ./names { FileHash, Id, Title }
 import ./pictures { Picture }
@@ -78,7 +80,12 @@ pub type CoverKey = (Text, Text, Text)
 
 // `isbn` is the one by which it was first uploaded, if any. `unmoved_file` is none once the server
 // has started, which moves it to `State.files`.
-pub data Cover { picture: Picture, uploaded_at: Moment, isbn: Isbn? = none, unmoved_file: File? = none }
+pub data Cover {
+  picture: Picture,
+  uploaded_at: Moment,
+  isbn: Isbn? = none,
+  unmoved_file: File? = none,
+}
 
 pub Cover is store.Row {
   version = 2
@@ -302,6 +309,7 @@ pub State is saved_state.Stored {
       proved require if is_sound(before) { is_sound(after) }
       proved require if is_sound(before) { judges_fairly(before, after) }
       proved require if has_unique_isbns(before) { has_unique_isbns(after) }
+      proved require if has_no_stray_covers(before) { has_no_stray_covers(after) }
       proved require if has_sound_merges(before) { has_sound_merges(after) }
     }
 
