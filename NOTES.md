@@ -26,6 +26,7 @@
 20. Looking at a cover changes nothing for any library or its readers.
 21. A cover's path never gives any picture but the one that was uploaded for it.
 22. A merged work has no editions, and a merged series has no works, even when requests race.
+23. A cover that came by an ISBN is always on the edition that has that ISBN.
 
 ## Other rules that a user would notice
 - Members are trusted, since the operator admits each one. They share a work's limits, and no quota counts judgments.
@@ -43,7 +44,7 @@
 - A work is in at most one series.
 - A language is three lower-case letters. "und", "mul" and "mis" match no language, not even themselves. Languages and versions match only if they're spelled alike.
 - Only the ASCII hyphen and space are ignored in an ISBN, so one with a typeset dash or a tab gets `bad_isbn`. An `isbns` that isn't a list of strings, or is null, gets the usual 400 for a field of the wrong type. `[]` takes all of an edition's ISBNs off.
-- If several of an edition's ISBNs are taken, the refusal names the lowest and its edition. A bad ISBN is refused before a taken id, and that before a taken ISBN.
+- If several of an edition's ISBNs are taken, the refusal names the lowest and its edition. A bad ISBN is refused before a taken id, that before a merged work, that before a taken ISBN, and that before an ISBN that has covers.
 - Under `/libraries`, an unknown library is refused before a bad or unknown ISBN.
 - A label's `image` link names the edition and not the ISBN, so it doesn't follow an ISBN that's moved.
 - A page costs as much as its entries' labels would. One that takes over 250 ms runs behind other requests, and gets 429 or 503 if too many do at once.

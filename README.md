@@ -91,6 +91,10 @@ An ISBN may be sent in its 13-digit or its 10-character form, with hyphens and s
 
 An edition has at most 20, which its record lists in their 13-digit forms, ascending. One that another edition has gets 409 `isbn_taken`, with a message that names that edition. The operator's PATCH replaces the list, and an ISBN that's taken off is free at once. Covers, pins and judgments stay with the edition, and a merge keeps its ISBNs.
 
+A cover remembers the ISBN by which it was first uploaded, and sending it again doesn't change that. An upload's reply and the two lists of covers show it as `isbn`, in its 13-digit form. A correction that takes an ISBN off an edition which still has such a cover gets 409 `isbn_has_covers`, with a message that names the lowest such ISBN. Withdraw those covers first.
+
+**Covers with a null `isbn` aren't protected.** Those came by edition, or from a release before `isbn`. One stays behind when an ISBN is moved to an unrelated book, and becomes a placeholder for good if it's then sent by that ISBN. The same goes for a cover that first came by another of the edition's ISBNs. So look through `GET /editions/:edition/covers` before you move one.
+
 ## Caching, and sending a file again
 A cache may keep a cover, and asks before each use. It gets 304 if it has the stored copy of the chosen file, whether it asks by edition or by ISBN. **But each upload of a file still changes its `etag`,** so caches fetch it once more. With this copy of Stet, that's the price of restoring lost files, which matters more:
 - The `etag` belongs to the copy on disk, and not to its bytes. `attachments.show` sets it, and the HTTP library doesn't let a route put its own in its place, such as the file's hash.
@@ -152,6 +156,7 @@ These gaps apply to every rule below:
 
 **Of the stored data** (src/integrity.stet). These hold of an empty store, and every route is proved to keep them. They aren't proved of data that other code wrote, including an earlier release, and only the first is also checked as the server runs.
 - No two editions have the same ISBN.
+- A cover that has an `isbn` is on the edition that has that ISBN. That an upload records its ISBN, and that a repeat keeps it, are only tested.
 - A merged work has no editions, a merged series has no works, and `merged_into` never names a record that has itself been merged. That a merge's route records it is only tested.
 - Every file that's now on two unrelated books has been judged, whether an upload, a correction or a merge put it there. So no such file is chosen, or shown to a librarian, unless the library has cleared it.
 - A change judges a file only if it leaves that file on two unrelated books. Which two editions the judgment names is only tested.

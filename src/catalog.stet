@@ -8,14 +8,16 @@ import server/saved_state { Tx }
 import server/verbs { Verbs }
 import ./access { Cataloger, Operator }
 import ./covers
-import ./integrity { has_isbn, has_sound_keys, has_true_cover_counts, has_unique_isbns }
+import ./integrity {
+  has_isbn, has_no_stray_covers, has_sound_keys, has_true_cover_counts, has_unique_isbns,
+}
 import ./isbns { Isbn }
 import ./lookup { edition_named }
 import ./names { Id, Title }
 import ./paging { Page, Paging }
 import ./placeholders
 import ./records { Edition, Format, Language, Series, Work }
-import ./state { database, Holders, State }
+import ./state { CoverKey, database, Holders, State }
 
 pub fn add_routes(edit router: http.Router<Text>) {
   router.read("GET /series/:id", show_series)
@@ -179,6 +181,20 @@ fn check_isbns_are_free(state: State, id: Id, edition: Edition) {
   }
 }
 
+// A cover that stayed behind would become a placeholder when it was sent by its ISBN again.
+fn check_no_cover_is_stranded(state: State, id: Id, edition: Edition) {
+  claim succeeds == every key: CoverKey {
+    if key.0 == id and state.covers.row(key)?.isbn is some(isbn) { edition.isbns.has(isbn) }
+  }
+
+  in_use = state.covers_of(id).filter_map(key => state.covers.get(key)?.isbn)
+  lowest = in_use.filter(isbn => not edition.isbns.has(isbn)).min() else return
+  fail error.conflict(
+    error.any_text("edition {id} has covers that came by ISBN {lowest}"),  // both are safe to log
+    code: "isbn_has_covers",
+  )
+}
+
 fn put_edition(edit state: State, id: Id, edition: Edition) {
   claim if has_sound_keys(old state) and has_true_cover_counts(old state) {
     has_true_cover_counts(state)
@@ -191,6 +207,7 @@ fn put_edition(edit state: State, id: Id, edition: Edition) {
   })
 
   claim if has_unique_isbns(old state) { has_unique_isbns(state) }
+  claim if has_no_stray_covers(old state) { has_no_stray_covers(state) }
   claim state.editions.differs_only_at(old state.editions, id)
   claim if succeeds { state.editions.row(id) == edition }
   claim if succeeds { state.work_holders.row(edition.work) is none }
@@ -198,6 +215,7 @@ fn put_edition(edit state: State, id: Id, edition: Edition) {
   if not state.works.has(edition.work) { fail not_in_catalog("work") }
   check_is_unmerged(state.work_holders, edition.work)
   check_isbns_are_free(state, id, edition)
+  check_no_cover_is_stranded(state, id, edition)
 
   // An edition takes its covers with it to another work.
   if state.editions.get(id) is some(previous) {

@@ -226,3 +226,42 @@ test "an ISBN is moved only once its covers are withdrawn, so a resent feed isn'
     }
   })
 }
+
+test "only a cover's first ISBN is held back, even after a crash, and a refusal names the lowest" {
+  with_server(() => {
+    (hull, acme) = mistaken_catalog()
+    new_cover(acme, "ace", file_a)
+    expect send_by_isbn(hull, "0441172717", file_b).status() == 201
+    expect send_by_isbn(acme, emma_isbn, file_a).status() == 200
+    expect send_by_isbn(hull, emma_isbn, file_b).status() == 200
+    expect set_isbns("ace", ["0441172717"]).status() == 200
+    expect acme.get("/editions/ace/covers").int_at("items.size") == 2
+    expect is_held_back_by(dune_isbn, set_isbns("ace", []))
+    kill()
+    start([])
+    expect is_held_back_by(dune_isbn, set_isbns("ace", []))
+
+    // This cover is the newest, and is listed last.
+    expect set_isbns("ace", [emma_isbn, dune_isbn]).status() == 200
+    expect send_by_isbn(new_supplier("zeta"), emma_isbn, file_b).status() == 201
+    expect is_held_back_by(emma_isbn, set_isbns("ace", []))
+    expect is_held_back_by(dune_isbn, set_isbns("ace", [emma_isbn]))
+  })
+}
+
+test "of an upload by an ISBN and a correction that takes it off at once, just one is accepted" {
+  set_time_limit(120s)
+  with_server(() => {
+    (_, acme) = mistaken_catalog()
+    replies = simulate(only: [], () => tasks.map_index(2, i => {
+      if i == 0 { send_by_isbn(acme, emma_isbn, file_a) } else { set_isbns("ace", [dune_isbn]) }
+    }))
+
+    if replies[0].status() == 201 {
+      expect is_held_back_by(emma_isbn, replies[1]) and holder_of(emma_isbn) == "ace"
+    } else {
+      expect failure_of(replies[0]) == (404, "unknown_isbn") and replies[1].status() == 200
+      expect acme.get("/editions/ace/covers").int_at("items.size") == 0
+    }
+  })
+}

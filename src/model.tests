@@ -50,7 +50,8 @@ data Model {
   editions: List<Book> =
     List.filled_by(edition_count, edition => Book { work: edition % work_count }),
   holders: List<Int?> = List.filled(isbn_count, none),  // each ISBN's edition
-  uploads: List<Upload> = [],                           // oldest first
+  uploads: List<Upload> = [],  // oldest first
+  came_by: Map<Upload, Int> = Map(),  // the ISBN by which an upload was first sent
   judged: Set<Int> = Set(),
   lost: Set<Int> = Set(),  // the files that have gone from the disk since they were last sent
   libraries: List<Library> = List.filled(library_count, Library {}),
@@ -199,12 +200,15 @@ fn Model.upload(edit self, edit rng: Rng, members: [TestClient]) {
 fn Model.send(edit self, upload: Upload, members: [TestClient]) {
   // Half of the members use an ISBN where they can.
   (source, bytes) = (members[upload.source], bytes_of(upload.file))
-  reply = match @holders.find(upload.edition) {
-    some(isbn) if upload.source % 2 == 0 => send_by_isbn(source, numbered_isbn(isbn).1, bytes)
-    else => send_cover(source, "e{upload.edition}", bytes)
+  used = if upload.source % 2 == 0 { @holders.find(upload.edition) } else { none }
+  reply = match used {
+    some(isbn) => send_by_isbn(source, numbered_isbn(isbn).1, bytes)
+    none => send_cover(source, "e{upload.edition}", bytes)
   }
 
   expect reply.status() == if @uploads.has(upload) { 200 } else { 201 }
+  if used is some(isbn) and not @uploads.has(upload) { @came_by[upload] = isbn }
+  expect reply.json_at("isbn") == json.encode(@came_by.get(upload).map(it => numbered_isbn(it).0))
   @uploads.push_unique(upload)
   @lost.retain(file => file != upload.file)
 }
@@ -218,6 +222,7 @@ fn Model.lose_file(edit self, edit rng: Rng) {
 fn Model.withdraw(edit self, edit rng: Rng, members: [TestClient]) {
   if @uploads.is_empty() { return }
   Upload { edition, source, file } = @uploads.remove(rng.below(@uploads.size))
+  @came_by.retain((upload, _) => @uploads.has(upload))
   path = "/editions/e{edition}/covers/m{source}/{hashes[file]}"
   expect members[source].delete(path).status() == 204
 }
@@ -264,6 +269,13 @@ fn Model.replace_isbns(edit self, edit rng: Rng) {
   if not others.is_empty() {
     expect failure_of(reply) == (409, "isbn_taken")
     expect others.any(holder => reply.text_at("message").contains("e{holder}"))
+    return
+  }
+
+  taken_off = @came_by.values().filter(isbn => @holders[isbn] == edition and not wanted.has(isbn))
+  if taken_off.min() is some(lowest) {
+    expect failure_of(reply) == (409, "isbn_has_covers")
+    expect reply.text_at("message").contains(numbered_isbn(lowest).0)
     return
   }
 

@@ -159,7 +159,7 @@ test "an ISBN's cover is its edition's, whether it's exact, borrowed or missing"
 test "an ISBN that's moved gets its new edition's cover" {
   with_server(() => {
     (_, _, acme) = isbn_catalog()
-    expect send_by_isbn(acme, "0141439580", art("a")).status() == 201
+    new_cover(acme, "penguin", art("a"))
     expect set_isbns("penguin", ["080442957X"]).status() == 200
     expect failure_of(cover_by("0141439580")) == (404, "unknown_isbn")
     expect set_isbns("ace", ["0441172717", "0141439580"]).status() == 200
