@@ -108,7 +108,7 @@ test "only the operator merges, and only one known record into another" {
   })
 }
 
-test "pins follow their editions, but a ruling that's limited to the emptied work doesn't" {
+test "pins follow their editions, but a clearance that's limited to the emptied work doesn't" {
   with_server(() => {
     york = new_library("york")
     for id in ["emma-dup", "emma", "mort"] { new_book(id) }
@@ -307,5 +307,50 @@ test "a book that's put into a record as it's merged is either moved or refused"
 
     expect is_corrected or is_sent_to("emma", replies[2])
     expect hull.get("/{books}/dune").text_at(field) == if is_corrected { "emma" } else { "dune" }
+  })
+}
+
+// ## Rulings that name a merged work
+
+test "a block that names a merged work applies to all of its holder's editions, and no others" {
+  with_server(() => {
+    (york, _, acme) = (new_library("york"), new_library("hull"), new_supplier("acme"))
+    new_series("novels")
+    for id in ["emma-dup", "emma", "persuasion", "austen"] { new_work(id, series: "novels") }
+    for (id, work) in [("e1", "emma-dup"), ("e2", "emma"), ("p1", "persuasion")] {
+      new_edition(id, work)
+    }
+
+    for id in ["e1", "p1"] { new_cover(acme, id, file_a) }
+    expect rule_on(york, file_a, `{"verdict":"blocked","works":["emma-dup"]}`).status() == 200
+
+    for (id, into) in [("emma-dup", "emma"), ("emma", "austen")] {
+      expect merge("works", id, into).status() == 200
+      expect shown("york", "e1") is none and shown("york", "e2") is none
+      expect york.get("/library/explanations/e1").text_at("covers.0.reason") == "blocked_file"
+      expect is_served("p1", file_a, "exact")
+      expect york.get("/library/rulings").json_at("items.0.works") == `["emma-dup"]`
+      for (edition, label) in [("e1", "exact"), ("e2", "borrowed")] {
+        expect shown("hull", edition) == file_a
+        expect get_cover("hull", edition).header("cover-match") == label
+      }
+    }
+  })
+}
+
+test "a clearance that names a merged work does nothing until it names the holder" {
+  with_server(() => {
+    (hull, acme) = (new_library("hull"), new_supplier("acme"))
+    for id in ["emma-dup", "emma"] { new_work(id) }
+    new_edition("e1", "emma-dup")
+    new_book("dune")
+    for id in ["e1", "dune"] { new_cover(acme, id, file_a) }
+    expect rule_on(hull, file_a, `{"verdict":"cleared","works":["emma-dup"]}`).status() == 200
+    expect shown("hull", "e1") == file_a
+
+    expect moved_by(merge("works", "emma-dup", "emma")) == 1
+    expect shown("hull", "e1") is none
+    expect rule_on(hull, file_a, `{"verdict":"cleared","works":["emma"]}`).status() == 200
+    expect shown("hull", "e1") == file_a
   })
 }

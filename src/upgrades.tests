@@ -59,6 +59,31 @@ test "editions that were stored before ISBNs have none, keep their covers, and c
   })
 }
 
+// The release before `merged_into` wrote this folder. Acme sent a cover by the ISBN of e1, which
+// was in emma-dup, and York blocked it for that work alone. Then emma-dup was merged into emma, and
+// the series disc into discworld.
+const data_before_holders = embed "samples/data_before_holders/"
+
+test "an earlier release's merges aren't known until they're repeated, and nor are its covers' ISBNs"
+    with scenarios {
+  with_data(data_before_holders, () => {
+    start([])
+    file = art("a", 60, 90)
+    for library in ["york", "hull"] { expect shown(library, "e1") == file }
+    for path in ["/works/emma-dup", "/works/emma", "/series/disc", "/series/discworld"] {
+      expect operator().get(path).json_at("merged_into") == "null"
+    }
+
+    expect operator().get("/editions/e1/covers").json_at("items.0.isbn") == "null"
+    for (kind, id, into) in [("works", "emma-dup", "emma"), ("series", "disc", "discworld")] {
+      expect merge(kind, id, into).body == `{"moved":0}`
+      expect operator().get("/{kind}/{id}").text_at("merged_into") == into
+    }
+
+    expect shown("york", "e1") is none and shown("hull", "e1") == file
+  })
+}
+
 test "a moved file belongs to its earliest sender, however many starts the move takes" {
   file = attachments.fake_file("a")
   picture = Picture { kind: :png, width: 1, height: 1 }

@@ -1,0 +1,2 @@
+
+1596457982 5705 18 2 3708

@@ -1,0 +1,1 @@
+–±ËXï}<QI3Läã¨Æ‚Í¥gF!‰Ã\Ú^ayvxŸÄ.ƒ¨
