@@ -3,17 +3,18 @@
 // tables directly, so they share no helper with the code.
 import ./choice { candidates, has_own_verdict, is_as_stored, serve, wanted_by }
 import ./explanations { explain, Part }
-import ./integrity { has_file, is_sound, may_share }
+import ./integrity { has_blocked, has_file, is_sound, may_share }
 import ./labels { Label, label_for }
-import ./policies { Policy, Verdict }
+import ./policies { Policy }
 import ./previews { picture_for }
 import ./ranking { best, Candidate, rank, refusal, Wanted }
 import ./records { Edition }
 import ./state { Cover, CoverKey, State, TrackRecord }
 
-spec fn has_ruled(state: State, library: Str, file: Str, work: Str, verdict: Verdict) -> Bool {
+// Unlike a block, a clearance doesn't follow a merge.
+spec fn is_cleared_for(state: State, library: Str, file: Str, work: Str) -> Bool {
   state.rulings.row((library, file)) is some(ruling)
-    and ruling.verdict == verdict
+    and ruling.verdict is :cleared
     and if ruling.works is some(works) {
       any id in works { id == work }
     }
@@ -22,7 +23,7 @@ spec fn has_ruled(state: State, library: Str, file: Str, work: Str, verdict: Ver
 // Whether the library has cleared a cover's file for the work that its edition is in.
 pub spec fn has_cleared(state: State, library: Str, key: CoverKey) -> Bool {
   state.editions.row(key.0) is some(edition)
-    and has_ruled(state, library, key.2, edition.work, :cleared)
+    and is_cleared_for(state, library, key.2, edition.work)
 }
 
 spec fn is_safe_match(policy: Policy, borrower: Edition, lender: Edition) -> Bool {
@@ -45,8 +46,8 @@ spec fn is_eligible(state: State, library: Str, edition_id: Str, key: CoverKey) 
   (file, policy) = (key.2, state.policies.row(library) else Policy {})
   state.members.row(library)?.kind == :library
     and (state.placeholders.row(file) is none
-      or has_ruled(state, library, file, edition.work, :cleared))
-    and not has_ruled(state, library, file, edition.work, :blocked)
+      or is_cleared_for(state, library, file, edition.work))
+    and not has_blocked(state, library, file, edition.work)
     and (every id in policy.blocked_sources { id != key.1 })
     and cover.picture.width >= policy.min_width
     and cover.picture.height >= policy.min_height
@@ -112,7 +113,7 @@ pub proof fn no_placeholder_is_served_unless_cleared(state: State, library: Str,
   claim if serve(state, library, edition_id) is some(served)
       and state.placeholders.has(served.file) {
     state.editions.row(edition_id) is some(edition)
-      and has_ruled(state, library, served.file, edition.work, :cleared)
+      and is_cleared_for(state, library, served.file, edition.work)
   }
 }
 
@@ -128,7 +129,7 @@ pub proof fn no_file_on_unrelated_books_is_served_unless_cleared(
       and has_file(state, other, served.file)
       and not may_share(state, edition_id, other.0) {
     state.editions.row(edition_id) is some(edition)
-      and has_ruled(state, library, served.file, edition.work, :cleared)
+      and is_cleared_for(state, library, served.file, edition.work)
   }
 
   no_placeholder_is_served_unless_cleared(state, library, edition_id)

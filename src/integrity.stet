@@ -67,6 +67,31 @@ spec fn has_final_holders(holders: Holders) -> Bool {
   }
 }
 
+// Whether the library's ruling on this file is a block that applies to this work's editions.
+pub spec fn has_blocked(state: State, library: Str, file: Str, work: Str) -> Bool {
+  state.rulings.row((library, file)) is some(ruling)
+    and ruling.verdict is :blocked
+    and if ruling.works is some(works) {
+      any id in works { id == work or state.work_holders.row(id) == work }
+    }
+}
+
+// A file stays blocked for an edition, unless the library changes its ruling, or the edition is
+// taken out of a work that hasn't been merged.
+pub spec fn keeps_blocks(before: State, after: State) -> Bool {
+  every edition: Text {
+    every key: (Text, Text) {
+      if before.editions.row(edition)?.work is some(was)
+          and after.editions.row(edition)?.work is some(work)
+          and (work == was or after.work_holders.row(was) is not none)
+          and after.rulings.row(key) == before.rulings.row(key)
+          and has_blocked(before, key.0, key.1, was) {
+        has_blocked(after, key.0, key.1, work)
+      }
+    }
+  }
+}
+
 // ## Placeholders
 
 // Every file that's on two unrelated books has been judged.

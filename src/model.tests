@@ -76,11 +76,16 @@ fn Model.judge(edit self) {
   }
 }
 
+fn Model.applies(self, decision: Decision, work: Int) -> Bool {
+  named = decision.works else return true
+  named.has(work) or (not decision.is_cleared and named.any(it => @holder("w{it}") == "w{work}"))
+}
+
 // Returns every reason for which the library may not show this upload for this edition.
 fn Model.objections(self, library_number: Int, edition: Int, upload: Upload) -> List<Text> {
   (library, own, its) = (@libraries[library_number], @editions[edition], @editions[upload.edition])
   is_cleared = match library.decisions.get(upload.file) {
-    some(decision) if (decision.works?.has(own.work) else true) => some(decision.is_cleared)
+    some(decision) if @applies(decision, own.work) => some(decision.is_cleared)
     else => none
   }
 
@@ -609,6 +614,35 @@ test "however the works are grouped, a merge judges just what it leaves on unrel
     model.judge()
     if each(true, false) { model.merge_series("a", "b") } else { model.merge_works(0, 1) }
     model.judge()
+    model.expect_same(members)
+  })
+}
+
+test "however works are merged, a block follows the one that it names, and a clearance doesn't"
+    with scenarios {
+  set_time_limit(120s)
+  (verdict, series) = each<(Text, Text?)>(("blocked", "a"), ("cleared", none))
+  var model = Model { series: List.filled(work_count, series) }
+  with_server(() => {
+    // Each file is on every work, and the first library rules on it for one of them.
+    members = model.set_up()
+    for work in 0..work_count {
+      for edition in 0..work_count {
+        wait(10ms)
+        model.send(Upload { edition, source: 2, file: work }, members)
+      }
+
+      ruling = json.object().put("verdict", verdict).put("works", listed("w", [work]))
+      expect rule_on(members[0], bytes_of(work), ruling.finish()).status() == 200
+      model.libraries[0].decisions[work] = Decision {
+        is_cleared: verdict == "cleared",
+        works: [work],
+      }
+    }
+
+    model.judge()
+    model.merge_works(0, 1)
+    model.merge_works(each(0..work_count), each(0..work_count))
     model.expect_same(members)
   })
 }

@@ -5,7 +5,7 @@ import server/attachments { File }
 import server/saved_state { Tx }
 import server/store
 import ./integrity {
-  has_isbn, has_no_stray_covers, has_sound_merges, has_unique_isbns, is_sound, judges_fairly,
+  has_isbn, has_no_stray_covers, has_sound_merges, has_unique_isbns, is_sound, judges_fairly, keeps_blocks,
 }
 import ./isbns { Isbn }
 import ./names { FileHash, Id, Title }
@@ -311,6 +311,7 @@ pub State is saved_state.Stored {
       proved require if has_unique_isbns(before) { has_unique_isbns(after) }
       proved require if has_no_stray_covers(before) { has_no_stray_covers(after) }
       proved require if has_sound_merges(before) { has_sound_merges(after) }
+      proved require if has_sound_merges(before) { keeps_blocks(before, after) }
     }
 
     // A request may break the rules below. They have messages, so it then gets 409.
