@@ -27,6 +27,7 @@
 21. A cover's path never gives any picture but the one that was uploaded for it.
 22. A merged work has no editions, and a merged series has no works, even when requests race.
 23. A cover that came by an ISBN is always on the edition that has that ISBN.
+24. A merge never lifts a library's block from an edition.
 
 ## Other rules that a user would notice
 - Members are trusted, since the operator admits each one. They share a work's limits, and no quota counts judgments.
@@ -66,6 +67,7 @@
 - A source has at most 10 covers for an edition, and a work at most 5,000 editions and 20,000 covers. A member, or the operator, adds at most 2,000,000 records, and a library has at most 100,000 rulings. Past these, a write gets 409.
 - A new work or series may have a null `merged_into`, so that a record which was read can be sent back. A correction that names `merged_into` at all gets 400.
 - If both records of a merge have been merged, the refusal names the holder of `into`.
+- A block follows a merge, even if it's made afterwards. It doesn't follow an edition that a correction moves to another work.
 - A merged work can still be corrected, and stays in its series. So it's moved, and counted, when that series is merged.
 - A merge is one change to the store, which writes at most 64 MiB. That's over 300,000 ordinary works, or about 30,000 with the longest titles. Merging a larger series gets 413, and changes nothing.
 - A policy lists at most 200 preferred and 200 blocked sources, and a ruling at most 200 works.

@@ -110,7 +110,7 @@ The emptied record stays, and a work that's merged into keeps its own series. If
 
 A work's or a series' `merged_into` is null until it's merged, and then names its **holder**, which is the record that has its books now, following later merges. Only a merge sets it, and that can't be undone. Putting anything into a merged record, by an addition, a correction or a merge, gets 409 `merged`, with a message that names the holder. Merging it into its holder gives `{"moved": 0}`, and into any other record gets 409 `merged`. A merge's 404 and 400 come first. **Merges by a release before `merged_into` aren't known,** so repeat each one to record it.
 
-**A ruling that's limited to the emptied work doesn't follow its editions,** since no library's rulings or pins are rewritten. A file that was blocked for that work can be served again, and one that was cleared for it is withheld, until the library adds the other work to the ruling's `works`. A ruling that names the other work covers the moved editions too.
+No library's rulings or pins are rewritten. A block that names a merged work applies to all of its holder's editions. **A clearance that's limited to the emptied work doesn't follow its editions,** so the file is withheld until the library adds the holder to the ruling's `works`. A ruling that names the holder covers the moved editions too.
 
 ## What's proved
 These gaps apply to every rule below:
@@ -120,7 +120,7 @@ These gaps apply to every rule below:
 
 **Of the cover that's chosen,** for any stored data (src/guarantees.stet):
 - It's never a file that was judged a placeholder, unless that library has cleared it for that work.
-- It's eligible, so a borrowed one is a safe match.
+- It's eligible. So a borrowed one is a safe match, and the library hasn't blocked its file for that work, or for one that was merged into it.
 - Its label gives that cover's own edition, language, source, file, type and size. The label says "borrowed", and has a caption, exactly when the cover is another edition's.
 - If any cover is eligible, one is chosen. If one for the exact edition is eligible, the choice isn't borrowed.
 - No eligible cover beats it on the first four steps of the ranking.
@@ -158,6 +158,7 @@ These gaps apply to every rule below:
 - No two editions have the same ISBN.
 - A cover that has an `isbn` is on the edition that has that ISBN. That an upload records its ISBN, and that a repeat keeps it, are only tested.
 - A merged work has no editions, a merged series has no works, and `merged_into` never names a record that has itself been merged. That a merge's route records it is only tested.
+- A file that a library has blocked for an edition stays blocked when that edition's work is recorded as merged. Only a change to the ruling, or moving the edition out of a work that isn't merged, lifts the block.
 - Every file that's now on two unrelated books has been judged, whether an upload, a correction or a merge put it there. So no such file is chosen, or shown to a librarian, unless the library has cleared it.
 - A change judges a file only if it leaves that file on two unrelated books. Which two editions the judgment names is only tested.
 - A work's count of covers, and a source's counts of covers and placeholders, equal the covers that are stored.

@@ -1,6 +1,7 @@
 // Chooses a library's cover for an edition. Nothing is cached, so a new judgment, policy or
 // override applies to the very next request.
 import ./labels { Label, label_for }
+import ./policies { Verdict }
 import ./ranking { Candidate, Wanted }
 import ./state { CoverKey, State, TrackRecord }
 
@@ -18,7 +19,8 @@ pub fn wanted_by(state: State, library: Str, edition_id: Str) -> Wanted? {
   }
 }
 
-// Returns the covers of every edition of the wanted work, with the library's rulings on them.
+// Returns the covers of every edition of the wanted work, with the library's rulings on them. The
+// work inherits the blocks of those that were merged into it, but not their clearances.
 pub fn candidates(state: State, wanted: Wanted) -> List<Candidate> {
   claim every it in result {
     is_as_stored(state, it) and has_own_verdict(state, wanted, it)
@@ -30,10 +32,31 @@ pub fn candidates(state: State, wanted: Wanted) -> List<Candidate> {
     }
   }
 
-  covers_of_work(state, wanted.edition.work).map(it => {
-    ruling = state.rulings.get((wanted.library, it.key.2))
-    Candidate { ..it, verdict: ruling?.verdict_for(wanted.edition.work) }
+  work = wanted.edition.work
+  covers = covers_of_work(state, work)
+
+  // Each cover's ruling may name 200 works, and a set is much faster to ask than the table. But it
+  // isn't made if it would cost more than listing the covers did.
+  merged = works_merged_into(state, work, at_most: covers.size)
+  covers.map(it => {
+    verdict = state.rulings.read((wanted.library, it.key.2), ruling => {
+      is_inherited =
+        ruling.blocks_any(id => merged?.has(id) else (state.work_holders.get(id) == work))
+      if is_inherited { some(Verdict.blocked) } else { ruling.verdict_for(work) }
+    })
+
+    Candidate { ..it, verdict: verdict else none }
   })
+}
+
+// Returns none if there are too many.
+fn works_merged_into(state: State, work: Str, at_most: Int) -> Set<Text>? {
+  claim if result is some(merged) {
+    every id: Text { merged.has(id) == (state.work_holders.row(id) == work) }
+  }
+
+  if state.work_holders.count_by(it => it.holder, work) > at_most { return none }
+  Set.of(state.work_holders.all_with_key(it => it.holder, work).keys())
 }
 
 // This part is the same for every library.
@@ -79,7 +102,10 @@ pub spec fn has_own_verdict(state: State, wanted: Wanted, it: Candidate) -> Bool
   it.verdict == match state.rulings.row((wanted.library, it.key.2)) {
     some(ruling)
       if (if ruling.works is some(works) {
-        any id in works { id == wanted.edition.work }
+        any id in works {
+          id == wanted.edition.work
+            or (ruling.verdict is :blocked and state.work_holders.row(id) == wanted.edition.work)
+        }
       }) => some(ruling.verdict)
     else => none
   }

@@ -22,8 +22,7 @@ spec fn is_cleared_for(state: State, library: Str, file: Str, work: Str) -> Bool
 
 // Whether the library has cleared a cover's file for the work that its edition is in.
 pub spec fn has_cleared(state: State, library: Str, key: CoverKey) -> Bool {
-  state.editions.row(key.0) is some(edition)
-    and is_cleared_for(state, library, key.2, edition.work)
+  state.editions.row(key.0) is some(edition) and is_cleared_for(state, library, key.2, edition.work)
 }
 
 spec fn is_safe_match(policy: Policy, borrower: Edition, lender: Edition) -> Bool {
@@ -45,8 +44,7 @@ spec fn is_eligible(state: State, library: Str, edition_id: Str, key: CoverKey) 
   lender = state.editions.row(key.0) else return false
   (file, policy) = (key.2, state.policies.row(library) else Policy {})
   state.members.row(library)?.kind == :library
-    and (state.placeholders.row(file) is none
-      or is_cleared_for(state, library, file, edition.work))
+    and (state.placeholders.row(file) is none or is_cleared_for(state, library, file, edition.work))
     and not has_blocked(state, library, file, edition.work)
     and (every id in policy.blocked_sources { id != key.1 })
     and cover.picture.width >= policy.min_width

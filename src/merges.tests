@@ -338,6 +338,26 @@ test "a block that names a merged work applies to all of its holder's editions, 
   })
 }
 
+test "a block can name a work that's already merged, however many covers and merges its holder has" {
+  (cover_count, merge_count) = (each(1..=3), each(1..=3))
+  with_server(() => {
+    york = new_library("york")
+    for id in ["emma", "dune", "dune-dup"] { new_book(id) }
+    expect moved_by(merge("works", "dune-dup", "dune")) == 1
+    for i in 0..cover_count { new_cover(york, "emma", art("{i}", 600 - u16(i))) }
+    for i in 0..merge_count {
+      new_work("dup-{i}")
+      expect moved_by(merge("works", "dup-{i}", "emma")) == 0
+    }
+
+    for (work, is_blocked) in [("dune-dup", false), ("dup-{merge_count - 1}", true)] {
+      ruling = `{"verdict":"blocked","works":["dune",` + json.quote(work) + "]}"
+      expect rule_on(york, art("0", 600), ruling).status() == 200
+      expect (shown("york", "emma") != art("0", 600)) == is_blocked
+    }
+  })
+}
+
 test "a clearance that names a merged work does nothing until it names the holder" {
   with_server(() => {
     (hull, acme) = (new_library("hull"), new_supplier("acme"))

@@ -33,3 +33,8 @@ pub Ruling is Json { writes_null = true }
 pub fn Ruling.verdict_for(self, work: Str) -> Verdict? {
   if @works is some(works) and works.all(id => id != work) { none } else { @verdict }
 }
+
+// Whether this is a block that names one of those works.
+pub fn Ruling.blocks_any(self, is_one: fn(Str) -> Bool) -> Bool {
+  @verdict is :blocked and @works is some(works) and works.any(id => is_one(id))
+}

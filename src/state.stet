@@ -5,7 +5,8 @@ import server/attachments { File }
 import server/saved_state { Tx }
 import server/store
 import ./integrity {
-  has_isbn, has_no_stray_covers, has_sound_merges, has_unique_isbns, is_sound, judges_fairly, keeps_blocks,
+  has_isbn, has_no_stray_covers, has_sound_merges, has_unique_isbns, is_sound, judges_fairly,
+  keeps_blocks,
 }
 import ./isbns { Isbn }
 import ./names { FileHash, Id, Title }
