@@ -1,6 +1,10 @@
 import codec
 import cursor { ByteOrder }
+import server/scenarios
 import ./photos { exif_block, orientation_tag, segment, Tag }
+import ./scenes {
+  failure_of, new_book, new_cover, new_library, new_supplier, send_cover, shown, with_server,
+}
 
 // Another program's encoders wrote these. The GIF has two frames, and the second has its own
 // palette.
@@ -190,6 +194,52 @@ test "real WebP files are accepted, whether lossy, lossless, transparent or anim
 
   bytes = codec.from_base64(encoded) else panic("it's base64")
   expect inspect(bytes) == Picture { kind: :webp, width: 1, height: 1 }
+}
+
+// ## Headers whose values are wrong
+
+fn from_hex(spaced: Str) -> List<u8> {
+  codec.from_hex(spaced.replace(" ", "")) else panic("it's hex")
+}
+
+// `form` is the header's depth, color type, compression, filter and interlacing.
+fn png_with(width: u32, height: u32, form: [u8], chunks: [u8] = png_part("IDAT", [1])) -> List<u8> {
+  header = png_part("IHDR", concat([width.be_bytes(), height.be_bytes(), form]))
+  concat([png_signature, header, chunks, png_part("IEND", [])])
+}
+
+// An animation of 2000 by 3000, whose only frame is one pixel. `left` is half of its place.
+fn far_pixel(left: Str) -> List<u8> {
+  from_hex(
+    "52494646 52000000 57454250 56503858 0a000000 02000000 cf0700 b70b00 414e494d 06000000"
+      + "000000000000 414e4d46 26000000 {left} 000000 000000 000000 640000 00"
+      + "5650384c 0d000000 2f00000010071011118888fe07 00"
+  )
+}
+
+test "a file with a broken header doesn't take a real cover's place" with scenarios {
+  broken = each(
+    from_hex("474946383961 d007b80b 800000 000000ffffff 2c 00000000 00000000 00 02 024401 00 3b"),
+    from_hex("ffd8 ffc0 0007 08 0bb8 07d0 ffda 0002 01 ffd9"),
+    from_hex("52494646 18000000 57454250 56503820 0b000000 010000 9d012a d007 b80b 00 00"),
+    from_hex("52494646 12000000 57454250 5650384c 06000000 2f cfc7ede2 00"),
+    far_pixel("e80300"),
+    png_with(2000, 3000, [8, 99, 0, 0, 0]),
+    png_with(2000, 3000, [8, 3, 0, 0, 0]),
+  )
+
+  with_server(() => {
+    (_, acme) = (new_library("york"), new_supplier("acme"))
+    for id in ["emma", "dune"] { new_book(id) }
+    real = png_with(600, 900, [8, 2, 0, 0, 0])
+    new_cover(acme, "emma", real)
+    refused = send_cover(acme, "emma", broken)
+    expect shown("york", "emma") == real and failure_of(refused) == (415, "not_a_picture")
+
+    new_cover(acme, "dune", far_pixel("e70300"))
+    chunks = png_part("PLTE", [0, 0, 0]) + png_part("IDAT", [1])
+    new_cover(acme, "dune", png_with(2000, 3000, [8, 3, 0, 0, 0], chunks))
+  })
 }
 
 // ## Photos that are turned
