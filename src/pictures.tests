@@ -242,6 +242,157 @@ test "a file with a broken header doesn't take a real cover's place" with scenar
   })
 }
 
+fn is_accepted(bytes: [u8]) -> Bool { inspect(bytes) is not none }
+
+// Every color type and depth that the PNG standard allows, from its table 11.1.
+const png_forms: List<(u8, u8)> = [
+  (0, 1),
+  (0, 2),
+  (0, 4),
+  (0, 8),
+  (0, 16),
+  (2, 8),
+  (2, 16),
+  (3, 1),
+  (3, 2),
+  (3, 4),
+  (3, 8),
+  (4, 8),
+  (4, 16),
+  (6, 8),
+  (6, 16),
+]
+
+test "a PNG is accepted exactly if the format allows each value in its header" {
+  chunks = png_part("PLTE", [0, 0, 0]) + png_part("IDAT", [1])
+  for number in 0..256 {
+    value = u8(number)
+    for depth in 0..256 {
+      expect is_accepted(png_with(6, 9, [u8(depth), value, 0, 0, 0], chunks))
+        == png_forms.has((value, u8(depth)))
+    }
+
+    expect is_accepted(png_with(6, 9, [8, 2, value, 0, 0])) == (value == 0)
+    expect is_accepted(png_with(6, 9, [8, 2, 0, value, 0])) == (value == 0)
+    expect is_accepted(png_with(6, 9, [8, 2, 0, 0, value])) == (value <= 1)
+  }
+}
+
+test "only a PNG of color type 3 needs a palette, of 1 to 256 colors, before any of its pixels" {
+  (color_type, size) = (each<u8>(0, 2, 3, 4, 6), each(0, 1, 3, 4, 768, 771))
+  is_palette = List.filled_by(each(1..=3), _ => each(true, false))
+  chunks = is_palette.flat_map(it => {
+    if it { png_part("PLTE", List.filled(size, u8(0))) } else { png_part("IDAT", [1]) }
+  })
+
+  expect is_accepted(png_with(6, 9, [8, color_type, 0, 0, 0], chunks))
+    == (is_palette.has(false) and (color_type != 3 or (is_palette[0] and size is 3 | 768)))
+}
+
+test "each JPEG frame and scan header needs components, and exactly the length that they take" {
+  (good_frame, good_scan) =
+    (segment(0xc2, [8, 0, 9, 0, 6, 1, 1, 0x11, 0]), segment(0xda, [1, 1, 0, 0, 63, 0]))
+  (start, pixels, end) = (concat([[0xff, 0xd8]]), concat([[0x7f]]), concat([[0xff, 0xd9]]))
+  (count, size) = (each<u8>(0, 1, 2, 3, 4), each(0..=20))
+  components = List.filled(20, u8(1))
+
+  for marker in [0xc0, 0xc1, 0xc2, 0xc9] {
+    frame = segment(u8(marker), concat([[8, 0, 9, 0, 6, count], components])[..size])
+    expect is_accepted(concat([start, frame, good_scan, pixels, end]))
+      == (count > 0 and size == 6 + 3 * count)
+  }
+
+  scan = segment(0xda, concat([[count], components])[..size])
+  for (first, second) in [(scan, good_scan), (good_scan, scan)] {
+    expect is_accepted(concat([start, good_frame, first, pixels, second, pixels, end]))
+      == (count > 0 and size == 4 + 2 * count)
+  }
+}
+
+// A frame on a canvas of 6 by 9.
+data Frame { left: Int, top: Int, width: Int, height: Int }
+
+fn Frame.pixels(self) -> List<(Int, Int)> {
+  List.filled_by(@width * @height, i => (@left + i % @width, @top + i / @width))
+}
+
+fn is_on_canvas(pixel: (Int, Int)) -> Bool { pixel.0 < 6 and pixel.1 < 9 }
+
+fn Frame.in_gif(self, blocks: [u8]) -> List<u8> {
+  place = [@left, @top, @width, @height].flat_map(it => concat([u16(it).le_bytes()]))
+  concat([",", place, [0, 2], blocks, [0]])
+}
+
+test "a GIF is accepted exactly if one of its frames has a pixel on the canvas" {
+  frame = Frame {
+    left: each(0, 5, 6, 65_535),
+    top: each(0, 8, 9, 256),
+    width: each(0, 1, 7),
+    height: each(0, 1, 256),
+  }
+
+  (start, whole) = (gif_of([]), Frame { left: 0, top: 0, width: 6, height: 9 })
+  (tried, good, empty) = (frame.in_gif([1, 0x2c]), whole.in_gif([1, 0x2c]), whole.in_gif([]))
+  for frames in [tried, tried + empty, empty + tried] {
+    expect is_accepted(concat([start, frames, ";"])) == frame.pixels().any(it => is_on_canvas(it))
+  }
+
+  for frames in [tried + good, good + tried] { expect is_accepted(concat([start, frames, ";"])) }
+}
+
+fn lossless_part(width: Int, height: Int, alpha_and_version: Int = 0) -> List<u8> {
+  header = u32((width - 1) | ((height - 1) << 14) | (alpha_and_version << 28))
+  webp_part("VP8L", concat([[0x2f], header.le_bytes(), [1]]))
+}
+
+fn Frame.in_webp(self, pixels: [u8]) -> List<u8> {
+  fields = [@left / 2, @top / 2, @width - 1, @height - 1, 100]
+  webp_part("ANMF", concat([fields.flat_map(it => copy u32(it).le_bytes()[..3]), [0], pixels]))
+}
+
+fn webp_file(chunks: [u8]) -> List<u8> { webp_part("RIFF", concat(["WEBP", chunks])) }
+
+test "a WebP's pixels have to be a key frame or of lossless version 0, wherever they are" {
+  // The lowest bit of a lossy frame's first byte says that it needs an earlier frame.
+  bits = each(0..16)
+  (pixels, is_valid) = each(
+    (
+      webp_part("VP8 ", [0x10 | u8(bits & 7), 1, 0, 0x9d, 0x01, 0x2a, 6, 0, 9, 0, 0]),
+      bits % 2 == 0,
+    ),
+    (lossless_part(6, 9, bits), bits < 2),
+  )
+
+  whole = Frame { left: 0, top: 0, width: 6, height: 9 }
+  animation = webp_canvas(6, 9, is_animated: true) + whole.in_webp(lossless_part(6, 9))
+  for chunks in [
+    pixels,
+    webp_canvas(6, 9, is_animated: false) + pixels,
+    animation + whole.in_webp(pixels),
+  ] {
+    expect is_accepted(webp_file(chunks)) == is_valid
+  }
+}
+
+test "a WebP's frames have to be on the canvas, by their own sizes and by those of their pixels" {
+  frame = Frame {
+    left: each(0, 4, 6, 1 << 17),
+    top: each(0, 8, 10),
+    width: each(1, 2, 3, 6, 7),
+    height: each(1, 2, 9, 10),
+  }
+
+  dot = Frame { ..frame, width: 1, height: 1 }
+  good = Frame { ..dot, left: 0, top: 0 }.in_webp(lossless_part(1, 1))
+  canvas = webp_canvas(6, 9, is_animated: true)
+  for (said, drawn) in [(frame, frame), (frame, dot), (dot, frame)] {
+    tried = said.in_webp(lossless_part(drawn.width, drawn.height))
+    for frames in [tried, tried + good, good + tried] {
+      expect is_accepted(webp_file(canvas + frames)) == frame.pixels().all(it => is_on_canvas(it))
+    }
+  }
+}
+
 // ## Photos that are turned
 
 const as_stored = Picture { kind: :jpeg, width: 6, height: 9 }
