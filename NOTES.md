@@ -53,7 +53,8 @@
 - Every comma in a page's `isbns` starts another entry, so a comma at the end adds an empty one, which counts toward the 50.
 - Files are identical only if every byte is, so a placeholder that's re-encoded for each book isn't spotted. A librarian can block it, or its source.
 - Only covers that exist at the same time count toward a judgment. A file that's withdrawn from the wrong book and then sent for the right one isn't a placeholder.
-- An upload that's cut short, has no pixels, or whose structure is damaged, gets 415. Its pixels aren't decoded, and it's served as it was sent, with any metadata.
+- An upload is served as it was sent, with any metadata.
+- A PNG's palette counts only if it has 1 to 256 whole colors. A WebP's frame has to fit its canvas both by its own size and by its pixels' size, though those may differ. A GIF's frame may pass its canvas's edge.
 - A JPEG's width and height are swapped, wherever they're reported or compared, if its first EXIF block gives the main picture an orientation of 5 to 8. That has to be one 16-bit number whose entry is wholly inside the block. Otherwise the JPEG is measured as stored, and it's never refused for its EXIF data. Other formats are always measured as stored.
 - A cover keeps the size that it was given when it was first uploaded. To have a turned photo from an earlier version measured again, withdraw it and send it again.
 - A library has one ruling on a file, so a new one replaces the last. A ruling without `works` also covers books on which the file turns up later.

@@ -81,6 +81,15 @@ Bodies are JSON, and `?` marks a field that may be left out. A PATCH keeps the f
 | | `POST /series/:id/merge` | `into`. Moves all of its works to that series, and returns how many as `moved` |
 | | `POST /works/:id/merge` | `into`. Moves all of its editions, with their covers, to that work, and returns how many as `moved` |
 
+## Which pictures are accepted
+An upload gets 415 `not_a_picture` if it's cut short, has no pixels, has a damaged structure, or is one of these:
+- A PNG whose header has values that the format doesn't allow, or that needs a palette and has none before its pixels.
+- A JPEG whose frame or scan header has no components, or a length that doesn't fit them.
+- A GIF in which no frame has a pixel on the canvas.
+- A WebP with a lossy frame that isn't a key frame, a lossless version other than 0, or a frame that passes its canvas's edge.
+
+**Pixels aren't decoded,** and nor are the tables that they're compressed with. So a file that passes these checks is accepted at the size that its header gives, even if its pixels are damaged or too few, and it can outrank a real cover. A librarian can block it, or the operator withdraw it. Covers that are already stored aren't checked again.
+
 ## Looking at a cover before pinning it
 Fetch an explanation entry's `image` with the library's key. The cover may be outranked, too small, in another language or blocked, and looking changes nothing. The path names the cover's own edition, so nothing is borrowed. A lost file gets 503. The librarian's own cache may keep the picture, and asks before each use.
 
@@ -172,7 +181,7 @@ An edition's ISBNs are checked to be valid, ascending and at most 20 as its reco
 - That valid requests are accepted and do what they ask, the rest of the ranking, and the reasons in an explanation. After each of 1,360 random steps, src/model.tests compares every record, cover, label, page of labels, explanation, cover's path, judgment and track record with a plain model.
 - Signing in, revoking a key, who may use each route, and caching. That a request about members or keys never puts a secret in the log.
 - That nobody else can tell what a library's policy, rulings, notes or pins are, except by the covers that it shows. src/privacy.tests compares the others' replies with and without each. It doesn't compare how long they take.
-- Reading a picture's size and a JPEG's orientation, and refusing a damaged picture. Each format has a sample from another program's encoder, and is tried with every short sequence of its parts. The EXIF blocks are made by the tests.
+- Reading a picture's size and a JPEG's orientation, and refusing a damaged picture. Each format has a sample from another program's encoder, and is tried with every short sequence of its parts, and with good and bad values in its headers. The EXIF blocks are made by the tests.
 - That an upload restores a file that's missing or damaged, that each file is stored once, and that a damaged one isn't served.
 - That a reader, or a librarian who looks at a cover, is answered as just before a change or just after it.
 - That an ISBN's routes have the same headers, caching and refusals as its edition's, and that ISBNs play no part in the ranking.

@@ -1,6 +1,6 @@
 // Reads a picture's type and size from its bytes, since ranking can't rest on what an uploader
 // says. It follows the file's structure to its end, so that a download which was cut short is
-// refused, and so is a file that has a size but no pixels. It doesn't decode them.
+// refused, and so is a file that has a broken header or no pixels. It doesn't decode them.
 must only panic explicitly
 
 import crc
@@ -52,22 +52,45 @@ fn sized(kind: PictureType, width: Int, height: Int) -> Picture {
 
 // ## PNG
 
+const indexed_color = 3
+
+table png_allows(color_type: u8, depth: u8) -> Bool {
+  0           | 1 or 2 or 4 or 8 or 16 => true
+  3           | 1 or 2 or 4 or 8       => true
+  2 or 4 or 6 | 8 or 16                => true
+  _           | _                      => false
+}
+
 fn read_png(bytes: [u8]) -> Picture {
   var input = cursor.new(bytes), has_pixels = false
   var header = cursor.new(png_chunk(edit input))
   check_that(header.bytes(4) == "IHDR".bytes)
   picture = sized(:png, header.be32(), header.be32())
-  check_that(header.remaining() == 5)  // how the pixels are stored
+  [depth, color_type, compression, filter, interlacing] = header.rest else fail Damaged {}
+  check_that(
+    png_allows(color_type, depth) and compression == 0 and filter == 0 and interlacing <= 1
+  )
+  var lacks_palette = color_type == indexed_color
   loop {
     chunk = png_chunk(edit input)
     check_that(not chunk.starts_with("IHDR"))
-    if chunk.starts_with("IDAT") and chunk.size > 4 { has_pixels = true }
+    if chunk.strip_prefix("PLTE") is some(colors) and is_png_palette(colors) {
+      lacks_palette = false
+    }
+
+    if chunk.strip_prefix("IDAT") is some(pixels) {
+      check_that(not lacks_palette)
+      if not pixels.is_empty() { has_pixels = true }
+    }
+
     if chunk.starts_with("IEND") { break }
   }
 
   check_that(has_pixels)
   picture
 }
+
+fn is_png_palette(colors: [u8]) -> Bool { colors.size % 3 == 0 and 1 <= colors.size / 3 <= 256 }
 
 // Returns the chunk's name followed by its data, which is what its checksum covers.
 fn png_chunk(edit input: Cursor) -> [u8] {
@@ -99,8 +122,10 @@ fn read_jpeg(bytes: [u8]) -> Picture {
       _ = segment.u8()  // bits in a sample
       (height, width) = (segment.be16(), segment.be16())
       picture = sized(:jpeg, width, height)
+      check_components(edit segment, bytes_each: 3, bytes_after: 0)
     } else if marker == start_of_scan {
       check_that(picture is not none)
+      check_components(edit segment, bytes_each: 2, bytes_after: 3)
       if not is_at_marker(input.rest) { has_pixels = true }
     } else if first_exif is none {
       first_exif = exif.block_in(marker, segment.rest)
@@ -114,6 +139,12 @@ fn read_jpeg(bytes: [u8]) -> Picture {
   }
 
   stored
+}
+
+// Checks the rest of a frame's or a scan's header, which begins with its number of components.
+fn check_components(edit header: Cursor, bytes_each: u8, bytes_after: u8) {
+  count: Int = header.u8()
+  check_that(count > 0 and header.remaining() == count * bytes_each + bytes_after)
 }
 
 // Skips to the next marker, past a scan's pixels, in which each 0xff is followed by a zero.
@@ -143,10 +174,12 @@ fn read_gif(bytes: [u8]) -> Picture {
       ';' => break
       '!' => _ = input.u8()  // the kind of extension
       ',' => {
-        _ = input.bytes(8)  // the frame's place and size
+        // A frame may pass the canvas's edge, since decoders crop it.
+        (left, top, width, height) = (input.le16(), input.le16(), input.le16(), input.le16())
+        is_in_view = width > 0 and height > 0 and left < picture.width and top < picture.height
         frame_flags = input.u8()
         _ = input.bytes(gif_palette_size(frame_flags) + 1)
-        if not input.rest.starts_with([0]) { has_pixels = true }
+        if is_in_view and not input.rest.starts_with([0]) { has_pixels = true }
       }
       else => fail Damaged {}
     }
@@ -190,7 +223,7 @@ fn read_webp(bytes: [u8]) -> Picture {
     chunk = riff_chunk(edit input)
     check_that(chunk.name != "VP8X".bytes)
     if chunk.name == "ANMF".bytes {
-      check_webp_frame(chunk.data)
+      check_webp_frame(chunk.data, canvas)
       has_pixels = true
     } else if webp_pixels(chunk) is some(picture) {
       check_that(picture == canvas)
@@ -202,22 +235,33 @@ fn read_webp(bytes: [u8]) -> Picture {
   canvas
 }
 
-// A frame of an animation needs pixels, though they needn't fill the canvas.
-fn check_webp_frame(data: [u8]) {
+// A frame of an animation needs pixels, which needn't fill the canvas but have to be on it. Both
+// the frame and its pixels give a size, and a decoder may go by either.
+fn check_webp_frame(data: [u8], canvas: Picture) {
   var frame = cursor.new(data)
-  _ = frame.bytes(16)  // its place, size and duration
-  while webp_pixels(riff_chunk(edit frame)) is none {}
+  (left, top) = (2 * Int(frame.le24()), 2 * Int(frame.le24()))
+  (width, height) = (Int(frame.le24()) + 1, Int(frame.le24()) + 1)
+  _ = frame.bytes(4)  // its duration and flags
+  loop {
+    pixels = webp_pixels(riff_chunk(edit frame)) else continue
+    check_that(left + max(width, pixels.width) <= canvas.width)
+    check_that(top + max(height, pixels.height) <= canvas.height)
+    return
+  }
 }
 
 // Returns none if it isn't the kind of chunk that holds pixels.
 fn webp_pixels(chunk: RiffChunk) -> Picture? {
   var input = cursor.new(chunk.data)
   picture = if chunk.name == "VP8 ".bytes {
-    check_that(input.bytes(6).ends_with([0x9d, 0x01, 0x2a]))
+    is_key_frame = (input.le24() & 1) == 0
+    check_that(is_key_frame and input.bytes(3) == [0x9d, 0x01, 0x2a])
     sized(:webp, input.le16() & 0x3fff, input.le16() & 0x3fff)
   } else if chunk.name == "VP8L".bytes {
     check_that(input.u8() == 0x2f)
     sides: Int = input.le32()
+    version = sides >> 29
+    check_that(version == 0)
     sized(:webp, (sides & 0x3fff) + 1, ((sides >> 14) & 0x3fff) + 1)
   } else {
     return none
