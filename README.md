@@ -186,6 +186,7 @@ An edition's ISBNs are checked to be valid, ascending and at most 20 as its reco
 - That a reader, or a librarian who looks at a cover, is answered as just before a change or just after it.
 - That an ISBN's routes have the same headers, caching and refusals as its edition's, and that ISBNs play no part in the ranking.
 - Uploads, merges and claims to an ISBN that race, and surviving crashes, power failures and a full disk.
-- Opening the data folders that two earlier releases wrote.
+- Opening the data folders that three earlier releases wrote.
 - The disk quota, with room for two files in place of the real limits.
-- The largest inputs. test/largest.py runs a 10 MiB picture and a work with 20,000 covers through the built server, with the longest ids, versions, policy and ruling, 20 ISBNs for each edition, and 128 MB of memory. A choice there took about 100 ms, and so did merging that work. A page of 50 of its editions makes 50 choices, and took about 6 s, or under 2 s with the default policy. It also merges a series of 29,000 works with the longest titles.
+- The largest inputs. test/largest.py runs a 10 MiB picture and a work with 20,000 covers through the built server, with the longest ids, versions, policy and ruling, 20 ISBNs for each edition, and 128 MB of memory. A choice there took about 100 ms. Merging that work, with 160 MB, took about 400 ms. A page of 50 of its editions makes 50 choices, and took about 6 s, or under 2 s with the default policy. It also merges a series of 29,000 works with the longest titles, and is refused a larger one.
+- That a merge within the limits finishes. test/large_series.py merges 150,000 ordinary works. slow/largest_merges.py, which is run by hand, merges 300,000 in about 2 s, 2,000,000 of the shortest in about 15 s, and a work that 500,000 others were merged into.

@@ -7,7 +7,7 @@ import pathlib
 import sys
 
 sys.path.append(str(pathlib.Path(__file__).resolve().parent.parent / "test"))
-from large_series import add_series, post_many, series_of
+from large_series import add_series, check_ordinary_series, post_many, series_of
 from largest import OPERATOR, call, longest_id, merge, new_member, start, timed
 
 MAX_RECORDS = 2_000_000  # for one member
@@ -28,18 +28,19 @@ def check_work_with_many_merges():
 def check_series_with_most_works():
     """These rows fit in one change, unless each has to hold the longest id."""
     ends = [0, MAX_RECORDS - 1]
-    timed("refused merge", lambda: merge(413, "series", "a", longest_id("long")))
-    assert series_of(*ends) == ["a", "a"] and holder_of("series", "a") is None
-    assert timed("series merge", lambda: merge(200, "series", "a", "b")) == {"moved": MAX_RECORDS}
-    assert series_of(*ends) == ["b", "b"] and holder_of("series", "a") == "b"
+    timed("refused merge", lambda: merge(413, "series", "c", longest_id("long")))
+    assert series_of(*ends) == ["c", "c"] and holder_of("series", "c") is None
+    assert timed("series merge", lambda: merge(200, "series", "c", "d")) == {"moved": MAX_RECORDS}
+    assert series_of(*ends) == ["d", "d"] and holder_of("series", "c") == "d"
 
 
 def main():
     server = start()
     try:
+        check_ordinary_series(new_member("hull", "library"), 300_000)
         york = new_member("york", "library")
-        add_series("a", "b", longest_id("long"))
-        work = lambda i: ("/works", {"id": str(i), "title": "T", "series": "a"})
+        add_series("c", "d", longest_id("long"))
+        work = lambda i: ("/works", {"id": str(i), "title": "T", "series": "c"})
         timed("works", lambda: post_many(201, MAX_RECORDS, work, york))
         check_work_with_many_merges()
         check_series_with_most_works()

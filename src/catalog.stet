@@ -28,16 +28,22 @@ pub fn add_routes(edit router: http.Router<Text>) {
   add_writes(edit router)
 }
 
+// A merge or a correction is one change that can't be split, and it may move millions of works or
+// judge a file that millions of covers have. These leave room for the most that a change can write.
+const long_change = http.Options { time_limit: 10m, cpu: 60s, memory: 4 << 30 }
+
 // allow(mass-assignment): a record has only the fields that its cataloger gives it.
 fn add_writes(edit router: http.Router<Text>) {
   router.write("POST /series", add_series)
   router.write("PATCH /series/:id", correct_series)
-  router.write("POST /series/:id/merge", merge_series)
   router.write("POST /works", add_work)
-  router.write("PATCH /works/:id", correct_work)
-  router.write("POST /works/:id/merge", merge_works)
   router.write("POST /editions", add_edition)
-  router.write("PATCH /editions/:id", correct_edition)
+  router.with(long_change, group => {
+    group.write("POST /series/:id/merge", merge_series)
+    group.write("PATCH /works/:id", correct_work)
+    group.write("POST /works/:id/merge", merge_works)
+    group.write("PATCH /editions/:id", correct_edition)
+  })
 }
 
 // A record as it's sent, with its id among its fields.

@@ -1,11 +1,14 @@
 #!/usr/bin/env python3
-"""Merges a series of 300,000 ordinary works in the built server."""
+"""Merges a series that takes a development build more than a request's usual CPU time.
+
+slow/largest_merges.py has larger ones, which take too long to add.
+"""
 import json
 import os
 import re
 import socket
 
-from largest import OPERATOR, call, in_parallel, merge, start, timed
+from largest import OPERATOR, call, in_parallel, merge, new_member, start, timed
 
 CONNECTIONS = 32
 BATCH = 100
@@ -45,15 +48,18 @@ def series_of(*works):
     return [call(200, "GET", f"/works/{id}", OPERATOR)["series"] for id in works]
 
 
+def check_ordinary_series(library, count):
+    add_series("a", "b")
+    work = lambda i: ("/works", {"id": f"w{i + 1}", "title": f"Title {i + 1}", "series": "a"})
+    timed("works", lambda: post_many(201, count, work, library))
+    assert timed("merge", lambda: merge(200, "series", "a", "b")) == {"moved": count}
+    assert series_of("w1", f"w{count}") == ["b", "b"]
+
+
 def main():
-    count = 300_000
     server = start()
     try:
-        add_series("a", "b")
-        work = lambda i: ("/works", {"id": f"w{i + 1}", "title": f"Title {i + 1}", "series": "a"})
-        timed("works", lambda: post_many(201, count, work))
-        assert timed("merge", lambda: merge(200, "series", "a", "b")) == {"moved": count}
-        assert series_of("w1", f"w{count}") == ["b", "b"]
+        check_ordinary_series(new_member("york", "library"), 150_000)
     finally:
         server.kill()
 

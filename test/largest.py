@@ -26,6 +26,10 @@ LONGEST_TEXT = "\N{OPEN BOOK}" * 500
 # The largest work's rows take about a quarter of this, so it's a fair limit to run it under.
 SMALL_MEMORY = "128M"
 
+# Merging that work rewrites every edition, for which the store needs about 45 MB more. It refuses
+# writes once three quarters of its limit is in use.
+MERGING_MEMORY = "160M"
+
 local = threading.local()
 
 
@@ -36,7 +40,7 @@ def longest_id(name):
 ACME, EMMA = longest_id("acme"), longest_id("emma")
 EDITIONS = [longest_id(f"e{i}") for i in range(MAX_EDITIONS)]
 BORROWER = EDITIONS[0]
-SERIES = [longest_id("disc"), longest_id("discworld")]
+SERIES = [longest_id(name) for name in ["disc", "discworld", "fantasy"]]
 
 
 def start(**settings):
@@ -300,10 +304,18 @@ def check_largest_merges(acme):
 def check_largest_series():
     for id in SERIES:
         call(201, "POST", "/series", OPERATOR, {"id": id, "title": id})
-    works = [longest_id(f"w{i}") for i in range(LARGE_SERIES)]
-    work = {"title": LONGEST_TEXT, "series": SERIES[0]}
-    in_parallel(len(works), lambda i: call(201, "POST", "/works", OPERATOR, dict(work, id=works[i])))
-    assert timed("series merge", lambda: merge(200, "series", *SERIES)) == {"moved": len(works)}
+
+    def add_work(i, series):
+        work = {"id": longest_id(f"w{i}"), "title": LONGEST_TEXT, "series": series}
+        call(201, "POST", "/works", OPERATOR, work)
+
+    in_parallel(LARGE_SERIES, lambda i: add_work(i, SERIES[0]))
+    assert timed("series merge", lambda: merge(200, "series", *SERIES[:2])) == {"moved": LARGE_SERIES}
+
+    in_parallel(LARGE_SERIES // 8, lambda i: add_work(LARGE_SERIES + i, SERIES[1]))
+    timed("refused series merge", lambda: merge(413, "series", *SERIES[1:]))
+    assert call(200, "GET", f"/works/{longest_id('w0')}", OPERATOR)["series"] == SERIES[1]
+    assert call(200, "GET", f"/series/{SERIES[1]}", OPERATOR)["merged_into"] is None
 
 
 def restart(server, **settings):
@@ -327,6 +339,8 @@ def main():
         assert call(200, "GET", "/libraries/york/editions/atlas/cover") == largest
         check_largest_overrides(york)
         check_slowest_page()
+
+        server = restart(server, STET_MEMORY=MERGING_MEMORY)
         check_largest_merges(acme)
 
         server = restart(server)
