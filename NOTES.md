@@ -1,7 +1,7 @@
 # Notes
 
 ## Open questions about the spec
-- **Should a librarian be able to look at a placeholder that their library hasn't cleared?** The ticket on looking at covers doesn't mention placeholders, and SPEC.md says that one is never served unless a librarian clears it. So rule 1 holds for `/library/covers` too, and such a cover's path gets 404 `placeholder`. To see one, a librarian still has to clear it, and their readers may then see it too. Allowing the look would need an exception in SPEC.md and rule 1.
+None.
 
 ## Rules that must always hold
 1. A file that was judged a placeholder is never served for a library, unless one of its librarians has cleared it. That goes for its librarians as well as its readers.

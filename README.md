@@ -93,7 +93,7 @@ An upload gets 415 `not_a_picture` if it's cut short, has no pixels, has a damag
 ## Looking at a cover before pinning it
 Fetch an explanation entry's `image` with the library's key. The cover may be outranked, too small, in another language or blocked, and looking changes nothing. The path names the cover's own edition, so nothing is borrowed. A lost file gets 503. The librarian's own cache may keep the picture, and asks before each use.
 
-**A placeholder is withheld here too,** with 404 `placeholder`, until the library clears it for that work. NOTES.md asks whether that should change.
+**A placeholder is withheld here too,** with 404 `placeholder`, until the library clears it for that work.
 
 ## ISBNs
 An ISBN may be sent in its 13-digit or its 10-character form, with hyphens and spaces anywhere. Anything else, or a wrong check digit, gets 400 `bad_isbn`. One that no edition has gets 404 `unknown_isbn`.
