@@ -72,4 +72,5 @@ None.
 - A merged work can still be corrected, and stays in its series. So it's moved, and counted, when that series is merged.
 - A merge is one change to the store, which writes at most 64 MiB. That's over 300,000 ordinary works, or about 30,000 with the longest titles. Each record that was earlier merged into the emptied one takes up to about 140 bytes of that. A larger merge gets 413, and changes nothing. A merge also fails if the server hasn't the memory for it, which is about 600 bytes for each ordinary work of a series, or 45 MB for the largest work.
 - Other writes wait for a merge or a correction, and reads don't. One that runs for 10 minutes is given up.
+- An upload has only a request's usual memory. One that would judge a file which millions of covers already have gets 413, and changes nothing.
 - A policy lists at most 200 preferred and 200 blocked sources, and a ruling at most 200 works.
