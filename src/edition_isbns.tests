@@ -1,7 +1,7 @@
 // Tests of the ISBNs in an edition's record.
 import json
 import tasks
-import server/scenarios { Reply, TestClient, anonymous, kill, power_loss, start }
+import server/scenarios { Reply, TestClient, anonymous, kill, power_loss, start, wait }
 import ./scenes {
   art, failure_of, get_cover, hash_of, isbn_catalog, merge, new_cover, new_edition, new_library,
   new_supplier, new_work, numbered_isbn, operator, send_by_isbn, send_cover, send_edition,
@@ -251,10 +251,13 @@ test "only a cover's first ISBN is held back, even after a crash, and a refusal 
 
 test "of an upload by an ISBN and a correction that takes it off at once, just one is accepted" {
   set_time_limit(120s)
+  head_start = each(0ms, 1ms, 100ms)  // An upload has to write its file first.
   with_server(() => {
     (_, acme) = mistaken_catalog()
     replies = simulate(only: [], () => tasks.map_index(2, i => {
-      if i == 0 { send_by_isbn(acme, emma_isbn, file_a) } else { set_isbns("ace", [dune_isbn]) }
+      if i == 0 { return send_by_isbn(acme, emma_isbn, file_a) }
+      wait(head_start)
+      set_isbns("ace", [dune_isbn])
     }))
 
     if replies[0].status() == 201 {
