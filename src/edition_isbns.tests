@@ -249,6 +249,24 @@ test "only a cover's first ISBN is held back, even after a crash, and a refusal 
   })
 }
 
+test "an edition with several faults is refused for the first of them, in a fixed order" {
+  with_server(() => {
+    (hull, acme) = (new_library("hull"), new_supplier("acme"))
+    for id in ["emma-dup", "emma", "dune"] { new_work(id) }
+    expect merge("works", "emma-dup", "emma").status() == 200
+    expect send_edition(hull, "e1", "emma", [emma_isbn]).status() == 201
+    expect send_edition(hull, "ace", "dune", [dune_isbn]).status() == 201
+    expect send_by_isbn(acme, emma_isbn, file_a).status() == 201
+
+    expect failure_of(send_edition(hull, "e1", "emma-dup", ["junk"])) == (400, "bad_isbn")
+    expect failure_of(send_edition(hull, "e1", "emma-dup", [dune_isbn])) == (409, "taken")
+    expect failure_of(send_edition(hull, "e9", "emma-dup", [dune_isbn])) == (409, "merged")
+    expect failure_of(send_edition(hull, "e9", "emma", [dune_isbn])) == (409, "isbn_taken")
+    expect failure_of(set_isbns("e1", [dune_isbn])) == (409, "isbn_taken")
+    expect failure_of(set_isbns("e1", [])) == (409, "isbn_has_covers")
+  })
+}
+
 test "of an upload by an ISBN and a correction that takes it off at once, just one is accepted" {
   set_time_limit(120s)
   head_start = each(0ms, 1ms, 100ms)  // An upload has to write its file first.

@@ -69,6 +69,23 @@ test "an explanation says when a cover is borrowed, and that language came befor
   })
 }
 
+test "a cover with several faults is refused as a placeholder, then by file, source and size" {
+  with_server(() => {
+    (york, acme, tiny) = (new_library("york"), new_supplier("acme"), art("tiny", 6, 9))
+    for id in ["emma", "dune"] { new_book(id) }
+    new_cover(acme, "emma", tiny)
+    expect outcomes(york) == ["refused too_small"]
+    expect york.patch("/library/policy", `{"blocked_sources":["acme"]}`).status() == 200
+    expect outcomes(york) == ["refused blocked_source"]
+    expect rule_on(york, tiny, `{"verdict":"blocked"}`).status() == 200
+    expect outcomes(york) == ["refused blocked_file"]
+    new_cover(acme, "dune", tiny)
+    expect outcomes(york) == ["refused placeholder"]
+    expect rule_on(york, tiny, `{"verdict":"cleared"}`).status() == 200
+    expect outcomes(york) == ["refused blocked_source"]
+  })
+}
+
 test "a cover that differs from the chosen one only by its ids is said to tie" {
   chosen = Rank {
     is_borrowed: false,

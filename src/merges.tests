@@ -3,8 +3,9 @@ import json
 import tasks
 import server/scenarios { Reply, TestClient, anonymous, kill, start }
 import ./scenes {
-  art, get_cover, hash_of, merge, new_book, new_cover, new_edition, new_library, new_series,
-  new_supplier, new_work, operator, pin, rule_on, send_cover, send_edition, shown, with_server,
+  art, cover_path, get_cover, hash_of, merge, new_book, new_cover, new_edition, new_library,
+  new_series, new_supplier, new_work, operator, pin, rule_on, send_cover, send_edition, shown,
+  with_server,
 }
 
 with scenarios
@@ -284,6 +285,22 @@ test "a merged record can be merged again only into its holder, and a 404 or a 4
   })
 }
 
+test "a merged work stays in its series, and a merge of two merged works names the holder of into" {
+  with_server(() => {
+    for id in ["novels", "classics"] { new_series(id) }
+    for id in ["emma-dup", "emma"] { new_work(id, series: "novels") }
+    for id in ["arrakis", "dune"] { new_work(id) }
+    for (id, into) in [("emma-dup", "emma"), ("arrakis", "dune")] {
+      expect moved_by(merge("works", id, into)) == 0
+    }
+
+    expect is_sent_to("dune", merge("works", "emma-dup", "arrakis"))
+    expect merge("series", "novels", "classics").body == `{"moved":2}`
+    expect operator().get("/works/emma-dup").text_at("series") == "classics"
+    expect holder_of("works", "emma-dup") == "emma"
+  })
+}
+
 test "a book that's put into a record as it's merged is either moved or refused" {
   set_time_limit(120s)
   (kind, books, field) = each(("series", "works", "series"), ("works", "editions", "work"))
@@ -355,6 +372,42 @@ test "a block can name a work that's already merged, however many covers and mer
       expect rule_on(york, art("0", 600), ruling).status() == 200
       expect (shown("york", "emma") != art("0", 600)) == is_blocked
     }
+  })
+}
+
+test "a block that names a merged work applies to an edition only while it's in the holder" {
+  with_server(() => {
+    (york, acme) = (new_library("york"), new_supplier("acme"))
+    for id in ["emma-dup", "emma", "dune"] { new_work(id) }
+    new_edition("e1", "emma-dup")
+    new_cover(acme, "e1", file_a)
+    expect moved_by(merge("works", "emma-dup", "emma")) == 1
+    expect rule_on(york, file_a, `{"verdict":"blocked","works":["emma-dup"]}`).status() == 200
+    expect shown("york", "e1") is none
+    expect york.get(cover_path("e1", "acme", file_a)).bytes() == file_a
+
+    expect operator().patch("/editions/e1", `{"work":"dune"}`).status() == 200
+    expect shown("york", "e1") == file_a
+    expect operator().patch("/editions/e1", `{"work":"emma"}`).status() == 200
+    expect shown("york", "e1") is none
+  })
+}
+
+test "a block that a merge brings to a work beats a pin, which applies again once it's removed" {
+  with_server(() => {
+    (york, acme) = (new_library("york"), new_supplier("acme"))
+    for id in ["emma-dup", "emma"] { new_work(id) }
+    new_edition("e1", "emma")
+    for file in [file_a, file_b] { new_cover(acme, "e1", file) }
+    expect pin(york, "e1", file_b).status() == 200
+    expect rule_on(york, file_b, `{"verdict":"blocked","works":["emma-dup"]}`).status() == 200
+    expect shown("york", "e1") == file_b
+
+    expect moved_by(merge("works", "emma-dup", "emma")) == 0
+    expect shown("york", "e1") == file_a
+    expect york.get("/library/pins").text_at("items.0.file") == hash_of(file_b)
+    expect york.delete("/library/rulings/{hash_of(file_b)}").status() == 204
+    expect shown("york", "e1") == file_b
   })
 }
 
