@@ -62,7 +62,7 @@ None.
 - A pin is refused with 409 unless it takes effect at once. If it's later beaten or its cover becomes ineligible, it's kept, and applies again when it can.
 - A source's share of placeholders is rounded up to a millionth before it's compared.
 - Covers that tie in every way go by their edition's id, their source's and then their hash.
-- If a chosen file has been lost from the disk or damaged, readers get 503. An accepted upload of it, by any member for any edition, restores it for every cover that has it, and changes nothing else about them. It still counts against its first sender.
+- A file that's been lost from the disk, or damaged in its first 64 KiB, gets 503. Later damage gets 200, and the body is cut off at the last multiple of 64 KiB before it, with no wrong byte. An accepted upload of it, by any member for any edition, restores it for every cover that has it, and changes nothing else about them. It still counts against its first sender.
 - A cache may keep a cover, but has to ask before each use. Each upload of a file replaces its copy on disk and so its `etag`, and a cache then fetches it again.
 - A picture has at most 10 MiB, and 65,535 pixels along a side. A member stores at most 200 GiB, in 2,000,000 files. Past those, an upload gets 403 `over_quota` or 507 `too_many_files`. A file that several send counts against the first, for as long as any cover has it. In an earlier release's data, that's the first sender that still had a cover with it at the upgrade.
 - A source has at most 10 covers for an edition, and a work at most 5,000 editions and 20,000 covers. A member, or the operator, adds at most 2,000,000 records, and a library has at most 100,000 rulings. Past these, a write gets 409.

@@ -132,6 +132,26 @@ test "whatever befell a file, and whoever sends it again, all of its covers then
   })
 }
 
+test "damage in a file's first 64 KiB gets 503, and later damage cuts off a reply with no wrong byte" {
+  (damaged_at, intact_blocks) = each((65_535, 0), (65_536, 1), (100_000, 1), (150_000, 2))
+  file = concat([art("a"), List.filled(200_000, u8(0))])
+  with_server(() => {
+    york = new_library("york")
+    new_book("emma")
+    new_cover(york, "emma", file)
+    path = copies_of(file)[0]
+    main_host().edit_disk(disk => disk.files[path][damaged_at] ^= 1)
+
+    reply = get_cover("york", "emma")
+    if intact_blocks == 0 {
+      expect reply.status() == 503
+    } else {
+      expect reply.end is :truncated and reply.header_text.starts_with("HTTP/1.1 200")
+      expect reply.bytes() == file[..intact_blocks * 65_536]
+    }
+  })
+}
+
 test "whatever fails, an acknowledged upload has restored its file, and an intact one is still there" {
   set_time_limit(120s)
   with_server(() => {
