@@ -1,8 +1,8 @@
 // Chooses a library's cover for an edition. Nothing is cached, so a new judgment, policy or
 // override applies to the very next request.
 import ./labels { Label, label_for }
-import ./policies { Verdict }
 import ./ranking { Candidate, Wanted }
+import ./rulings { verdict_in }
 import ./state { CoverKey, State, TrackRecord }
 
 pub fn is_library(state: State, id: Str) -> Bool { state.members.get(id)?.kind == :library }
@@ -19,8 +19,7 @@ pub fn wanted_by(state: State, library: Str, edition_id: Str) -> Wanted? {
   }
 }
 
-// Returns the covers of every edition of the wanted work, with the library's rulings on them. The
-// work inherits the blocks of those that were merged into it, but not their clearances.
+// Returns the covers of every edition of the wanted work, with the library's rulings on them.
 pub fn candidates(state: State, wanted: Wanted) -> List<Candidate> {
   claim every it in result {
     is_as_stored(state, it) and has_own_verdict(state, wanted, it)
@@ -34,29 +33,8 @@ pub fn candidates(state: State, wanted: Wanted) -> List<Candidate> {
 
   work = wanted.edition.work
   covers = covers_of_work(state, work)
-
-  // Each cover's ruling may name 200 works, and a set is much faster to ask than the table. But it
-  // isn't made if it would cost more than listing the covers did.
-  merged = works_merged_into(state, work, at_most: covers.size)
-  covers.map(it => {
-    verdict = state.rulings.read((wanted.library, it.key.2), ruling => {
-      is_inherited =
-        ruling.blocks_any(id => merged?.has(id) else (state.work_holders.get(id) == work))
-      if is_inherited { some(Verdict.blocked) } else { ruling.verdict_for(work) }
-    })
-
-    Candidate { ..it, verdict: verdict else none }
-  })
-}
-
-// Returns none if there are too many.
-fn works_merged_into(state: State, work: Str, at_most: Int) -> Set<Text>? {
-  claim if result is some(merged) {
-    every id: Text { merged.has(id) == (state.work_holders.row(id) == work) }
-  }
-
-  if state.work_holders.count_by(it => it.holder, work) > at_most { return none }
-  Set.of(state.work_holders.all_with_key(it => it.holder, work).keys())
+  own_rulings = rulings.for_work(state, wanted.library, work, file_count: covers.size)
+  covers.map(it => Candidate { ..it, verdict: own_rulings.verdict_on(it.file()) })
 }
 
 // This part is the same for every library.
@@ -99,16 +77,7 @@ pub spec fn is_as_stored(state: State, it: Candidate) -> Bool {
 }
 
 pub spec fn has_own_verdict(state: State, wanted: Wanted, it: Candidate) -> Bool {
-  it.verdict == match state.rulings.row((wanted.library, it.key.2)) {
-    some(ruling)
-      if (if ruling.works is some(works) {
-        any id in works {
-          id == wanted.edition.work
-            or (ruling.verdict is :blocked and state.work_holders.row(id) == wanted.edition.work)
-        }
-      }) => some(ruling.verdict)
-    else => none
-  }
+  it.verdict == verdict_in(state, wanted.library, it.key.2, wanted.edition.work)
 }
 
 // Returns the label of the cover that a library shows for an edition. guarantees.stet has what's

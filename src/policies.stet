@@ -26,15 +26,6 @@ pub type Verdict = cleared | blocked
 pub type Works = List<Id> where 1 <= it.size <= 200, "must have 1 to 200 works"
 
 // With `works`, the ruling is only for those works' editions. That suits a real cover which was
-// also uploaded for the wrong book.
+// also uploaded for the wrong book. rulings.stet decides whether one applies to a work.
 pub data Ruling { verdict: Verdict, works: Works? = none, note: Title? = none }
 pub Ruling is Json { writes_null = true }
-
-pub fn Ruling.verdict_for(self, work: Str) -> Verdict? {
-  if @works is some(works) and works.all(id => id != work) { none } else { @verdict }
-}
-
-// Whether this is a block that names one of those works.
-pub fn Ruling.blocks_any(self, is_one: fn(Str) -> Bool) -> Bool {
-  @verdict is :blocked and @works is some(works) and works.any(id => is_one(id))
-}

@@ -5,6 +5,7 @@ import server/http { Request }
 import server/verbs { Verbs }
 import ./access { Librarian }
 import ./guarantees { has_cleared }
+import ./rulings
 import ./sending
 import ./state { CoverKey, database, State }
 
@@ -39,8 +40,9 @@ pub fn picture_for(state: State, library: Str, key: CoverKey) -> (File, Text) {
 
   (edition, _, file) = key
   cover = error.found(state.covers.get(key))
-  verdict = state.rulings.get((library, file))?.verdict_for(state.edition(edition).work)
-  if state.placeholders.has(file) and verdict != :cleared {
+  work = state.edition(edition).work
+  if state.placeholders.has(file)
+      and rulings.for_work(state, library, work).verdict_on(file) != :cleared {
     fail error.new(404, "that file is a placeholder that isn't cleared", code: "placeholder")
   }
 
