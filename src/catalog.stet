@@ -17,6 +17,7 @@ import ./names { Id, Title }
 import ./paging { Page, Paging }
 import ./placeholders
 import ./records { Edition, Format, Language, Series, Work }
+import ./refusals { id_taken, not_in_catalog }
 import ./state { CoverKey, database, Holders, State }
 
 pub fn add_routes(edit router: http.Router<Text>) {
@@ -67,12 +68,6 @@ fn check_names_no_holder<Record>(new: Mergeable<Record>) {
   if new.merged_into is not none {
     fail error.with_field(error.bad_request("is set only by a merge"), "merged_into")
   }
-}
-
-fn id_taken() -> error.Error { error.conflict("that id is in use", code: "taken") }
-
-fn not_in_catalog(field: Str) -> error.Error {
-  error.with_field(error.bad_request("isn't in the catalog", code: "unknown"), field)
 }
 
 fn check_is_unmerged(holders: Holders, id: Str) {

@@ -8,6 +8,7 @@ import server/verbs { Verbs }
 import ./access { Operator }
 import ./names { Id, Title }
 import ./paging { Page, Paging }
+import ./refusals { id_taken }
 import ./state { ApiKey, database, Member, MemberKind, TrackRecord }
 
 pub fn add_routes(edit router: http.Router<Text>) {
@@ -23,7 +24,7 @@ data NewMember is Json { id: Id, name: Title, kind: MemberKind }
 fn add_member(operator: Operator, request: Request, new: NewMember) -> Response {
   database.write(request, operator, (state, tx) => {
     access.permit_operator(tx)
-    if state.members.has(new.id) { fail error.conflict("that id is in use", code: "taken") }
+    if state.members.has(new.id) { fail id_taken() }
     state.members.insert(new.id, Member { name: new.name, kind: new.kind })
     Created(new).respond()
   })

@@ -10,6 +10,7 @@ import ./choice
 import ./names { FileHash, Id }
 import ./paging { Page, Paging }
 import ./policies { Policy, Ruling }
+import ./refusals
 import ./state { database, State }
 
 pub fn add_routes(edit router: http.Router<Text>) {
@@ -43,7 +44,7 @@ fn change_policy(librarian: Librarian, request: Request, patch: Patch<Policy>) -
 // A misspelled source would otherwise be saved, and silently have no effect.
 fn check_sources(state: State, field: Str, sources: [Text]) {
   if not sources.all(source => state.members.has(source)) {
-    fail error.with_field(error.bad_request("must list only members", code: "unknown"), field)
+    fail refusals.unknown(field, "must list only members")
   }
 }
 
@@ -65,7 +66,7 @@ fn list_rulings(librarian: Librarian, request: Request, paging: Paging) -> Page<
 fn set_ruling(librarian: Librarian, request: Request, file: FileHash, ruling: Ruling) -> Response {
   database.write(request, librarian.by, (state, tx) => {
     if ruling.works is some(works) and not works.all(work => state.works.has(work)) {
-      fail error.with_field(error.bad_request("must list only works", code: "unknown"), "works")
+      fail refusals.unknown("works", "must list only works")
     }
 
     if ruling.verdict is :cleared and not state.placeholders.has(file) {
