@@ -1,5 +1,5 @@
-// The routes for the shared catalog. Libraries add records. Only the operator corrects or merges
-// them, since that changes every library's results.
+// The routes for the shared catalog. Libraries add records. Only the operator corrects them,
+// since that changes every library's results.
 import error
 import format { Flat }
 import json { Json }
@@ -8,6 +8,7 @@ import server/saved_state { Tx }
 import server/verbs { Verbs }
 import ./access { Cataloger, Operator }
 import ./covers
+import ./holders { check_is_unmerged, check_names_no_holder, Mergeable, with_holder }
 import ./integrity {
   has_isbn, has_no_stray_covers, has_sound_keys, has_true_cover_counts, has_unique_isbns,
 }
@@ -18,7 +19,7 @@ import ./paging { Page, Paging }
 import ./placeholders
 import ./records { Edition, Format, Language, Series, Work }
 import ./refusals { id_taken, not_in_catalog }
-import ./state { CoverKey, database, Holders, State }
+import ./state { CoverKey, database, State }
 
 pub fn add_routes(edit router: http.Router<Text>) {
   router.read("GET /series/:id", show_series)
@@ -31,7 +32,7 @@ pub fn add_routes(edit router: http.Router<Text>) {
 
 // A merge or a correction is one change that can't be split, and it may move millions of works or
 // judge a file that millions of covers have. These leave room for the most that a change can write.
-const long_change = http.Options { time_limit: 10m, cpu: 60s, memory: 4 << 30 }
+pub const long_change = http.Options { time_limit: 10m, cpu: 60s, memory: 4 << 30 }
 
 // allow(mass-assignment): a record has only the fields that its cataloger gives it.
 fn add_writes(edit router: http.Router<Text>) {
@@ -40,9 +41,7 @@ fn add_writes(edit router: http.Router<Text>) {
   router.write("POST /works", add_work)
   router.write("POST /editions", add_edition)
   router.with(long_change, group => {
-    group.write("POST /series/:id/merge", merge_series)
     group.write("PATCH /works/:id", correct_work)
-    group.write("POST /works/:id/merge", merge_works)
     group.write("PATCH /editions/:id", correct_edition)
   })
 }
@@ -53,28 +52,6 @@ WithId<Record: Json> is Json
 
 fn with_id<Record>(id: Id, take record: Record) -> WithId<Record> {
   WithId { id, record: Flat(record) }
-}
-
-// A series or a work as it's sent. One that's added may have a null `merged_into`, so that a record
-// which was read can be sent back.
-data Mergeable<Record> { id: Id, record: Flat<Record>, merged_into: Id? = none }
-Mergeable<Record: Json> is Json { writes_null = true }
-
-fn with_holder<Record>(holders: Holders, id: Id, take record: Record) -> Mergeable<Record> {
-  Mergeable { id, record: Flat(record), merged_into: holders.get(id) }
-}
-
-fn check_names_no_holder<Record>(new: Mergeable<Record>) {
-  if new.merged_into is not none {
-    fail error.with_field(error.bad_request("is set only by a merge"), "merged_into")
-  }
-}
-
-fn check_is_unmerged(holders: Holders, id: Str) {
-  if holders.get(id) is some(holder) {
-    // These are safe to log, since both are stored ids.
-    fail error.conflict(error.any_text("{id} has been merged into {holder}"), code: "merged")
-  }
 }
 
 fn count_new_record(edit state: State, tx: Tx) {
@@ -196,7 +173,7 @@ fn check_no_cover_is_stranded(state: State, id: Id, edition: Edition) {
   )
 }
 
-fn put_edition(edit state: State, id: Id, edition: Edition) {
+pub fn put_edition(edit state: State, id: Id, edition: Edition) {
   claim if has_sound_keys(old state) and has_true_cover_counts(old state) {
     has_true_cover_counts(state)
   }
@@ -275,130 +252,4 @@ fn correct_edition(
     placeholders.review_work(edit state, edition.work, tx.now)
     http.json_of(200, with_id(id, edition))
   })
-}
-
-// ## Merges
-
-data Merge is Json { into: Id }
-data Merged is Json { moved: Int }
-
-fn check_merge(holders: Holders, id: Str, into: Str, exists: fn(Str) -> Bool) {
-  if not exists(id) { fail error.not_found() }
-  if not exists(into) { fail not_in_catalog("into") }
-  if into == id {
-    fail error.with_field(error.bad_request("must be another record"), "into")
-  }
-
-  check_is_unmerged(holders, into)
-  if holders.get(id) != into { check_is_unmerged(holders, id) }
-}
-
-// The records that were merged into `from` go with it, so that finding a holder takes one lookup.
-fn record_merge(edit holders: Holders, from: Id, into: Id) {
-  claim holders.has_same_origin(old holders)
-  claim every id: Text {
-    holders.row(id)
-      == if id == from or (old holders).row(id) == from {
-        some(into)
-      } else {
-        (old holders).row(id)
-      }
-  }
-
-  ids = holders.all_with_key(it => it.holder, from).keys()
-  for done, id in ids {
-    invariant every other: Text {
-      holders.row(other)
-        == if ids[..done].has(other) { some(into) } else { (old holders).row(other) }
-    }
-
-    holders.put(id, into)
-  }
-
-  holders.put(from, into)
-}
-
-// Works that were related still are, so there's no file to judge.
-fn merge_series(operator: Operator, request: Request, id: Id, merge: Merge) -> Response {
-  database.write(request, operator, (state, tx) => {
-    access.permit_operator(tx)
-    check_merge(state.series_holders, id, merge.into, series => state.series.has(series))
-    record_merge(edit state.series_holders, id, merge.into)
-    http.json_of(200, Merged { moved: move_works(edit state, id, merge.into) })
-  })
-}
-
-// Returns how many works it moved.
-fn move_works(edit state: State, from: Id, into: Id) -> Int {
-  claim identical(state, State { ..old state, works: state.works })
-  claim state.works.has_same_origin(old state.works)
-  claim every id: Text {
-    state.works.row(id) == match (old state).works.row(id) {
-      some(work) if work.series == from => some(Work { ..work, series: into })
-      unmoved => unmoved
-    }
-  }
-
-  ids = state.works.all_with_key(it => it.series, from).keys()
-  for done, id in ids {
-    invariant every other: Text {
-      state.works.row(other) == match (old state).works.row(other) {
-        some(work) if ids[..done].has(other) => some(Work { ..work, series: into })
-        unmoved => unmoved
-      }
-    }
-
-    state.works.put(id, Work { ..state.work(id), series: into })
-  }
-
-  ids.size
-}
-
-// Files are judged only after the last edition has moved, since those that share artwork are apart
-// until then.
-fn merge_works(operator: Operator, request: Request, id: Id, merge: Merge) -> Response {
-  database.write(request, operator, (state, tx) => {
-    access.permit_operator(tx)
-    check_merge(state.work_holders, id, merge.into, work => state.works.has(work))
-    moved = move_editions(edit state, id, merge.into)
-    record_merge(edit state.work_holders, id, merge.into)
-    placeholders.review_work(edit state, merge.into, tx.now)
-    http.json_of(200, Merged { moved })
-  })
-}
-
-// Returns how many editions it moved.
-fn move_editions(edit state: State, from: Id, into: Id) -> Int {
-  claim if has_sound_keys(old state) and has_true_cover_counts(old state) {
-    has_true_cover_counts(state)
-  }
-
-  claim identical(state, State {
-    ..old state,
-    editions: state.editions,
-    cover_counts: state.cover_counts,
-  })
-
-  claim if succeeds {
-    every id: Text {
-      state.editions.row(id) == match (old state).editions.row(id) {
-        some(edition) if edition.work == from => some(Edition { ..edition, work: into })
-        unmoved => unmoved
-      }
-    }
-  }
-
-  ids = state.editions_of(from)
-  for done, id in ids {
-    invariant every other: Text {
-      state.editions.row(other) == match (old state).editions.row(other) {
-        some(edition) if ids[..done].has(other) => some(Edition { ..edition, work: into })
-        unmoved => unmoved
-      }
-    }
-
-    put_edition(edit state, id, Edition { ..state.edition(id), work: into })
-  }
-
-  ids.size
 }

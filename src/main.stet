@@ -13,6 +13,7 @@ import ./access
 import ./catalog
 import ./explanations
 import ./membership
+import ./merges
 import ./overrides
 import ./previews
 import ./serving
@@ -39,6 +40,7 @@ fn add_routes(edit router: http.Router<Text>) {
 
   membership.add_routes(edit router)
   catalog.add_routes(edit router)
+  merges.add_routes(edit router)
   uploads.add_routes(edit router)
   serving.add_routes(edit router)
   overrides.add_routes(edit router)
