@@ -10,16 +10,18 @@ import server/http
 import server/rules
 import server/saved_state
 import ./access
-import ./catalog
+import ./editions
 import ./explanations
 import ./membership
 import ./merges
 import ./overrides
 import ./previews
+import ./series
 import ./serving
 import ./state { database, operator_role }
 import ./upgrades
 import ./uploads
+import ./works
 
 // Each member's share of the disk. A supplier may have a cover for every book in print.
 const file_quota = attachments.Options {
@@ -39,7 +41,9 @@ fn add_routes(edit router: http.Router<Text>) {
   claim never uses rules.no_caller
 
   membership.add_routes(edit router)
-  catalog.add_routes(edit router)
+  series.add_routes(edit router)
+  works.add_routes(edit router)
+  editions.add_routes(edit router)
   merges.add_routes(edit router)
   uploads.add_routes(edit router)
   serving.add_routes(edit router)

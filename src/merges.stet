@@ -4,7 +4,8 @@ import json { Json }
 import server/http { Request, Response }
 import server/verbs { Verbs }
 import ./access { Operator }
-import ./catalog { long_change, put_edition }
+import ./catalog { long_change }
+import ./editions { put_edition }
 import ./holders { check_is_unmerged, record_merge }
 import ./integrity { has_sound_keys, has_true_cover_counts }
 import ./names { Id }
