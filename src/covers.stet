@@ -1,7 +1,7 @@
 // The stored covers: how one is added and taken away, along with its file.
 import ./integrity {
   count_listed, has_sound_keys, has_true_cover_counts, has_true_track_records, is_kept_to_relatives,
-  is_sound, is_unmixed, judges_fairly,
+  has_sound_covers, is_unmixed, judges_fairly,
 }
 import ./isbns { Isbn }
 import ./pictures { Picture }
@@ -35,8 +35,8 @@ pub fn add(
     state.placeholders.has(file) == not is_kept_to_relatives(old state, file, edition)
   }
 
-  claim if is_sound(old state) { is_sound(state) }
-  claim if is_sound(old state) { judges_fairly(old state, state) }
+  claim if has_sound_covers(old state) { has_sound_covers(state) }
+  claim if has_sound_covers(old state) { judges_fairly(old state, state) }
   claim state.placeholders.differs_only_at(old state.placeholders, file)
 
   key: CoverKey = (edition, source, file)

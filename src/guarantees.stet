@@ -3,7 +3,7 @@
 // tables directly, so they share no helper with the code.
 import ./choice { candidates, has_own_verdict, is_as_stored, serve, wanted_by }
 import ./explanations { explain, Part }
-import ./integrity { has_blocked, has_file, is_sound, may_share }
+import ./integrity { has_blocked, has_file, has_sound_covers, may_share }
 import ./labels { Label, label_for }
 import ./policies { Policy }
 import ./previews { picture_for }
@@ -115,14 +115,14 @@ pub proof fn no_placeholder_is_served_unless_cleared(state: State, library: Str,
   }
 }
 
-// This is the harm itself, and doesn't mention judgments. Every change keeps the store sound.
+// This is the harm itself, and doesn't mention judgments. Every change keeps the covers sound.
 pub proof fn no_file_on_unrelated_books_is_served_unless_cleared(
   state: State,
   library: Str,
   edition_id: Str,
   other: CoverKey,
 ) {
-  require is_sound(state)
+  require has_sound_covers(state)
   claim if serve(state, library, edition_id) is some(served)
       and has_file(state, other, served.file)
       and not may_share(state, edition_id, other.0) {
@@ -245,7 +245,7 @@ pub proof fn no_file_on_unrelated_books_is_looked_at_unless_cleared(
   key: CoverKey,
   other: CoverKey,
 ) {
-  require is_sound(state)
+  require has_sound_covers(state)
   require has_file(state, other, key.2) and not may_share(state, key.0, other.0)
 
   claim if picture_for(state, library, key) returns _ { has_cleared(state, library, key) }

@@ -1,19 +1,36 @@
-// What's true of the stored rows after every change. `State.rules` has each route prove that it
-// keeps these, and none of them runs. They read the tables directly, and share no helper with the
-// code.
+// The invariants, which are what's true of the stored rows after every change. They're about rows
+// that a change doesn't read, so they're only proved, and none of them runs. They read the tables
+// directly, and share no helper with the code.
 import ./isbns { Isbn }
 import ./state { CoverKey, Holders, State }
 
-pub spec fn is_sound(state: State) -> Bool {
+// This is the whole set, which `State.rules` has every route prove. Each of the four invariants is
+// kept without assuming the others, so it's still kept where an earlier release's data breaks
+// another. The last two lines are about the change itself, and each rests on one invariant.
+pub spec fn keeps_invariants(before: State, after: State) -> Bool {
+  (if has_sound_covers(before) { has_sound_covers(after) })
+    and (if has_unique_isbns(before) { has_unique_isbns(after) })
+    and (if has_no_stray_covers(before) { has_no_stray_covers(after) })
+    and (if has_sound_merges(before) { has_sound_merges(after) })
+    and (if has_sound_covers(before) { judges_fairly(before, after) })
+    and (if has_sound_merges(before) { keeps_blocks(before, after) })
+}
+
+pub proof fn a_new_store_has_every_invariant() {
+  claim has_sound_covers(State {})
+  claim has_unique_isbns(State {})
+  claim has_no_stray_covers(State {})
+  claim has_sound_merges(State {})
+}
+
+// ## Covers
+
+// The judgments and the counts agree with the covers that are stored.
+pub spec fn has_sound_covers(state: State) -> Bool {
   has_sound_keys(state)
     and is_fully_judged(state)
     and has_true_cover_counts(state)
     and has_true_track_records(state)
-}
-
-pub proof fn a_new_store_is_sound() {
-  claim is_sound(State {}) and has_unique_isbns(State {}) and has_sound_merges(State {})
-  claim has_no_stray_covers(State {})
 }
 
 // A cover's key names an edition in the catalog.

@@ -37,7 +37,7 @@ fn add_routes(edit router: http.Router<Text>) {
   claim never uses files except [attachments.create, attachments.show, saved_state.Store]
 
   // Every change that a request makes has a caller, so none gets the upgrade's exception in
-  // `State.rules`.
+  // permissions.stet.
   claim never uses rules.no_caller
 
   membership.add_routes(edit router)

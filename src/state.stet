@@ -4,21 +4,14 @@ import json { Json }
 import server/attachments { File }
 import server/saved_state { Tx }
 import server/store
-import ./integrity {
-  has_isbn, has_no_stray_covers, has_sound_merges, has_unique_isbns, is_sound, judges_fairly,
-  keeps_blocks,
-}
+import ./integrity { has_isbn, keeps_invariants }
 import ./isbns { Isbn }
+import ./limits
 import ./names { FileHash, Id, Title }
+import ./permissions
 import ./pictures { Picture }
 import ./policies { Policy, Ruling }
 import ./records { Edition, Series, Work }
-
-const max_records_per_member = 2_000_000
-const max_rulings_per_library = 100_000
-const max_editions_per_work = 5_000
-const max_covers_per_work = 20_000  // One request may have to weigh them all.
-const max_covers_per_edition_and_source = 10
 
 pub const supplier_role = 0
 pub const librarian_role = 1
@@ -211,160 +204,17 @@ pub State is saved_state.Stored {
     if @keys.find(it => it.hash, hash) is none { fail error.new(401, code: "key_revoked") }
   }
 
-  // Each rule with a `proved require` is proved for every route, as well as checked at every
-  // change.
   fn rules(before: State, after: State, edit tx: Tx) {
-    // A new table won't compile until it's listed here.
-    State {
-      members,
-      keys,
-      series,
-      works,
-      editions,
-      records_added,
-      series_holders,
-      work_holders,
-      covers,
-      files,
-      cover_counts,
-      placeholders,
-      track_records,
-      policies,
-      rulings,
-      pins,
-    } = after
+    // Who may change what is proved of every route, and is checked at every change too.
+    permissions.enforce(before, after, edit tx)
 
-    is_operator = tx.role == operator_role
-
-    same_members = is_unchanged(members, before.members) and is_unchanged(keys, before.keys)
-    kept_members =
-      tx.keeps_rule("only the operator admits members and issues keys", is_operator or same_members)
-    proved require kept_members
-
-    only_new_records = series.all_old_rows(before.series, _ => false)
-      and works.all_old_rows(before.works, _ => false)
-      and editions.all_old_rows(before.editions, _ => false)
-    kept_records =
-      tx.keeps_rule("only the operator corrects a record", is_operator or only_new_records)
-    proved require kept_records
-
-    same_holders = is_unchanged(series_holders, before.series_holders)
-      and is_unchanged(work_holders, before.work_holders)
-    kept_holders = tx.keeps_rule("only the operator merges records", is_operator or same_holders)
-    proved require kept_holders
-
-    // No request can make a change that has no caller. package.stet and a claim in main.stet see to
-    // that.
-    is_upgrade = tx.caller_id == ""
-    only_own_covers = covers.all_changes(before.covers, ((_, source, _), was, cover) => {
-      source == tx.user_id
-        or (is_operator and cover is none)
-        or (is_upgrade and was is some(it) and cover == Cover { ..it, unmoved_file: none })
-    })
-
-    kept_covers =
-      tx.keeps_rule("a cover is its uploader's, though the operator may remove it", only_own_covers)
-    proved require kept_covers
-
-    only_true_files = files.all_changes(before.files, (hash, _, stored) => match stored {
-      some(it) => it.file.sha256 == hash
-      none => covers.count_by(it => it.file, hash) == 0
-    })
-
-    kept_files =
-      tx.keeps_rule("a file is kept under its own hash, while a cover has it", only_true_files)
-    proved require kept_files
-
-    only_new_judgments = placeholders.all_old_rows(before.placeholders, _ => false)
-    kept_judgments = tx.keeps_rule("a judgment is never changed or removed", only_new_judgments)
-    proved require kept_judgments
-
-    only_own_overrides = policies.all_changes(before.policies, (id, _, _) => id == tx.user_id)
-      and rulings.all_changes(before.rulings, ((id, _), _, _) => id == tx.user_id)
-      and pins.all_changes(before.pins, ((id, _), _, _) => id == tx.user_id)
-    kept_overrides =
-      tx.keeps_rule("only a library changes its policy and overrides", only_own_overrides)
-    proved require kept_overrides
-
-    same_shared = same_members
-      and same_holders
-      and is_unchanged(series, before.series)
-      and is_unchanged(works, before.works)
-      and is_unchanged(editions, before.editions)
-      and is_unchanged(records_added, before.records_added)
-      and is_unchanged(covers, before.covers)
-      and is_unchanged(files, before.files)
-      and is_unchanged(cover_counts, before.cover_counts)
-      and is_unchanged(placeholders, before.placeholders)
-      and is_unchanged(track_records, before.track_records)
-    same_overrides = is_unchanged(policies, before.policies)
-      and is_unchanged(rulings, before.rulings)
-      and is_unchanged(pins, before.pins)
-    kept_shared =
-      tx.keeps_rule("an override changes nothing that's shared", same_overrides or same_shared)
-    proved require kept_shared
-
-    // These are about rows that a change doesn't read, so they're only proved. The `if` leaves out
-    // the tests that break a rule on purpose, since package.stet lets no route skip a proof.
+    // The invariants are only proved. The `if` leaves out the tests that break a rule on purpose,
+    // since package.stet lets no route skip a proof.
     if not tx.skips_proof {
-      proved require if is_sound(before) { is_sound(after) }
-      proved require if is_sound(before) { judges_fairly(before, after) }
-      proved require if has_unique_isbns(before) { has_unique_isbns(after) }
-      proved require if has_no_stray_covers(before) { has_no_stray_covers(after) }
-      proved require if has_sound_merges(before) { has_sound_merges(after) }
-      proved require if has_sound_merges(before) { keeps_blocks(before, after) }
+      proved require keeps_invariants(before, after)
     }
 
-    // A request may break the rules below. They have messages, so it then gets 409.
-    tx.guard_rule(
-      "a member's records are within the quota",
-      records_added.all_new_values(
-        before.records_added,
-        count => count,
-        count => count <= max_records_per_member,
-      ),
-      message: "You have added too many records.",
-    )
-
-    tx.guard_rule(
-      "a library's rulings are within the quota",
-      rulings.count_under(tx.user_id) <= max_rulings_per_library,
-      message: "You have too many rulings.",
-    )
-
-    tx.guard_rule(
-      "a work's editions are within the limit",
-      editions.all_new_values(
-        before.editions,
-        edition => edition.work,
-        work => editions.count_by(it => it.work, work) <= max_editions_per_work,
-      ),
-      message: "That work has too many editions.",
-    )
-
-    tx.guard_rule(
-      "a source's covers for an edition are within the limit",
-      covers.all_changes(before.covers, ((edition, source, _), _, _) => {
-        covers.count_under((edition, source)) <= max_covers_per_edition_and_source
-      }),
-      message: "You have too many covers for that edition.",
-    )
-
-    tx.guard_rule(
-      "a work's covers are within the limit",
-      cover_counts.all_new_values(
-        before.cover_counts,
-        count => count,
-        count => count <= max_covers_per_work,
-      ),
-      message: "That work has too many covers.",
-    )
+    // The limits are only checked.
+    limits.enforce(before, after, edit tx)
   }
-}
-
-fn is_unchanged<K: store.SavedKey, V: Copy + Owned + Equal, By: store.Indexes<K, V>>(
-  after: store.Table<K, V, store.InMemory, By>,
-  before: store.Table<K, V, store.InMemory, By>,
-) -> Bool {
-  after.all_changes(before, (_, _, _) => false)
 }
