@@ -1,6 +1,7 @@
 import server/scenarios { anonymous }
+import ./picture_builders { art }
 import ./scenes {
-  admit, art, failure_of, new_edition, new_library, new_series, new_supplier, new_work, operator,
+  admit, failure_of, new_edition, new_library, new_series, new_supplier, new_work, operator,
   rule_on, with_server,
 }
 

@@ -2,8 +2,9 @@
 import json
 import tasks
 import server/scenarios { Reply, TestClient, anonymous, kill, power_loss, start, wait }
+import ./picture_builders { art }
 import ./scenes {
-  art, failure_of, get_cover, hash_of, isbn_catalog, merge, new_cover, new_edition, new_library,
+  failure_of, get_cover, hash_of, isbn_catalog, merge, new_cover, new_edition, new_library,
   new_supplier, new_work, numbered_isbn, operator, send_by_isbn, send_cover, send_edition,
   set_isbns, shown, with_server,
 }

@@ -1,7 +1,7 @@
 import server/scenarios { TestClient, wait }
+import ./picture_builders { art }
 import ./scenes {
-  art, hash_of, new_book, new_cover, new_edition, new_library, new_supplier, pin, rule_on,
-  with_server,
+  hash_of, new_book, new_cover, new_edition, new_library, new_supplier, pin, rule_on, with_server,
 }
 
 with scenarios

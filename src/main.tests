@@ -3,10 +3,11 @@ import tasks
 import server/access_test { Customer }
 import server/request_search
 import server/scenarios { TestClient, power_loss, set_disk_fault, start, wait }
+import ./picture_builders { art }
 import ./scenes {
-  art, cover_path, failure_of, hash_of, holder_of, issue_key, lose, merge, new_book, new_cover,
-  new_edition, new_library, new_series, new_supplier, numbered_isbn, send_by_isbn, send_edition,
-  set_isbns, operator, operator_token, pin, remove_cover, rule_on, send_cover, shown, with_server,
+  cover_path, failure_of, holder_of, issue_key, lose, merge, new_book, new_cover, new_edition,
+  new_library, new_series, new_supplier, numbered_isbn, operator, operator_token, pin, remove_cover,
+  rule_on, send_by_isbn, send_cover, send_edition, set_isbns, shown, with_server,
 }
 
 with scenarios

@@ -2,10 +2,10 @@
 import json
 import tasks
 import server/scenarios { Reply, TestClient, anonymous, kill, start }
+import ./picture_builders { art }
 import ./scenes {
-  art, cover_path, get_cover, hash_of, merge, new_book, new_cover, new_edition, new_library,
-  new_series, new_supplier, new_work, operator, pin, rule_on, send_cover, send_edition, shown,
-  with_server,
+  cover_path, get_cover, hash_of, merge, new_book, new_cover, new_edition, new_library, new_series,
+  new_supplier, new_work, operator, pin, rule_on, send_cover, send_edition, shown, with_server,
 }
 
 with scenarios

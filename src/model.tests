@@ -3,10 +3,10 @@
 import json
 import random { Rng }
 import server/scenarios { Reply, TestClient, anonymous, wait }
+import ./picture_builders { art }
 import ./scenes {
-  art, failure_of, numbered_isbn, send_by_isbn, set_isbns, get_cover, hash_of, lose, merge,
-  new_edition, new_library, new_series, new_supplier, new_work, operator, pin, rule_on, send_cover,
-  with_server,
+  failure_of, get_cover, hash_of, lose, merge, new_edition, new_library, new_series, new_supplier,
+  new_work, numbered_isbn, operator, pin, rule_on, send_by_isbn, send_cover, set_isbns, with_server,
 }
 
 // Members, works, editions, files and ISBNs are numbers. The first two members are libraries.

@@ -1,6 +1,7 @@
 import server/scenarios
+import ./picture_builders { art }
 import ./scenes {
-  art, pin, hash_of, rule_on, new_book, new_cover, new_edition, new_library, new_supplier, operator,
+  hash_of, new_book, new_cover, new_edition, new_library, new_supplier, operator, pin, rule_on,
   shown, with_server,
 }
 

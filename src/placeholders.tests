@@ -1,8 +1,9 @@
 import json
 import tasks
 import server/scenarios { TestClient }
+import ./picture_builders { art }
 import ./scenes {
-  art, hash_of, new_book, new_cover, new_edition, new_series, new_supplier, operator, remove_cover,
+  hash_of, new_book, new_cover, new_edition, new_series, new_supplier, operator, remove_cover,
   send_cover, with_server,
 }
 

@@ -1,28 +1,18 @@
-import crc
 import json
 import server/scenarios { TestClient, anonymous }
-import ./photos { jpeg_sized }
+import ./picture_builders { art, jpeg_file, png_file }
 import ./scenes {
-  art, cover_path, failure_of, hash_of, lose, merge, new_book, new_cover, new_edition, new_library,
+  cover_path, failure_of, hash_of, lose, merge, new_book, new_cover, new_edition, new_library,
   new_supplier, new_work, operator, pin, remove_cover, replies_during, rule_on, send_cover, shown,
   with_server,
 }
 
 with scenarios
 
-fn png_sized(width: u32, height: u32) -> List<u8> {
-  header = concat(["IHDR", width.be_bytes(), height.be_bytes(), [8, 0, 0, 0, 0]])
-  chunks = [header, concat(["IDAT", [1]]), concat(["IEND"])].flat_map(chunk => {
-    concat([u32(chunk.size - 4).be_bytes(), chunk, crc.crc32(0, chunk).be_bytes()])
-  })
-
-  concat([[0x89], "PNG\r\n", [0x1a], "\n", chunks])
-}
-
-const file_a = png_sized(120, 180)
-const file_b = jpeg_sized(60, 90)
-const file_c = png_sized(6, 9)
-const file_d = png_sized(60, 90)
+const file_a = png_file(120, 180)
+const file_b = jpeg_file(60, 90)
+const file_c = png_file(6, 9)
+const file_d = png_file(60, 90)
 
 // Gives Emma's two editions their four covers, and returns York, Hull and Acme.
 fn set_up() -> (TestClient, TestClient, TestClient) {

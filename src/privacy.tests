@@ -3,8 +3,9 @@
 // the same replies either way.
 import server/scenarios { Reply, TestClient, anonymous }
 import server/two_worlds
+import ./picture_builders { art }
 import ./scenes {
-  art, cover_path, merge, new_book, new_cover, new_library, new_series, new_supplier, operator, pin,
+  cover_path, merge, new_book, new_cover, new_library, new_series, new_supplier, operator, pin,
   remove_cover, rule_on, send_by_isbn, set_isbns, with_server,
 }
 

@@ -1,8 +1,9 @@
 // Tests of sending a file again after it was lost from the disk.
 import tasks
 import server/scenarios { kill, main_host, power_loss, start, wait }
+import ./picture_builders { art }
 import ./scenes {
-  art, get_cover, lose, new_book, new_cover, new_edition, new_library, new_supplier, new_work,
+  get_cover, lose, new_book, new_cover, new_edition, new_library, new_supplier, new_work,
   remove_cover, rule_on, send_cover, shown, with_server,
 }
 

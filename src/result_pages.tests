@@ -2,8 +2,9 @@
 import json
 import tasks
 import server/scenarios { Reply, anonymous }
+import ./picture_builders { art }
 import ./scenes {
-  art, failure_of, hash_of, isbn_catalog, new_cover, rule_on, send_by_isbn, set_isbns, with_server,
+  failure_of, hash_of, isbn_catalog, new_cover, rule_on, send_by_isbn, set_isbns, with_server,
 }
 
 with scenarios

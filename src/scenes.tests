@@ -102,13 +102,6 @@ pub fn merge(kind: Str, id: Str, into: Str) -> Reply {
   operator().post("/{kind}/{id}/merge", json.object().put("into", into).finish())
 }
 
-// Returns a small GIF of this size. Those with different names are different files.
-pub fn art(name: Str, width: u16 = 400, height: u16 = 600) -> List<u8> {
-  size = concat([width.le_bytes(), height.le_bytes()])
-  comment = concat(["!", [0xfe, u8(name.size)], name, [0]])
-  concat(["GIF89a", size, [0, 0, 0], comment, ",", [0, 0, 0, 0], size, [0, 2, 1, 0x2c, 0], ";"])
-}
-
 pub fn hash_of(file: [u8]) -> Text { codec.hex(sha256.sha256(file)) }
 
 pub fn send_cover(source: TestClient, edition: Str, file: [u8]) -> Reply {

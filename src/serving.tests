@@ -1,6 +1,7 @@
 import server/scenarios { Reply, anonymous }
+import ./picture_builders { art }
 import ./scenes {
-  art, failure_of, get_cover, hash_of, isbn_catalog, lose, merge, new_book, new_cover, new_edition,
+  failure_of, get_cover, hash_of, isbn_catalog, lose, merge, new_book, new_cover, new_edition,
   new_library, new_series, new_supplier, new_work, remove_cover, replies_during, rule_on,
   send_by_isbn, set_isbns, shown, with_server,
 }

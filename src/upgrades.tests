@@ -1,8 +1,9 @@
 import server/attachments
 import server/scenarios { power_loss, start }
 import ./main
+import ./picture_builders { art }
 import ./pictures { Picture }
-import ./scenes { art, get_cover, hash_of, merge, operator, operator_token, set_isbns, shown }
+import ./scenes { get_cover, hash_of, merge, operator, operator_token, set_isbns, shown }
 
 // Runs `scene` with this data folder, and the server not yet started.
 fn with_data(folder: [(Str, [u8])], scene: fn()) {

@@ -1,8 +1,9 @@
 import tasks
 import server/scenarios { anonymous, main_host, set_disk_fault, wait }
+import ./picture_builders { art, webp_canvas, webp_file }
 import ./scenes {
-  art, failure_of, isbn_catalog, lose, send_by_isbn, set_isbns, hash_of, new_book, new_cover,
-  new_library, new_supplier, operator, remove_cover, send_cover, shown, with_server,
+  failure_of, hash_of, isbn_catalog, lose, new_book, new_cover, new_library, new_supplier, operator,
+  remove_cover, send_by_isbn, send_cover, set_isbns, shown, with_server,
 }
 
 with scenarios
@@ -66,9 +67,8 @@ test "a file that has a large size but no pixels doesn't take a real cover's pla
     new_book("emma")
     new_cover(york, "emma", art("real"))
 
-    // A WebP's canvas of 4,096 by 4,096, and then one stray byte.
-    canvas = concat(["VP8X", [10, 0, 0, 0], [0, 0, 0, 0], [0xff, 0x0f, 0, 0xff, 0x0f, 0]])
-    reply = send_cover(acme, "emma", concat(["RIFF", [23, 0, 0, 0], "WEBP", canvas, "x"]))
+    // The canvas is followed by one stray byte.
+    reply = send_cover(acme, "emma", webp_file(concat([webp_canvas(4_096, 4_096), "x"])))
     expect shown("york", "emma") == art("real") and reply.status() == 415
   })
 }
