@@ -2,11 +2,11 @@
 import json
 import tasks
 import server/scenarios { Reply, TestClient, anonymous, kill, power_loss, start, wait }
-import ./picture_builders { art }
+import ./picture_builders { art, file_a, file_b }
 import ./scenes {
-  failure_of, get_cover, hash_of, isbn_catalog, merge, new_cover, new_edition, new_library,
-  new_supplier, new_work, numbered_isbn, operator, send_by_isbn, send_cover, send_edition,
-  set_isbns, shown, with_server,
+  failure_of, get_cover, hash_of, isbn_catalog, judged_files, merge, new_cover, new_edition,
+  new_library, new_supplier, new_work, numbered_isbn, operator, send_by_isbn, send_cover,
+  send_edition, set_isbns, shown, with_server,
 }
 
 with scenarios
@@ -148,7 +148,7 @@ test "only the operator moves an ISBN, which is free at once and leaves its cove
 
       expect holder_of("0141439580") == "ace" and isbns_of("ace") == both
       expect shown("york", "ace") is none and shown("york", "penguin") == art("a")
-      expect york.get("/placeholders").int_at("items.size") == 0
+      expect judged_files().is_empty()
     }
 
     expect set_isbns("ace", []).json_at("isbns") == "[]" and holder_of("0441172717") is none
@@ -169,8 +169,6 @@ test "a merge keeps each edition's ISBNs" {
 
 const emma_isbn = "9780141439587"
 const dune_isbn = "9780441172719"
-const file_a = art("a", 60, 90)
-const file_b = art("b", 60, 90)
 
 // Gives Emma's ISBN to Dune's edition by mistake, and returns Hull and Acme.
 fn mistaken_catalog() -> (TestClient, TestClient) {
@@ -220,7 +218,7 @@ test "an ISBN is moved only once its covers are withdrawn, so a resent feed isn'
     expect operator().patch("/editions/ace", correction).status() == 200
     expect set_isbns("penguin", [emma_isbn]).status() == 200
     expect send_by_isbn(acme, "0-14-143958-0", file_a).status() == 201
-    expect acme.get("/placeholders").int_at("items.size") == 0
+    expect judged_files().is_empty()
     for library in ["york", "hull"] {
       expect shown(library, "penguin") == file_a and shown(library, "ace") is none
       expect get_cover(library, "penguin").header("cover-match") == "exact"

@@ -6,8 +6,9 @@ import server/scenarios { TestClient, power_loss, set_disk_fault, start, wait }
 import ./picture_builders { art }
 import ./scenes {
   cover_path, failure_of, holder_of, issue_key, lose, merge, new_book, new_cover, new_edition,
-  new_library, new_series, new_supplier, numbered_isbn, operator, operator_token, pin, remove_cover,
-  rule_on, send_by_isbn, send_cover, send_edition, set_isbns, shown, with_server,
+  new_library, new_series, new_supplier, numbered_isbn, operator, pin, remove_cover, rule_on,
+  send_by_isbn, send_cover, send_edition, server_settings, set_isbns, shown, track_record_of,
+  with_server,
 }
 
 with scenarios
@@ -47,7 +48,7 @@ test "whatever fails, an acknowledged upload is kept, and a placeholder is saved
     // A client that got no reply can't tell if its cover was saved, so it sends it again.
     for (edition, file) in uploads { expect send_cover(acme, edition, file).status() is 200 | 201 }
     expect shown("york", "emma") == art("emma")
-    expect york.get("/members").json_at("items.0").ends_with(`"covers":3,"placeholders":2}`)
+    expect track_record_of(acme) == (3, 2)
   })
 }
 
@@ -131,8 +132,7 @@ fn with_room_for_two(scene: fn((Int, Text))) {
     (attachments.Options { max_files_per_owner: 2 }, (507, "too_many_files")),
   )
 
-  settings = ["OPERATOR_TOKEN={operator_token}"]
-  scenarios.run(() => main_with(quota), settings: settings, () => scene(refusal))
+  scenarios.run(() => main_with(quota), settings: server_settings(), () => scene(refusal))
 }
 
 fn main_with(quota: attachments.Options) -> u8 {

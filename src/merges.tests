@@ -2,27 +2,20 @@
 import json
 import tasks
 import server/scenarios { Reply, TestClient, anonymous, kill, start }
-import ./picture_builders { art }
+import ./picture_builders { art, file_a, file_b }
 import ./scenes {
-  cover_path, get_cover, hash_of, merge, new_book, new_cover, new_edition, new_library, new_series,
-  new_supplier, new_work, operator, pin, rule_on, send_cover, send_edition, shown, with_server,
+  cover_path, get_cover, hash_of, judged_files, listed_at, merge, new_book, new_cover, new_edition,
+  new_library, new_series, new_supplier, new_work, operator, pin, rule_on, send_cover, send_edition,
+  shown, track_record_of, with_server,
 }
 
 with scenarios
-
-const file_a = art("a", 60, 90)
-const file_b = art("b", 60, 90)
 
 fn moved_by(reply: Reply) -> Int {
   expect reply.status() == 200
   reply.int_at("moved")
 }
 
-fn listed_at(path: Str, field: Str) -> List<Text> {
-  json.parse(operator().get(path).body).at("items").items().map(it => it.at(field).text())
-}
-
-fn judged_files() -> List<Text> { listed_at("/placeholders", "file") }
 fn editions_in(work: Str) -> List<Text> { listed_at("/works/{work}/editions", "id") }
 
 fn is_served(edition: Str, file: [u8], label: Str) -> Bool {
@@ -79,7 +72,7 @@ test "a merge judges a file that it leaves on unrelated books, and no other" {
 
     expect moved_by(merge("works", "mort", "emma")) == 2
     expect judged_files() == [hash_of(file_a)]
-    expect york.get("/members").json_at("items.0").ends_with(`"covers":4,"placeholders":2}`)
+    expect track_record_of(acme) == (4, 2)
     expect shown("york", "mort") == file_b and shown("york", "mort-2") == file_b
     expect shown("york", "sourcery") is none
     expect york.get("/works/emma").json_at("series") == "null"

@@ -5,8 +5,9 @@ import random { Rng }
 import server/scenarios { Reply, TestClient, anonymous, wait }
 import ./picture_builders { art }
 import ./scenes {
-  failure_of, get_cover, hash_of, lose, merge, new_edition, new_library, new_series, new_supplier,
-  new_work, numbered_isbn, operator, pin, rule_on, send_by_isbn, send_cover, set_isbns, with_server,
+  failure_of, get_cover, hash_of, judged_files, lose, merge, new_edition, new_library, new_series,
+  new_supplier, new_work, numbered_isbn, operator, pin, rule_on, send_by_isbn, send_cover,
+  set_isbns, with_server,
 }
 
 // Members, works, editions, files and ISBNs are numbers. The first two members are libraries.
@@ -520,9 +521,7 @@ fn Model.expect_same_previews(self, library: Int, librarian: TestClient) {
 }
 
 fn Model.expect_same_judgments(self) {
-  judged = json.parse(operator().get("/placeholders").body)
-  expect judged.at("items").items().map(it => it.at("file").text())
-    == @judged.map(file => hashes[file]).sorted()
+  expect judged_files() == @judged.map(file => hashes[file]).sorted()
 
   members = operator().get("/members")
   for source in 0..member_count {

@@ -15,6 +15,9 @@ pub fn art(name: Str, width: u16 = 400, height: u16 = 600) -> List<u8> {
   gif_file(width, height, comment + Frame { left: 0, top: 0, width, height }.in_gif([1, 0x2c]))
 }
 
+pub const file_a = art("a", 60, 90)
+pub const file_b = art("b", 60, 90)
+
 // Where a GIF or an animated WebP draws on its canvas.
 pub data Frame { left: Int, top: Int, width: Int, height: Int }
 

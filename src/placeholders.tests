@@ -1,27 +1,12 @@
-import json
 import tasks
-import server/scenarios { TestClient }
+import server/scenarios
 import ./picture_builders { art }
 import ./scenes {
-  hash_of, new_book, new_cover, new_edition, new_series, new_supplier, operator, remove_cover,
-  send_cover, with_server,
+  hash_of, judged_files, new_book, new_cover, new_edition, new_series, new_supplier, operator,
+  remove_cover, send_cover, track_record_of, with_server,
 }
 
 with scenarios
-
-fn is_judged(file: [u8]) -> Bool { operator().get("/placeholders").contains(hash_of(file)) }
-
-// Returns how many covers the source has, and how many of them are placeholders.
-fn record_of(source: TestClient) -> (Int, Int) {
-  members = json.parse(source.get("/members").body)
-  for member in members.at("items").items() {
-    if member.at("id").text() == source.name {
-      return (member.at("covers").int(), member.at("placeholders").int())
-    }
-  }
-
-  panic("it's a member")
-}
 
 test "a file on two unrelated books is a placeholder, and counts against each of its sources" {
   with_server(() => {
@@ -29,19 +14,19 @@ test "a file on two unrelated books is a placeholder, and counts against each of
     for id in ["emma", "mort", "dune"] { new_book(id) }
     new_cover(acme, "emma", art("emma"))
     new_cover(acme, "emma", art("blank"))
-    expect not is_judged(art("blank"))
+    expect judged_files().is_empty()
 
     expect send_cover(bolt, "mort", art("blank")).json_at("is_placeholder") == "true"
     expect acme.get("/placeholders").json_at("items.0.first_seen_on") == `["emma","mort"]`
     new_cover(acme, "dune", art("blank"))
     expect acme.get("/files/{hash_of(art("blank"))}/covers").int_at("items.size") == 3
     expect acme.get("/placeholders").int_at("items.0.covers") == 3
-    expect not is_judged(art("emma"))
-    expect record_of(acme) == (3, 2) and record_of(bolt) == (1, 1)
+    expect judged_files() == [hash_of(art("blank"))]
+    expect track_record_of(acme) == (3, 2) and track_record_of(bolt) == (1, 1)
 
     remove_cover(acme, "dune", art("blank"))
     remove_cover(acme, "emma", art("emma"))
-    expect record_of(acme) == (1, 1)
+    expect track_record_of(acme) == (1, 1)
   })
 }
 
@@ -53,10 +38,10 @@ test "a work's editions and a series' works may share a file, but two series may
     new_edition("mort-2", "mort")
     new_book("tehanu", series: "earthsea")
     for id in ["mort", "mort-2", "eric"] { new_cover(acme, id, art("turtle")) }
-    expect not is_judged(art("turtle"))
+    expect judged_files().is_empty()
 
     new_cover(acme, "tehanu", art("turtle"))
-    expect is_judged(art("turtle"))
+    expect judged_files() == [hash_of(art("turtle"))]
   })
 }
 
@@ -67,7 +52,7 @@ test "a work and a series that have the same id aren't related by it" {
     new_book("dune")
     new_book("messiah", series: "dune")
     for id in ["dune", "messiah"] { new_cover(acme, id, art("sand")) }
-    expect is_judged(art("sand"))
+    expect judged_files() == [hash_of(art("sand"))]
   })
 }
 
@@ -82,11 +67,11 @@ test "a correction that leaves a file on unrelated books makes it a placeholder"
     for id in ["emma", "emma-2"] { new_cover(acme, id, art("bonnet")) }
 
     expect operator().patch("/works/eric", `{"title":"Eric"}`).status() == 200
-    expect not is_judged(art("turtle"))
+    expect judged_files().is_empty()
     expect operator().patch("/works/eric", `{"series":null}`).status() == 200
-    expect is_judged(art("turtle")) and not is_judged(art("bonnet"))
+    expect judged_files() == [hash_of(art("turtle"))]
     expect operator().patch("/editions/emma-2", `{"work":"mort"}`).status() == 200
-    expect is_judged(art("bonnet")) and record_of(acme) == (4, 4)
+    expect judged_files().has(hash_of(art("bonnet"))) and track_record_of(acme) == (4, 4)
   })
 }
 
@@ -101,7 +86,7 @@ test "a judgment outlasts the file's covers, but a file that's moved to the righ
     new_cover(acme, "emma", art("mort"))
     remove_cover(acme, "emma", art("mort"))
     new_cover(acme, "mort", art("mort"))
-    expect not is_judged(art("mort"))
+    expect judged_files() == [hash_of(art("blank"))]
   })
 }
 
@@ -113,6 +98,7 @@ test "a file that two sources send at once for unrelated books is still spotted"
       _ = tasks.map_index(2, i => new_cover(sources[i], "book-{i}", art("blank")))
     })
 
-    expect is_judged(art("blank")) and sources.all(source => record_of(source) == (1, 1))
+    expect judged_files() == [hash_of(art("blank"))]
+      and sources.all(source => track_record_of(source) == (1, 1))
   })
 }

@@ -9,10 +9,10 @@ import ./scenes {
 
 with scenarios
 
-const file_a = png_file(120, 180)
-const file_b = jpeg_file(60, 90)
-const file_c = png_file(6, 9)
-const file_d = png_file(60, 90)
+const large_png = png_file(120, 180)
+const small_jpeg = jpeg_file(60, 90)
+const tiny_png = png_file(6, 9)
+const french_png = png_file(60, 90)
 
 // Gives Emma's two editions their four covers, and returns York, Hull and Acme.
 fn set_up() -> (TestClient, TestClient, TestClient) {
@@ -20,24 +20,24 @@ fn set_up() -> (TestClient, TestClient, TestClient) {
   new_work("emma")
   new_edition("penguin", "emma")
   new_edition("folio", "emma", language: "fre")
-  new_cover(acme, "penguin", file_a)
-  new_cover(hull, "penguin", file_b)
-  new_cover(acme, "penguin", file_c)
-  new_cover(acme, "folio", file_d)
+  new_cover(acme, "penguin", large_png)
+  new_cover(hull, "penguin", small_jpeg)
+  new_cover(acme, "penguin", tiny_png)
+  new_cover(acme, "folio", french_png)
   (york, hull, acme)
 }
 
 test "a librarian looks at an outranked cover, which changes nothing until they pin it" {
   with_server(() => {
     (york, _, _) = set_up()
-    reply = york.get(cover_path("penguin", "hull", file_b))
-    expect reply.status() == 200 and reply.bytes() == file_b
+    reply = york.get(cover_path("penguin", "hull", small_jpeg))
+    expect reply.status() == 200 and reply.bytes() == small_jpeg
     expect reply.header("content-type") == "image/jpeg"
-    expect shown("york", "penguin") == file_a
+    expect shown("york", "penguin") == large_png
     expect york.get("/library/pins").int_at("items.size") == 0
 
-    expect pin(york, "penguin", file_b).status() == 200
-    expect shown("york", "penguin") == file_b and shown("hull", "penguin") == file_a
+    expect pin(york, "penguin", small_jpeg).status() == 200
+    expect shown("york", "penguin") == small_jpeg and shown("hull", "penguin") == large_png
   })
 }
 
@@ -47,10 +47,10 @@ test "an explanation gives the path of each cover that it lists" {
     explanation = york.get("/library/explanations/penguin")
     expect explanation.int_at("covers.size") == 4
     for i, (verdict, folder, file) in [
-      ("chosen best_exact", "penguin/acme", file_a),
-      ("outranked size", "penguin/hull", file_b),
-      ("refused too_small", "penguin/acme", file_c),
-      ("refused other_language", "folio/acme", file_d),
+      ("chosen best_exact", "penguin/acme", large_png),
+      ("outranked size", "penguin/hull", small_jpeg),
+      ("refused too_small", "penguin/acme", tiny_png),
+      ("refused other_language", "folio/acme", french_png),
     ] {
       entry = json.parse(explanation.json_at("covers.{i}"))
       expect "{entry.at("outcome").text()} {entry.at("reason").text()}" == verdict
@@ -60,19 +60,19 @@ test "an explanation gives the path of each cover that it lists" {
 
     expect not explanation.json_at("chosen").contains(`"image"`)
     expect anonymous().get("/libraries/york/editions/penguin/label").text_at("image")
-      == "/libraries/york/editions/penguin/cover?from=penguin&file={hash_of(file_a)}"
+      == "/libraries/york/editions/penguin/cover?from=penguin&file={hash_of(large_png)}"
   })
 }
 
 test "a librarian can look at a blocked file or source, which their readers still don't get" {
   with_server(() => {
     (york, _, _) = set_up()
-    expect rule_on(york, file_a, `{"verdict":"blocked"}`).status() == 200
+    expect rule_on(york, large_png, `{"verdict":"blocked"}`).status() == 200
     expect york.patch("/library/policy", `{"blocked_sources":["hull"]}`).status() == 200
-    expect shown("york", "penguin") is none and shown("hull", "penguin") == file_a
-    for (source, file) in [("acme", file_a), ("hull", file_b)] {
+    expect shown("york", "penguin") is none and shown("hull", "penguin") == large_png
+    for (source, file) in [("acme", large_png), ("hull", small_jpeg)] {
       expect york.get(cover_path("penguin", source, file)).bytes() == file
-      expect shown("york", "penguin") is none and shown("hull", "penguin") == file_a
+      expect shown("york", "penguin") is none and shown("hull", "penguin") == large_png
     }
   })
 }
@@ -81,30 +81,30 @@ test "a path has to name a cover's own edition, source and file" {
   with_server(() => {
     (york, _, _) = set_up()
     new_edition("oxford", "emma")
-    expect shown("york", "oxford") == file_a
+    expect shown("york", "oxford") == large_png
     for wrong in [
-      cover_path("penguin", "acme", file_b),
-      cover_path("penguin", "acme", file_d),
-      cover_path("nowhere", "acme", file_a),
-      cover_path("oxford", "acme", file_a),
-      cover_path("Penguin", "acme", file_a),
+      cover_path("penguin", "acme", small_jpeg),
+      cover_path("penguin", "acme", french_png),
+      cover_path("nowhere", "acme", large_png),
+      cover_path("oxford", "acme", large_png),
+      cover_path("Penguin", "acme", large_png),
       "/library/covers/penguin/acme/xyz",
       "/library/covers/penguin/acme",
-      cover_path("penguin", "acme", file_a) + "/",
-      cover_path("penguin", "acme", file_a) + "/more",
+      cover_path("penguin", "acme", large_png) + "/",
+      cover_path("penguin", "acme", large_png) + "/more",
     ] {
       expect failure_of(york.get(wrong)) == (404, "not_found")
     }
 
     // The library redirects a path that has a doubled slash.
-    expect york.get(cover_path("penguin/", "acme", file_a)).status() == 308
+    expect york.get(cover_path("penguin/", "acme", large_png)).status() == 308
   })
 }
 
 test "only a library's key may look, whether or not there's such a cover" {
   with_server(() => {
     (_, _, acme) = set_up()
-    for asked in [cover_path("penguin", "acme", file_a), "/library/covers/penguin/acme/xyz"] {
+    for asked in [cover_path("penguin", "acme", large_png), "/library/covers/penguin/acme/xyz"] {
       expect anonymous().get(asked).status() == 401
       expect acme.get(asked).status() == 403 and operator().get(asked).status() == 403
     }
@@ -115,15 +115,15 @@ test "a cache may keep the picture, and is told when its cover has been withdraw
   is_on_another_edition = each(true, false)
   with_server(() => {
     (york, hull, _) = set_up()
-    if is_on_another_edition { new_cover(hull, "folio", file_b) }
-    link = cover_path("penguin", "hull", file_b)
+    if is_on_another_edition { new_cover(hull, "folio", small_jpeg) }
+    link = cover_path("penguin", "hull", small_jpeg)
     first = york.get(link)
     expect first.header("cache-control") == "private, no-cache"
     cache = york.with_header("if-none-match", first.header("etag"))
     expect cache.get(link).status() == 304
     expect anonymous().with_header("if-none-match", first.header("etag")).get(link).status() == 401
 
-    remove_cover(hull, "penguin", file_b)
+    remove_cover(hull, "penguin", small_jpeg)
     expect failure_of(cache.get(link)) == (404, "not_found")
   })
 }
@@ -131,10 +131,10 @@ test "a cache may keep the picture, and is told when its cover has been withdraw
 test "a lost file gets 503 until it's sent again" {
   with_server(() => {
     (york, _, acme) = set_up()
-    lose(file_c)
-    expect york.get(cover_path("penguin", "acme", file_c)).status() == 503
-    expect send_cover(acme, "penguin", file_c).status() == 200
-    expect york.get(cover_path("penguin", "acme", file_c)).bytes() == file_c
+    lose(tiny_png)
+    expect york.get(cover_path("penguin", "acme", tiny_png)).status() == 503
+    expect send_cover(acme, "penguin", tiny_png).status() == 200
+    expect york.get(cover_path("penguin", "acme", tiny_png)).bytes() == tiny_png
   })
 }
 
@@ -145,22 +145,22 @@ const withheld = (404, "placeholder")
 test "a placeholder is withheld from a librarian, and their cache, unless their library clears it" {
   with_server(() => {
     (york, hull, acme) = set_up()
-    link = cover_path("penguin", "acme", file_a)
+    link = cover_path("penguin", "acme", large_png)
     cache = york.with_header("if-none-match", york.get(link).header("etag"))
-    expect rule_on(york, file_a, `{"verdict":"blocked"}`).status() == 200
+    expect rule_on(york, large_png, `{"verdict":"blocked"}`).status() == 200
     new_book("mort")
-    new_cover(acme, "mort", file_a)
+    new_cover(acme, "mort", large_png)
     for librarian in [york, cache, hull] { expect failure_of(librarian.get(link)) == withheld }
 
-    expect rule_on(hull, file_a, `{"verdict":"cleared"}`).status() == 200
-    expect hull.get(link).bytes() == file_a and failure_of(york.get(link)) == withheld
+    expect rule_on(hull, large_png, `{"verdict":"cleared"}`).status() == 200
+    expect hull.get(link).bytes() == large_png and failure_of(york.get(link)) == withheld
 
     cache_of_cleared = hull.with_header("if-none-match", hull.get(link).header("etag"))
-    expect hull.delete("/library/rulings/{hash_of(file_a)}").status() == 204
+    expect hull.delete("/library/rulings/{hash_of(large_png)}").status() == 204
     expect failure_of(cache_of_cleared.get(link)) == withheld
 
-    remove_cover(acme, "mort", file_a)
-    lose(file_a)
+    remove_cover(acme, "mort", large_png)
+    lose(large_png)
     expect failure_of(york.get(link)) == withheld
   })
 }
@@ -190,17 +190,19 @@ test "whatever befalls a cover, librarians are answered as just before it or jus
   with_server(() => {
     (york, hull, acme) = set_up()
     new_book("mort")
-    link = cover_path("penguin", "hull", file_b)
+    link = cover_path("penguin", "hull", small_jpeg)
     replies = replies_during(york, link, () => match change {
-      :resending => expect send_cover(hull, "penguin", file_b).status() == 200
-      :withdrawal => remove_cover(hull, "penguin", file_b)
-      :judgment => new_cover(acme, "mort", file_b)
+      :resending => expect send_cover(hull, "penguin", small_jpeg).status() == 200
+      :withdrawal => remove_cover(hull, "penguin", small_jpeg)
+      :judgment => new_cover(acme, "mort", small_jpeg)
     })
 
     after = york.get(link)
     expect after.status() == if change is :resending { 200 } else { 404 }
     for reply in replies {
-      expect [(200, file_b), (after.status(), after.bytes())].has((reply.status(), reply.bytes()))
+      expect [(200, small_jpeg), (after.status(), after.bytes())].has(
+        (reply.status(), reply.bytes())
+      )
     }
   })
 }

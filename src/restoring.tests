@@ -1,15 +1,13 @@
 // Tests of sending a file again after it was lost from the disk.
 import tasks
 import server/scenarios { kill, main_host, power_loss, start, wait }
-import ./picture_builders { art }
+import ./picture_builders { art, file_a }
 import ./scenes {
-  get_cover, lose, new_book, new_cover, new_edition, new_library, new_supplier, new_work,
+  copies_of, get_cover, lose, new_book, new_cover, new_edition, new_library, new_supplier, new_work,
   remove_cover, rule_on, send_cover, shown, with_server,
 }
 
 with scenarios
-
-const file_a = art("a", 60, 90)
 
 test "an upload of a lost file restores it for every cover that has it" {
   with_server(() => {
@@ -60,19 +58,6 @@ test "a placeholder that's restored is served only for a library that has cleare
     }
 
     expect york.get("/members").body == members
-  })
-}
-
-// Returns the paths of the server's whole copies of a file, once it has deleted those it's done
-// with.
-fn copies_of(file: [u8]) -> List<Text> {
-  wait(1m)
-  main_host().edit_disk(disk => {
-    disk.files.filter_map((path, bytes) => if bytes.contains(file) {
-      some(copy path)
-    } else {
-      none
-    })
   })
 }
 

@@ -4,7 +4,8 @@ import tasks
 import server/scenarios { Reply, anonymous }
 import ./picture_builders { art }
 import ./scenes {
-  failure_of, hash_of, isbn_catalog, new_cover, rule_on, send_by_isbn, set_isbns, with_server,
+  failure_of, hash_of, isbn_catalog, judged_files, new_cover, rule_on, send_by_isbn, set_isbns,
+  with_server,
 }
 
 with scenarios
@@ -54,12 +55,12 @@ test "a page has an item for each entry, in order, and a bad entry doesn't fail 
 
 test "a page withholds a placeholder, except where that library has cleared it" {
   with_server(() => {
-    (york, hull, acme) = isbn_catalog()
+    (_, hull, acme) = isbn_catalog()
     for isbn in ["9780141439587", "9780441172719"] {
       expect send_by_isbn(acme, isbn, art("p")).status() == 201
     }
 
-    expect york.get("/placeholders").text_at("items.0.file") == hash_of(art("p"))
+    expect judged_files() == [hash_of(art("p"))]
     for isbn in ["9780141439587", "9780441172719"] {
       expect failure_of(anonymous().get("/libraries/york/isbns/{isbn}/cover")) == (404, "no_cover")
     }

@@ -3,14 +3,14 @@ import codec
 import json
 import sha256
 import tasks
-import server/scenarios { Reply, TestClient, anonymous, as_user, main_host }
+import server/scenarios { Reply, TestClient, anonymous, as_user, main_host, wait }
 import ./main
 
 pub const operator_token = "the-operator's-long-token"
 
-pub fn with_server(scene: fn()) {
-  scenarios.run(main.main, settings: ["OPERATOR_TOKEN={operator_token}"], scene)
-}
+pub fn server_settings() -> List<Text> { ["OPERATOR_TOKEN={operator_token}"] }
+
+pub fn with_server(scene: fn()) { scenarios.run(main.main, settings: server_settings(), scene) }
 
 pub fn operator() -> TestClient {
   as_user("operator").with_header("authorization", "Bearer {operator_token}")
@@ -125,6 +125,19 @@ pub fn lose(file: [u8]) {
   main_host().edit_disk(disk => disk.files.retain((_, bytes) => not bytes.contains(file)))
 }
 
+// Returns the paths of the server's whole copies of a file, once it has deleted those it's done
+// with.
+pub fn copies_of(file: [u8]) -> List<Text> {
+  wait(1m)
+  main_host().edit_disk(disk => {
+    disk.files.filter_map((path, bytes) => if bytes.contains(file) {
+      some(copy path)
+    } else {
+      none
+    })
+  })
+}
+
 // Adds a work with one edition, which has the same id.
 pub fn new_book(id: Str, series: Text? = none) {
   new_work(id, series)
@@ -141,6 +154,25 @@ pub fn shown(library: Str, edition: Str) -> List<u8>? {
   if reply.status() == 200 { return reply.bytes() }
   expect reply.status() == 404 and reply.text_at("error") == "no_cover"
   none
+}
+
+// Returns one field of each item in a list.
+pub fn listed_at(path: Str, field: Str) -> List<Text> {
+  json.parse(operator().get(path).body).at("items").items().map(it => it.at(field).text())
+}
+
+pub fn judged_files() -> List<Text> { listed_at("/placeholders", "file") }
+
+// Returns how many covers the source has, and how many of them are placeholders.
+pub fn track_record_of(source: TestClient) -> (Int, Int) {
+  members = json.parse(source.get("/members").body)
+  for member in members.at("items").items() {
+    if member.at("id").text() == source.name {
+      return (member.at("covers").int(), member.at("placeholders").int())
+    }
+  }
+
+  panic("it's a member")
 }
 
 pub fn cover_path(edition: Str, source: Str, file: [u8]) -> Text {

@@ -1,5 +1,5 @@
 import server/scenarios { Reply, anonymous }
-import ./picture_builders { art }
+import ./picture_builders { art, file_a }
 import ./scenes {
   failure_of, get_cover, hash_of, isbn_catalog, lose, merge, new_book, new_cover, new_edition,
   new_library, new_series, new_supplier, new_work, remove_cover, replies_during, rule_on,
@@ -86,20 +86,20 @@ test "an exact cover's link and label don't outlast it, even if the same file is
 
 test "a range and a HEAD are labeled too, and are refused once the file is judged" {
   with_server(() => {
-    (_, acme, file) = (new_library("york"), new_supplier("acme"), art("a", 60, 90))
+    (_, acme) = (new_library("york"), new_supplier("acme"))
     new_work("emma")
     for id in ["e1", "e2"] { new_edition(id, "emma") }
-    new_cover(acme, "e1", file)
+    new_cover(acme, "e1", file_a)
     path = "/libraries/york/editions/e2/cover"
     resuming = anonymous()
       .with_header("range", "bytes=0-9")
       .with_header("if-range", anonymous().get(path).header("etag"))
     (part, head) = (resuming.get(path), anonymous().call("HEAD", path, ""))
-    expect as_seen(part) == (206, copy file[..10], ["borrowed", "e1", "acme"])
+    expect as_seen(part) == (206, copy file_a[..10], ["borrowed", "e1", "acme"])
     expect as_seen(head) == (200, [], ["borrowed", "e1", "acme"])
 
     new_book("dune")
-    new_cover(acme, "dune", file)
+    new_cover(acme, "dune", file_a)
     expect resuming.get(path).status() == 404 and anonymous().call("HEAD", path, "").status() == 404
   })
 }

@@ -1,16 +1,15 @@
 import server/attachments
 import server/scenarios { power_loss, start }
 import ./main
-import ./picture_builders { art }
+import ./picture_builders { art, file_a }
 import ./pictures { Picture }
-import ./scenes { get_cover, hash_of, merge, operator, operator_token, set_isbns, shown }
+import ./scenes { get_cover, hash_of, merge, operator, server_settings, set_isbns, shown }
 
 // Runs `scene` with this data folder, and the server not yet started.
 fn with_data(folder: [(Str, [u8])], scene: fn()) {
   paths = folder.map(((name, _)) => "data/{name}")
   files = List.filled_by(paths.size, i => (paths[i][..], folder[i].1))
-  settings = ["OPERATOR_TOKEN={operator_token}"]
-  scenarios.run(main.main, autostart: false, settings: settings, files: files, scene)
+  scenarios.run(main.main, autostart: false, settings: server_settings(), files: files, scene)
 }
 
 // The release before `State.files` wrote this folder. York and then Acme sent one GIF for mort and
@@ -69,8 +68,7 @@ test "an earlier release's merges aren't known until they're repeated, and nor a
     with scenarios {
   with_data(data_before_holders, () => {
     start([])
-    file = art("a", 60, 90)
-    for library in ["york", "hull"] { expect shown(library, "e1") == file }
+    for library in ["york", "hull"] { expect shown(library, "e1") == file_a }
     for path in ["/works/emma-dup", "/works/emma", "/series/disc", "/series/discworld"] {
       expect operator().get(path).json_at("merged_into") == "null"
     }
@@ -81,7 +79,7 @@ test "an earlier release's merges aren't known until they're repeated, and nor a
       expect operator().get("/{kind}/{id}").text_at("merged_into") == into
     }
 
-    expect shown("york", "e1") is none and shown("hull", "e1") == file
+    expect shown("york", "e1") is none and shown("hull", "e1") == file_a
   })
 }
 

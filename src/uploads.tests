@@ -1,9 +1,10 @@
 import tasks
-import server/scenarios { anonymous, main_host, set_disk_fault, wait }
+import server/scenarios { anonymous, set_disk_fault, wait }
 import ./picture_builders { art, webp_canvas, webp_file }
 import ./scenes {
-  failure_of, hash_of, isbn_catalog, lose, new_book, new_cover, new_library, new_supplier, operator,
-  remove_cover, send_by_isbn, send_cover, set_isbns, shown, with_server,
+  copies_of, failure_of, hash_of, isbn_catalog, judged_files, lose, new_book, new_cover,
+  new_library, new_supplier, operator, remove_cover, send_by_isbn, send_cover, set_isbns, shown,
+  track_record_of, with_server,
 }
 
 with scenarios
@@ -75,14 +76,9 @@ test "a file that has a large size but no pixels doesn't take a real cover's pla
 
 // ## By ISBN
 
-fn is_on_disk(file: [u8]) -> Bool {
-  wait(1m)
-  main_host().edit_disk(disk => disk.files.any((_, bytes) => bytes.contains(file)))
-}
-
 test "an upload by ISBN is one for its edition, whichever of its ISBNs is used" {
   with_server(() => {
-    (york, _, acme) = isbn_catalog()
+    (_, _, acme) = isbn_catalog()
     first = send_by_isbn(acme, "0141439580", art("a"))
     expect first.status() == 201 and first.text_at("edition") == "penguin"
 
@@ -91,8 +87,8 @@ test "an upload by ISBN is one for its edition, whichever of its ISBNs is used" 
     expect again.status() == 200 and again.body == first.body
     expect shown("york", "penguin") == art("a")
     expect send_cover(acme, "penguin", art("a")).body == first.body
-    expect york.get("/members").json_at("items.0").ends_with(`"covers":1,"placeholders":0}`)
-    expect york.get("/placeholders").int_at("items.size") == 0
+    expect track_record_of(acme) == (1, 0)
+    expect judged_files().is_empty()
   })
 }
 
@@ -107,7 +103,7 @@ test "an upload by ISBN needs a member, a known ISBN, a whole picture and room" 
 
     for i in 0..10 { new_cover(acme, "penguin", art("{i}")) }
     expect send_by_isbn(acme, "0141439580", art("a")).status() == 409
-    expect acme.get("/members").int_at("items.0.covers") == 10 and not is_on_disk(art("a"))
+    expect track_record_of(acme) == (10, 0) and copies_of(art("a")).is_empty()
   })
 }
 
@@ -131,7 +127,7 @@ test "an upload goes to the edition that has its ISBN once its file has been wri
     if is_given_to_ace {
       expect replies[0].text_at("edition") == "ace" and shown("york", "ace") == art("a")
     } else {
-      expect failure_of(replies[0]) == (404, "unknown_isbn") and not is_on_disk(art("a"))
+      expect failure_of(replies[0]) == (404, "unknown_isbn") and copies_of(art("a")).is_empty()
     }
   })
 }
