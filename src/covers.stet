@@ -8,9 +8,10 @@ import ./pictures { Picture }
 import ./placeholders
 import ./state { Cover, CoverKey, State, StoredFile }
 
-// Identical uploads share one copy on disk. It's the newest, since an older one may have been lost,
-// and the store deletes the one that it replaces. But a copy that has another owner was saved while
-// this one was arriving, so it's as good, and its sender came first.
+// Identical uploads share one copy on disk. It's the newest, since an upload can't tell whether the
+// older one has been lost or damaged. The store deletes the one that it replaces, and the etag
+// changes with the copy. But a copy that has another owner was saved while this one was arriving,
+// so it's as good, and its sender came first.
 pub fn keep_file(edit state: State, fresh: StoredFile) {
   claim identical(state, State { ..old state, files: state.files })
 

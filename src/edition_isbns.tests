@@ -15,7 +15,7 @@ const penguins = `["9780141439587","9780804429573"]`
 
 fn isbns_of(edition: Str) -> Text { operator().get("/editions/{edition}").json_at("isbns") }
 
-fn holder_of(isbn: Str) -> Text? {
+fn edition_with(isbn: Str) -> Text? {
   reply = operator().get("/isbns/{isbn}")
   if reply.status() == 200 { return reply.text_at("id") }
   expect failure_of(reply) == (404, "unknown_isbn")
@@ -33,7 +33,7 @@ test "an edition's record has its ISBNs in one form, and any member can find it 
     }
 
     expect anonymous().get("/isbns/080442957X").status() == 401
-    expect holder_of("9791090636071") is none
+    expect edition_with("9791090636071") is none
 
     new_edition("plain", "emma")
     expect isbns_of("plain") == "[]"
@@ -67,7 +67,7 @@ test "an ISBN that another edition has is refused, and the refusal changes nothi
     refused = send_edition(hull, "dup", "emma", ["9791090636071", "0199535523"])
     expect failure_of(refused) == (409, "isbn_taken")
     expect refused.text_at("message") == "edition oxford has ISBN 9780199535521"
-    expect hull.get("/editions/dup").status() == 404 and holder_of("9791090636071") is none
+    expect hull.get("/editions/dup").status() == 404 and edition_with("9791090636071") is none
 
     longest = "e".repeat(64)
     expect send_edition(hull, longest, "emma", ["9791090636071"]).status() == 201
@@ -97,7 +97,7 @@ test "of 16 editions that are sent at once with one ISBN, one gets it" {
     }))
 
     winner = replies.find_where(it => it.status() == 201) else panic("all were refused")
-    expect holder_of(long) == "e{winner}"
+    expect edition_with(long) == "e{winner}"
     for i, reply in replies {
       if i == winner { continue }
       expect failure_of(reply) == (409, "isbn_taken")
@@ -117,15 +117,15 @@ test "whatever fails as a correction races a new edition for an ISBN, at most on
 
     power_loss()
     start([])
-    (holder, is_added) = (holder_of(long), york.get("/editions/new").status() == 200)
-    expect (holder == "ace") == isbns_of("ace").contains(long) and (holder == "new") == is_added
-    expect (holder == "ace") == (holder_of("9780441172719") is none)
-    if replies[0].end is :status(200) { expect holder == "ace" }
-    if replies[1].end is :status(201) { expect holder == "new" }
+    (edition, is_added) = (edition_with(long), york.get("/editions/new").status() == 200)
+    expect (edition == "ace") == isbns_of("ace").contains(long) and (edition == "new") == is_added
+    expect (edition == "ace") == (edition_with("9780441172719") is none)
+    if replies[0].end is :status(200) { expect edition == "ace" }
+    if replies[1].end is :status(201) { expect edition == "new" }
   })
 }
 
-test "only the operator moves an ISBN, which is free at once and leaves its covers behind" {
+test "only the operator moves an ISBN, which is free at once, and covers that didn't come by it stay" {
   with_server(() => {
     (york, _, acme) = isbn_catalog()
     new_cover(acme, "penguin", art("a"))
@@ -135,7 +135,7 @@ test "only the operator moves an ISBN, which is free at once and leaves its cove
     expect failure_of(refused) == (409, "isbn_taken") and york.get("/editions/ace").body == ace
 
     expect set_isbns("penguin", ["080442957X"]).json_at("isbns") == `["9780804429573"]`
-    expect holder_of("0141439580") is none
+    expect edition_with("0141439580") is none
     expect set_isbns("ace", ["0441172717", "0141439580"]).status() == 200
     both = `["9780141439587","9780441172719"]`
     expect operator().patch("/editions/ace", `{"format":"ebook"}`).json_at("isbns") == both
@@ -146,12 +146,12 @@ test "only the operator moves an ISBN, which is free at once and leaves its cove
         start([])
       }
 
-      expect holder_of("0141439580") == "ace" and isbns_of("ace") == both
+      expect edition_with("0141439580") == "ace" and isbns_of("ace") == both
       expect shown("york", "ace") is none and shown("york", "penguin") == art("a")
       expect judged_files().is_empty()
     }
 
-    expect set_isbns("ace", []).json_at("isbns") == "[]" and holder_of("0441172717") is none
+    expect set_isbns("ace", []).json_at("isbns") == "[]" and edition_with("0441172717") is none
   })
 }
 
@@ -278,7 +278,7 @@ test "of an upload by an ISBN and a correction that takes it off at once, just o
     }))
 
     if replies[0].status() == 201 {
-      expect is_held_back_by(emma_isbn, replies[1]) and holder_of(emma_isbn) == "ace"
+      expect is_held_back_by(emma_isbn, replies[1]) and edition_with(emma_isbn) == "ace"
     } else {
       expect failure_of(replies[0]) == (404, "unknown_isbn") and replies[1].status() == 200
       expect acme.get("/editions/ace/covers").int_at("items.size") == 0

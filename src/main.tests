@@ -5,7 +5,7 @@ import server/request_search
 import server/scenarios { TestClient, power_loss, set_disk_fault, start, wait }
 import ./picture_builders { art }
 import ./scenes {
-  cover_path, failure_of, holder_of, issue_key, lose, merge, new_book, new_cover, new_edition,
+  cover_path, failure_of, client_with_key, issue_key, lose, merge, new_book, new_cover, new_edition,
   new_library, new_series, new_supplier, numbered_isbn, operator, pin, remove_cover, rule_on,
   send_by_isbn, send_cover, send_edition, server_settings, set_isbns, shown, track_record_of,
   with_server,
@@ -78,7 +78,8 @@ test "a key that's revoked while its upload is arriving saves nothing" {
     issued = issue_key("york")
     statuses = tasks.map_index(2, i => {
       if i == 0 {
-        return send_cover(holder_of(issued, "spare").with_slow_body(4s), "emma", art("a")).status()
+        return send_cover(client_with_key(issued, "spare").with_slow_body(4s), "emma", art("a"))
+          .status()
       }
 
       wait(1s)
@@ -98,7 +99,7 @@ test "a key that's revoked while its upload is being written to disk saves nothi
     set_disk_fault(:slow(1s))
     replies = tasks.map_index(2, i => {
       if i == 0 {
-        return send_cover(holder_of(issued, "spare"), "emma", art("a"))
+        return send_cover(client_with_key(issued, "spare"), "emma", art("a"))
       }
 
       wait(500ms)
@@ -243,7 +244,7 @@ fn set_up_customer(name: Str) -> Customer {
       "POST /series/:id/merge",
       "POST /works/:id/merge",
     ],
-    leavers: [(holder_of(issued, "{name}'s spare"), revoke)],
+    leavers: [(client_with_key(issued, "{name}'s spare"), revoke)],
   }
 }
 

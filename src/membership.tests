@@ -1,6 +1,8 @@
 import json
 import server/scenarios { anonymous, checkpoint, fill_in_path, kill, served_routes, start }
-import ./scenes { admit, holder_of, issue_key, new_library, operator, operator_token, with_server }
+import ./scenes {
+  admit, client_with_key, issue_key, new_library, operator, operator_token, with_server,
+}
 
 with scenarios
 
@@ -23,7 +25,7 @@ test "a key works until it's revoked, and the member's other keys go on working"
   with_server(() => {
     york = new_library("york")
     issued = issue_key("york")
-    spare = holder_of(issued, "spare")
+    spare = client_with_key(issued, "spare")
     expect spare.get("/members").status() == 200
     expect operator().get("/members/york/keys").int_at("items.size") == 2
     expect not operator().get("/members/york/keys").contains(issued.text_at("key"))

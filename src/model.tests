@@ -50,7 +50,7 @@ data Model {
   merges: Map<Text, Text> = Map(),  // the id that each series or work was first merged into
   editions: List<Book> =
     List.filled_by(edition_count, edition => Book { work: edition % work_count }),
-  holders: List<Int?> = List.filled(isbn_count, none),  // each ISBN's edition
+  isbn_editions: List<Int?> = List.filled(isbn_count, none),  // by ISBN
   uploads: List<Upload> = [],  // oldest first
   came_by: Map<Upload, Int> = Map(),  // the ISBN by which an upload was first sent
   judged: Set<Int> = Set(),
@@ -206,7 +206,7 @@ fn Model.upload(edit self, edit rng: Rng, members: [TestClient]) {
 fn Model.send(edit self, upload: Upload, members: [TestClient]) {
   // Half of the members use an ISBN where they can.
   (source, bytes) = (members[upload.source], bytes_of(upload.file))
-  used = if upload.source % 2 == 0 { @holders.find(upload.edition) } else { none }
+  used = if upload.source % 2 == 0 { @isbn_editions.find(upload.edition) } else { none }
   reply = match used {
     some(isbn) => send_by_isbn(source, numbered_isbn(isbn).1, bytes)
     none => send_cover(source, "e{upload.edition}", bytes)
@@ -271,14 +271,15 @@ fn Model.replace_isbns(edit self, edit rng: Rng) {
   edition = rng.below(edition_count)
   wanted = List.filled_by(rng.below(4), _ => rng.below(isbn_count))
   reply = set_isbns("e{edition}", wanted.map(isbn => any_spelling(edit rng, isbn)))
-  others = wanted.filter_map(isbn => @holders[isbn]).filter(holder => holder != edition)
+  others = wanted.filter_map(isbn => @isbn_editions[isbn]).filter(other => other != edition)
   if not others.is_empty() {
     expect failure_of(reply) == (409, "isbn_taken")
-    expect others.any(holder => reply.text_at("message").contains("e{holder}"))
+    expect others.any(other => reply.text_at("message").contains("e{other}"))
     return
   }
 
-  taken_off = @came_by.values().filter(isbn => @holders[isbn] == edition and not wanted.has(isbn))
+  taken_off =
+    @came_by.values().filter(isbn => @isbn_editions[isbn] == edition and not wanted.has(isbn))
   if taken_off.min() is some(lowest) {
     expect failure_of(reply) == (409, "isbn_has_covers")
     expect reply.text_at("message").contains(numbered_isbn(lowest).0)
@@ -286,11 +287,11 @@ fn Model.replace_isbns(edit self, edit rng: Rng) {
   }
 
   expect reply.status() == 200
-  for edit holder in @holders {
-    if holder == edition { holder = none }
+  for edit given_to in @isbn_editions {
+    if given_to == edition { given_to = none }
   }
 
-  for isbn in wanted { @holders[isbn] = edition }
+  for isbn in wanted { @isbn_editions[isbn] = edition }
 }
 
 // Returns whether `from` has just become a merged record. It has `size` books.
@@ -442,7 +443,7 @@ fn Model.expect_same_by_isbn(self, library: Int) {
   for isbn, entry in entries {
     label = anonymous().get("{path}/isbns/{entry}/label")
     cover = anonymous().get("{path}/isbns/{entry}/cover")
-    edition = @holders[isbn] else {
+    edition = @isbn_editions[isbn] else {
       for reply in [label, cover] { expect failure_of(reply) == (404, "unknown_isbn") }
       expect page.text_at("items.{isbn}.error") == "unknown_isbn"
       continue
@@ -547,7 +548,7 @@ fn Model.expect_same_catalog(self) {
     expect stored.text_at("work") == "w{book.work}" and stored.text_at("language") == book.language
     expect stored.text_at("format") == book.format
     expect stored.json_at("version") == json.encode(book.version)
-    held = List.filled_by(isbn_count, isbn => isbn).filter(isbn => @holders[isbn] == edition)
+    held = List.filled_by(isbn_count, isbn => isbn).filter(isbn => @isbn_editions[isbn] == edition)
     expect stored.json_at("isbns") == json.encode(held.map(isbn => numbered_isbn(isbn).0))
   }
 }

@@ -25,13 +25,13 @@ pub fn issue_key(member: Str) -> Reply {
   operator().post("/members/{member}/keys", json.object().put("holder", "{member}'s desk").finish())
 }
 
-pub fn holder_of(issued: Reply, name: Str) -> TestClient {
+pub fn client_with_key(issued: Reply, name: Str) -> TestClient {
   as_user(name).with_header("authorization", "Bearer {issued.text_at("key")}")
 }
 
 fn new_member(id: Str, kind: Str) -> TestClient {
   expect admit(id, kind).status() == 201
-  holder_of(issue_key(id), id)
+  client_with_key(issue_key(id), id)
 }
 
 pub fn new_library(id: Str) -> TestClient { new_member(id, "library") }

@@ -225,8 +225,7 @@ test "a cache is answered alike by edition and by ISBN, as a file is sent again 
     first = anonymous().with_header("if-none-match", get_cover("york", "penguin").header("etag"))
     for path in paths { expect first.get(path).status() == 304 }
 
-    // Restoring matters more than a 304 here. README.md says why the file has to be fetched once
-    // more.
+    // Each upload replaces the copy on disk, and so its etag. `covers.keep_file` says why.
     expect send_by_isbn(acme, "0141439580", art("a")).status() == 200
     new_cover(hull, "oxford", art("a"))
     for path in paths {

@@ -14,12 +14,12 @@ fn with_data(folder: [(Str, [u8])], scene: fn()) {
 
 // The release before `State.files` wrote this folder. York and then Acme sent one GIF for mort and
 // eric, which are in the series disc, and York sent a turned photo for emma.
-const old_data = embed "samples/old_data/"
+const data_before_files = embed "samples/data_before_files/"
 
 test "an earlier release's covers are served as they were, whatever fails as it's upgraded"
     with scenarios {
   set_time_limit(120s)
-  with_data(old_data, () => {
+  with_data(data_before_files, () => {
     simulate(() => start([]))
     power_loss()
     start([])
