@@ -1,68 +1,43 @@
 #!/usr/bin/env python3
-"""Merges a series that takes a development build more than a request's usual CPU time.
+"""Merges large series in the built server. Each check has a server of its own.
 
 slow/largest_merges.py has larger ones, which take too long to add.
 """
-import json
-import os
-import re
-import socket
+from harness import (
+    LONGEST_TEXT, OPERATOR, Server, add_ordinary_works, add_series, call, holder_of, in_parallel,
+    longest_id, merge, new_member, series_of, timed,
+)
 
-from largest import OPERATOR, call, in_parallel, merge, new_member, start, timed
-
-CONNECTIONS = 32
-BATCH = 100
+ORDINARY_WORKS = 150_000  # These take a development build more than a request's usual CPU time.
+LONGEST_WORKS = 29_000  # With the longest titles, this is nearly all that one change can write.
 
 
-def post_many(status, count, request, key=OPERATOR):
-    """Posts each `request(i)`, which is a path and a body, without waiting for every reply."""
-    def encode(path, body):
-        text = json.dumps(body)
-        return (
-            f"POST {path} HTTP/1.1\r\nhost: 127.0.0.1\r\nauthorization: Bearer {key}\r\n"
-            f"content-type: application/json\r\ncontent-length: {len(text)}\r\n\r\n{text}"
-        ).encode()
-
-    def send_share(first):
-        share = range(first, count, CONNECTIONS)
-        with socket.create_connection(("127.0.0.1", int(os.environ["PORT"]))) as connection:
-            for at in range(0, len(share), BATCH):
-                batch, replies = share[at : at + BATCH], b""
-                connection.sendall(b"".join(encode(*request(i)) for i in batch))
-                while replies.count(b"}") < len(batch):  # Each reply is one flat object.
-                    chunk = connection.recv(1 << 16)
-                    assert chunk, replies[-500:]
-                    replies += chunk
-                statuses = re.findall(rb"HTTP/1.1 (\d+)", replies)
-                assert statuses == [b"%d" % status] * len(batch), replies[-500:]
-
-    in_parallel(CONNECTIONS, send_share)
+def check_ordinary_series():
+    with Server():
+        add_series("a", "b")
+        add_ordinary_works(new_member("york", "library"), "a", ORDINARY_WORKS)
+        assert timed("merge", lambda: merge(200, "series", "a", "b")) == {"moved": ORDINARY_WORKS}
+        assert series_of("w1", f"w{ORDINARY_WORKS}") == ["b", "b"]
 
 
-def add_series(*ids):
-    for id in ids:
-        call(201, "POST", "/series", OPERATOR, {"id": id, "title": id})
+def check_series_with_longest_titles():
+    disc, discworld, fantasy = map(longest_id, ["disc", "discworld", "fantasy"])
+
+    def add_work(i, series):
+        work = {"id": longest_id(f"w{i}"), "title": LONGEST_TEXT, "series": series}
+        call(201, "POST", "/works", OPERATOR, work)
+
+    with Server() as server:
+        add_series(disc, discworld, fantasy)
+        in_parallel(LONGEST_WORKS, lambda i: add_work(i, disc))
+        merged = timed("series merge", lambda: merge(200, "series", disc, discworld))
+        assert merged == {"moved": LONGEST_WORKS}
+
+        in_parallel(LONGEST_WORKS // 8, lambda i: add_work(LONGEST_WORKS + i, discworld))
+        timed("refused series merge", lambda: merge(413, "series", discworld, fantasy))
+        assert series_of(longest_id("w0")) == [discworld] and holder_of("series", discworld) is None
+        server.stop_cleanly()
 
 
-def series_of(*works):
-    return [call(200, "GET", f"/works/{id}", OPERATOR)["series"] for id in works]
-
-
-def check_ordinary_series(library, count):
-    add_series("a", "b")
-    work = lambda i: ("/works", {"id": f"w{i + 1}", "title": f"Title {i + 1}", "series": "a"})
-    timed("works", lambda: post_many(201, count, work, library))
-    assert timed("merge", lambda: merge(200, "series", "a", "b")) == {"moved": count}
-    assert series_of("w1", f"w{count}") == ["b", "b"]
-
-
-def main():
-    server = start()
-    try:
-        check_ordinary_series(new_member("york", "library"), 150_000)
-    finally:
-        server.kill()
-
-
-if __name__ == "__main__":
-    main()
+check_ordinary_series()
+check_series_with_longest_titles()
