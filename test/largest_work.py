@@ -20,8 +20,9 @@ MAX_ENTRIES = 50
 SMALL_MEMORY = "128M"
 
 # Merging that work rewrites every edition, for which the store needs about 45 MB more. It refuses
-# writes once three quarters of its limit is in use.
-MERGING_MEMORY = "160M"
+# writes once three quarters of its limit is in use. Under 128 MB, `check_merges` passes about half
+# of the time, and it has failed under as much as 137 MB.
+MERGING_MEMORY = "140M"
 
 ACME, EMMA = longest_id("acme"), longest_id("emma")
 EDITIONS = [longest_id(f"e{i}") for i in range(MAX_EDITIONS)]
